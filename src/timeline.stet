@@ -1,0 +1,81 @@
+// Checks the caller's events, and puts them in order of time.
+
+import ./problem { Problem }
+
+// The time can be in any unit, and rates and fade times are then in that unit too.
+pub data Event { time: F64, kind: Text }
+
+// The stretch of time in which every event was recorded. It includes both ends.
+pub data Period { start: F64, end: F64 }
+
+pub fn Period.length(self) -> F64 { @end - @start }
+
+// An event, with its position in the caller's list and the position of its kind's name.
+pub data Entry { event: Size, time: F64, kind: Size }
+
+pub type Timeline { pub readonly entries: List<Entry>, pub readonly kind_count: Size }
+  claim every entry in @entries {
+    entry.time.is_finite() and entry.kind < @kind_count and entry.event < @entries.size
+  }
+
+  claim every later in 0..@entries.size {
+    every earlier in 0..later {
+      @entries[earlier].time <= @entries[later].time
+        and @entries[earlier].event != @entries[later].event
+    }
+  }
+
+  claim every event in 0..@entries.size { @entries.any(entry => entry.event == event) }
+
+// Events at the same time stay in the caller's order.
+pub fn Timeline.new(events: [Event], kinds: [Text]) -> Timeline fails Problem {
+  claim succeeds == events.all(event => event.time.is_finite() and kinds.has(event.kind))
+  claim if succeeds {
+    result.kind_count == kinds.size and result.describes(events, kinds)
+  }
+
+  var entries = List<Entry>()
+  for index, event in events {
+    invariant entries.size == index
+    invariant every at, entry in entries {
+      entry.event == at and entry.time.is_finite() and entry.describes(events, kinds)
+    }
+
+    if not event.time.is_finite() { fail :time_not_finite(index) }
+    kind = kinds.find(event.kind) else fail :unknown_kind(index)
+    entries.push(Entry { event: index, time: event.time, kind })
+  }
+
+  entries.sort_by(entry => entry.time)
+  Timeline { entries, kind_count: kinds.size }
+}
+
+// Like `new`, for events that all have to lie in a period.
+pub fn Timeline.within(period: Period, events: [Event], kinds: [Text]) -> Timeline fails Problem {
+  if not (period.length() > 0.0 and period.length().is_finite()) { fail :invalid_period }
+
+  timeline = Timeline(events, kinds)
+  if events.find_where(event => not (period.start <= event.time <= period.end)) is some(index) {
+    fail :outside_period(index)
+  }
+
+  timeline
+}
+
+// The names are sorted, so that a fit doesn't depend on the order of the events.
+pub fn kinds_of(events: [Event]) -> List<Text> {
+  var names = Set<Text>()
+  for event in events { names.add(event.kind) }
+  names.keys().sorted()
+}
+
+pub spec fn Timeline.describes(self, events: [Event], kinds: [Text]) -> Bool {
+  @entries.size == events.size and every entry in @entries { entry.describes(events, kinds) }
+}
+
+spec fn Entry.describes(self, events: [Event], kinds: [Text]) -> Bool {
+  @event < events.size
+    and identical(@time, events[@event].time)
+    and @kind < kinds.size
+    and kinds[@kind] == events[@event].kind
+}

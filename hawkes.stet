@@ -3,9 +3,11 @@
 
 pub module
 
+import ./src/model
 import ./src/problem
 import ./src/timeline
 
 pub type Event = timeline.Event
 pub type Period = timeline.Period
+pub type Model = model.Model
 pub type Problem = problem.Problem

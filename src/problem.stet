@@ -6,6 +6,10 @@ pub type Problem =
   | unknown_kind(Size)
   | outside_period(Size)
   | invalid_period
+  | repeated_kind(Text)
+  | mismatched_sizes
+  | invalid_parameter
+  | overflow
 
 Problem is Shown {
   fn text(self) -> Text {
@@ -14,6 +18,11 @@ Problem is Shown {
       :unknown_kind(event) => "event {event} is of a kind that the model doesn't have"
       :outside_period(event) => "event {event} is outside the period observed"
       :invalid_period => "the period has to end after it starts, and have a finite length"
+      :repeated_kind(name) => "the kind {name} is listed twice"
+      :mismatched_sizes => "each kind needs a rate, a fade time, and a row and column of strengths"
+      :invalid_parameter =>
+        "rates and strengths have to be 0 or more, fade times above 0, and all of them finite"
+      :overflow => "a rate or an expected count is too large for a float"
     }
   }
 }

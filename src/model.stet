@@ -1,0 +1,64 @@
+// The parameters of a Hawkes process. The rate of a target kind is its background rate, plus this
+// boost from each earlier event:
+//
+//     strengths[source][target] / fade_times[target] * exp(-age / fade_times[target])
+
+import ./problem { Problem }
+
+// Each list is in the order of `kinds`.
+pub type Model {
+  pub readonly kinds: List<Text>,
+
+  // How many events of each kind arrive by themselves in one unit of time.
+  pub readonly background_rates: List<F64>,
+
+  // strengths[source][target] is how many targets one source triggers directly, on average.
+  pub readonly strengths: List<List<F64>>,
+
+  // The mean delay from a parent to a follow-on of each kind.
+  pub readonly fade_times: List<F64>,
+}
+  where background_rates.size == kinds.size,
+    fade_times.size == kinds.size,
+    strengths.size == kinds.size,
+    strengths.all(row => row.size == kinds.size)
+
+// Makes a model from parameters that you already have, such as those of an earlier fit.
+pub fn Model.new(
+  kinds: [Text],
+  background_rates: [F64],
+  strengths: [List<F64>],
+  fade_times: [F64],
+) -> Model fails Problem {
+  var seen = Set<Text>()
+  for name in kinds {
+    if seen.has(name) { fail :repeated_kind(name) }
+    seen.add(name)
+  }
+
+  count = kinds.size
+  if background_rates.size != count or fade_times.size != count { fail :mismatched_sizes }
+  if strengths.size != count or strengths.any(row => row.size != count) { fail :mismatched_sizes }
+
+  is_valid = background_rates.all(is_amount)
+    and strengths.all(row => row.all(is_amount))
+    and fade_times.all(time => is_amount(time) and time > 0.0)
+  if not is_valid { fail :invalid_parameter }
+
+  Model { kinds, background_rates, strengths, fade_times }
+}
+
+fn is_amount(number: F64) -> Bool { number >= 0.0 and number.is_finite() }
+
+// How many events of kind `to` one event of kind `from` triggers directly, on average. It's none if
+// the model lacks either kind.
+pub fn Model.strength(self, from: Str, to: Str) -> F64? {
+  @strengths[try @kinds.find(from)][try @kinds.find(to)]
+}
+
+// What one event adds to the target's rate, once it has the given age.
+pub fn Model.boost(self, source: Size, target: Size, age: F64) -> F64 {
+  require source < @kinds.size, target < @kinds.size
+
+  @strengths[source][target] / @fade_times[target] * (-age / @fade_times[target]).exp()
+}

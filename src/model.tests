@@ -1,0 +1,29 @@
+test "a strength runs from its row to its column" {
+  model = Model(["fault", "alarm"], [1.0, 0.0], [[0.1, 2.0], [0.0, 0.3]], [1.0, 4.0])
+  expect model.strength("fault", "alarm") == 2.0
+  expect model.strength("alarm", "fault") == 0.0
+  expect model.strength("fault", "fire") is none and model.strength("fire", "fault") is none
+}
+
+test "a boost fades by the target's fade time" {
+  model = Model(["fault", "alarm"], [1.0, 0.0], [[0.1, 2.0], [0.0, 0.3]], [1.0, 4.0])
+  expect model.boost(0, 1, 4.0).is_near(0.5 / 2.718281828459045, 1e-15)
+}
+
+test "parameters that don't describe a process are refused" {
+  bad = each(-0.1, F64.nan(), F64.infinity())
+  expect Model(["a"], [bad], [[0.5]], [1.0]) fails :invalid_parameter
+  expect Model(["a"], [1.0], [[bad]], [1.0]) fails :invalid_parameter
+  expect Model(["a"], [1.0], [[0.5]], [bad]) fails :invalid_parameter
+  expect Model(["a"], [1.0], [[0.5]], [0.0]) fails :invalid_parameter
+}
+
+test "each kind needs one name and one of each parameter" {
+  expect Model(["a"], [], [[0.5]], [1.0]) fails :mismatched_sizes
+  expect Model(["a"], [1.0], [], [1.0]) fails :mismatched_sizes
+  expect Model(["a"], [1.0], [[0.5, 0.5]], [1.0]) fails :mismatched_sizes
+  expect Model(["a"], [1.0], [[0.5]], []) fails :mismatched_sizes
+  expect Model(["a", "a"], [1.0, 1.0], [[0.0, 0.0], [0.0, 0.0]], [1.0, 1.0]) fails :repeated_kind(
+    "a"
+  )
+}

@@ -1,0 +1,35 @@
+import hawkes { Model, Period }
+import ./plain { Case, case_period, events_at }
+
+const period = Period { start: 0.0, end: 4.0 }
+
+test "the likelihood of two events, worked by hand" {
+  model = Model(["a"], [0.5], [[0.8]], [2.0])
+
+  // ln 0.5 + ln(0.5 + 0.4 / e) - 2 - 0.8 (1 - e^-1.5) - 0.8 (1 - e^-0.5)
+  expect hawkes.log_likelihood(model, events_at([1.0, 3.0]), period).is_near(-4.0645929517, 1e-9)
+}
+
+test "the likelihood agrees with a sum over every pair" (case: Case) {
+  found = hawkes.log_likelihood(case.model(), case.events(), case_period)
+  expect found.is_near(plain.log_likelihood(case.model(), case.events(), case_period), 1e-9)
+}
+
+test "an event that the model rules out has a likelihood of zero" {
+  model = Model(["a"], [0.0], [[0.8]], [2.0])
+  expect hawkes.log_likelihood(model, events_at([1.0]), period) == -F64.infinity()
+}
+
+test "a rate or a count that overflows is refused" {
+  events = events_at([0.0, 1e-300])
+  expect hawkes.log_likelihood(
+    Model(["a"], [1e308], [[0.0]], [1.0]),
+    events,
+    period,
+  ) fails :overflow
+  expect hawkes.log_likelihood(
+    Model(["a"], [1.0], [[1e99]], [1e-300]),
+    events,
+    period,
+  ) fails :overflow
+}

@@ -3,6 +3,7 @@
 
 pub module
 
+import ./src/cascades
 import ./src/intensity
 import ./src/model
 import ./src/problem
@@ -18,3 +19,11 @@ pub type Problem = problem.Problem
 pub fn log_likelihood(model: Model, events: [Event], period: Period) -> F64 fails Problem {
   intensity.log_likelihood(model, events, period)
 }
+
+// How many times larger each generation of follow-ons is than the last, in the long run. At 1 or
+// more, the process grows without limit.
+pub fn branching_ratio(model: Model) -> F64 { cascades.branching_ratio(model) }
+
+// For each of the model's kinds, the expected size of a cascade that starts with one such event,
+// counting that event. It's none if the process would grow without limit.
+pub fn cascade_sizes(model: Model) -> List<F64>? { cascades.cascade_sizes(model) }

@@ -1,0 +1,67 @@
+// Decides whether a process grows without limit, and how large its cascades are if it doesn't.
+
+import ./model { Model }
+
+// Rounding could put a branching ratio of exactly 1 on either side of 1, so a ratio this close to
+// it counts as 1.
+const critical_ratio = 0.999_999_999
+
+// Returns the spectral radius of the strengths.
+pub fn branching_ratio(model: Model) -> F64 {
+  // Floats that aren't negative are in the same order as their bits, so this search is exact.
+  var low = F64(0).bits(), high = F64.infinity().bits()
+  while high - low > 1 {
+    middle = low + (high - low) / 2
+    if discounted_sizes(model, F64.from_bits(middle)) is none {
+      low = middle
+    } else {
+      high = middle
+    }
+  }
+
+  F64.from_bits(low)
+}
+
+pub fn cascade_sizes(model: Model) -> List<F64>? {
+  claim (result is not none) == (branching_ratio(model) < critical_ratio)
+  claim if result is some(sizes) {
+    branching_ratio(model) < 1.0 and sizes.size == model.kinds.size
+  }
+
+  if not (branching_ratio(model) < critical_ratio) { return none }
+  sizes = discounted_sizes(model, 1.0) else panic("1 is above the branching ratio")
+  sizes
+}
+
+// Solves `discount * sizes = 1 + strengths * sizes` by Gaussian elimination, or returns none if the
+// discount isn't above the spectral radius, which is exactly when some pivot isn't positive. Only
+// the pivots involve a subtraction, so this is accurate without exchanging rows.
+fn discounted_sizes(model: Model, discount: F64) -> List<F64>? {
+  claim if result is some(found) { found.size == model.kinds.size }
+
+  count = model.kinds.size
+  var rows = copy model.strengths, sizes = List.filled(count, 1.0)
+  for kind in 0..count {
+    pivot = discount - rows[kind][kind]
+    if not (pivot > 0.0) { return none }
+
+    for source in kind + 1..count {
+      visits = product(rows[source][kind], 1.0 / pivot)
+      for target in kind + 1..count { rows[source][target] += product(visits, rows[kind][target]) }
+      sizes[source] += product(visits, sizes[kind])
+    }
+  }
+
+  for kind in reverse 0..count {
+    for target in kind + 1..count { sizes[kind] += product(rows[kind][target], sizes[target]) }
+    sizes[kind] /= discount - rows[kind][kind]
+  }
+
+  sizes
+}
+
+// A product that is 0 only if a factor is, so that underflow can't hide a cycle of triggers, and
+// overflow can't invent one.
+fn product(a: F64, b: F64) -> F64 {
+  if a == 0.0 or b == 0.0 { 0.0 } else { max(a * b, F64.smallest_normal()) }
+}

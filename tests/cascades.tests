@@ -1,0 +1,84 @@
+import arrays
+import hawkes { Model, branching_ratio, cascade_sizes }
+
+fn model_of(strengths: [List<F64>]) -> Model {
+  ones = List.filled(strengths.size, 1.0)
+  Model(List.filled_by(strengths.size, kind => "kind {kind}"), ones, strengths, ones)
+}
+
+test "cascades that can be worked by hand" {
+  expect cascade_sizes(model_of([[0.0]])) == [1.0]
+  expect cascade_sizes(model_of([[0.75]])) == [4.0]
+  expect branching_ratio(model_of([[0.75]])) == 0.75
+  expect cascade_sizes(model_of([])) == []
+}
+
+test "a strength above 1 is fine if it doesn't feed back" {
+  model = model_of([[0.0, 5.0], [0.0, 0.5]])
+  expect branching_ratio(model) == 0.5
+  expect cascade_sizes(model) == [11.0, 2.0]
+  expect branching_ratio(model_of([[0.0, 0.0, 0.0], [9.0, 0.0, 0.0], [0.0, 9.0, 0.0]])) == 0.0
+}
+
+test "strengths below 1 can grow without limit together" {
+  model = model_of([[0.6, 0.7], [0.7, 0.6]])
+  expect branching_ratio(model).is_near(1.3, 1e-14)
+  expect cascade_sizes(model) is none
+}
+
+test "one runaway kind withholds every size" {
+  expect cascade_sizes(model_of([[0.1, 0.0], [0.0, each(1.0, 1.5, 1e308)]])) is none
+}
+
+test "a ratio of 1 is withheld however its strengths were rounded" {
+  p = F64(each(1..20)) / 20.0
+  q = F64(each(1..7)) / 7.0
+  expect cascade_sizes(model_of([[p, 1.0 - p], [q, 1.0 - q]])) is none
+  expect cascade_sizes(model_of([[0.999_999]])) is not none
+}
+
+test "a runaway cycle of extreme strengths is withheld" {
+  expect cascade_sizes(model_of([
+    [0.0, 1e-200, 0.0, 0.0],
+    [0.0, 0.0, 1e300, 0.0],
+    [0.0, 0.0, 0.0, 1e300],
+    [1e-200, 0.0, 0.0, 0.0],
+  ])) is none
+}
+
+type Eighths = Int where 0 <= it <= 9
+
+// A process settles exactly when every principal minor of 1 - strengths is positive. With strengths
+// in eighths, whole numbers decide that with no rounding.
+fn settles(eighths: [[Eighths; 3]; 3]) -> Bool {
+  m = List.filled_by(3, i => List.filled_by(3, j => 8 * Int(i == j) - eighths[i][j]))
+  var determinant = 0
+  for i in 0..3 {
+    (j, k) = ((i + 1) % 3, (i + 2) % 3)
+    if m[i][i] <= 0 or m[i][i] * m[j][j] - m[i][j] * m[j][i] <= 0 { return false }
+    determinant += m[0][i] * (m[1][j] * m[2][k] - m[1][k] * m[2][j])
+  }
+
+  determinant > 0
+}
+
+test "sizes are given exactly when whole numbers say that the process settles" (
+  eighths: [[Eighths; 3]; 3],
+) {
+  strengths = eighths.map(row => row.map(n => F64(n) / 8.0))
+  found = cascade_sizes(model_of(strengths))
+  expect (found is not none) == settles(eighths)
+
+  // A cascade is its first event, and the cascades of that event's follow-ons.
+  sizes = found else return
+  for source, row in strengths {
+    follow_ons = row[0] * sizes[0] + row[1] * sizes[1] + row[2] * sizes[2]
+    expect sizes[source] >= 1.0 and sizes[source].is_near(1.0 + follow_ons, 1e-9)
+  }
+}
+
+test "the ratio of two kinds is the larger root of their quadratic" (eighths: [Eighths; 4]) {
+  [a, b, c, d] = arrays.map(eighths, n => F64(n) / 8.0)
+  root = (a + d + ((a - d) * (a - d) + 4.0 * b * c).sqrt()) / 2.0
+  expect branching_ratio(model_of([[a, b], [c, d]])).is_near(root, 1e-14)
+}

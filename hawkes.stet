@@ -4,11 +4,13 @@
 pub module
 
 import ./src/cascades
+import ./src/causes
 import ./src/intensity
 import ./src/model
 import ./src/problem
 import ./src/timeline
 
+pub type Cause = causes.Cause
 pub type Event = timeline.Event
 pub type Period = timeline.Period
 pub type Model = model.Model
@@ -27,3 +29,10 @@ pub fn branching_ratio(model: Model) -> F64 { cascades.branching_ratio(model) }
 // For each of the model's kinds, the expected size of a cascade that starts with one such event,
 // counting that event. It's none if the process would grow without limit.
 pub fn cascade_sizes(model: Model) -> List<F64>? { cascades.cascade_sizes(model) }
+
+// Returns the likeliest source of each event, in the order that the events were given.
+pub fn likely_causes(model: Model, events: [Event]) -> List<Cause> fails Problem {
+  claim if succeeds { causes.parents_are_earlier(result, events) }
+
+  causes.find(model, timeline.Timeline(events, model.kinds))
+}

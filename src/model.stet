@@ -60,5 +60,6 @@ pub fn Model.strength(self, from: Str, to: Str) -> F64? {
 pub fn Model.boost(self, source: Size, target: Size, age: F64) -> F64 {
   require source < @kinds.size, target < @kinds.size
 
-  @strengths[source][target] / @fade_times[target] * (-age / @fade_times[target]).exp()
+  // Dividing last keeps a boost that has faded from overflowing on the way.
+  @strengths[source][target] * (-age / @fade_times[target]).exp() / @fade_times[target]
 }

@@ -1,0 +1,189 @@
+// Finds each event's likeliest source. The chance of a source is its share of the rate at which the
+// event came.
+
+import ./intensity
+import ./model { Model }
+import ./problem { Problem }
+import ./timeline { Entry, Event, Timeline }
+
+pub data Cause {
+  // The parent's position in the caller's list of events, or none for a background event.
+  parent: Size?,
+
+  // The chance that this is the event's true source.
+  probability: F64,
+
+  // The chance that the event arrived by itself, whatever its likeliest source is.
+  background_probability: F64,
+}
+
+pub fn Cause.is_background(self) -> Bool { @parent is none }
+
+// Returns the causes in the caller's order.
+pub fn find(model: Model, timeline: Timeline) -> List<Cause> fails Problem {
+  require timeline.kind_count == model.kinds.size
+
+  spec entries = timeline.entries
+
+  claim if succeeds { result.size == entries.size }
+  claim if succeeds {
+    every entry in entries { is_explained(model, entries, entry, result[entry.event]) }
+  }
+
+  rates = intensity.rates_at_entries(model, timeline)
+  parents = likeliest_parents(model, timeline)
+  unset = Cause { parent: none, probability: 0.0, background_probability: 0.0 }
+  var causes = List.filled(timeline.entries.size, unset)
+  for at, entry in timeline.entries {
+    invariant causes.size == entries.size
+    invariant every done in 0..at { causes[entries[done].event].parent == parents[done]?.event }
+
+    causes[entry.event] = weigh(model, entry, parents[at], rates[at])
+  }
+
+  causes
+}
+
+fn weigh(model: Model, entry: Entry, parent: Entry?, rate: F64) -> Cause {
+  claim result.parent == parent?.event
+
+  // The rate was rounded along another path, and could be a hair under one of its own parts.
+  part = rate_from(model, parent, entry)
+  whole = max(rate, part)
+
+  // Nothing explains this event, and it would be background at any background rate above 0.
+  if whole == 0.0 {
+    return Cause { parent: parent?.event, probability: 1.0, background_probability: 1.0 }
+  }
+
+  Cause {
+    parent: parent?.event,
+    probability: part / whole,
+    background_probability: model.background_rates[entry.kind] / whole,
+  }
+}
+
+// Boosts only fade, so the latest event of a kind is a likelier parent than any before it.
+fn likeliest_parents(model: Model, timeline: Timeline) -> List<Entry?> {
+  require timeline.kind_count == model.kinds.size
+
+  spec entries = timeline.entries
+
+  claim result.size == entries.size
+  claim every at, parent in result { is_likeliest(model, entries, entries[at], parent) }
+
+  var parents = List<Entry?>()
+  var latest = List<Entry?>.filled(model.kinds.size, none), earlier_count = 0
+  for at, entry in timeline.entries {
+    invariant parents.size == at and 0 <= earlier_count <= at
+    invariant every done, parent in parents { is_likeliest(model, entries, entries[done], parent) }
+    invariant holds_latest(latest, entries, earlier_count) and latest.size == model.kinds.size
+    invariant if at < entries.size {
+      every seen in 0..earlier_count { entries[seen].time < entries[at].time }
+    }
+
+    while timeline.entries[earlier_count].time < entry.time {
+      invariant 0 <= earlier_count <= at
+      invariant holds_latest(latest, entries, earlier_count) and latest.size == model.kinds.size
+      invariant every seen in 0..earlier_count { entries[seen].time < entry.time }
+      decreases at - earlier_count
+
+      earlier = timeline.entries[earlier_count]
+      latest[earlier.kind] = earlier
+      earlier_count += 1
+    }
+
+    parent = strongest(model, latest, entry)
+    prove every later in earlier_count..entries.size { not (entries[later].time < entry.time) }
+    prove is_likeliest(model, entries, entry, parent)
+    parents.push(parent)
+  }
+
+  parents
+}
+
+// Returns the candidate with the largest boost, or none if no boost is above the background rate.
+fn strongest(model: Model, candidates: [Entry?], entry: Entry) -> Entry? {
+  claim if result is not none {
+    candidates.any(candidate => identical(candidate, result))
+      and rate_from(model, result, entry) > rate_from(model, none, entry)
+  }
+
+  claim every candidate in candidates {
+    not (rate_from(model, candidate, entry) > rate_from(model, result, entry))
+  }
+
+  var best: Entry? = none, best_rate = rate_from(model, none, entry)
+  for at, candidate in candidates {
+    invariant identical(best_rate, rate_from(model, best, entry))
+    invariant if best is not none {
+      candidates.any(other => identical(other, best)) and best_rate > rate_from(model, none, entry)
+    }
+
+    invariant every seen in 0..at { not (rate_from(model, candidates[seen], entry) > best_rate) }
+
+    rate = rate_from(model, candidate, entry)
+    if rate > best_rate { (best, best_rate) = (candidate, rate) }
+  }
+
+  best
+}
+
+// The part of an entry's rate that comes from a parent, or with none, from the background.
+fn rate_from(model: Model, parent: Entry?, entry: Entry) -> F64 {
+  source = parent else return model.background_rates[entry.kind]
+  model.boost(source.kind, entry.kind, entry.time - source.time)
+}
+
+pub spec fn parents_are_earlier(causes: [Cause], events: [Event]) -> Bool {
+  causes.size == events.size and every event, cause in causes {
+    if cause.parent is some(parent) {
+      parent < events.size and events[parent].time < events[event].time
+    }
+  }
+}
+
+pub spec fn is_explained(model: Model, entries: [Entry], entry: Entry, cause: Cause) -> Bool {
+  match cause.parent {
+    none => is_likeliest(model, entries, entry, none)
+    some(event) => any parent in entries {
+      parent.event == event and is_likeliest(model, entries, entry, parent)
+    }
+  }
+}
+
+// A parent is strictly earlier and likelier than the background, and no kind's latest earlier event
+// is likelier than the source that was chosen.
+spec fn is_likeliest(model: Model, entries: [Entry], entry: Entry, parent: Entry?) -> Bool {
+  (if parent is some(source) {
+    entries.any(other => identical(other, source))
+      and source.time < entry.time
+      and rate_from(model, parent, entry) > model.background_rates[entry.kind]
+  })
+    and every at, rival in entries {
+      if is_latest_before(entries, at, entry.time) {
+        not (rate_from(model, rival, entry) > rate_from(model, parent, entry))
+      }
+    }
+}
+
+spec fn is_latest_before(entries: [Entry], at: Int, time: F64) -> Bool {
+  0 <= at < entries.size and entries[at].time < time and every later in at + 1..entries.size {
+    entries[later].kind != entries[at].kind or not (entries[later].time < time)
+  }
+}
+
+// Whether `latest` has the last entry of each kind among the first `count`, and no others.
+spec fn holds_latest(latest: [Entry?], entries: [Entry], count: Int) -> Bool {
+  0 <= count <= entries.size
+    and (every slot in latest {
+      if slot is some(entry) {
+        any at in 0..count { identical(entries[at], entry) }
+      }
+    })
+    and every at in 0..count {
+      entries[at].kind < latest.size
+        and (identical(latest[entries[at].kind], some(entries[at]))
+          or any later in at + 1..count { entries[later].kind == entries[at].kind })
+    }
+}

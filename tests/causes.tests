@@ -1,0 +1,61 @@
+import hawkes { Event, Model, likely_causes }
+import ./plain { Case, events_at }
+
+fn parents(model: Model, events: [Event]) -> List<Size?> {
+  likely_causes(model, events).map(cause => cause.parent)
+}
+
+test "a close follower has a parent, and a distant one is background" {
+  model = Model(["a"], [0.1], [[0.5]], [1.0])
+  expect parents(model, events_at([20.0, 1.5, 1.0])) == [none, 2, none]
+  expect parents(model, []) == []
+}
+
+test "events at the same instant never trigger each other" {
+  model = Model(["a"], [0.001], [[0.9]], [1.0])
+  expect parents(model, events_at([0.0, -0.0, 0.0, 0.5, 0.5])) == [none, none, none, 2, 2]
+}
+
+test "a strong older event beats a weak recent one" {
+  model = Model(["a", "b"], [0.01, 0.01], [[0.0, 2.0], [0.0, 0.1]], [1.0, 1.0])
+  expect parents(model, events_at([0.0]) + events_at([0.9, 1.0], "b")) == [none, 0, 0]
+}
+
+test "the background competes with each earlier event singly" {
+  model = Model(["a"], [1.0], [[0.9]], [1.0])
+  cause = likely_causes(model, events_at([0.0, 0.0, 0.0, 0.01]))[3]
+  expect cause.is_background() and cause.probability < 0.3
+}
+
+test "the background wins a tie" {
+  // So little time passes that the boost is still exactly 0.5.
+  events = events_at([0.0, 1e-20])
+  expect parents(Model(["a"], [0.5], [[0.5]], [1.0]), events) == [none, none]
+  expect parents(Model(["a"], [0.499], [[0.5]], [1.0]), events) == [none, 0]
+}
+
+test "an event that nothing explains is background" {
+  [first, second] = likely_causes(Model(["a"], [0.0], [[0.5]], [1.0]), events_at([0.0, 1.0])) else {
+    panic("each event has a cause")
+  }
+
+  expect first.is_background() and first.probability == 1.0 and first.background_probability == 1.0
+  expect second.parent == 0 and second.probability == 1.0 and second.background_probability == 0.0
+}
+
+test "no source is likelier than the one that's named" (case: Case) {
+  model = case.model()
+  events = case.events()
+  for index, cause in likely_causes(model, events) {
+    time = events[index].time
+    kind = plain.kind_of(model, events[index])
+    rate = plain.rate(model, events, kind, time)
+    background = model.background_rates[kind] / rate
+    chances = events.map(source => plain.boost(model, source, kind, time) / rate)
+
+    named = if cause.parent is some(parent) { chances[parent] } else { background }
+    expect cause.probability.is_near(named, 1e-12)
+    expect cause.background_probability.is_near(background, 1e-12)
+    expect background <= named + 1e-12 and chances.all(chance => chance <= named + 1e-12)
+  }
+}

@@ -5,6 +5,7 @@ pub module
 
 import ./src/cascades
 import ./src/causes
+import ./src/forest
 import ./src/intensity
 import ./src/model
 import ./src/problem
@@ -13,6 +14,7 @@ import ./src/timeline
 pub type Cause = causes.Cause
 pub type Event = timeline.Event
 pub type Period = timeline.Period
+pub type Forest = forest.Forest
 pub type Model = model.Model
 pub type Problem = problem.Problem
 
@@ -35,4 +37,13 @@ pub fn likely_causes(model: Model, events: [Event]) -> List<Cause> fails Problem
   claim if succeeds { causes.parents_are_earlier(result, events) }
 
   causes.find(model, timeline.Timeline(events, model.kinds))
+}
+
+// Gives each event its likeliest source, and gathers the events into family trees.
+pub fn family_trees(model: Model, events: [Event]) -> Forest fails Problem {
+  claim if succeeds { causes.parents_are_earlier(result.causes, events) }
+  claim if succeeds { identical(result.causes, likely_causes(model, events)) }
+
+  in_order = timeline.Timeline(events, model.kinds)
+  forest.gather(in_order, causes.find(model, in_order))
 }

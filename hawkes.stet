@@ -9,12 +9,15 @@ import ./src/forest
 import ./src/intensity
 import ./src/model
 import ./src/problem
+import ./src/rescaling
 import ./src/timeline
 
 pub type Cause = causes.Cause
+pub type Check = rescaling.Check
 pub type Event = timeline.Event
 pub type Period = timeline.Period
 pub type Forest = forest.Forest
+pub type KindCheck = rescaling.KindCheck
 pub type Model = model.Model
 pub type Problem = problem.Problem
 
@@ -46,4 +49,10 @@ pub fn family_trees(model: Model, events: [Event]) -> Forest fails Problem {
 
   in_order = timeline.Timeline(events, model.kinds)
   forest.gather(in_order, causes.find(model, in_order))
+}
+
+// Checks a model against some events by rescaling time. The check is lenient on the events that the
+// model was fitted to, so it's stronger on others.
+pub fn check_fit(model: Model, events: [Event], period: Period) -> Check fails Problem {
+  rescaling.check(model, events, period)
 }

@@ -1,0 +1,101 @@
+// Checks a model by rescaling time. On a clock that ticks once for each event that the model
+// expects, the gaps between events are exponential with a mean of 1, if the model is right.
+
+import math
+import ./intensity { Intensity }
+import ./model { Model }
+import ./problem { Problem }
+import ./timeline { Event, Period, Timeline }
+
+pub data KindCheck {
+  kind: Text,
+
+  // The rescaled time before each event of this kind, since the last one or the period's start.
+  gaps: List<F64>,
+
+  // The rescaled time that's left after the last event.
+  final_silence: F64,
+
+  // The Kolmogorov-Smirnov distance from the gaps to the exponential distribution.
+  distance: F64,
+
+  // About how often a right model would look this wrong, by its distance or by its final silence.
+  p_value: F64,
+}
+
+pub data Check {
+  // In the order of the model's kinds.
+  by_kind: List<KindCheck>,
+
+  // The smallest p-value of any kind, corrected for the number of kinds.
+  p_value: F64,
+}
+
+// The level is how often a right model may be failed by chance.
+pub fn Check.passes(self, level: F64 = 0.05) -> Bool {
+  require 0.0 < level < 1.0
+
+  @p_value >= level
+}
+
+pub fn check(model: Model, events: [Event], period: Period) -> Check fails Problem {
+  timeline = Timeline.within(period, events, model.kinds)
+  by_kind = List.filled_by(model.kinds.size, kind => check_kind(model, timeline, period, kind))
+  Check { p_value: bonferroni(by_kind.map(each_kind => each_kind.p_value)), by_kind }
+}
+
+fn check_kind(model: Model, timeline: Timeline, period: Period, kind: Size) -> KindCheck
+    fails Problem {
+  var intensity = Intensity(model, kind, period.start), gaps = List<F64>(), gap = 0.0
+  for entry in timeline.entries {
+    gap += intensity.advance(entry.time)
+    if entry.kind == kind { gaps.push(replace(edit gap, 0.0)) }
+    intensity.excite(model.strengths[entry.kind][kind])
+  }
+
+  final_silence = gap + intensity.advance(period.end)
+  if not (math.sum(gaps) + final_silence).is_finite() { fail :overflow }
+
+  // The gaps alone would miss a kind that stops early, or never comes at all. A period tends to end
+  // in one of its longer gaps, so the silence is judged by the chance that any gap is that long.
+  silence_p_value = F64(gaps.size + 1) * (-final_silence).exp()
+  distance = distance_from_exponential(gaps)
+  p_value = min(distance_p_value(distance, gaps.size), silence_p_value)
+  KindCheck { kind: model.kinds[kind], gaps, final_silence, distance, p_value }
+}
+
+// Combines p-values, whether or not they're independent.
+fn bonferroni(p_values: [F64]) -> F64 {
+  var combined = 1.0
+  for p_value in p_values { combined = min(combined, p_value * F64(p_values.size)) }
+  combined
+}
+
+fn distance_from_exponential(gaps: [F64]) -> F64 {
+  var distance = 0.0
+  for rank, gap in gaps.sorted() {
+    share = -(-gap).expm1()
+    below = share - F64(rank) / F64(gaps.size)
+    above = F64(rank + 1) / F64(gaps.size) - share
+    distance = max(distance, max(below, above))
+  }
+
+  distance
+}
+
+// This uses Stephens' correction (1970) for a small sample.
+fn distance_p_value(distance: F64, count: Size) -> F64 {
+  if count == 0 { return 1.0 }
+
+  root = F64(count).sqrt()
+  kolmogorov_tail((root + 0.12 + 0.11 / root) * distance)
+}
+
+fn kolmogorov_tail(x: F64) -> F64 {
+  // Below this, the tail is within 1e-12 of 1, and the series would need more terms.
+  if x < 0.2 { return 1.0 }
+
+  var tail = 0.0
+  for term in reverse 1..25 { tail = (-2.0 * (F64(term) * x).powi(2)).exp() - tail }
+  2.0 * tail
+}

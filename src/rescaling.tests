@@ -1,0 +1,17 @@
+test "the Kolmogorov tail matches published tables" {
+  for (x, tail) in [(0.2, 1.0), (0.5, 0.9639), (1.0, 0.27), (1.3581, 0.05), (1.6276, 0.01)] {
+    expect kolmogorov_tail(x).is_near(tail, 1e-4)
+  }
+}
+
+test "small samples have their published 5% distances" {
+  for (count, distance) in [(5, 0.563), (10, 0.409), (20, 0.294)] {
+    expect distance_p_value(distance, count).is_near(0.05, 0.003)
+  }
+}
+
+test "the distance is the largest miss on either side" {
+  // These are the gaps that 90% and 50% of exponential ones are under, and then 20% and 10%.
+  expect distance_from_exponential([F64(10).ln(), F64(2).ln()]).is_near(0.5, 1e-12)
+  expect distance_from_exponential([-F64(0.8).ln(), -F64(0.9).ln()]).is_near(0.8, 1e-12)
+}

@@ -10,6 +10,7 @@ pub type Problem =
   | mismatched_sizes
   | invalid_parameter
   | overflow
+  | no_convergence
 
 Problem is Shown {
   fn text(self) -> Text {
@@ -23,6 +24,7 @@ Problem is Shown {
       :invalid_parameter =>
         "rates and strengths have to be 0 or more, fade times above 0, and all of them finite"
       :overflow => "a rate or an expected count is too large for a float"
+      :no_convergence => "the search for the likeliest parameters didn't settle"
     }
   }
 }

@@ -1,0 +1,40 @@
+test "a source that explains nothing gets exactly nothing" {
+  counts = Densities { source_count: 2, cells: [1.0, 0.0, 1.0, 0.5] }.likeliest_counts([5.0, 5.0])
+  expect counts[0].is_near(2.0, 1e-9) and counts[1] == 0.0
+}
+
+test "a mixture that can be worked by hand" {
+  // ln(a) + ln(a + 4 b) - a - b is largest at a = 4/3 and b = 2/3.
+  densities = Densities { source_count: 2, cells: [1.0, 0.0, 1.0, 4.0] }
+  counts = densities.likeliest_counts([0.0, each(0.0, 1000.0)])
+  expect counts[0].is_near(4.0 / 3.0, 1e-9) and counts[1].is_near(2.0 / 3.0, 1e-9)
+  expect densities.log_likelihood(counts).is_near(F64(16.0 / 3.0).ln() - 2.0, 1e-9)
+}
+
+test "sources that can't be told apart still share out the events" {
+  counts = Densities { source_count: 3, cells: [1.0, 7.0, 7.0] }.likeliest_counts([0.0, 0.0, 0.0])
+  expect counts[0] == 0.0 and (counts[1] + counts[2]).is_near(1.0, 1e-9)
+}
+
+test "a density too large to square is refused" {
+  densities = Densities { source_count: 2, cells: [1.0, 1e200] }
+  expect densities.likeliest_counts([1.0, 0.0]) fails :overflow
+}
+
+// Stands for 0, or for a power of 4 from about 1e-12 to 1e12.
+type Magnitude = Int where -20 <= it <= 20
+type Rows = List<[Magnitude?; 4]> where it.size > 0
+
+fn amount(magnitude: Magnitude?) -> F64 { magnitude.map(power => F64(4).powi(power)) else 0.0 }
+
+test "no count can be changed for the better" (rows: Rows, guess: [u8; 5]) {
+  cells = rows.flat_map(row => [1.0] + row.map(amount))
+  counts = Densities { source_count: 5, cells }.likeliest_counts(guess.map(count => F64(count)))
+  expect math.sum(counts).is_near(F64(rows.size), 1e-6)
+
+  for source, count in counts {
+    var slope = -1.0
+    for row in cells.chunks(5) { slope += row[source] / math.dot(row, counts) }
+    expect count >= 0.0 and slope < 1e-6 and (count * slope).abs() < 1e-6
+  }
+}

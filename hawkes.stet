@@ -5,6 +5,7 @@ pub module
 
 import ./src/cascades
 import ./src/causes
+import ./src/fitting
 import ./src/forest
 import ./src/intensity
 import ./src/model
@@ -16,10 +17,17 @@ pub type Cause = causes.Cause
 pub type Check = rescaling.Check
 pub type Event = timeline.Event
 pub type Period = timeline.Period
+pub type Fading = fitting.Fading
 pub type Forest = forest.Forest
 pub type KindCheck = rescaling.KindCheck
 pub type Model = model.Model
 pub type Problem = problem.Problem
+
+// Finds the model that makes the events likeliest. They can be in any order, and the model's kinds
+// are their names, sorted.
+pub fn fit(events: [Event], period: Period, fading: Fading) -> Model fails Problem {
+  fitting.fit(events, period, fading)
+}
 
 // How well a model explains some events, for comparing it with another model. Higher is better, and
 // it's negative infinity if an event came when the model gave its kind a rate of 0.

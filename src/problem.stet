@@ -6,6 +6,7 @@ pub type Problem =
   | unknown_kind(Size)
   | outside_period(Size)
   | invalid_period
+  | no_events
   | repeated_kind(Text)
   | mismatched_sizes
   | invalid_parameter
@@ -19,6 +20,7 @@ Problem is Shown {
       :unknown_kind(event) => "event {event} is of a kind that the model doesn't have"
       :outside_period(event) => "event {event} is outside the period observed"
       :invalid_period => "the period has to end after it starts, and have a finite length"
+      :no_events => "there are no events to fit"
       :repeated_kind(name) => "the kind {name} is listed twice"
       :mismatched_sizes => "each kind needs a rate, a fade time, and a row and column of strengths"
       :invalid_parameter =>

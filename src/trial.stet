@@ -1,0 +1,106 @@
+// Finds the likeliest rates and strengths for one fade time. Each target kind is a problem of its
+// own, since the likelihood is a product over them.
+
+import parallel
+import ./intensity { faded_share }
+import ./mixture { Densities }
+import ./problem { Problem }
+import ./timeline { Period, Timeline }
+
+pub data KindFit {
+  kind: Size,
+  fade_time: F64,
+  background_rate: F64,
+
+  // How strongly each kind triggers this one.
+  strengths: List<F64>,
+
+  // How many of its events the background explains, and then how many each kind does.
+  counts: List<F64>,
+
+  // This leaves out a term that no parameter changes.
+  log_likelihood: F64,
+}
+
+// A boost under this share of its first size is dropped. It can't show beside the background, and
+// arithmetic near underflow is slow.
+const negligible = 1e-100
+
+// A place to start from, in which nothing triggers anything.
+pub fn untriggered(timeline: Timeline, period: Period, kind: Size) -> KindFit {
+  count = F64(timeline.entries.count(entry => entry.kind == kind))
+  strengths = List.filled(timeline.kind_count, 0.0)
+  KindFit {
+    kind,
+    fade_time: period.length(),
+    background_rate: count / period.length(),
+    counts: [count] + strengths,
+    strengths,
+    log_likelihood: count * count.ln() - count,
+  }
+}
+
+// Fits some kinds again with another fade time. It's quickest if that's near their last one.
+pub fn refit(timeline: Timeline, period: Period, fits: [KindFit], fade_time: F64) -> List<KindFit>
+    fails Problem {
+  exposures = exposures_of(timeline, period, fade_time)
+
+  // A kind that only came at the period's very end had no time to trigger anything.
+  per_exposure = exposures.map(exposure => if exposure > 0.0 { 1.0 / exposure } else { 0.0 })
+  scales = per_exposure.map(share => period.length() / fade_time * share)
+
+  parallel.map(fits, last => {
+    densities = densities_of(timeline, last.kind, fade_time, scales)
+    counts = densities.likeliest_counts(last.counts)
+    KindFit {
+      kind: last.kind,
+      fade_time,
+      background_rate: counts[0] / period.length(),
+      strengths: List.filled_by(
+        exposures.size,
+        source => counts[source + 1] * per_exposure[source],
+      ),
+      log_likelihood: densities.log_likelihood(counts),
+      counts,
+    }
+  })
+}
+
+// Counts the events of each kind, each by the share of its follow-ons that the period would show.
+fn exposures_of(timeline: Timeline, period: Period, fade_time: F64) -> List<F64> {
+  var exposures = List.filled(timeline.kind_count, 0.0)
+  for entry in timeline.entries {
+    exposures[entry.kind] += faded_share(period.end - entry.time, fade_time)
+  }
+
+  exposures
+}
+
+fn densities_of(timeline: Timeline, target: Size, fade_time: F64, scales: [F64]) -> Densities {
+  entries = timeline.entries
+
+  // `boosts` has the faded total of each kind's events among the first `earlier_count`.
+  var boosts = List.filled(timeline.kind_count, 0.0), earlier_count = 0, now = entries[0].time
+  var cells = List<F64>()
+  for entry in entries {
+    if entry.kind != target { continue }
+
+    kept = ((now - entry.time) / fade_time).exp()
+    for edit boost in boosts { boost *= kept }
+    now = entry.time
+
+    while entries[earlier_count].time < now {
+      earlier = entries[earlier_count]
+      boosts[earlier.kind] += ((earlier.time - now) / fade_time).exp()
+      earlier_count += 1
+    }
+
+    cells.push(1.0)
+    for source, scale in scales {
+      if boosts[source] < negligible { boosts[source] = 0.0 }
+      cells.push(boosts[source] * scale)
+    }
+  }
+
+  Densities { source_count: timeline.kind_count + 1, cells }
+}

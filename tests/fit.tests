@@ -1,0 +1,86 @@
+import hawkes { Event, Model, Period, fit }
+import ./plain { Case, case_period, events_at }
+import ./simulation { simulate_events }
+
+const ten = Period { start: 0.0, end: 10.0 }
+
+// Fits by expectation-maximization over every pair of events, which is slow and only ever climbs.
+fn plain_fit(kinds: [Text], events: [Event], period: Period, fade_time: F64) -> Model {
+  ones = List.filled(kinds.size, 1.0)
+  zeros = List.filled(kinds.size, 0.0)
+  fade_times = List.filled(kinds.size, fade_time)
+  var model = Model(kinds, ones, List.filled(kinds.size, ones), fade_times)
+  for _ in 0..40 {
+    var rates = copy zeros, strengths = List.filled(kinds.size, zeros), exposures = copy zeros
+    for event in events {
+      exposures[plain.kind_of(model, event)] += 1.0 - ((event.time - period.end) / fade_time).exp()
+    }
+
+    for event in events {
+      kind = plain.kind_of(model, event)
+      rate = plain.rate(model, events, kind, event.time)
+      rates[kind] += model.background_rates[kind] / rate / period.length()
+      for source in events.filter(other => other.time < event.time) {
+        from = plain.kind_of(model, source)
+        strengths[from][kind] += plain.boost(model, source, kind, event.time) / rate
+          / exposures[from]
+      }
+    }
+
+    model = Model(kinds, rates, strengths, fade_times)
+  }
+
+  model
+}
+
+test "a fit is at least as likely as a plain one, and expects as many events as came" (case: Case) {
+  events = case.events()
+  if events.is_empty() { return }
+
+  fade_time = case.model().fade_times[0]
+  model = fit(events, case_period, :fixed(fade_time))
+  rival = plain_fit(model.kinds, events, case_period, fade_time)
+  score = plain.log_likelihood(model, events, case_period)
+  expect score >= plain.log_likelihood(rival, events, case_period) - 1e-8
+
+  for kind, name in model.kinds {
+    expected = plain.expected_count(model, events, kind, case_period.start, case_period.end)
+    expect expected.is_near(F64(events.count(event => event.kind == name)), 1e-6)
+  }
+}
+
+test "a known fade time gives back the rates and strengths" {
+  truth = Model(["alarm", "fault"], [0.05, 0.1], [[0.2, 0.0], [0.9, 0.4]], [0.5, 0.5])
+  period = Period { start: 0.0, end: 30_000.0 }
+  model = fit(simulate_events(truth, period, 1).events, period, :fixed(0.5))
+  expect model.kinds == truth.kinds and model.fade_times == truth.fade_times
+  for to in 0..2 {
+    expect model.background_rates[to].is_near(truth.background_rates[to], 0.005)
+    for from in 0..2 {
+      expect model.strengths[from][to].is_near(truth.strengths[from][to], 0.04)
+    }
+  }
+}
+
+test "evenly spaced events trigger nothing" {
+  model = fit(events_at([1.0, 3.0, 5.0, 7.0, 9.0]), ten, :fixed(0.5))
+  expect model.strengths == [[0.0]] and model.background_rates[0].is_near(0.5, 1e-9)
+}
+
+test "events at one instant trigger nothing" {
+  time = each(0.0, 4.0, 10.0)
+  model = fit(events_at([time, time]) + events_at([time], "b"), ten, :fixed(0.5))
+  expect model.strengths == [[0.0, 0.0], [0.0, 0.0]]
+  expect model.background_rates[0].is_near(0.2, 1e-9)
+}
+
+test "a fit refuses bad input" {
+  expect fit([], ten, :fixed(1.0)) fails :no_events
+  expect fit(events_at([1.0, 11.0]), ten, :fixed(1.0)) fails :outside_period(1)
+  bad = each(0.0, -1.0, F64.nan(), F64.infinity())
+  expect fit(events_at([1.0]), ten, :fixed(bad)) fails :invalid_parameter
+}
+
+test "a rate too large for a float is refused" {
+  expect fit(events_at([0.0]), Period { start: 0.0, end: 1e-320 }, :fixed(1e-320)) fails :overflow
+}

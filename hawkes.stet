@@ -25,7 +25,7 @@ pub type Problem = problem.Problem
 
 // Finds the model that makes the events likeliest. They can be in any order, and the model's kinds
 // are their names, sorted.
-pub fn fit(events: [Event], period: Period, fading: Fading) -> Model fails Problem {
+pub fn fit(events: [Event], period: Period, fading: Fading = :common) -> Model fails Problem {
   fitting.fit(events, period, fading)
 }
 

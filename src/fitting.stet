@@ -1,12 +1,21 @@
 // Fits a model by maximum likelihood.
 
+import math
+import parallel
 import ./model { Model }
+import ./peak
 import ./problem { Problem }
 import ./timeline { Event, Period, Timeline, kinds_of }
 import ./trial { KindFit }
 
 // How a fit chooses its fade times.
 pub type Fading =
+  // One fade time is fitted for all kinds, which is steadier when some have few events.
+  | common
+
+  // Each kind of follow-on gets a fade time of its own.
+  | per_kind
+
   // The caller knows the fade time.
   | fixed(F64)
 
@@ -17,6 +26,8 @@ pub fn fit(events: [Event], period: Period, fading: Fading) -> Model fails Probl
 
   starts = List.filled_by(kinds.size, kind => trial.untriggered(timeline, period, kind))
   fits = match fading {
+    :common => fit_together(timeline, period, starts)
+    :per_kind => parallel.map(starts, start => fit_together(timeline, period, [start])[0])
     :fixed(fade_time) => {
       if not (fade_time > 0.0 and fade_time.is_finite()) { fail :invalid_parameter }
       trial.refit(timeline, period, starts, fade_time)
@@ -24,6 +35,48 @@ pub fn fit(events: [Event], period: Period, fading: Fading) -> Model fails Probl
   }
 
   model_of(kinds, fits)
+}
+
+// Fits some kinds with the one fade time that suits them best. The likelihood can have a peak at
+// each time scale, so all are scanned, from the shortest gap up to the period's length.
+fn fit_together(timeline: Timeline, period: Period, starts: [KindFit]) -> List<KindFit>
+    fails Problem {
+  // The search is over the logarithm of a share of the period, so the unit of time doesn't matter.
+  // A share under epsilon is finer than times across the period can be written.
+  shortest = max(shortest_gap(timeline, period) / period.length(), F64.epsilon())
+  spacing = scan_spacing(timeline.entries.size)
+
+  var fits = copy starts
+  best = peak.highest(shortest.ln(), 0.0, spacing, log_share => {
+    fits = trial.refit(timeline, period, fits, period.length() * log_share.exp())
+    height_of(fits)
+  })
+
+  trial.refit(timeline, period, fits, period.length() * best.exp())
+}
+
+// Each fade time in a scan is about twice the last. A few events can make low peaks that lie close
+// together, and they cost little, so their scan goes up by a tenth.
+fn scan_spacing(event_count: Size) -> F64 {
+  if event_count < 1000 { 0.1 } else { 0.7 }
+}
+
+// The likelihood is flat wherever nothing triggers anything, which would hide a narrow peak from
+// the scan. Taking off the shortfall makes those stretches slope toward one, and alters no other.
+fn height_of(fits: [KindFit]) -> F64 {
+  shortfall = fits.map(found => found.shortfall).min() else panic("a fit has at least one kind")
+  math.sum_of(fits, found => found.log_likelihood) - shortfall
+}
+
+// A fade time is a mean delay, so one that's shorter than every delay is never the likeliest.
+fn shortest_gap(timeline: Timeline, period: Period) -> F64 {
+  var shortest = period.length()
+  for at in 1..timeline.entries.size {
+    gap = timeline.entries[at].time - timeline.entries[at - 1].time
+    if gap > 0.0 { shortest = min(shortest, gap) }
+  }
+
+  shortest
 }
 
 fn model_of(kinds: [Text], fits: [KindFit]) -> Model fails Problem {

@@ -33,6 +33,20 @@ pub fn Densities.log_likelihood(self, counts: [F64]) -> F64 {
   total
 }
 
+// How far the best source is from being worth adding to the background, from 0 to 1. It's above 0
+// only if the background alone is the likeliest explanation.
+pub fn Densities.shortfall(self) -> F64 {
+  var totals = List.filled(@source_count, 0.0)
+  for event in 0..@event_count() { add_scaled(edit totals, @row(event), 1.0) }
+
+  var shortfall = 1.0
+  for total in totals[1..] {
+    shortfall = min(shortfall, 1.0 - total / F64(@event_count()))
+  }
+
+  max(shortfall, 0.0)
+}
+
 // Starts from a guess, which only affects how long it takes.
 pub fn Densities.likeliest_counts(self, guess: [F64]) -> List<F64> fails Problem {
   require guess.size == @source_count, @event_count() > 0

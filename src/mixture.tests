@@ -38,3 +38,9 @@ test "no count can be changed for the better" (rows: Rows, guess: [u8; 5]) {
     expect count >= 0.0 and slope < 1e-6 and (count * slope).abs() < 1e-6
   }
 }
+
+test "the shortfall is that of the best source, and 0 once one is worth adding" {
+  weak = Densities { source_count: 3, cells: [1.0, 0.0, 1.0, 1.0, 0.5, 0.5] }
+  expect weak.shortfall() == 0.25
+  expect Densities { source_count: 2, cells: [1.0, 0.0, 1.0, 2.5] }.shortfall() == 0.0
+}

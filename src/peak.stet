@@ -2,58 +2,67 @@
 
 data Point { x: F64, height: F64 }
 
-// A peak's position is found to within this.
+// An interval this narrow isn't split.
 const precision = 1e-5
 
-// A peak is only climbed if it might beat the best so far by this much.
-const least_gain = 1e-6
+// A gain under this share of the height could be rounding.
+const noise = 1e-12
 
-// Where a golden-section search divides an interval.
-const golden_share = 0.381_966_011_250_105
+// One peak takes about 60 splits. This ends a search that's only chasing noise on a level stretch.
+const max_splits = 400
 
-// Scans from low to high in steps of at most `spacing`, and then climbs each peak that could be the
-// highest. It can miss one that's narrower than a step.
+// Scans from low to high in steps of at most `spacing`, and then keeps splitting the interval that
+// could reach highest. It can miss a peak that's narrower than a step, if nothing slopes toward it.
 pub fn highest<E>(low: F64, high: F64, spacing: F64, height_at: fn(F64) -> F64 fails E) -> F64
     fails E {
   require low <= high, spacing > 0.0
 
-  steps = ((high - low) / spacing).ceil().to_int() else panic("the range is finite")
-  var scan = List<Point>()
-  for step in 0..steps {
-    x = low + (high - low) * F64(step) / F64(steps)
-    scan.push(Point { x, height: height_at(x) })
+  if low == high { return low }
+
+  // One step would show no slope if its ends were level.
+  steps = max(((high - low) / spacing).ceil().to_int() else panic("the range is finite"), 2)
+  var points = List<Point>()
+  for step in 0..=steps {
+    x = high - (high - low) * F64(steps - step) / F64(steps)
+    points.push(Point { x, height: height_at(x) })
   }
 
-  scan.push(Point { x: high, height: height_at(high) })
-
-  var best = scan.max_by(point => point.height) else panic("the scan has a point")
-  for at, point in scan {
-    left = scan[max(at - 1, 0)]
-    right = scan[min(at + 1, steps)]
-    if point.height < max(left.height, right.height) { continue }
-
-    // A rounded peak can't rise above a point by more than it falls to the point's neighbors.
-    fall = point.height - min(left.height, right.height)
-    if point.height + fall < best.height + least_gain { continue }
-
-    top = climb(left.x, point, right.x, height_at)
-    if top.height > best.height { best = top }
+  for _ in 0..max_splits {
+    at = most_promising(points) else break
+    x = (points[at].x + points[at + 1].x) / 2.0
+    points.insert(at + 1, Point { x, height: height_at(x) })
   }
 
-  best.x
+  best_of(points).x
 }
 
-// Narrows an interval around its best point, by golden sections.
-fn climb<E>(from: F64, start: Point, to: F64, height_at: fn(F64) -> F64 fails E) -> Point fails E {
-  var left = from, best = start, right = to
-  while right - left > precision {
-    farther = if right - best.x > best.x - left { right } else { left }
-    x = best.x + golden_share * (farther - best.x)
-    probe = Point { x, height: height_at(x) }
+fn best_of(points: [Point]) -> Point {
+  points.max_by(point => point.height) else panic("the scan has a point")
+}
 
-    loser = if probe.height > best.height { replace(edit best, probe) } else { probe }
-    if loser.x < best.x { left = loser.x } else { right = loser.x }
+// Returns the point that starts the interval to split next, or none if no interval could gain.
+fn most_promising(points: [Point]) -> Size? {
+  best = best_of(points).height
+  var chosen: Size? = none, to_beat = best + noise * (1.0 + best.abs())
+  for at in 0..points.size - 1 {
+    (left, right) = (points[at], points[at + 1])
+    if right.x - left.x <= precision { continue }
+
+    // The curve is taken to be no steeper inside an interval than it is across or beside it.
+    nearby = points[max(at - 1, 0)..min(at + 3, points.size)]
+    reach = max(left.height, right.height) + steepest_slope(nearby) * (right.x - left.x) / 2.0
+    if reach > to_beat { (chosen, to_beat) = (at, reach) }
   }
 
-  best
+  chosen
+}
+
+fn steepest_slope(points: [Point]) -> F64 {
+  var steepest = 0.0
+  for at in 1..points.size {
+    rise = points[at].height - points[at - 1].height
+    steepest = max(steepest, rise.abs() / (points[at].x - points[at - 1].x))
+  }
+
+  steepest
 }

@@ -20,6 +20,9 @@ pub data KindFit {
 
   // This leaves out a term that no parameter changes.
   log_likelihood: F64,
+
+  // If every strength is 0, how far the best source is from getting one.
+  shortfall: F64 = 0.0,
 }
 
 // A boost under this share of its first size is dropped. It can't show beside the background, and
@@ -61,6 +64,7 @@ pub fn refit(timeline: Timeline, period: Period, fits: [KindFit], fade_time: F64
         source => counts[source + 1] * per_exposure[source],
       ),
       log_likelihood: densities.log_likelihood(counts),
+      shortfall: densities.shortfall(),
       counts,
     }
   })

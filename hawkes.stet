@@ -23,6 +23,25 @@ pub type KindCheck = rescaling.KindCheck
 pub type Model = model.Model
 pub type Problem = problem.Problem
 
+// All that `analyze` finds.
+pub data Analysis { model: Model, check: Check, forest: Forest, cascade_sizes: List<F64>? }
+
+// Fits a model to the events, checks it, and works out their family trees and its cascade sizes.
+pub fn analyze(events: [Event], period: Period, fading: Fading = :common) -> Analysis
+    fails Problem {
+  claim if succeeds { causes.parents_are_earlier(result.forest.causes, events) }
+  claim if succeeds { identical(result.forest, family_trees(result.model, events)) }
+  claim if succeeds and result.cascade_sizes is not none { branching_ratio(result.model) < 1.0 }
+
+  fitted = fit(events, period, fading)
+  Analysis {
+    check: check_fit(fitted, events, period),
+    forest: family_trees(fitted, events),
+    cascade_sizes: cascade_sizes(fitted),
+    model: fitted,
+  }
+}
+
 // Finds the model that makes the events likeliest. They can be in any order, and the model's kinds
 // are their names, sorted.
 pub fn fit(events: [Event], period: Period, fading: Fading = :common) -> Model fails Problem {

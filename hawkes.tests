@@ -1,0 +1,78 @@
+import ./tests/plain { events_at }
+import ./tests/simulation { simulate_events }
+
+test "an analysis recovers the process that made the events" {
+  truth = Model(["alarm", "fault"], [0.02, 0.05], [[0.0, 0.0], [1.5, 0.4]], [0.5, 0.5])
+  period = Period { start: 0.0, end: 10_000.0 }
+  sample = simulate_events(truth, period, 1)
+  analysis = analyze(sample.events, period)
+
+  expect (analysis.model.strength("fault", "alarm") else 0.0).is_near(1.5, 0.1)
+  expect analysis.check.passes()
+
+  // A fault's cascade has 1 / 0.6 faults, each with 1.5 alarms.
+  sizes = analysis.cascade_sizes else panic("this process settles")
+  expect sizes[0].is_near(1.0, 0.1) and sizes[1].is_near(2.5 / 0.6, 0.4)
+
+  var right = 0
+  for event, cause in analysis.forest.causes {
+    right += Int(cause.is_background() == (sample.parents[event] is none))
+  }
+
+  expect right > sample.events.size * 9 / 10
+}
+
+test "a runaway process has family trees and no cascade sizes" {
+  period = Period { start: 0.0, end: 14.0 }
+  events = simulate_events(Model(["a"], [1.0], [[1.4]], [1.0]), period, 1).events
+  analysis = analyze(events, period)
+  expect branching_ratio(analysis.model) > 1.0 and analysis.cascade_sizes is none
+  expect analysis.forest.trees.sum(members => members.size) == events.size
+}
+
+test "events that come by themselves are called background" {
+  period = Period { start: 0.0, end: 1500.0 }
+  events = simulate_events(Model(["a"], [1.0], [[0.0]], [1.0]), period, each(1..=3)).events
+  analysis = analyze(events, period)
+  expect analysis.forest.trees.size > events.size * 99 / 100 and analysis.check.passes()
+}
+
+test "events that come like clockwork fail the check" {
+  events = events_at(List.filled_by(100, tick => F64(tick)))
+  expect not analyze(events, Period { start: 0.0, end: 100.0 }).check.passes()
+}
+
+fn is_probability(number: F64) -> Bool { 0.0 <= number <= 1.0 }
+
+test "any finite times get a sound answer, or overflow" (marks: List<(F64, Bool)>, fading: Fading) {
+  events = marks
+    .map(((time, is_a)) => Event { time, kind: if is_a { "a" } else { "b" } })
+    .filter(event => event.time.is_finite())
+  times = events.map(event => event.time)
+  period = Period { start: times.min() else 0.0, end: times.max() else 0.0 }
+  if not (0.0 < period.length() < F64.infinity()) { return }
+  if fading is :fixed(time) and not (0.0 < time < F64.infinity()) { return }
+
+  analysis = analyze(events, period, fading) catch problem {
+    // Only a time or a fade time that's absurd in any unit may overflow.
+    scales = times + if fading is :fixed(time) { [time] } else { [1.0] }
+    expect problem == :overflow and scales.any(x => x != 0.0 and not (1e-50 < x.abs() < 1e50))
+    return
+  }
+
+  expect is_probability(analysis.check.p_value)
+  for cause in analysis.forest.causes {
+    expect is_probability(cause.probability) and is_probability(cause.background_probability)
+  }
+
+  if analysis.cascade_sizes is some(sizes) { expect sizes.all(size => size >= 1.0) }
+}
+
+test "a refusal says what's wrong" {
+  _ = analyze(events_at([1.0, 7.0]), Period { start: 0.0, end: 5.0 }) catch problem {
+    expect "{problem}" == "event 1 is outside the period observed"
+    return
+  }
+
+  panic("the event should have been refused")
+}

@@ -1,4 +1,3 @@
-import arrays
 import hawkes { Model, branching_ratio, cascade_sizes }
 
 fn model_of(strengths: [List<F64>]) -> Model {
@@ -78,7 +77,7 @@ test "sizes are given exactly when whole numbers say that the process settles" (
 }
 
 test "the ratio of two kinds is the larger root of their quadratic" (eighths: [Eighths; 4]) {
-  [a, b, c, d] = arrays.map(eighths, n => F64(n) / 8.0)
+  [a, b, c, d] = eighths.map(n => F64(n) / 8.0) else panic("there are four")
   root = (a + d + ((a - d) * (a - d) + 4.0 * b * c).sqrt()) / 2.0
   expect branching_ratio(model_of([[a, b], [c, d]])).is_near(root, 1e-14)
 }

@@ -31,6 +31,7 @@ pub fn analyze(events: [Event], period: Period, fading: Fading = :common) -> Ana
     fails Problem {
   claim if succeeds { causes.parents_are_earlier(result.forest.causes, events) }
   claim if succeeds { identical(result.forest, family_trees(result.model, events)) }
+  claim if succeeds { identical(result.cascade_sizes, cascade_sizes(result.model)) }
   claim if succeeds and result.cascade_sizes is not none { branching_ratio(result.model) < 1.0 }
 
   fitted = fit(events, period, fading)
@@ -60,11 +61,20 @@ pub fn branching_ratio(model: Model) -> F64 { cascades.branching_ratio(model) }
 
 // For each of the model's kinds, the expected size of a cascade that starts with one such event,
 // counting that event. It's none if the process would grow without limit.
-pub fn cascade_sizes(model: Model) -> List<F64>? { cascades.cascade_sizes(model) }
+pub fn cascade_sizes(model: Model) -> List<F64>? {
+  claim (result is not none) == (branching_ratio(model) < 0.999_999_999)
+
+  cascades.cascade_sizes(model)
+}
 
 // Returns the likeliest source of each event, in the order that the events were given.
 pub fn likely_causes(model: Model, events: [Event]) -> List<Cause> fails Problem {
   claim if succeeds { causes.parents_are_earlier(result, events) }
+  claim if succeeds and timeline.Timeline(events, model.kinds) returns in_order {
+    every entry in in_order.entries {
+      causes.is_explained(model, in_order.entries, entry, result[entry.event])
+    }
+  }
 
   causes.find(model, timeline.Timeline(events, model.kinds))
 }

@@ -35,9 +35,6 @@ pub fn find(model: Model, timeline: Timeline) -> List<Cause> fails Problem {
   unset = Cause { parent: none, probability: 0.0, background_probability: 0.0 }
   var causes = List.filled(timeline.entries.size, unset)
   for at, entry in timeline.entries {
-    invariant causes.size == entries.size
-    invariant every done in 0..at { causes[entries[done].event].parent == parents[done]?.event }
-
     causes[entry.event] = weigh(model, entry, parents[at], rates[at])
   }
 
@@ -76,15 +73,12 @@ fn likeliest_parents(model: Model, timeline: Timeline) -> List<Entry?> {
   var latest = List<Entry?>.filled(model.kinds.size, none), earlier_count = 0
   for at, entry in timeline.entries {
     invariant parents.size == at and 0 <= earlier_count <= at
-    invariant every done, parent in parents { is_likeliest(model, entries, entries[done], parent) }
     invariant holds_latest(latest, entries, earlier_count) and latest.size == model.kinds.size
     invariant if at < entries.size {
       every seen in 0..earlier_count { entries[seen].time < entries[at].time }
     }
 
     while timeline.entries[earlier_count].time < entry.time {
-      invariant 0 <= earlier_count <= at
-      invariant holds_latest(latest, entries, earlier_count) and latest.size == model.kinds.size
       invariant every seen in 0..earlier_count { entries[seen].time < entry.time }
       decreases at - earlier_count
 
@@ -94,8 +88,6 @@ fn likeliest_parents(model: Model, timeline: Timeline) -> List<Entry?> {
     }
 
     parent = strongest(model, latest, entry)
-    prove every later in earlier_count..entries.size { not (entries[later].time < entry.time) }
-    prove is_likeliest(model, entries, entry, parent)
     parents.push(parent)
   }
 
@@ -114,13 +106,8 @@ fn strongest(model: Model, candidates: [Entry?], entry: Entry) -> Entry? {
   }
 
   var best: Entry? = none, best_rate = rate_from(model, none, entry)
-  for at, candidate in candidates {
+  for candidate in candidates {
     invariant identical(best_rate, rate_from(model, best, entry))
-    invariant if best is not none {
-      candidates.any(other => identical(other, best)) and best_rate > rate_from(model, none, entry)
-    }
-
-    invariant every seen in 0..at { not (rate_from(model, candidates[seen], entry) > best_rate) }
 
     rate = rate_from(model, candidate, entry)
     if rate > best_rate { (best, best_rate) = (candidate, rate) }

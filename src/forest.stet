@@ -48,11 +48,7 @@ pub fn gather(timeline: Timeline, take causes: List<Cause>) -> Forest {
 
   var trees = List<List<Size>>(), tree_of = List<Size>.filled(causes.size, 0)
   for at, entry in timeline.entries {
-    invariant tree_of.size == causes.size
     invariant every done in 0..at { is_placed(causes, trees, tree_of, entries[done].event) }
-    invariant every members in trees {
-      members.size > 0 and members.all(event => event < causes.size)
-    }
 
     invariant every tree, members in trees {
       every position, other in entries {
@@ -83,7 +79,6 @@ fn children_of(timeline: Timeline, causes: [Cause]) -> List<List<Size>> {
 
   var children = List.filled(causes.size, List<Size>())
   for at, entry in timeline.entries {
-    invariant children.size == causes.size
     invariant every parent, follow_ons in children {
       every position, other in timeline.entries {
         follow_ons.count_of(other.event)

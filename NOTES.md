@@ -13,3 +13,16 @@
 5. The fit is the one that makes my events likeliest, whatever order I list them in and whatever unit of time I use.
 6. The check passes a model that made the events, and fails one that's far from it.
 7. Bad input is refused with a reason. No event is dropped, and no answer is NaN.
+
+## Other rules
+- The period includes both its ends. An event outside it is refused, and nothing before its start is taken to boost anything.
+- A fit of no events is refused. A model can still be checked or scored on none.
+- A model refuses an event of a kind that it doesn't have.
+- Fade times are searched from the shortest gap between events (or 2^-52 of the period, if that's longer) up to the period's length. A fade time at that upper end means that the boost wasn't seen to fade, and one for a kind that nothing triggers means nothing.
+- A kind that only occurs at the period's last instant is given no strength to trigger anything.
+- If two parents are equally likely, the one whose kind is first in the model wins. Of one kind's events at the same instant, the last in the caller's list wins.
+- An event that comes when its kind's rate is 0 is called background, with a probability of 1.
+- Trees are in the order of their first events' times.
+- A branching ratio within a billionth of 1 counts as 1, since rounding could put it on either side.
+- The check also fails a kind whose silence at the period's end is too long. Its overall p-value is the smallest of any kind times the number of kinds, and at most 1.
+- A rate or an expected count beyond the range of floats fails with `:overflow`. A cascade size beyond it, which takes absurd strengths, is given as infinity.

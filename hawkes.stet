@@ -29,6 +29,15 @@ pub data Analysis { model: Model, check: Check, forest: Forest, cascade_sizes: L
 // Fits a model to the events, checks it, and works out their family trees and its cascade sizes.
 pub fn analyze(events: [Event], period: Period, fading: Fading = :common) -> Analysis
     fails Problem {
+  claim succeeds
+    == (fit(events, period, fading) returns found
+      and check_fit(found, events, period) returns _
+      and family_trees(found, events) returns _)
+  claim if succeeds { identical(result.model, fit(events, period, fading)) }
+  claim if succeeds {
+    identical(result.check, check_fit(result.model, events, period))
+  }
+
   claim if succeeds { causes.parents_are_earlier(result.forest.causes, events) }
   claim if succeeds { identical(result.forest, family_trees(result.model, events)) }
   claim if succeeds { identical(result.cascade_sizes, cascade_sizes(result.model)) }

@@ -22,6 +22,22 @@ test "an analysis recovers the process that made the events" {
   expect right > sample.events.size * 9 / 10
 }
 
+test "an analysis chooses its fade times as it's asked to" {
+  truth = Model(["alarm", "fault"], [0.05, 0.1], [[0.2, 0.0], [0.9, 0.4]], [0.02, 3.0])
+  period = Period { start: 0.0, end: 1000.0 }
+  events = simulate_events(truth, period, 1).events
+
+  own = analyze(events, period, :per_kind)
+  expect own.model.fade_times[0].is_near(0.02, 0.005) and own.model.fade_times[1].is_near(3.0, 1.5)
+  expect own.check.passes()
+
+  common = analyze(events, period, :common)
+  expect common.model.fade_times[0] == common.model.fade_times[1] and not common.check.passes()
+  expect analyze(events, period).model == common.model
+
+  expect analyze(events, period, :fixed(0.25)).model.fade_times == [0.25, 0.25]
+}
+
 test "a runaway process has family trees and no cascade sizes" {
   period = Period { start: 0.0, end: 14.0 }
   events = simulate_events(Model(["a"], [1.0], [[1.4]], [1.0]), period, 1).events

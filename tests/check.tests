@@ -1,4 +1,4 @@
-import hawkes { Model, Period, check_fit }
+import hawkes { Check, Model, Period, check_fit }
 import ./plain { Case, case_period, events_at }
 import ./simulation { simulate_events }
 
@@ -6,6 +6,60 @@ const period = Period { start: 100.0, end: 1100.0 }
 
 fn bursty() -> Model {
   Model(["a", "b"], [0.3, 0.1], [[0.5, 0.4], [0.0, 0.3]], [0.2, 1.0])
+}
+
+// Nothing triggers anything here, so a rescaled time is just a time multiplied by its kind's rate.
+fn steady(rates: [F64]) -> Model {
+  kinds = List.filled_by(rates.size, kind => "{Char(u8('a' + kind))}")
+  strengths = List.filled(rates.size, List.filled(rates.size, 0.0))
+  Model(kinds, rates, strengths, List.filled(rates.size, 1.0))
+}
+
+fn until(end: F64) -> Period { Period { start: 0.0, end } }
+
+test "a check passes from its level up, which is 0.05 unless another is given" {
+  expect Check { by_kind: [], p_value: 0.05 }.passes()
+  expect not Check { by_kind: [], p_value: F64(0.05).nextafter(0.0) }.passes()
+
+  level = each(1e-9, 0.01, 0.5)
+  expect Check { by_kind: [], p_value: level }.passes(level)
+  expect not Check { by_kind: [], p_value: level.nextafter(0.0) }.passes(level)
+}
+
+test "with no events, the p-value is the chance of none" {
+  // These are exp(-2.9) and exp(-3.1).
+  shorter = check_fit(steady([1.0]), [], until(2.9))
+  expect shorter.p_value.is_near(0.055_023_220, 1e-9) and shorter.passes()
+
+  longer = check_fit(steady([1.0]), [], until(3.1))
+  expect longer.p_value.is_near(0.045_049_202, 1e-9) and not longer.passes()
+}
+
+test "a final silence is judged by the chance that any gap is that long" {
+  found = check_fit(steady([1.0]), events_at([0.25, 1.0, 3.0]), until(8.0)).by_kind[0]
+  expect found.gaps == [0.25, 0.75, 2.0] and found.final_silence == 5.0
+
+  // Each of the four stretches has a chance of exp(-5).
+  expect found.p_value.is_near(0.026_951_788, 1e-9)
+}
+
+test "gaps are judged by their distance" {
+  // Tables give 0.563 as the distance that five gaps reach 5% of the time.
+  gap = -F64(1.0 - 0.563).ln()
+  events = events_at(List.filled_by(5, at => F64(at + 1) * gap))
+  found = check_fit(steady([1.0]), events, until(6.0 * gap)).by_kind[0]
+  expect found.distance.is_near(0.563, 1e-12) and found.p_value.is_near(0.05, 0.003)
+}
+
+test "the overall p-value is the smallest times the number of kinds, and at most 1" {
+  count = each(1, 2, 7)
+  var rates = List.filled(count, 0.0)
+  expect check_fit(steady(rates), [], until(1.0)).p_value == 1.0
+
+  rates[each(0..count)] = F64(100).ln()
+  check = check_fit(steady(rates), [], until(1.0))
+  expect check.by_kind.map(found => found.kind) == steady(rates).kinds
+  expect check.p_value.is_near(0.01 * F64(count), 1e-12)
 }
 
 test "rescaled times agree with a sum over every pair" (case: Case) {
@@ -36,8 +90,8 @@ test "the true model fails by chance about as often as the level says" {
 }
 
 test "a model with the right average rates and no bursts fails" {
-  steady = Model(["a", "b"], [0.6, 0.486], [[0.0, 0.0], [0.0, 0.0]], [1.0, 1.0])
-  expect not check_fit(steady, simulate_events(bursty(), period, 1).events, period).passes(1e-6)
+  events = simulate_events(bursty(), period, 1).events
+  expect not check_fit(steady([0.6, 0.486]), events, period).passes(1e-6)
 }
 
 test "the check says which kind is wrong" {

@@ -1,4 +1,6 @@
 import hawkes { Model, branching_ratio, cascade_sizes }
+import math
+import random
 
 fn model_of(strengths: [List<F64>]) -> Model {
   ones = List.filled(strengths.size, 1.0)
@@ -80,4 +82,58 @@ test "the ratio of two kinds is the larger root of their quadratic" (eighths: [E
   [a, b, c, d] = eighths.map(n => F64(n) / 8.0) else panic("there are four")
   root = (a + d + ((a - d) * (a - d) + 4.0 * b * c).sqrt()) / 2.0
   expect branching_ratio(model_of([[a, b], [c, d]])).is_near(root, 1e-14)
+}
+
+test "a cycle through every kind is followed, however long it is" {
+  count = each(4, 5, 6, 17, 70)
+  stride = each(1, count - 1)
+  strength = each(0.875, 1.0, 1.125)
+  model = model_of(List.filled_by(count, source => List.filled_by(count, target => {
+    if target == (source + stride) % count { strength } else { 0.0 }
+  })))
+
+  expect branching_ratio(model).is_near(strength, 1e-14)
+  found = cascade_sizes(model)
+  expect (found is not none) == (strength < 1.0)
+  if found is some(sizes) { expect sizes.all(size => size.is_near(8.0, 1e-12)) }
+}
+
+// Each kind triggers up to `links` others, which the seed picks.
+data Web { count: Int where 1 <= it <= 24, links: Int where 1 <= it <= 30, seed: u32 }
+
+// Strengths whose rows all add up to a ratio have it as their branching ratio. Counting each kind
+// in a unit of its own keeps that ratio, and makes the rows' totals anything.
+fn Web.strengths(self, ratio: F64) -> List<List<F64>> {
+  var rng = random.new(@seed)
+  units = List.filled_by(@count, _ => F64(100).pow(rng.float()))
+  units.map(unit => {
+    var row = List.filled(@count, 0.0)
+    for _ in 0..@links {
+      target = rng.below(@count)
+      row[target] += ratio / F64(@links) * unit / units[target]
+    }
+
+    row
+  })
+}
+
+test "the ratio of many kinds is found, and decides whether sizes are given" (web: Web) {
+  for ratio in [0.25, 0.999_999_99, 1.0, 1.000_000_01, 3.0] {
+    model = model_of(web.strengths(ratio))
+    expect branching_ratio(model).is_near(ratio, 1e-13)
+    expect (cascade_sizes(model) is not none) == (ratio < 1.0)
+  }
+}
+
+test "the cascades of many kinds are the sums of their generations" (web: Web) {
+  strengths = web.strengths(0.75)
+  var generation = List.filled(web.count, 1.0), totals = List.filled(web.count, 0.0)
+  for _ in 0..150 {
+    for kind, born in generation { totals[kind] += born }
+    generation = strengths.map(row => math.dot(row, generation))
+  }
+
+  sizes = cascade_sizes(model_of(strengths)) else panic("this process settles")
+  expect sizes.size == totals.size
+  for kind, total in totals { expect sizes[kind].is_near(total, 1e-12 * total) }
 }

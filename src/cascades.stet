@@ -6,6 +6,8 @@ import ./model { Model }
 // it counts as 1.
 const critical_ratio = 0.999_999_999
 
+const smallest_float = 5e-324
+
 // Returns the spectral radius of the strengths.
 pub fn branching_ratio(model: Model) -> F64 {
   // Floats that aren't negative are in the same order as their bits, so this search is exact.
@@ -61,7 +63,10 @@ fn discounted_sizes(model: Model, discount: F64) -> List<F64>? {
 }
 
 // A product that is 0 only if a factor is, so that underflow can't hide a cycle of triggers, and
-// overflow can't invent one.
+// overflow can't invent one. Underflow is rounded up by the least that it can be, since the product
+// may later be multiplied by a huge size.
 fn product(a: F64, b: F64) -> F64 {
-  if a == 0.0 or b == 0.0 { 0.0 } else { max(a * b, F64.smallest_normal()) }
+  if a == 0.0 or b == 0.0 { return 0.0 }
+  rounded = a * b
+  if rounded < F64.smallest_normal() { rounded + smallest_float } else { rounded }
 }

@@ -137,3 +137,42 @@ test "the cascades of many kinds are the sums of their generations" (web: Web) {
   expect sizes.size == totals.size
   for kind, total in totals { expect sizes[kind].is_near(total, 1e-12 * total) }
 }
+
+// Stands for a power of 10 from 1e-308 to 1e308.
+type Magnitude = Int where -14 <= it <= 14
+type Place = Int where 0 <= it < 6
+
+test "sizes add up, however extreme the strengths are" (links: List<(Place, Place, Magnitude)>) {
+  // Each link is kept unless it makes the process run away.
+  var strengths = List.filled(6, List.filled(6, 0.0))
+  for (from, to, magnitude) in links {
+    before = replace(edit strengths[from][to], F64(10).pow(F64(22 * magnitude)))
+    sizes = cascade_sizes(model_of(strengths)) else {
+      strengths[from][to] = before
+      continue
+    }
+
+    // A size beyond the range of floats can't be added up.
+    expect sizes.all(size => size >= 1.0)
+    if sizes.has(F64.infinity()) { continue }
+
+    for source, row in strengths {
+      expect sizes[source].is_near(1.0 + math.dot(row, sizes), 1e-12 * sizes[source])
+    }
+  }
+}
+
+test "a huge cascade adds nothing to a kind that almost never leads to it" {
+  sizes = cascade_sizes(model_of([
+    [0.0, 0.0, 1e-200, 0.0],
+    [1e-200, 0.0, 0.0, 0.0],
+    [0.0, 0.0, 0.0, 1e308],
+    [0.0, 0.0, 0.0, 0.0],
+  ])) else panic("this process settles")
+  expect sizes[1].is_near(1.0, 1e-12)
+}
+
+test "a size beyond the range of floats is infinity" {
+  sizes = cascade_sizes(model_of([[0.0, 1e200, 0.0], [0.0, 0.0, 1e200], [0.0, 0.0, 0.0]]))
+  expect sizes == [F64.infinity(), 1e200, 1.0]
+}

@@ -72,6 +72,11 @@ pub fn branching_ratio(model: Model) -> F64 { cascades.branching_ratio(model) }
 // counting that event. It's none if the process would grow without limit.
 pub fn cascade_sizes(model: Model) -> List<F64>? {
   claim (result is not none) == (branching_ratio(model) < 0.999_999_999)
+  claim if result is some(sizes) {
+    sizes.size == model.kinds.size
+      and sizes.all(size => size >= 1.0)
+      and cascades.adds_up(model, sizes)
+  }
 
   cascades.cascade_sizes(model)
 }

@@ -6,6 +6,9 @@ import ./model { Model }
 // it counts as 1.
 const critical_ratio = 0.999_999_999
 
+// Rounding leaves a size far closer than this share to the sum of its parts.
+const tolerance = 1e-10
+
 const smallest_float = 5e-324
 
 // Returns the spectral radius of the strengths.
@@ -27,12 +30,30 @@ pub fn branching_ratio(model: Model) -> F64 {
 pub fn cascade_sizes(model: Model) -> List<F64>? {
   claim (result is not none) == (branching_ratio(model) < critical_ratio)
   claim if result is some(sizes) {
-    branching_ratio(model) < 1.0 and sizes.size == model.kinds.size
+    branching_ratio(model) < 1.0 and sizes.size == model.kinds.size and adds_up(model, sizes)
   }
 
   if not (branching_ratio(model) < critical_ratio) { return none }
   sizes = discounted_sizes(model, 1.0) else panic("1 is above the branching ratio")
+  if not adds_up(model, sizes) { panic("the elimination solves its equations") }
   sizes
+}
+
+// Whether each cascade is its first event and the cascades of that event's follow-ons. A process
+// whose branching ratio is above 1 + tolerance has no finite sizes that are, so this stops a slip
+// in the elimination, which the ratio would share.
+pub fn adds_up(model: Model, sizes: [F64]) -> Bool {
+  if sizes.size != model.kinds.size or not sizes.all(size => size >= 1.0) { return false }
+  if sizes.has(F64.infinity()) { return true }
+
+  for source, size in sizes {
+    // Shares are added, since the sum itself could overflow.
+    var total = 1.0 / size
+    for target, strength in model.strengths[source] { total += strength * (sizes[target] / size) }
+    if not total.is_near(1.0, tolerance) { return false }
+  }
+
+  true
 }
 
 // Solves `discount * sizes = 1 + strengths * sizes` by Gaussian elimination, or returns none if the

@@ -34,6 +34,22 @@ test "the background wins a tie" {
   expect parents(Model(["a"], [0.499], [[0.5]], [1.0]), events) == [none, 0]
 }
 
+test "of two equally likely parents, the one whose kind is first in the model wins" {
+  (first, second) = each(("a", "b"), ("b", "a"))
+  row: List<F64> = [0.0, 0.0, 0.5]
+  model = Model([first, second, "c"], [0.01, 0.01, 0.01], [row, row, row], [1.0, 1.0, 1.0])
+  (winner, loser) = (events_at([0.0], first), events_at([0.0], second))
+  expect parents(model, winner + loser + events_at([1.0], "c")) == [none, none, 0]
+  expect parents(model, loser + winner + events_at([1.0], "c")) == [none, none, 1]
+}
+
+test "of one kind's events at the same instant, the last in the list wins" {
+  events = events_at(List.filled_by(300, index => F64(index % 3)))
+  for index, parent in parents(Model(["a"], [0.01], [[0.5]], [1.0]), events) {
+    expect parent == [none, 297, 298][index % 3]
+  }
+}
+
 test "an event that nothing explains is background" {
   [first, second] = likely_causes(Model(["a"], [0.0], [[0.5]], [1.0]), events_at([0.0, 1.0])) else {
     panic("each event has a cause")

@@ -55,12 +55,24 @@ pub fn analyze(events: [Event], period: Period, fading: Fading = :common) -> Ana
 // Finds the model that makes the events likeliest. They can be in any order, and the model's kinds
 // are their names, sorted.
 pub fn fit(events: [Event], period: Period, fading: Fading = :common) -> Model fails Problem {
+  claim if succeeds {
+    not events.is_empty() and period.holds(events) and timeline.are_valid(events, result.kinds)
+  }
+
   fitting.fit(events, period, fading)
 }
 
 // How well a model explains some events, for comparing it with another model. Higher is better, and
 // it's negative infinity if an event came when the model gave its kind a rate of 0.
 pub fn log_likelihood(model: Model, events: [Event], period: Period) -> F64 fails Problem {
+  claim if succeeds {
+    period.holds(events) and timeline.are_valid(events, model.kinds)
+  }
+
+  claim if period.holds(events) and timeline.are_valid(events, model.kinds) {
+    succeeds or fails :overflow
+  }
+
   intensity.log_likelihood(model, events, period)
 }
 
@@ -83,6 +95,8 @@ pub fn cascade_sizes(model: Model) -> List<F64>? {
 
 // Returns the likeliest source of each event, in the order that the events were given.
 pub fn likely_causes(model: Model, events: [Event]) -> List<Cause> fails Problem {
+  claim if succeeds { timeline.are_valid(events, model.kinds) }
+  claim if timeline.are_valid(events, model.kinds) { succeeds or fails :overflow }
   claim if succeeds { causes.parents_are_earlier(result, events) }
   claim if succeeds and timeline.Timeline(events, model.kinds) returns in_order {
     every entry in in_order.entries {
@@ -95,6 +109,7 @@ pub fn likely_causes(model: Model, events: [Event]) -> List<Cause> fails Problem
 
 // Gives each event its likeliest source, and gathers the events into family trees.
 pub fn family_trees(model: Model, events: [Event]) -> Forest fails Problem {
+  claim succeeds == (likely_causes(model, events) returns _)
   claim if succeeds { causes.parents_are_earlier(result.causes, events) }
   claim if succeeds { identical(result.causes, likely_causes(model, events)) }
 
@@ -105,5 +120,13 @@ pub fn family_trees(model: Model, events: [Event]) -> Forest fails Problem {
 // Checks a model against some events by rescaling time. The check is lenient on the events that the
 // model was fitted to, so it's stronger on others.
 pub fn check_fit(model: Model, events: [Event], period: Period) -> Check fails Problem {
+  claim if succeeds {
+    period.holds(events) and timeline.are_valid(events, model.kinds)
+  }
+
+  claim if period.holds(events) and timeline.are_valid(events, model.kinds) {
+    succeeds or fails :overflow
+  }
+
   rescaling.check(model, events, period)
 }

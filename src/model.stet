@@ -22,6 +22,12 @@ pub type Model {
     fade_times.size == kinds.size,
     strengths.size == kinds.size,
     strengths.all(row => row.size == kinds.size)
+  claim every later, name in @kinds { not @kinds[..later].has(name) }
+  claim every rate in @background_rates { rate >= 0.0 and rate.is_finite() }
+  claim every row in @strengths {
+    every strength in row { strength >= 0.0 and strength.is_finite() }
+  }
+  claim every time in @fade_times { time > 0.0 and time.is_finite() }
 
 // Makes a model from parameters that you already have, such as those of an earlier fit.
 pub fn Model.new(
@@ -31,7 +37,10 @@ pub fn Model.new(
   fade_times: [F64],
 ) -> Model fails Problem {
   var seen = Set<Text>()
-  for name in kinds {
+  for at, name in kinds {
+    invariant every other: Text { seen.has(other) == kinds[..at].has(other) }
+    invariant every later in 0..at { not kinds[..later].has(kinds[later]) }
+
     if seen.has(name) { fail :repeated_kind(name) }
     seen.add(name)
   }

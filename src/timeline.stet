@@ -29,7 +29,7 @@ pub type Timeline { pub readonly entries: List<Entry>, pub readonly kind_count: 
 
 // Events at the same time stay in the caller's order.
 pub fn Timeline.new(events: [Event], kinds: [Text]) -> Timeline fails Problem {
-  claim succeeds == events.all(event => event.time.is_finite() and kinds.has(event.kind))
+  claim succeeds == are_valid(events, kinds)
   claim if succeeds {
     result.kind_count == kinds.size and result.describes(events, kinds)
   }
@@ -52,6 +52,11 @@ pub fn Timeline.new(events: [Event], kinds: [Text]) -> Timeline fails Problem {
 
 // Like `new`, for events that all have to lie in a period.
 pub fn Timeline.within(period: Period, events: [Event], kinds: [Text]) -> Timeline fails Problem {
+  claim succeeds == (period.holds(events) and are_valid(events, kinds))
+  claim if succeeds {
+    result.kind_count == kinds.size and result.describes(events, kinds)
+  }
+
   if not (period.length() > 0.0 and period.length().is_finite()) { fail :invalid_period }
 
   timeline = Timeline(events, kinds)
@@ -67,6 +72,16 @@ pub fn kinds_of(events: [Event]) -> List<Text> {
   var names = Set<Text>()
   for event in events { names.add(event.kind) }
   names.keys().sorted()
+}
+
+// Whether the period has a finite length above 0, and every event lies in it.
+pub spec fn Period.holds(self, events: [Event]) -> Bool {
+  0.0 < @end - @start < F64.infinity() and every event in events { @start <= event.time <= @end }
+}
+
+// Whether every event has a finite time, and one of the kinds.
+pub spec fn are_valid(events: [Event], kinds: [Text]) -> Bool {
+  every event in events { event.time.is_finite() and kinds.has(event.kind) }
 }
 
 pub spec fn Timeline.describes(self, events: [Event], kinds: [Text]) -> Bool {

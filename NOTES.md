@@ -21,7 +21,7 @@
 - Fade times are searched from the shortest gap between events (or 2^-52 of the period, if that's longer) up to the period's length. A fade time at that upper end means that the boost wasn't seen to fade, and one for a kind that nothing triggers means nothing.
 - A kind that only occurs at the period's last instant is given no strength to trigger anything.
 - If two parents are equally likely, the one whose kind is first in the model wins. Of one kind's events at the same instant, the last in the caller's list wins.
-- An event that comes when its kind's rate is 0 is called background, with a probability of 1.
+- An event that comes when its kind's rate is 0 is called background, with a probability of 1. A boost never fades to 0, so a kind with no background rate gets a parent however long ago that was, up to 1e308 fade times.
 - Trees are in the order of their first events' times.
 - A branching ratio within a billionth of 1 counts as 1, since rounding could put it on either side.
 - The check also fails a kind whose silence at the period's end is too long. Its overall p-value is the smallest of any kind times the number of kinds, and at most 1.

@@ -30,33 +30,33 @@ pub fn find(model: Model, timeline: Timeline) -> List<Cause> fails Problem {
     every entry in entries { is_explained(model, entries, entry, result[entry.event]) }
   }
 
-  rates = intensity.rates_at_entries(model, timeline)
+  log_rates = intensity.log_rates_at_entries(model, timeline)
   parents = likeliest_parents(model, timeline)
   unset = Cause { parent: none, probability: 0.0, background_probability: 0.0 }
   var causes = List.filled(timeline.entries.size, unset)
   for at, entry in timeline.entries {
-    causes[entry.event] = weigh(model, entry, parents[at], rates[at])
+    causes[entry.event] = weigh(model, entry, parents[at], log_rates[at])
   }
 
   causes
 }
 
-fn weigh(model: Model, entry: Entry, parent: Entry?, rate: F64) -> Cause {
+fn weigh(model: Model, entry: Entry, parent: Entry?, log_rate: F64) -> Cause {
   claim result.parent == parent?.event
 
   // The rate was rounded along another path, and could be a hair under one of its own parts.
-  part = rate_from(model, parent, entry)
-  whole = max(rate, part)
+  part = log_rate_from(model, parent, entry)
+  whole = max(log_rate, part)
 
   // Nothing explains this event, and it would be background at any background rate above 0.
-  if whole == 0.0 {
+  if whole == -F64.infinity() {
     return Cause { parent: parent?.event, probability: 1.0, background_probability: 1.0 }
   }
 
   Cause {
     parent: parent?.event,
-    probability: part / whole,
-    background_probability: model.background_rates[entry.kind] / whole,
+    probability: (part - whole).exp(),
+    background_probability: (log_rate_from(model, none, entry) - whole).exp(),
   }
 }
 
@@ -98,28 +98,30 @@ fn likeliest_parents(model: Model, timeline: Timeline) -> List<Entry?> {
 fn strongest(model: Model, candidates: [Entry?], entry: Entry) -> Entry? {
   claim if result is not none {
     candidates.any(candidate => identical(candidate, result))
-      and rate_from(model, result, entry) > rate_from(model, none, entry)
+      and log_rate_from(model, result, entry) > log_rate_from(model, none, entry)
   }
 
   claim every candidate in candidates {
-    not (rate_from(model, candidate, entry) > rate_from(model, result, entry))
+    not (log_rate_from(model, candidate, entry) > log_rate_from(model, result, entry))
   }
 
-  var best: Entry? = none, best_rate = rate_from(model, none, entry)
+  var best: Entry? = none, best_rate = log_rate_from(model, none, entry)
   for candidate in candidates {
-    invariant identical(best_rate, rate_from(model, best, entry))
+    invariant identical(best_rate, log_rate_from(model, best, entry))
 
-    rate = rate_from(model, candidate, entry)
+    rate = log_rate_from(model, candidate, entry)
     if rate > best_rate { (best, best_rate) = (candidate, rate) }
   }
 
   best
 }
 
-// The part of an entry's rate that comes from a parent, or with none, from the background.
-fn rate_from(model: Model, parent: Entry?, entry: Entry) -> F64 {
-  source = parent else return model.background_rates[entry.kind]
-  model.boost(source.kind, entry.kind, entry.time - source.time)
+// The logarithm of the part of an entry's rate that comes from a parent, or with none, from the
+// background.
+fn log_rate_from(model: Model, parent: Entry?, entry: Entry) -> F64 {
+  source = parent else return model.background_rates[entry.kind].ln()
+  strength = model.strengths[source.kind][entry.kind]
+  intensity.log_boost(strength, model.fade_times[entry.kind], entry.time - source.time)
 }
 
 pub spec fn parents_are_earlier(causes: [Cause], events: [Event]) -> Bool {
@@ -145,11 +147,11 @@ spec fn is_likeliest(model: Model, entries: [Entry], entry: Entry, parent: Entry
   (if parent is some(source) {
     entries.any(other => identical(other, source))
       and source.time < entry.time
-      and rate_from(model, parent, entry) > model.background_rates[entry.kind]
+      and log_rate_from(model, parent, entry) > log_rate_from(model, none, entry)
   })
     and every at, rival in entries {
       if is_latest_before(entries, at, entry.time) {
-        not (rate_from(model, rival, entry) > rate_from(model, parent, entry))
+        not (log_rate_from(model, rival, entry) > log_rate_from(model, parent, entry))
       }
     }
 }

@@ -17,6 +17,10 @@ pub type Intensity {
 
   // The same for the events at this very instant, which can't trigger each other.
   held_back: F64 = 0.0,
+
+  // When `owed` last rose, and to what. This is still known after `owed` has underflowed.
+  peak_time: F64,
+  peak_owed: F64 = 0.0,
 }
 
 pub fn Intensity.new(model: Model, kind: Size, start: F64) -> Intensity {
@@ -24,10 +28,14 @@ pub fn Intensity.new(model: Model, kind: Size, start: F64) -> Intensity {
     background_rate: model.background_rates[kind],
     fade_time: model.fade_times[kind],
     now: start,
+    peak_time: start,
   }
 }
 
-pub fn Intensity.rate(self) -> F64 { @background_rate + @owed / @fade_time }
+pub fn Intensity.log_rate(self) -> F64 {
+  if @background_rate == 0.0 { return log_boost(@peak_owed, @fade_time, @now - @peak_time) }
+  (@background_rate + @owed / @fade_time).ln()
+}
 
 // Records an event that happens now.
 pub fn Intensity.excite(edit self, strength: F64) { @held_back += strength }
@@ -38,6 +46,7 @@ pub fn Intensity.advance(edit self, time: F64) -> F64 {
 
   elapsed = time - @now
   owed = @owed + @held_back
+  if @held_back > 0.0 { (@peak_time, @peak_owed) = (@now, owed) }
   @owed = owed * (-elapsed / @fade_time).exp()
   @held_back = 0.0
   @now = time
@@ -47,23 +56,36 @@ pub fn Intensity.advance(edit self, time: F64) -> F64 {
 // The share of an event's follow-ons that are expected by the time that it has the given age.
 pub fn faded_share(age: F64, fade_time: F64) -> F64 { -(-age / fade_time).expm1() }
 
-// Returns the rate of each entry's own kind, just before it happened.
-pub fn rates_at_entries(model: Model, timeline: Timeline) -> List<F64> fails Problem {
+// The logarithm of a boost. The boost itself underflows after about 745 fade times, and would then
+// lose to a background rate of 0.
+pub fn log_boost(strength: F64, fade_time: F64, age: F64) -> F64 {
+  log_quotient(strength, fade_time) - age / fade_time
+}
+
+// Dividing first is more exact, as long as the quotient fits a float.
+fn log_quotient(a: F64, b: F64) -> F64 {
+  quotient = a / b
+  if F64.smallest_normal() <= quotient < F64.infinity() { quotient.ln() } else { a.ln() - b.ln() }
+}
+
+// Returns the logarithm of the rate of each entry's own kind, just before it happened.
+pub fn log_rates_at_entries(model: Model, timeline: Timeline) -> List<F64> fails Problem {
   claim if succeeds { result.size == timeline.entries.size }
 
   first = timeline.entries.first() else return []
-  var rates = List.filled(timeline.entries.size, 0.0)
+  var log_rates = List.filled(timeline.entries.size, 0.0)
   for kind in 0..model.kinds.size {
     var intensity = Intensity(model, kind, first.time)
     for at, entry in timeline.entries {
       _ = intensity.advance(entry.time)
-      if entry.kind == kind { rates[at] = intensity.rate() }
+      if entry.kind == kind { log_rates[at] = intensity.log_rate() }
       intensity.excite(model.strengths[entry.kind][kind])
     }
   }
 
-  if not rates.all(rate => rate.is_finite()) { fail :overflow }
-  rates
+  limit = F64.max_value().ln()
+  if not log_rates.all(log_rate => log_rate <= limit) { fail :overflow }
+  log_rates
 }
 
 pub fn log_likelihood(model: Model, events: [Event], period: Period) -> F64 fails Problem {
@@ -79,5 +101,5 @@ pub fn log_likelihood(model: Model, events: [Event], period: Period) -> F64 fail
   }
 
   if not expected_count.is_finite() { fail :overflow }
-  math.sum_of(rates_at_entries(model, timeline), rate => rate.ln()) - expected_count
+  math.sum(log_rates_at_entries(model, timeline)) - expected_count
 }

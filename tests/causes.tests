@@ -59,6 +59,14 @@ test "an event that nothing explains is background" {
   expect second.parent == 0 and second.probability == 1.0 and second.background_probability == 0.0
 }
 
+test "with no background, an event has a parent however long ago that was" {
+  model = Model(["a", "b"], [1.0, 0.0], [[0.0, 0.5], [0.0, 0.0]], [1.0, 1.0])
+  events = events_at([0.0, F64(3).ln()]) + events_at([each(10.0, 740.0, 800.0, 1e5)], "b")
+  cause = likely_causes(model, events)[2]
+  expect cause.parent == 1
+  expect cause.probability.is_near(0.75, 1e-9) and cause.background_probability == 0.0
+}
+
 test "no source is likelier than the one that's named" (case: Case) {
   model = case.model()
   events = case.events()

@@ -20,6 +20,14 @@ test "an event that the model rules out has a likelihood of zero" {
   expect hawkes.log_likelihood(model, events_at([1.0]), period) == -F64.infinity()
 }
 
+test "an event long after its only source is unlikely, and not ruled out" {
+  model = Model(["a", "b"], [1.0, 0.0], [[0.0, 1.0], [0.0, 0.0]], [1.0, 0.001])
+  events = events_at([0.0]) + events_at([1.0, 3.0], "b")
+
+  // The rates are 1, 1000 exp(-1000) and 1000 exp(-3000), and five events were expected.
+  expect hawkes.log_likelihood(model, events, period).is_near(F64(1e6).ln() - 4005.0, 1e-9)
+}
+
 test "a rate or a count that overflows is refused" {
   events = events_at([0.0, 1e-300])
   expect hawkes.log_likelihood(

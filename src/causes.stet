@@ -88,6 +88,13 @@ fn likeliest_parents(model: Model, timeline: Timeline) -> List<Entry?> {
     }
 
     parent = strongest(model, latest, entry)
+    prove every seen, rival in entries {
+      if rival.time < entry.time { not beats(model, entry, rival, parent) }
+    } by {
+      prove seen < earlier_count
+      if latest[rival.kind] is some(last) { older_is_weaker(model, entry, rival, last) }
+    }
+
     parents.push(parent)
   }
 
@@ -96,6 +103,10 @@ fn likeliest_parents(model: Model, timeline: Timeline) -> List<Entry?> {
 
 // Returns the candidate with the largest boost, or none if no boost is above the background rate.
 fn strongest(model: Model, candidates: [Entry?], entry: Entry) -> Entry? {
+  proved require every kind, slot in candidates {
+    if slot is some(candidate) { candidate.kind == kind }
+  }
+
   claim if result is not none {
     candidates.any(candidate => identical(candidate, result))
       and log_rate_from(model, result, entry) > log_rate_from(model, none, entry)
@@ -105,8 +116,27 @@ fn strongest(model: Model, candidates: [Entry?], entry: Entry) -> Entry? {
     not (log_rate_from(model, candidate, entry) > log_rate_from(model, result, entry))
   }
 
+  // The first of several equal candidates wins.
+  claim if result is some(chosen) {
+    every kind, candidate in candidates {
+      if kind < chosen.kind {
+        not (log_rate_from(model, candidate, entry) >= log_rate_from(model, result, entry))
+      }
+    }
+  }
+
   var best: Entry? = none, best_rate = log_rate_from(model, none, entry)
-  for candidate in candidates {
+  for at, candidate in candidates {
+    invariant every kind in 0..at {
+      not (log_rate_from(model, candidates[kind], entry) > best_rate)
+    }
+
+    invariant if best is some(chosen) {
+      chosen.kind < at and every kind in 0..chosen.kind {
+        not (log_rate_from(model, candidates[kind], entry) >= best_rate)
+      }
+    }
+
     invariant identical(best_rate, log_rate_from(model, best, entry))
 
     rate = log_rate_from(model, candidate, entry)
@@ -141,38 +171,57 @@ pub spec fn is_explained(model: Model, entries: [Entry], entry: Entry, cause: Ca
   }
 }
 
-// A parent is strictly earlier and likelier than the background, and no kind's latest earlier event
-// is likelier than the source that was chosen.
+// No earlier event is likelier than the source that was chosen. A parent is strictly earlier, is
+// likelier than the background, and wins any tie with another event.
 spec fn is_likeliest(model: Model, entries: [Entry], entry: Entry, parent: Entry?) -> Bool {
   (if parent is some(source) {
     entries.any(other => identical(other, source))
       and source.time < entry.time
       and log_rate_from(model, parent, entry) > log_rate_from(model, none, entry)
   })
-    and every at, rival in entries {
-      if is_latest_before(entries, at, entry.time) {
-        not (log_rate_from(model, rival, entry) > log_rate_from(model, parent, entry))
-      }
+    and every rival in entries {
+      if rival.time < entry.time { not beats(model, entry, rival, parent) }
     }
 }
 
-spec fn is_latest_before(entries: [Entry], at: Int, time: F64) -> Bool {
-  0 <= at < entries.size and entries[at].time < time and every later in at + 1..entries.size {
-    entries[later].kind != entries[at].kind or not (entries[later].time < time)
-  }
+// A tie goes to the background, then to the kind that's first in the model, and then to the event
+// that's last in time and in the caller's list.
+spec fn beats(model: Model, entry: Entry, rival: Entry, parent: Entry?) -> Bool {
+  log_rate_from(model, rival, entry) > log_rate_from(model, parent, entry)
+    or (parent is some(source)
+      and log_rate_from(model, rival, entry) == log_rate_from(model, parent, entry)
+      and (rival.kind < source.kind or (rival.kind == source.kind and source.precedes(rival))))
 }
 
 // Whether `latest` has the last entry of each kind among the first `count`, and no others.
 spec fn holds_latest(latest: [Entry?], entries: [Entry], count: Int) -> Bool {
   0 <= count <= entries.size
-    and (every slot in latest {
+    and (every kind, slot in latest {
       if slot is some(entry) {
-        any at in 0..count { identical(entries[at], entry) }
+        entry.kind == kind and any at in 0..count { identical(entries[at], entry) }
       }
     })
     and every at in 0..count {
       entries[at].kind < latest.size
-        and (identical(latest[entries[at].kind], some(entries[at]))
-          or any later in at + 1..count { entries[later].kind == entries[at].kind })
+        and latest[entries[at].kind] is some(last)
+        and entries[at].time <= last.time
+        and not last.precedes(entries[at])
     }
+}
+
+// This is why only the latest event of each kind has to be a candidate.
+proof fn older_is_weaker(model: Model, entry: Entry, older: Entry, newer: Entry) {
+  require older.kind == newer.kind, older.kind < model.kinds.size, entry.kind < model.kinds.size
+  require older.time <= newer.time < entry.time
+  require older.time.is_finite(), newer.time.is_finite(), entry.time.is_finite()
+
+  claim log_rate_from(model, older, entry) <= log_rate_from(model, newer, entry)
+    or log_rate_from(model, older, entry).is_nan()
+
+  intensity.boosts_only_fade(
+    model.strengths[older.kind][entry.kind],
+    model.fade_times[entry.kind],
+    entry.time - newer.time,
+    entry.time - older.time,
+  )
 }

@@ -103,3 +103,19 @@ pub fn log_likelihood(model: Model, events: [Event], period: Period) -> F64 fail
   if not expected_count.is_finite() { fail :overflow }
   math.sum(log_rates_at_entries(model, timeline)) - expected_count
 }
+
+// Even with rounding, a boost is no larger when it's older.
+pub proof fn boosts_only_fade(strength: F64, fade_time: F64, younger: F64, older: F64) {
+  require 0.0 < fade_time < F64.infinity(), 0.0 <= younger <= older
+
+  claim log_boost(strength, fade_time, older) <= log_boost(strength, fade_time, younger)
+    or log_boost(strength, fade_time, older).is_nan()
+
+  more_leaves_less(log_quotient(strength, fade_time), younger / fade_time, older / fade_time)
+}
+
+proof fn more_leaves_less(whole: F64, less: F64, more: F64) {
+  require 0.0 <= less <= more
+
+  claim whole - more <= whole - less or (whole - more).is_nan()
+}

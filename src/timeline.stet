@@ -20,7 +20,7 @@ pub type Timeline { pub readonly entries: List<Entry>, pub readonly kind_count: 
 
   claim every later in 0..@entries.size {
     every earlier in 0..later {
-      @entries[earlier].time <= @entries[later].time
+      @entries[earlier].precedes(@entries[later])
         and @entries[earlier].event != @entries[later].event
     }
   }
@@ -82,6 +82,10 @@ pub spec fn Period.holds(self, events: [Event]) -> Bool {
 // Whether every event has a finite time, and one of the kinds.
 pub spec fn are_valid(events: [Event], kinds: [Text]) -> Bool {
   every event in events { event.time.is_finite() and kinds.has(event.kind) }
+}
+
+pub spec fn Entry.precedes(self, other: Entry) -> Bool {
+  @time < other.time or (@time == other.time and @event < other.event)
 }
 
 pub spec fn Timeline.describes(self, events: [Event], kinds: [Text]) -> Bool {

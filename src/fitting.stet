@@ -58,6 +58,8 @@ fn fit_together(timeline: Timeline, period: Period, starts: [KindFit]) -> List<K
 // Each fade time in a scan is about twice the last. A few events can make low peaks that lie close
 // together, and they cost little, so their scan goes up by a tenth.
 fn scan_spacing(event_count: Size) -> F64 {
+  claim 0.0 < result <= 0.7
+
   if event_count < 1000 { 0.1 } else { 0.7 }
 }
 

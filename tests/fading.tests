@@ -97,3 +97,44 @@ test "a low peak between two level fade times is found" {
   // The lower peak is at 6.1.
   expect is_within(fit(events, Period { start: 0.0, end: 20.0 }).fade_times[0], 2.45, 0.05)
 }
+
+// Compares the fit of a record that's long enough for the coarser scan with 100 fixed fade times.
+fn expect_highest_peak(truth: Model, seed: Int) {
+  period = Period { start: 0.0, end: 100_000.0 }
+  events = simulate_events(truth, period, seed).events
+  expect events.size >= 1000
+
+  found = log_likelihood(fit(events, period), events, period)
+  for step in 0..100 {
+    fixed = fit(events, period, :fixed(period.length() * F64(0.83).powi(step)))
+    expect found >= log_likelihood(fixed, events, period) - 1e-5
+  }
+}
+
+test "a long record with bursts on two time scales gets the likelier one" {
+  truth = Model(["a", "b"], [0.006, 0.006], [[0.02, 0.0], [0.0, 0.1]], [0.1, 10.0])
+
+  // Most records survive a coarse scan. These don't: a spacing of 7 ends on the lower peak for the
+  // first two, and 3.5 for the others. Each time scale is the likelier in one of each pair.
+  expect_highest_peak(truth, each(149, 459, 342, 573))
+}
+
+test "a long record with only chance bursts gets the highest of its low peaks" {
+  // A spacing of 1.4 misses these.
+  expect_highest_peak(Model(["a"], [0.012], [[0.0]], [1.0]), each(445, 579))
+}
+
+test "the search reaches from the shortest gap to the period's length" {
+  period = Period { start: 0.0, end: 100.0 }
+  delay = each(0.5, 1e-12)
+  pair_fit = fit(events_at([0.0]) + events_at([delay], "b"), period)
+  expect is_within(pair_fit.fade_times[0], delay, 1e-4)
+
+  // A gap that's finer than the period's times is as good as 2^-52 of it.
+  finest_fit = fit(events_at([0.0]) + events_at([1e-30], "b"), period)
+  expect is_within(finest_fit.fade_times[0], 100.0 * F64(2).powi(-52), 1e-4)
+
+  // These follow-ons never slow down, so their boost isn't seen to fade.
+  rising = events_at([50.0]) + events_at([70.0, 85.0, 100.0], "b")
+  expect fit(rising, period).fade_times[0] == 100.0
+}

@@ -44,7 +44,8 @@ fn fit_together(timeline: Timeline, period: Period, starts: [KindFit]) -> List<K
   // The search is over the logarithm of a share of the period, so the unit of time doesn't matter.
   // A share under epsilon is finer than times across the period can be written.
   shortest = max(shortest_gap(timeline, period) / period.length(), F64.epsilon())
-  spacing = scan_spacing(timeline.entries.size)
+  fitted_count = timeline.entries.count(entry => starts.any(start => start.kind == entry.kind))
+  spacing = scan_spacing(timeline.entries.size, fitted_count)
 
   var fits = copy starts
   best = peak.highest(shortest.ln(), 0.0, spacing, log_share => {
@@ -56,11 +57,12 @@ fn fit_together(timeline: Timeline, period: Period, starts: [KindFit]) -> List<K
 }
 
 // Each fade time in a scan is about twice the last. A few events can make low peaks that lie close
-// together, and they cost little, so their scan goes up by a tenth.
-fn scan_spacing(event_count: Size) -> F64 {
+// together, and they cost little, so their scan goes up by a tenth. So does that of a rare kind
+// that's fitted alone.
+fn scan_spacing(event_count: Size, fitted_count: Size) -> F64 {
   claim 0.0 < result <= 0.7
 
-  if event_count < 1000 { 0.1 } else { 0.7 }
+  if event_count < 1000 or fitted_count < 100 { 0.1 } else { 0.7 }
 }
 
 // The likelihood is flat wherever nothing triggers anything, which would hide a narrow peak from

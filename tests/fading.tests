@@ -1,4 +1,5 @@
 import hawkes { Event, Model, Period, fit, log_likelihood }
+import random
 import ./plain { Case, case_period, events_at }
 import ./simulation { simulate_events }
 
@@ -122,6 +123,20 @@ test "a long record with bursts on two time scales gets the likelier one" {
 test "a long record with only chance bursts gets the highest of its low peaks" {
   // A spacing of 1.4 misses these.
   expect_highest_peak(Model(["a"], [0.012], [[0.0]], [1.0]), each(445, 579))
+}
+
+test "a rare kind in a long record gets the higher of its low peaks" {
+  var rng = random.new(1475)
+  rare = List.filled_by(2 + rng.below(30), _ => Event {
+    time: 1000.0 * rng.float(),
+    kind: if rng.below(2) == 0 { "a" } else { "b" },
+  })
+
+  frequent = events_at(List.filled_by(1000, _ => 1000.0 * rng.float()), "c")
+  model = fit(rare + frequent, Period { start: 0.0, end: 1000.0 }, :per_kind)
+
+  // The lower peak is at 163.
+  expect is_within(model.fade_times[0], 22.3, 0.01)
 }
 
 test "the search reaches from the shortest gap to the period's length" {

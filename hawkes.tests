@@ -84,6 +84,44 @@ test "any finite times get a sound answer, or overflow" (marks: List<(F64, Bool)
   if analysis.cascade_sizes is some(sizes) { expect sizes.all(size => size >= 1.0) }
 }
 
+// Stands for one of the sizes at which floats underflow or overflow.
+type Extreme = Int where 0 <= it < 9
+const extremes = [0.0, 5e-324, 1e-300, 1e-20, 1.0, 800.0, 1e20, 1e300, F64.max_value()]
+
+test "no answer is NaN, however extreme the model" (
+  rates: [Extreme; 2],
+  strengths: [[Extreme; 2]; 2],
+  fades: [Extreme; 2],
+  marks: List<(Extreme, Bool)>,
+) {
+  extreme = Model(
+    ["a", "b"],
+    rates.map(at => extremes[at]),
+    strengths.map(row => row.map(at => extremes[at])),
+    fades.map(at => extremes[max(at, 1)]),
+  )
+
+  events =
+    marks.map(((at, is_a)) => Event { time: extremes[at], kind: if is_a { "a" } else { "b" } })
+  period = Period { start: -1.0, end: events.map(event => event.time).max() else 0.0 }
+  expect branching_ratio(extreme) >= 0.0
+
+  score = log_likelihood(extreme, events, period) catch :overflow { 0.0 }
+  expect score < F64.infinity()
+
+  found = likely_causes(extreme, events) catch :overflow { [] }
+  for cause in found {
+    expect 0.0 <= cause.background_probability <= cause.probability <= 1.0
+  }
+
+  check = check_fit(extreme, events, period) catch :overflow { return }
+  expect is_probability(check.p_value)
+  for kind in check.by_kind {
+    expect is_probability(kind.p_value) and is_probability(kind.distance)
+    expect kind.final_silence >= 0.0 and kind.gaps.all(gap => gap >= 0.0)
+  }
+}
+
 test "a refusal says what's wrong" {
   _ = analyze(events_at([1.0, 7.0]), Period { start: 0.0, end: 5.0 }) catch problem {
     expect "{problem}" == "event 1 is outside the period observed"

@@ -4,6 +4,13 @@ test "the Kolmogorov tail matches published tables" {
   }
 }
 
+test "the Kolmogorov tail agrees with its other series" {
+  x = F64(each(1..=60)) / 20.0
+  var below = 0.0
+  for odd in 1..60 by 2 { below += (-(F64(odd) * math.pi / x).powi(2) / 8.0).exp() }
+  expect kolmogorov_tail(x).is_near(1.0 - F64(math.tau).sqrt() / x * below, 1e-12)
+}
+
 test "small samples have their published 5% distances" {
   for (count, distance) in [(5, 0.563), (10, 0.409), (20, 0.294)] {
     expect distance_p_value(distance, count).is_near(0.05, 0.003)

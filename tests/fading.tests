@@ -33,7 +33,15 @@ test "each kind can have a fade time of its own" {
 test "the order of the events changes nothing" (case: Case) {
   events = case.events()
   if events.is_empty() { return }
-  expect fit(events, case_period) == fit(events.reversed(), case_period)
+  for fading in [hawkes.Fading.common, :per_kind, :fixed(0.5)] {
+    expect fit(events, case_period, fading) == fit(events.reversed(), case_period, fading)
+  }
+}
+
+test "events at one instant don't make a fade time shorter than every gap" (case: Case) {
+  events = case.events()
+  if events.is_empty() { return }
+  expect fit(events, case_period, :per_kind).fade_times.all(time => 0.249_999 < time <= 5.0)
 }
 
 test "the unit and the origin of time change nothing" {

@@ -62,6 +62,17 @@ test "a known fade time gives back the rates and strengths" {
   }
 }
 
+test "a boost that has nearly faded still counts, if the background is fainter" {
+  events = events_at([0.0]) + events_at([30.0], "b")
+  model = fit(events, Period { start: 0.0, end: 1e15 }, :fixed(1.0))
+  expect model.strengths[0][1].is_near(1.0, 1e-9) and model.background_rates[1] == 0.0
+}
+
+test "a kind that only comes at the last instant triggers nothing, and can be triggered" {
+  model = fit(events_at([9.9]) + events_at([10.0], "b"), ten, :fixed(0.5))
+  expect model.strengths[1] == [0.0, 0.0] and model.strengths[0][1] > 0.0
+}
+
 test "evenly spaced events trigger nothing" {
   model = fit(events_at([1.0, 3.0, 5.0, 7.0, 9.0]), ten, :fixed(0.5))
   expect model.strengths == [[0.0]] and model.background_rates[0].is_near(0.5, 1e-9)

@@ -36,6 +36,8 @@ test "walking down from the roots meets every event once" (case: Case) {
   events = case.events()
   forest = family_trees(case.model(), events)
 
+  expect forest.trees.map(members => events[members[0]].time).is_sorted()
+
   var met = List<Size>()
   for members in forest.trees {
     expect members.map(event => events[event].time).is_sorted()

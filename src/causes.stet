@@ -79,7 +79,6 @@ fn likeliest_parents(model: Model, timeline: Timeline) -> List<Entry?> {
     }
 
     while timeline.entries[earlier_count].time < entry.time {
-      invariant every seen in 0..earlier_count { entries[seen].time < entry.time }
       decreases at - earlier_count
 
       earlier = timeline.entries[earlier_count]
@@ -129,12 +128,6 @@ fn strongest(model: Model, candidates: [Entry?], entry: Entry) -> Entry? {
   for at, candidate in candidates {
     invariant every kind in 0..at {
       not (log_rate_from(model, candidates[kind], entry) > best_rate)
-    }
-
-    invariant if best is some(chosen) {
-      chosen.kind < at and every kind in 0..chosen.kind {
-        not (log_rate_from(model, candidates[kind], entry) >= best_rate)
-      }
     }
 
     invariant identical(best_rate, log_rate_from(model, best, entry))

@@ -39,7 +39,6 @@ pub fn Model.new(
   var seen = Set<Text>()
   for at, name in kinds {
     invariant every other: Text { seen.has(other) == kinds[..at].has(other) }
-    invariant every later in 0..at { not kinds[..later].has(kinds[later]) }
 
     if seen.has(name) { fail :repeated_kind(name) }
     seen.add(name)

@@ -4,6 +4,7 @@
 - **What is a "source"?** SPEC.md calls an event background "when that is its likeliest source". Here the background competes with each earlier event singly, and wins a tie. So an event can be called background with a probability under a half, when many weak boosts together outweigh it. The other reading sets the background against their sum. Each cause carries its background probability, so a caller can apply that reading too.
 - **Are all cascade sizes withheld, or only the infinite ones?** When some types grow without limit, others may still have finite cascades. SPEC.md speaks of the process as a whole, so all are withheld.
 - **How does a boost fade?** SPEC.md doesn't say. Here it fades exponentially. Real aftershocks fade by a power law, and the check may reject a fit to a long catalog of them.
+- **Do absurd strengths need an exact branching ratio?** If the strengths along part of a cycle multiply to more than a float holds, as 1e200 twice does, the ratio comes out too high. Sizes can then be withheld from a process that settles. That's the safe side of rule 4, and mending it would take wider numbers.
 
 ## Rules that must always hold
 1. An event's proposed parent is strictly earlier than it. Events at the same instant never trigger each other.
@@ -25,4 +26,5 @@
 - Trees are in the order of their first events' times.
 - A branching ratio within a billionth of 1 counts as 1, since rounding could put it on either side.
 - The check also fails a kind whose silence at the period's end is too long. Its overall p-value is the smallest of any kind times the number of kinds, and at most 1.
+- A kind with one event is never failed at the 5% level for its gap, even if the model rules that event out. Its final silence can still fail it.
 - A rate or an expected count beyond the range of floats fails with `:overflow`. A cascade size beyond it, which takes absurd strengths, is given as infinity.

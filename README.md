@@ -64,7 +64,18 @@ So a strength is how many targets one source triggers directly, and a fade time 
 These are proved for every call that returns an answer:
 - An event's proposed parent is strictly earlier than it.
 - Every event lies in exactly one family tree, once, and its parent is in the same one. A tree's first event is its only background event. An event's children are exactly those that name it as their parent.
-- A parent's boost is above the background rate. The source that's named, whether parent or background, is at least as strong as the latest earlier event of every kind. The boost's formula, and that older events of a kind are no stronger, are only tested.
-- Cascade sizes are given exactly when the computed branching ratio is under 0.999999999. Computing the ratio and the sizes is only tested, against exact whole-number arithmetic and simulated families.
+- An event is called background exactly when no earlier event's boost is above the background rate. Otherwise no earlier event's boost is above its parent's, and ties go as NOTES.md says. This compares their computed logarithms, rounding included. That those match the model's formula is only tested, and so are the probabilities.
+- Cascade sizes are given exactly when the computed branching ratio is under 0.999999999. Computing that ratio is only tested.
+- `analyze` gives the model that `fit` gives for the same arguments, with that model's own check, trees and sizes. It fails only if one of those calls does.
+- Every model has distinct kinds, finite rates and strengths of 0 or more, and finite fade times above 0.
+- No call accepts a time that isn't finite, a kind that the model lacks, a period without a finite length above 0, or an event outside its period. Scoring, checking and finding causes refuse nothing else, except with `:overflow`. That `:overflow` takes absurd numbers, and that `fit` accepts good input, is only tested.
 
-The rest is only tested. Likelihoods, probabilities and rescaled times are compared with a slow version that visits every pair of events. Fits are compared with a slow fit of another kind, and with simulated processes of up to 250,000 events. The check is tested to fail a true model about as often as its level says, and to fail wrong ones. The fade time is found by a numerical search, which could miss a very narrow peak of the likelihood.
+This is checked on every call, which would panic if it failed: each cascade size is at least 1, and equals its first event plus its follow-ons' cascades, to ten digits. No finite sizes do that at a branching ratio above 1.0000000001. The sums aren't checked if a size is infinite.
+
+The rest is only tested:
+- Ratios and sizes are compared with exact whole-number arithmetic, with simulated families, and with processes of up to 70 kinds whose answers are known.
+- Likelihoods, probabilities and rescaled times are compared with a slow version that visits every pair of events, for up to 20 kinds. Extreme models are tested to give no NaN.
+- Fits are compared with a slow fit of another kind, and with simulated processes of up to 250,000 events. For up to 20 kinds, no rate or strength can be changed for the better.
+- The fade time is found by a numerical search, which could miss a very narrow peak of the likelihood. It's compared with many fixed fade times, on short records and on long ones with bursts on two time scales.
+- The check's p-values are compared with published tables and cases worked by hand. It's tested to fail a true model about as often as its level says, and to fail wrong ones.
+- Trees, their events and each event's children are in order of time.

@@ -58,6 +58,16 @@ test "events that come like clockwork fail the check" {
   expect not analyze(events, Period { start: 0.0, end: 100.0 }).check.passes()
 }
 
+test "a record with an outage in it fails the check" {
+  period = Period { start: 0.0, end: 5000.0 }
+  events = simulate_events(Model(["a"], [1.0], [[0.3]], [0.5]), period, 1).events
+  expect analyze(events, period).check.passes()
+
+  from = each(0.0, 2500.0)
+  recorded = events.filter(event => not (from <= event.time <= from + 50.0))
+  expect not analyze(recorded, period).check.passes()
+}
+
 fn is_probability(number: F64) -> Bool { 0.0 <= number <= 1.0 }
 
 test "any finite times get a sound answer, or overflow" (marks: List<(F64, Bool)>, fading: Fading) {

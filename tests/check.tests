@@ -108,6 +108,11 @@ test "events that stop early fail, though their gaps are right" {
   expect not check_fit(bursty(), [], period).passes()
 }
 
+test "events that start late fail, though their other gaps are right" {
+  events = simulate_events(bursty(), period, 1).events
+  expect not check_fit(bursty(), events, Period { ..period, start: -1e6 }).passes()
+}
+
 test "a rescaled time that overflows is refused" {
   expect check_fit(
     Model(["a"], [1e308], [[0.0]], [1.0]),

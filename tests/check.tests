@@ -1,4 +1,4 @@
-import hawkes { Check, Model, Period, check_fit }
+import hawkes { Check, Event, Model, Period, check_fit }
 import ./plain { Case, case_period, events_at }
 import ./simulation { simulate_events }
 
@@ -111,6 +111,25 @@ test "events that stop early fail, though their gaps are right" {
 test "events that start late fail, though their other gaps are right" {
   events = simulate_events(bursty(), period, 1).events
   expect not check_fit(bursty(), events, Period { ..period, start: -1e6 }).passes()
+}
+
+type Tenths = Int where 0 <= it <= 10
+type Length = Int where 1 <= it <= 2000
+
+test "a silence that the model can't explain fails each kind, wherever it falls" (
+  length: Length,
+  place: Tenths,
+  seed: u32,
+) {
+  // The background alone would bring 90 of one kind in this time, and 30 of the other.
+  silence = 300.0
+  from = F64(length * place) / 10.0
+  events = simulate_events(bursty(), until(F64(length)), seed).events.map(event => {
+    Event { ..event, time: event.time + if event.time < from { 0.0 } else { silence } }
+  })
+
+  check = check_fit(bursty(), events, until(F64(length) + silence))
+  expect check.by_kind.all(found => found.p_value < 1e-6) and not check.passes(1e-6)
 }
 
 test "a rescaled time that overflows is refused" {

@@ -25,6 +25,6 @@
 - An event that comes when its kind's rate is 0 is called background, with a probability of 1. A boost never fades to 0, so a kind with no background rate gets a parent however long ago that was, up to 1e308 fade times.
 - Trees are in the order of their first events' times.
 - A branching ratio within a billionth of 1 counts as 1, since rounding could put it on either side.
-- The check also fails a kind whose silence at the period's end is too long. Its overall p-value is the smallest of any kind times the number of kinds, and at most 1.
-- A kind with one event is never failed at the 5% level for its gap, even if the model rules that event out. Its final silence can still fail it.
+- The check also fails a kind with a silence that's too long, anywhere in the period, so an outage in the record counts against a model. Its overall p-value is the smallest of any kind times the number of kinds, and at most 1.
+- A kind with one event is never failed at the 5% level for coming too soon, even if the model rules that event out.
 - A rate or an expected count beyond the range of floats fails with `:overflow`. A cascade size beyond it, which takes absurd strengths, is given as infinity.

@@ -7,6 +7,10 @@ import ./model { Model }
 import ./problem { Problem }
 import ./timeline { Event, Period, Timeline }
 
+// A backstop catches a gross miss that the distance can't show. Its p-value is multiplied by this,
+// so that it adds little to how often a right model fails.
+const backstop_factor = 100.0
+
 pub data KindCheck {
   kind: Text,
 
@@ -19,7 +23,7 @@ pub data KindCheck {
   // The Kolmogorov-Smirnov distance from the gaps to the exponential distribution.
   distance: F64,
 
-  // About how often a right model would look this wrong, by its distance or by its final silence.
+  // About how often a right model would look this wrong, by its distance or by a silence.
   p_value: F64,
 }
 
@@ -56,13 +60,19 @@ fn check_kind(model: Model, timeline: Timeline, period: Period, kind: Size) -> K
   final_silence = gap + intensity.advance(period.end)
   if not (math.sum(gaps) + final_silence).is_finite() { fail :overflow }
 
-  // The gaps alone would miss a kind that stops early, or never comes at all. A period tends to end
-  // in one of its longer gaps, so the silence is judged by the chance that any gap is that long.
-  silence_p_value = F64(gaps.size + 1) * (-final_silence).exp()
+  // The gaps alone would miss a kind that stops early, or never comes at all.
   distance = distance_from_exponential(gaps)
-  p_value = min(distance_p_value(distance, gaps.size), silence_p_value)
+  usual = min(distance_p_value(distance, gaps.size), silence_p_value(final_silence, gaps.size))
+
+  // One gap barely moves the distance, however long it is.
+  backstop = silence_p_value(gaps.max() else 0.0, gaps.size)
+  p_value = min(usual, backstop_factor * backstop)
   KindCheck { kind: model.kinds[kind], gaps, final_silence, distance, p_value }
 }
+
+// A bound on the chance that any of the stretches around some events is this long. That suits the
+// final one too, since a period tends to end in one of its longer gaps.
+fn silence_p_value(silence: F64, count: Size) -> F64 { F64(count + 1) * (-silence).exp() }
 
 // Combines p-values, whether or not they're independent.
 fn bonferroni(p_values: [F64]) -> F64 {

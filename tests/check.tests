@@ -43,6 +43,14 @@ test "a final silence is judged by the chance that any gap is that long" {
   expect found.p_value.is_near(0.026_951_788, 1e-9)
 }
 
+test "the longest gap is judged by 100 times the chance that any gap is that long" {
+  events = events_at(each([12.0, 12.25, 13.0], [0.25, 12.25, 13.0], [0.25, 1.0, 13.0]))
+  found = check_fit(steady([1.0]), events, until(13.5))
+
+  // Each of the four stretches has a chance of exp(-12).
+  expect found.p_value.is_near(0.002_457_685, 1e-9)
+}
+
 test "gaps are judged by their distance" {
   // Tables give 0.563 as the distance that five gaps reach 5% of the time.
   gap = -F64(1.0 - 0.563).ln()

@@ -140,6 +140,14 @@ test "a silence that the model can't explain fails each kind, wherever it falls"
   expect check.by_kind.all(found => found.p_value < 1e-6) and not check.passes(1e-6)
 }
 
+test "a few events of a kind that should almost never come fail the check" {
+  (kind_count, event_count) = each((1, 1), (5, 2), (40, 3))
+  var rates = List.filled(kind_count, 0.0)
+  rates[0] = each(1e-9, 0.0)
+  events = events_at(List.filled_by(event_count, at => F64(at + 1)))
+  expect not check_fit(steady(rates), events, until(10.0)).passes()
+}
+
 test "a rescaled time that overflows is refused" {
   expect check_fit(
     Model(["a"], [1e308], [[0.0]], [1.0]),

@@ -26,5 +26,5 @@
 - Trees are in the order of their first events' times.
 - A branching ratio within a billionth of 1 counts as 1, since rounding could put it on either side.
 - The check also fails a kind with a silence that's too long, anywhere in the period, so an outage in the record counts against a model. Its overall p-value is the smallest of any kind times the number of kinds, and at most 1.
-- A kind with one event is never failed at the 5% level for coming too soon, even if the model rules that event out.
+- The check also fails a kind that comes far more or less often than the model expects over the whole period, even if it comes just once.
 - A rate or an expected count beyond the range of floats fails with `:overflow`. A cascade size beyond it, which takes absurd strengths, is given as infinity.

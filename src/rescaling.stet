@@ -23,7 +23,7 @@ pub data KindCheck {
   // The Kolmogorov-Smirnov distance from the gaps to the exponential distribution.
   distance: F64,
 
-  // About how often a right model would look this wrong, by its distance or by a silence.
+  // About how often a right model would look this wrong, by its distance, a silence or its count.
   p_value: F64,
 }
 
@@ -58,14 +58,17 @@ fn check_kind(model: Model, timeline: Timeline, period: Period, kind: Size) -> K
   }
 
   final_silence = gap + intensity.advance(period.end)
-  if not (math.sum(gaps) + final_silence).is_finite() { fail :overflow }
+  expected = math.sum(gaps) + final_silence
+  if not expected.is_finite() { fail :overflow }
 
   // The gaps alone would miss a kind that stops early, or never comes at all.
   distance = distance_from_exponential(gaps)
   usual = min(distance_p_value(distance, gaps.size), silence_p_value(final_silence, gaps.size))
 
-  // One gap barely moves the distance, however long it is.
-  backstop = silence_p_value(gaps.max() else 0.0, gaps.size)
+  // One gap barely moves the distance, however long it is. And a few gaps can't make its p-value
+  // small, however wrong they all are.
+  longest_gap = gaps.max() else 0.0
+  backstop = min(silence_p_value(longest_gap, gaps.size), count_p_value(gaps.size, expected))
   p_value = min(usual, backstop_factor * backstop)
   KindCheck { kind: model.kinds[kind], gaps, final_silence, distance, p_value }
 }
@@ -73,6 +76,15 @@ fn check_kind(model: Model, timeline: Timeline, period: Period, kind: Size) -> K
 // A bound on the chance that any of the stretches around some events is this long. That suits the
 // final one too, since a period tends to end in one of its longer gaps.
 fn silence_p_value(silence: F64, count: Size) -> F64 { F64(count + 1) * (-silence).exp() }
+
+// Chernoff's bound on the chance that a Poisson count is this far above, or this far below, what's
+// expected.
+fn count_p_value(count: Size, expected: F64) -> F64 {
+  if count == 0 { return (-expected).exp() }
+
+  seen = F64(count)
+  (seen - expected + seen * (expected / seen).ln()).exp()
+}
 
 // Combines p-values, whether or not they're independent.
 fn bonferroni(p_values: [F64]) -> F64 {

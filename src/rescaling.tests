@@ -17,6 +17,14 @@ test "small samples have their published 5% distances" {
   }
 }
 
+test "a count's p-value is its chance, over the chance that it would have if it were expected" {
+  count = each(0, 1, 2, 30)
+  expected = each(0.0, 1e-6, 1.0, 30.0, 100.0)
+  var ratio = (F64(count) - expected).exp()
+  for _ in 0..count { ratio *= expected / F64(count) }
+  expect count_p_value(count, expected).is_near(ratio, 1e-12 * ratio)
+}
+
 test "the distance is the largest miss on either side" {
   // These are the gaps that 90% and 50% of exponential ones are under, and then 20% and 10%.
   expect distance_from_exponential([F64(10).ln(), F64(2).ln()]).is_near(0.5, 1e-12)

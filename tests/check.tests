@@ -52,6 +52,14 @@ test "the longest gap is judged by 100 times the chance that any gap is that lon
   expect found.p_value.is_near(0.002_457_685, 1e-9)
 }
 
+test "a count is judged against all that the period should bring, even from its first instant" {
+  events = events_at([each(0.0, 0.5, 1.0)])
+
+  // This is 100 times 1e-4 * exp(1 - 1e-4).
+  expect check_fit(steady([1e-4]), events, until(1.0)).p_value.is_near(0.027_180_100, 1e-9)
+  expect check_fit(steady([1.0]), events, until(1.0)).passes()
+}
+
 test "gaps are judged by their distance" {
   // Tables give 0.563 as the distance that five gaps reach 5% of the time.
   gap = -F64(1.0 - 0.563).ln()
@@ -96,6 +104,17 @@ test "the true model fails by chance about as often as the level says" {
   }
 
   expect 40 <= failures <= 80
+}
+
+test "a true model of rare kinds fails by chance no more often than the level says" {
+  rare = steady(List.filled(10, each(0.001, 0.02, 0.3)))
+  var failures = 0
+  for seed in 0..400 {
+    events = simulate_events(rare, until(1.0), seed).events
+    if not check_fit(rare, events, until(1.0)).passes() { failures += 1 }
+  }
+
+  expect failures <= 20
 }
 
 test "a model with the right average rates and no bursts fails" {

@@ -10,6 +10,11 @@ test "a boost fades by the target's fade time" {
   expect model.boost(0, 1, 4.0).is_near(0.5 / 2.718281828459045, 1e-15)
 }
 
+test "an event boosts nothing before it, or at its own instant" {
+  model = Model(["a"], [0.1], [[each(0.5, 0.0)]], [1.0])
+  expect model.boost(0, 0, each(-5.0, -800.0, 0.0)) == 0.0
+}
+
 test "parameters that don't describe a process are refused" {
   bad = each(-0.1, F64.nan(), F64.infinity())
   expect Model(["a"], [bad], [[0.5]], [1.0]) fails :invalid_parameter

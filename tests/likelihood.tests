@@ -1,5 +1,5 @@
 import hawkes { Model, Period }
-import ./plain { Case, case_period, events_at }
+import ./plain { Case, Tick, case_period, events_at }
 
 const period = Period { start: 0.0, end: 4.0 }
 
@@ -13,6 +13,19 @@ test "the likelihood of two events, worked by hand" {
 test "the likelihood agrees with a sum over every pair" (case: Case) {
   found = hawkes.log_likelihood(case.model(), case.events(), case_period)
   expect found.is_near(plain.log_likelihood(case.model(), case.events(), case_period), 1e-9)
+}
+
+test "every event's boost adds up to the rate, at any time" (case: Case, tick: Tick) {
+  (model, events) = (case.model(), case.events())
+  time = case_period.start + F64(tick) / 4.0
+  for target, background_rate in model.background_rates {
+    var rate = background_rate
+    for event in events {
+      rate += model.boost(plain.kind_of(model, event), target, time - event.time)
+    }
+
+    expect rate.is_near(plain.rate(model, events, target, time), 1e-9)
+  }
 }
 
 test "an event that the model rules out has a likelihood of zero" {

@@ -51,6 +51,7 @@ So a strength is how many targets one source triggers directly, and a fade time 
 | `branching_ratio(model)` | The long-run growth from one generation to the next. At 1 or more, it's without limit |
 | `log_likelihood(model, events, period)` | A score for comparing models |
 | `Model(kinds, background_rates, strengths, fade_times)` | A model from parameters that you already have |
+| `model.boost(source, target, age)` | What one event adds to a rate, with the kinds given by position. It's 0 unless the age is above 0 |
 
 `fading` is `:common` (the default) for one fitted fade time, `:per_kind` for one for each kind of follow-on, or `:fixed(time)`. Bad input fails with a `Problem` that says what's wrong.
 

@@ -64,9 +64,12 @@ pub fn Model.strength(self, from: Str, to: Str) -> F64? {
   @strengths[try @kinds.find(from)][try @kinds.find(to)]
 }
 
-// What one event adds to the target's rate, once it has the given age.
+// What one event adds to the target's rate at the given age. An event only boosts later times, so
+// that's 0 unless the age is above 0.
 pub fn Model.boost(self, source: Size, target: Size, age: F64) -> F64 {
-  require source < @kinds.size, target < @kinds.size
+  require source < @kinds.size, target < @kinds.size, not age.is_nan()
+
+  if age <= 0.0 { return 0.0 }
 
   // Dividing last keeps a boost that has faded from overflowing on the way.
   @strengths[source][target] * (-age / @fade_times[target]).exp() / @fade_times[target]

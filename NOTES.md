@@ -1,6 +1,9 @@
 # Notes
 
 ## Open questions
+- **Should cascade sizes be withheld when the boost wasn't seen to fade?** The search for a fade time stops at the period's length, and the sizes are those of the model that's found there. A longer fade time is then often likelier and runs away, which strains rules 4 and 5. Of 200 records of a runaway process that was watched for a fifth of its fade time, 165 got sizes, 81 of them at that limit. Withholding those would also withhold them from about 1 in 10 records in which nothing triggers anything.
+- **Should the check also test the timing between kinds?** It looks at each kind's own gaps, so it misses a wrong link to a kind whose events are far apart, which strains rule 6. If 3% of faults raise an alarm at once, it can pass a model in which faults trigger nothing. It also passed a `:common` fit whose delay for such alarms was 300 times too long. Rescaling all kinds on one clock should catch more, but ties between kinds would then count against a model.
+- **Should a caller be able to give the events before the period?** Without them, a period that starts in a burst has follow-ons that nothing explains. The check can then fail the true model, as it did in 300 of 300 periods that were five fade times long, at a branching ratio of 0.9. For the same reason, an event that comes when its kind's rate is 0 doesn't fail the check by itself: a true model had one in 40% of later periods, in a trial with a kind that has no background rate.
 - **What is a "source"?** SPEC.md calls an event background "when that is its likeliest source". Here the background competes with each earlier event singly, and wins a tie. So an event can be called background with a probability under a half, when many weak boosts together outweigh it. The other reading sets the background against their sum. Each cause carries its background probability, so a caller can apply that reading too.
 - **Are all cascade sizes withheld, or only the infinite ones?** When some types grow without limit, others may still have finite cascades. SPEC.md speaks of the process as a whole, so all are withheld.
 - **How does a boost fade?** SPEC.md doesn't say. Here it fades exponentially. Real aftershocks fade by a power law, and the check may reject a fit to a long catalog of them.

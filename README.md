@@ -58,8 +58,10 @@ So a strength is how many targets one source triggers directly, and a fade time 
 ## Reading the answers
 - **Each pair of kinds needs data.** Chance coincidences become small strengths, which add up. With 50 kinds and 100,000 events, a true branching ratio of 0.6 was fitted as 0.67, and with 200 kinds and 10,000 events, as 1.0. Merge rare kinds.
 - **The background is taken to be steady.** A daily rhythm, a trend or a hidden common cause looks like triggering.
-- **The check is lenient on the events that were fitted,** and approximate with only a few. Run `check_fit` on a later period for a stronger one. Coarse timestamps make ties, which count against a model.
-- **Speed.** On four cores, `analyze` takes about 1 second for 100,000 events of 3 kinds, and 20 seconds for a million of 10 kinds.
+- **Watch for much longer than a boost lasts.** If a fade time comes out near the period's length, the strengths may be far too low, and a process that runs away can get cascade sizes.
+- **The check is lenient on the events that were fitted.** Run `check_fit` on a later period for a stronger one. Start that period at a quiet time, since follow-ons of earlier events count against a model. So do outages, and the ties that coarse timestamps make. With only a few events, a true model fails up to about 9% of the time at the 5% level.
+- **A pass doesn't confirm what triggers what.** The check looks at each kind's own gaps, and can miss a wrong strength or delay between two kinds. Compare models by `log_likelihood` for that, such as a `:common` fit with a `:per_kind` one.
+- **Speed.** On four cores, `analyze` takes about 1 second for 100,000 events of 3 kinds, and 20 seconds for a million of 10 kinds. Many kinds are slow: 10,000 events take 3 seconds with 200 kinds, and 25 with 500.
 
 ## What's proved, and what's tested
 These are proved for every call that returns an answer:
@@ -69,7 +71,7 @@ These are proved for every call that returns an answer:
 - Cascade sizes are given exactly when the computed branching ratio is under 0.999999999. Computing that ratio is only tested.
 - `analyze` gives the model that `fit` gives for the same arguments, with that model's own check, trees and sizes. It fails only if one of those calls does.
 - Every model has distinct kinds, finite rates and strengths of 0 or more, and finite fade times above 0.
-- No call accepts a time that isn't finite, a kind that the model lacks, a period without a finite length above 0, or an event outside its period. Scoring, checking and finding causes refuse nothing else, except with `:overflow`. That `:overflow` takes absurd numbers, and that `fit` accepts good input, is only tested.
+- No call accepts an event whose time isn't finite or whose kind the model lacks, a period without a finite length above 0, or an event outside its period. Scoring, checking and finding causes refuse nothing else, except with `:overflow`. That `:overflow` takes absurd numbers, and that `fit` accepts good input, is only tested.
 
 This is checked on every call, which would panic if it failed: each cascade size is at least 1, and equals its first event plus its follow-ons' cascades, to ten digits. No finite sizes do that at a branching ratio above 1.0000000001. The sums aren't checked if a size is infinite.
 
@@ -78,5 +80,5 @@ The rest is only tested:
 - Likelihoods, probabilities and rescaled times are compared with a slow version that visits every pair of events, for up to 20 kinds. Extreme models are tested to give no NaN.
 - Fits are compared with a slow fit of another kind, and with simulated processes of up to 250,000 events. For up to 20 kinds, no rate or strength can be changed for the better.
 - The fade time is found by a numerical search, which could miss a very narrow peak of the likelihood. It's compared with many fixed fade times, on short records and on long ones with bursts on two time scales.
-- The check's p-values are compared with published tables and cases worked by hand. It's tested to fail a true model about as often as its level says, and to fail wrong ones.
+- The check's p-values are compared with published tables and cases worked by hand. It's tested to fail a true model about as often as its level says, and to fail wrong ones, including any with a silence or a number of events that has almost no chance.
 - Trees, their events and each event's children are in order of time.

@@ -4,10 +4,6 @@
 - **Should cascade sizes be withheld when the boost wasn't seen to fade?** The search for a fade time stops at the period's length, and the sizes are those of the model that's found there. A longer fade time is then often likelier and runs away, which strains rules 4 and 5. Of 200 records of a runaway process that was watched for a fifth of its fade time, 165 got sizes, 81 of them at that limit. Withholding those would also withhold them from about 1 in 10 records in which nothing triggers anything.
 - **Should the check also test the timing between kinds?** It looks at each kind's own gaps, so it misses a wrong link to a kind whose events are far apart, which strains rule 6. If 3% of faults raise an alarm at once, it can pass a model in which faults trigger nothing. It also passed a `:common` fit whose delay for such alarms was 300 times too long. Rescaling all kinds on one clock should catch more, but ties between kinds would then count against a model.
 - **Should a caller be able to give the events before the period?** Without them, a period that starts in a burst has follow-ons that nothing explains. The check can then fail the true model, as it did in 300 of 300 periods that were five fade times long, at a branching ratio of 0.9. For the same reason, an event that comes when its kind's rate is 0 doesn't fail the check by itself: a true model had one in 40% of later periods, in a trial with a kind that has no background rate.
-- **What is a "source"?** SPEC.md calls an event background "when that is its likeliest source". Here the background competes with each earlier event singly, and wins a tie. So an event can be called background with a probability under a half, when many weak boosts together outweigh it. The other reading sets the background against their sum. Each cause carries its background probability, so a caller can apply that reading too.
-- **Are all cascade sizes withheld, or only the infinite ones?** When some types grow without limit, others may still have finite cascades. SPEC.md speaks of the process as a whole, so all are withheld.
-- **How does a boost fade?** SPEC.md doesn't say. Here it fades exponentially. Real aftershocks fade by a power law, and the check may reject a fit to a long catalog of them.
-- **Do absurd strengths need an exact branching ratio?** If the strengths along part of a cycle multiply to more than a float holds, as 1e200 twice does, the ratio comes out too high. Sizes can then be withheld from a process that settles. That's the safe side of rule 4, and mending it would take wider numbers.
 
 ## Rules that must always hold
 1. An event's proposed parent is strictly earlier than it. Events at the same instant never trigger each other.
@@ -20,13 +16,17 @@
 
 ## Other rules
 - The period includes both its ends. An event outside it is refused, and nothing before its start is taken to boost anything.
+- A boost fades exponentially. Real aftershocks fade by a power law, so the check may reject a fit to a long catalog of them.
 - A fit of no events is refused. A model can still be checked or scored on none.
 - A model refuses an event of a kind that it doesn't have.
 - Fade times are searched from the shortest gap between events (or 2^-52 of the period, if that's longer) up to the period's length. A fade time at that upper end means that the boost wasn't seen to fade, and one for a kind that nothing triggers means nothing.
 - A kind that only occurs at the period's last instant is given no strength to trigger anything.
+- The background competes with each earlier event singly, and wins a tie. So an event can be called background with a probability under a half, when many weak boosts together outweigh it.
 - If two parents are equally likely, the one whose kind is first in the model wins. Of one kind's events at the same instant, the last in the caller's list wins.
 - An event that comes when its kind's rate is 0 is called background, with a probability of 1. A boost never fades to 0, so a kind with no background rate gets a parent however long ago that was, up to 1e308 fade times.
 - Trees are in the order of their first events' times.
+- Cascade sizes are all given or all withheld, even if some kinds' cascades would be finite.
+- Absurd strengths, such as 1e200 twice in a cycle, can make the branching ratio come out too high. That error may only ever withhold sizes.
 - A branching ratio within a billionth of 1 counts as 1, since rounding could put it on either side.
 - The check also fails a kind with a silence that's too long, anywhere in the period, so an outage in the record counts against a model. Its overall p-value is the smallest of any kind times the number of kinds, and at most 1.
 - The check also fails a kind that comes far more or less often than the model expects over the whole period, even if it comes just once.

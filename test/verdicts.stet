@@ -9,7 +9,7 @@ fn until(end: F64) -> Period { Period { start: 0.0, end } }
 
 fn insist(count: Int, low: Int, high: Int, what: Str) {
   Console.print("{what}: {count}")
-  if not (low <= count <= high) { panic("that should be from {low} to {high}") }
+  if not (low <= count <= high) { panic("that count is out of its range") }
 }
 
 fn rare_prompt_alarms() {

@@ -2,7 +2,6 @@
 
 ## Open questions
 - **Should cascade sizes be withheld when the boost wasn't seen to fade?** The search for a fade time stops at the period's length, and the sizes are those of the model that's found there. A longer fade time is then often likelier and runs away, which strains rules 4 and 5. Of 200 records of a runaway process that was watched for a fifth of its fade time, 165 got sizes, 81 of them at that limit. Withholding those would also withhold them from about 1 in 10 records in which nothing triggers anything.
-- **Should the check also test the timing between kinds?** It looks at each kind's own gaps, so it misses a wrong link to a kind whose events are far apart, which strains rule 6. If 3% of faults raise an alarm at once, it can pass a model in which faults trigger nothing. It also passed a `:common` fit whose delay for such alarms was 300 times too long. Rescaling all kinds on one clock should catch more, but ties between kinds would then count against a model.
 - **Should a caller be able to give the events before the period?** Without them, a period that starts in a burst has follow-ons that nothing explains. The check can then fail the true model, as it did in 300 of 300 periods that were five fade times long, at a branching ratio of 0.9. For the same reason, an event that comes when its kind's rate is 0 doesn't fail the check by itself: a true model had one in 40% of later periods, in a trial with a kind that has no background rate.
 
 ## Rules that must always hold
@@ -30,4 +29,6 @@
 - A branching ratio within a billionth of 1 counts as 1, since rounding could put it on either side.
 - The check also fails a kind with a silence that's too long, anywhere in the period, so an outage in the record counts against a model. Its overall p-value is the smallest of any kind times the number of kinds, and at most 1.
 - The check also fails a kind that comes far more or less often than the model expects over the whole period, even if it comes just once.
+- The check also fails a kind that comes far more or less often than the model expects soon after another kind. "Soon" is tried on every scale, and runs from the other kind's latest event. One near tie isn't enough to fail a model.
+- In judging that timing, an event that shares its instant with any other never counts toward too many, and counts twice against too few. That makes up for the follow-ons that coarse timestamps turn into ties.
 - A rate or an expected count beyond the range of floats fails with `:overflow`. A cascade size beyond it, which takes absurd strengths, is given as infinity.

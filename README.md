@@ -59,8 +59,14 @@ So a strength is how many targets one source triggers directly, and a fade time 
 - **Each pair of kinds needs data.** Chance coincidences become small strengths, which add up. With 50 kinds and 100,000 events, a true branching ratio of 0.6 was fitted as 0.67, and with 200 kinds and 10,000 events, as 1.0. Merge rare kinds.
 - **The background is taken to be steady.** A daily rhythm, a trend or a hidden common cause looks like triggering.
 - **Watch for much longer than a boost lasts.** If a fade time comes out near the period's length, the strengths may be far too low, and a process that runs away can get cascade sizes.
-- **The check is lenient on the events that were fitted.** Run `check_fit` on a later period for a stronger one. Start that period at a quiet time, since follow-ons of earlier events count against a model. So do outages, and the ties that coarse timestamps make. With only a few events, a true model fails up to about 9% of the time at the 5% level.
-- **A pass doesn't confirm what triggers what.** The check looks at each kind's own gaps, and can miss a wrong strength or delay between two kinds. Compare models by `log_likelihood` for that, such as a `:common` fit with a `:per_kind` one.
+- **The check is lenient on the events that were fitted.** Run `check_fit` on a later period for a stronger one. Start that period at a quiet time, since follow-ons of earlier events count against a model. So do outages, and the ties within a kind that coarse timestamps make. With only a few events, a true model fails up to about 9% of the time at the 5% level.
+- **A pass doesn't confirm every link.** The check fails a kind that comes far more or less often than expected soon after another kind, and that lowers the p-value of the kind that follows. But it can still miss:
+  - A link with few follow-ons, or a delay that's only a few times out. With 90 follow-ons, a delay that was 3 times out was caught in about 85% of records. A link that isn't there needs about 10 expected follow-ons to show.
+  - A delay that's as long as the gaps between the source's events, or longer, since it only looks back to the latest one.
+  - A link whose follow-ons have the same timestamps as their sources, since ties between kinds don't count against a model.
+  - The wrong one of two sources that come together, or a wrong link from a rare kind to itself.
+
+  For those, compare models by `log_likelihood`, such as a `:common` fit with a `:per_kind` one.
 - **Speed.** On four cores, `analyze` takes about 1 second for 100,000 events of 3 kinds, and 20 seconds for a million of 10 kinds. Many kinds are slow: 10,000 events take 3 seconds with 200 kinds, and 25 with 500.
 
 ## What's proved, and what's tested
@@ -80,5 +86,5 @@ The rest is only tested:
 - Likelihoods, probabilities and rescaled times are compared with a slow version that visits every pair of events, for up to 20 kinds. Extreme models are tested to give no NaN.
 - Fits are compared with a slow fit of another kind, and with simulated processes of up to 250,000 events. For up to 20 kinds, no rate or strength can be changed for the better.
 - The fade time is found by a numerical search, which could miss a very narrow peak of the likelihood. It's compared with many fixed fade times, on short records and on long ones with bursts on two time scales.
-- The check's p-values are compared with published tables and cases worked by hand. It's tested to fail a true model about as often as its level says, and to fail wrong ones, including any with a silence or a number of events that has almost no chance.
+- The check's p-values are compared with published tables and cases worked by hand. It's tested to fail a true model about as often as its level says, and to fail wrong ones, including any with a silence or a number of events that has almost no chance, or with a prompt link that's missing, 100 times out or from the wrong kind. Its counts between kinds are compared with a slow version, and tried on rounded times.
 - Trees, their events and each event's children are in order of time.

@@ -2,14 +2,19 @@
 // expects, the gaps between events are exponential with a mean of 1, if the model is right.
 
 import math
+import parallel
 import ./intensity { Intensity }
 import ./model { Model }
 import ./problem { Problem }
 import ./timeline { Event, Period, Timeline }
+import ./windows { Window }
 
 // A backstop catches a gross miss that the distance can't show. Its p-value is multiplied by this,
 // so that it adds little to how often a right model fails.
 const backstop_factor = 100.0
+
+// A window is taken to expect at least this many events, so that one near tie can't fail a model.
+const least_expected = 0.01
 
 pub data KindCheck {
   kind: Text,
@@ -23,7 +28,8 @@ pub data KindCheck {
   // The Kolmogorov-Smirnov distance from the gaps to the exponential distribution.
   distance: F64,
 
-  // About how often a right model would look this wrong, by its distance, a silence or its count.
+  // About how often a right model would look this wrong, by its distance, a silence, its count or
+  // its timing after another kind.
   p_value: F64,
 }
 
@@ -44,20 +50,27 @@ pub fn Check.passes(self, level: F64 = 0.05) -> Bool {
 
 pub fn check(model: Model, events: [Event], period: Period) -> Check fails Problem {
   timeline = Timeline.within(period, events, model.kinds)
-  by_kind = List.filled_by(model.kinds.size, kind => check_kind(model, timeline, period, kind))
+  by_kind = parallel.filled_by(model.kinds.size, kind => check_kind(model, timeline, period, kind))
   Check { p_value: bonferroni(by_kind.map(each_kind => each_kind.p_value)), by_kind }
 }
 
 fn check_kind(model: Model, timeline: Timeline, period: Period, kind: Size) -> KindCheck
     fails Problem {
   var intensity = Intensity(model, kind, period.start), gaps = List<F64>(), gap = 0.0
+  var clock = List<F64>(), now = 0.0
+  clock.reserve(timeline.entries.size + 1)
   for entry in timeline.entries {
-    gap += intensity.advance(entry.time)
+    step = intensity.advance(entry.time)
+    gap += step
+    now += step
+    clock.push(now)
     if entry.kind == kind { gaps.push(replace(edit gap, 0.0)) }
     intensity.excite(model.strengths[entry.kind][kind])
   }
 
-  final_silence = gap + intensity.advance(period.end)
+  last_step = intensity.advance(period.end)
+  clock.push(now + last_step)
+  final_silence = gap + last_step
   expected = math.sum(gaps) + final_silence
   if not expected.is_finite() { fail :overflow }
 
@@ -69,7 +82,10 @@ fn check_kind(model: Model, timeline: Timeline, period: Period, kind: Size) -> K
   // small, however wrong they all are.
   longest_gap = gaps.max() else 0.0
   backstop = min(silence_p_value(longest_gap, gaps.size), count_p_value(gaps.size, expected))
-  p_value = min(usual, backstop_factor * backstop)
+
+  // A rare kind's gaps hardly depend on what it follows, or how soon.
+  timing = timing_p_value(windows.after_other_kinds(timeline, clock, kind))
+  p_value = min(min(usual, backstop_factor * backstop), timing)
   KindCheck { kind: model.kinds[kind], gaps, final_silence, distance, p_value }
 }
 
@@ -84,6 +100,28 @@ fn count_p_value(count: Size, expected: F64) -> F64 {
 
   seen = F64(count)
   (seen - expected + seen * (expected / seen).ln()).exp()
+}
+
+// Judges whether any window holds too many events, or too few, corrected for both tests of each.
+//
+// Coarse timestamps make ties, and leave the first step after an event empty. At least half of the
+// follow-ons that were due in that step become ties. So a tied event never counts toward too many,
+// and counts twice against too few.
+fn timing_p_value(windows: [Window]) -> F64 {
+  var p_value = 1.0
+  for window in windows {
+    expected = max(window.expected, least_expected)
+    (fewest, most) = (window.untied, window.untied + 2 * window.tied)
+    miss = max(F64(fewest) - expected, expected - F64(most))
+
+    // Most misses are under two standard deviations, which can't show after the correction.
+    if miss <= 2.0 * expected.sqrt() { continue }
+
+    count = if F64(fewest) > expected { fewest } else { most }
+    p_value = min(p_value, F64(2 * windows.size) * count_p_value(count, expected))
+  }
+
+  p_value
 }
 
 // Combines p-values, whether or not they're independent.

@@ -1,8 +1,9 @@
 // Tests how the check judges the timing between kinds. test/verdicts.stet counts its verdicts on
 // many more records.
 
-import hawkes { Model, Period, check_fit, fit }
+import hawkes { Event, Model, Period, check_fit, fit }
 import random
+import ./plain { Case, case_period, events_at }
 import ./simulation { simulate_events }
 
 fn until(end: F64) -> Period { Period { start: 0.0, end } }
@@ -77,4 +78,41 @@ test "a link that's far out fails the kind that follows, either way and on any t
     check = check_fit(pair[1 - at], simulate_events(truth, period, link.seed).events, period)
     expect check.by_kind[target].p_value < 1e-6 and not check.passes()
   }
+}
+
+fn alarms_after_faults(background_rate: F64, strength: F64) -> Model {
+  Model(["alarm", "fault"], [background_rate, 0.01], [[0.0, 0.0], [strength, 0.0]], [0.01, 0.01])
+}
+
+test "alarms at the very instant of their faults count against neither a link nor its lack" {
+  period = until(300_000.0)
+  faults = simulate_events(alarms_after_faults(0.0, 0.0), period, 1).events
+  alarms = faults[..faults.size / 20].map(fault => Event { ..fault, kind: "alarm" })
+  model = each(alarms_after_faults(5e-4, 0.0), alarms_after_faults(1e-6, 0.05))
+  expect check_fit(model, each(faults + alarms, alarms + faults), period).passes()
+}
+
+test "a true link passes however coarse the times are beside its delay, and a false one fails" {
+  period = until(1e6)
+  step = each(0.001, 0.01, 0.1, 1.0)
+  (linked, unlinked) = (alarms_after_faults(1e-5, 0.03), alarms_after_faults(3.1e-4, 0.0))
+  is_true = each(true, false)
+  events = simulate_events(if is_true { linked } else { unlinked }, period, 1).events
+    .map(event => Event { ..event, time: step * (event.time / step).floor() })
+  expect (check_fit(linked, events, period).by_kind[0].p_value > 0.05) == is_true
+}
+
+test "one alarm that all but ties with a fault passes, and several fail" {
+  period = until(100_000.0)
+  unlinked = alarms_after_faults(0.001, 0.0)
+  events = simulate_events(unlinked, period, 1).events
+  faults = events.filter(event => event.kind == "fault")
+  count = each(1, 4)
+  prompt = events_at(faults[..count].map(fault => fault.time + 1e-9), "alarm")
+  expect check_fit(unlinked, events + prompt, period).passes() == (count == 1)
+}
+
+test "the order of the events doesn't change a check" (case: Case) {
+  expect check_fit(case.model(), case.events(), case_period)
+    == check_fit(case.model(), case.events().reversed(), case_period)
 }

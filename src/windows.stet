@@ -1,0 +1,96 @@
+// Counts the events of a target kind that come soon after each other kind's.
+//
+// A window opens at each event of a source kind. It closes after a set length on the target's
+// rescaled clock, or at the source's next event if that's sooner. So the time that it's open is the
+// number of events that the model expects in it, whatever else is boosting them.
+
+import ./timeline { Timeline }
+
+// Nothing says how soon is soon, so the lengths double from 2^-32 to 2^15. The shortest expects
+// less than one event after a billion sources.
+const shortest_power = -32
+const length_count = 48
+
+// The totals over all of one source's windows of one length.
+pub data Window {
+  expected: F64 = 0.0,
+
+  // The events that came at an instant of their own, and those that shared it with another.
+  untied: Size = 0,
+  tied: Size = 0,
+}
+
+// The stretches from a source's event to its next, and the target's events, that one length of
+// window is the first to hold.
+data Band { stretch_count: Size = 0, stretch_total: F64 = 0.0, untied: Size = 0, tied: Size = 0 }
+
+// Returns a window of each length for each other kind. `clock` has the target's rescaled time at
+// each entry, and then at the period's end.
+pub fn after_other_kinds(timeline: Timeline, clock: [F64], target: Size) -> List<Window> {
+  require clock.size == timeline.entries.size + 1
+
+  // The last band has what's too long for any window.
+  var bands = List.filled(timeline.kind_count, List.filled(length_count + 1, Band {}))
+  add_stretches(edit bands, timeline, clock)
+  add_events(edit bands, timeline, clock, target)
+
+  var windows = List<Window>()
+  windows.reserve(timeline.kind_count * length_count)
+  for source, row in bands {
+    if source != target { add_windows(edit windows, row) }
+  }
+
+  windows
+}
+
+fn add_stretches(edit bands: [List<Band>], timeline: Timeline, clock: [F64]) {
+  var next = List.filled(timeline.kind_count, clock[timeline.entries.size])
+  for at, entry in reverse timeline.entries {
+    stretch = replace(edit next[entry.kind], clock[at]) - clock[at]
+    edit band = bands[entry.kind][band_of(stretch)]
+    band.stretch_count += 1
+    band.stretch_total += stretch
+  }
+}
+
+fn add_events(edit bands: [List<Band>], timeline: Timeline, clock: [F64], target: Size) {
+  entries = timeline.entries
+
+  // `latest` has the rescaled time of each kind's last event among the first `seen_count`.
+  var latest = List<F64?>.filled(timeline.kind_count, none), seen_count = 0
+  for at, entry in entries {
+    if entry.kind != target { continue }
+
+    while seen_count < entries.size and entries[seen_count].time <= entry.time {
+      latest[entries[seen_count].kind] = clock[seen_count]
+      seen_count += 1
+    }
+
+    is_tied = seen_count > at + 1 or (at > 0 and entries[at - 1].time == entry.time)
+    for source, last in latest {
+      opened = last else continue
+      edit band = bands[source][band_of(clock[at] - opened)]
+      if is_tied { band.tied += 1 } else { band.untied += 1 }
+    }
+  }
+}
+
+fn add_windows(edit windows: List<Window>, bands: [Band]) {
+  var held = Window {}
+  var longer_count = bands.sum(band => band.stretch_count), length = F64(2).powi(shortest_power)
+  for band in bands[..length_count] {
+    held.expected += band.stretch_total
+    held.untied += band.untied
+    held.tied += band.tied
+    longer_count -= band.stretch_count
+    windows.push(Window { ..held, expected: held.expected + F64(longer_count) * length })
+    length *= 2.0
+  }
+}
+
+// The position of the shortest window that's longer than a rescaled time.
+fn band_of(rescaled: F64) -> Int {
+  // This reads the float's exponent, since a logarithm for each event and kind would be slow.
+  power_above = Int(rescaled.bits() >> 52) - 1022
+  (power_above - shortest_power).clamp(0, length_count)
+}

@@ -1,0 +1,40 @@
+import ./timeline { Event }
+
+type Name = a | b | c
+type Tick = Int where 0 <= it <= 20
+type Power = Int where -38 <= it <= 16
+
+// Looks at every pair of events, on a clock that's the time multiplied by a rate.
+fn plain_window(events: [Event], source: Str, rate: F64, length: F64) -> Window {
+  starts = events.filter(event => event.kind == source).map(event => event.time).sorted()
+  var window = Window {}
+  for at, start in starts {
+    next = starts.get(at + 1)
+    window.expected += min(rate * ((next else 20.0) - start), length)
+    for event in events {
+      if event.kind != "b" or not (start <= event.time < (next else 21.0)) { continue }
+      if rate * (event.time - start) >= length { continue }
+
+      is_tied = events.count(other => other.time == event.time) > 1
+      if is_tied { window.tied += 1 } else { window.untied += 1 }
+    }
+  }
+
+  window
+}
+
+test "windows agree with a look at every pair" (marks: List<(Tick, Name)>, power: Power) {
+  events = marks.map(((tick, name)) => Event { time: F64(tick), kind: name.name })
+  timeline = Timeline(events, ["a", "b", "c"])
+  rate = F64(2).powi(power)
+  clock = timeline.entries.map(entry => rate * entry.time) + [rate * 20.0]
+
+  var plain = List<Window>()
+  for source in ["a", "c"] {
+    for length in -32..=15 {
+      plain.push(plain_window(events, source, rate, F64(2).powi(length)))
+    }
+  }
+
+  expect after_other_kinds(timeline, clock, 1) == plain
+}

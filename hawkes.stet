@@ -59,6 +59,15 @@ pub fn fit(events: [Event], period: Period, fading: Fading = :common) -> Model f
     not events.is_empty() and period.holds(events) and timeline.are_valid(events, result.kinds)
   }
 
+  // No cascade size rests on a boost whose fade time was fitted and reached the period's length.
+  claim if succeeds and fading is not :fixed(_) and cascade_sizes(result) is not none {
+    every row in result.strengths {
+      every target, strength in row {
+        if strength > 0.0 { result.fade_times[target] < period.length() }
+      }
+    }
+  }
+
   fitting.fit(events, period, fading)
 }
 

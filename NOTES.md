@@ -1,14 +1,13 @@
 # Notes
 
 ## Open questions
-- **Should cascade sizes be withheld when the boost wasn't seen to fade?** The search for a fade time stops at the period's length, and the sizes are those of the model that's found there. A longer fade time is then often likelier and runs away, which strains rules 4 and 5. Of 200 records of a runaway process that was watched for a fifth of its fade time, 165 got sizes, 81 of them at that limit. Withholding those would also withhold them from about 1 in 10 records in which nothing triggers anything.
 - **Should a caller be able to give the events before the period?** Without them, a period that starts in a burst has follow-ons that nothing explains. The check can then fail the true model, as it did in 300 of 300 periods that were five fade times long, at a branching ratio of 0.9. For the same reason, an event that comes when its kind's rate is 0 doesn't fail the check by itself: a true model had one in 40% of later periods, in a trial with a kind that has no background rate.
 
 ## Rules that must always hold
 1. An event's proposed parent is strictly earlier than it. Events at the same instant never trigger each other.
 2. Every event lies in exactly one family tree, the same as its parent's, and each tree starts with one background event.
 3. An event is called background exactly when no earlier event is a likelier source. Otherwise its parent is the likeliest one.
-4. I'm never given a cascade size for a process that would grow without limit.
+4. I'm never given a cascade size for a process that would grow without limit, or one that rests on a fitted boost that wasn't seen to fade.
 5. The fit is the one that makes my events likeliest, whatever order I list them in and whatever unit of time I use.
 6. The check passes a model that made the events, and fails one that's far from it.
 7. Bad input is refused with a reason. No event is dropped, and no answer is NaN.
@@ -18,7 +17,7 @@
 - A boost fades exponentially. Real aftershocks fade by a power law, so the check may reject a fit to a long catalog of them.
 - A fit of no events is refused. A model can still be checked or scored on none.
 - A model refuses an event of a kind that it doesn't have.
-- Fade times are searched from the shortest gap between events (or 2^-52 of the period, if that's longer) up to the period's length. A fade time at that upper end means that the boost wasn't seen to fade, and one for a kind that nothing triggers means nothing.
+- Fade times are searched from the shortest gap between events (or 2^-52 of the period, if that's longer) up to the period's length. One within 1 part in 100,000 of that upper end, which is the search's precision, means that the boost wasn't seen to fade. One for a kind that nothing triggers means nothing, and withholds no sizes.
 - A kind that only occurs at the period's last instant is given no strength to trigger anything.
 - The background competes with each earlier event singly, and wins a tie. So an event can be called background with a probability under a half, when many weak boosts together outweigh it.
 - If two parents are equally likely, the one whose kind is first in the model wins. Of one kind's events at the same instant, the last in the caller's list wins.

@@ -26,7 +26,9 @@ fn main() {
     some(sizes) => for kind, size in sizes {
       Console.print("{analysis.model.kinds[kind]}: {size.to_fixed(1)}")  // alarm: 1.0, fault: 1.8
     }
-    none => Console.print("This process grows without limit.")
+    none => if hawkes.why_withheld(analysis.model) is some(reason) {
+      Console.print("There are no cascade sizes, because {reason}.")
+    }
   }
 }
 ```
@@ -47,7 +49,8 @@ So a strength is how many targets one source triggers directly, and a fade time 
 | `check_fit(model, events, period)` | A `p_value`, `passes(level = 0.05)`, and each kind's rescaled gaps and Kolmogorov-Smirnov distance |
 | `likely_causes(model, events)` | Each event's `parent` (none for background), with its `probability` and `background_probability` |
 | `family_trees(model, events)` | Those `causes`, with the `trees`, each event's `children`, and its tree in `tree_of` |
-| `cascade_sizes(model)` | The expected size of a cascade from each kind, counting its first event, or none if the process grows without limit |
+| `cascade_sizes(model)` | The expected size of a cascade from each kind, counting its first event, or none if they're withheld |
+| `why_withheld(model)` | `:grows_without_limit`, or else `:not_seen_to_fade`, or none if there are sizes |
 | `branching_ratio(model)` | The long-run growth from one generation to the next. At 1 or more, it's without limit |
 | `log_likelihood(model, events, period)` | A score for comparing models |
 | `Model(kinds, background_rates, strengths, fade_times)` | A model from parameters that you already have |
@@ -58,7 +61,7 @@ So a strength is how many targets one source triggers directly, and a fade time 
 ## Reading the answers
 - **Each pair of kinds needs data.** Chance coincidences become small strengths, which add up. With 50 kinds and 100,000 events, a true branching ratio of 0.6 was fitted as 0.67, and with 200 kinds and 10,000 events, as 1.0. Merge rare kinds.
 - **The background is taken to be steady.** A daily rhythm, a trend or a hidden common cause looks like triggering.
-- **Watch for much longer than a boost lasts.** If a fade time comes out near the period's length, the strengths may be far too low, and a process that runs away can get cascade sizes.
+- **Watch for much longer than a boost lasts.** The search for a fade time stops at the period's length. If it ends there for a kind that something triggers, the strengths may be far too low, so the model has `has_unseen_fade` and gets no cascade sizes. Some records with no triggering lose their sizes that way: about 1 in 10 with one kind, and more with few events or `:per_kind`. Some slow runaways keep theirs, when the search ends short of the limit. A `:fixed` fit, or a model made from parameters, never loses its sizes for this reason.
 - **The check is lenient on the events that were fitted.** Run `check_fit` on a later period for a stronger one. Start that period at a quiet time, since follow-ons of earlier events count against a model. So do outages, and the ties within a kind that coarse timestamps make. With only a few events, a true model fails up to about 9% of the time at the 5% level.
 - **A pass doesn't confirm every link.** The check fails a kind that comes far more or less often than expected soon after another kind, and that lowers the p-value of the kind that follows. But it can still miss:
   - A link with few follow-ons, or a delay that's only a few times out. With 90 follow-ons, a delay that was 3 times out was caught in about 85% of records. A link that isn't there needs about 10 expected follow-ons to show.
@@ -74,7 +77,8 @@ These are proved for every call that returns an answer:
 - An event's proposed parent is strictly earlier than it.
 - Every event lies in exactly one family tree, once, and its parent is in the same one. A tree's first event is its only background event. An event's children are exactly those that name it as their parent.
 - An event is called background exactly when no earlier event's boost is above the background rate. Otherwise no earlier event's boost is above its parent's, and ties go as NOTES.md says. This compares their computed logarithms, rounding included. That those match the model's formula is only tested, and so are the probabilities.
-- Cascade sizes are given exactly when the computed branching ratio is under 0.999999999. Computing that ratio is only tested.
+- Cascade sizes are given exactly when the computed branching ratio is under 0.999999999 and the model doesn't have `has_unseen_fade`. Otherwise `why_withheld` gives a reason, which is growth without limit exactly when the ratio isn't under that. Computing that ratio is only tested.
+- A `:common` or `:per_kind` fit gets no sizes if a kind that something triggers has a fade time as long as the period. A `:fixed` fit never has `has_unseen_fade`. The margin for the search's precision, and that other fits don't have it, are only tested.
 - `analyze` gives the model that `fit` gives for the same arguments, with that model's own check, trees and sizes. It fails only if one of those calls does.
 - Every model has distinct kinds, finite rates and strengths of 0 or more, and finite fade times above 0.
 - No call accepts an event whose time isn't finite or whose kind the model lacks, a period without a finite length above 0, or an event outside its period. Scoring, checking and finding causes refuse nothing else, except with `:overflow`. That `:overflow` takes absurd numbers, and that `fit` accepts good input, is only tested.

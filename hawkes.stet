@@ -22,6 +22,7 @@ pub type Forest = forest.Forest
 pub type KindCheck = rescaling.KindCheck
 pub type Model = model.Model
 pub type Problem = problem.Problem
+pub type Withheld = cascades.Withheld
 
 // All that `analyze` finds.
 pub data Analysis { model: Model, check: Check, forest: Forest, cascade_sizes: List<F64>? }
@@ -68,6 +69,8 @@ pub fn fit(events: [Event], period: Period, fading: Fading = :common) -> Model f
     }
   }
 
+  claim if succeeds and fading is :fixed(_) { not result.has_unseen_fade }
+
   fitting.fit(events, period, fading)
 }
 
@@ -90,9 +93,11 @@ pub fn log_likelihood(model: Model, events: [Event], period: Period) -> F64 fail
 pub fn branching_ratio(model: Model) -> F64 { cascades.branching_ratio(model) }
 
 // For each of the model's kinds, the expected size of a cascade that starts with one such event,
-// counting that event. It's none if the process would grow without limit.
+// counting that event. It's none if the process would grow without limit, or if a fitted boost
+// wasn't seen to fade, and `why_withheld` says which.
 pub fn cascade_sizes(model: Model) -> List<F64>? {
-  claim (result is not none) == (branching_ratio(model) < 0.999_999_999)
+  claim (result is not none)
+    == (branching_ratio(model) < 0.999_999_999 and not model.has_unseen_fade)
   claim if result is some(sizes) {
     sizes.size == model.kinds.size
       and sizes.all(size => size >= 1.0)
@@ -100,6 +105,15 @@ pub fn cascade_sizes(model: Model) -> List<F64>? {
   }
 
   cascades.cascade_sizes(model)
+}
+
+// Why a model gets no cascade sizes, or none if it gets them. If both reasons apply, it's growth
+// without limit.
+pub fn why_withheld(model: Model) -> Withheld? {
+  claim if cascade_sizes(model) returns sizes { (result is none) == (sizes is not none) }
+  claim (result is some(:grows_without_limit)) == not (branching_ratio(model) < 0.999_999_999)
+
+  cascades.why_withheld(model)
 }
 
 // Returns the likeliest source of each event, in the order that the events were given.

@@ -37,7 +37,8 @@ fn print_strengths(model: Model) {
 
 fn print_cascades(analysis: Analysis) {
   sizes = analysis.cascade_sizes else {
-    Console.print("\nThis process grows without limit, so its cascades have no expected size.")
+    reason = hawkes.why_withheld(analysis.model) else panic("sizes are only withheld for a reason")
+    Console.print("\nThere are no cascade sizes, because {reason}.")
     return
   }
 

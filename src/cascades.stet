@@ -11,6 +11,18 @@ const tolerance = 1e-10
 
 const smallest_float = 5e-324
 
+// The reasons for which a model gets no cascade sizes.
+pub type Withheld = grows_without_limit | not_seen_to_fade
+
+Withheld is Shown {
+  fn text(self) -> Text {
+    match self {
+      :grows_without_limit => "the process grows without limit"
+      :not_seen_to_fade => "a boost wasn't seen to fade within the period"
+    }
+  }
+}
+
 // Returns the spectral radius of the strengths.
 pub fn branching_ratio(model: Model) -> F64 {
   // Floats that aren't negative are in the same order as their bits, so this search is exact.
@@ -27,13 +39,19 @@ pub fn branching_ratio(model: Model) -> F64 {
   F64.from_bits(low)
 }
 
+pub fn why_withheld(model: Model) -> Withheld? {
+  if not (branching_ratio(model) < critical_ratio) { return :grows_without_limit }
+  if model.has_unseen_fade { return :not_seen_to_fade }
+  none
+}
+
 pub fn cascade_sizes(model: Model) -> List<F64>? {
-  claim (result is not none) == (branching_ratio(model) < critical_ratio)
+  claim (result is not none) == (why_withheld(model) is none)
   claim if result is some(sizes) {
     branching_ratio(model) < 1.0 and sizes.size == model.kinds.size and adds_up(model, sizes)
   }
 
-  if not (branching_ratio(model) < critical_ratio) { return none }
+  if why_withheld(model) is not none { return none }
   sizes = discounted_sizes(model, 1.0) else panic("1 is above the branching ratio")
   if not adds_up(model, sizes) { panic("the elimination solves its equations") }
   sizes

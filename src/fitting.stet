@@ -20,6 +20,10 @@ pub type Fading =
   | fixed(F64)
 
 pub fn fit(events: [Event], period: Period, fading: Fading) -> Model fails Problem {
+  claim if succeeds and fading is not :fixed(_) {
+    result.has_unseen_fade or result.fades_before(period.length())
+  }
+
   kinds = kinds_of(events)
   timeline = Timeline.within(period, events, kinds)
   if events.is_empty() { fail :no_events }
@@ -34,7 +38,16 @@ pub fn fit(events: [Event], period: Period, fading: Fading) -> Model fails Probl
     }
   }
 
-  model_of(kinds, fits)
+  var fitted = model_of(kinds, fits)
+  if fading is not :fixed(_) { fitted.mark_search_limit(search_limit(period)) }
+  fitted
+}
+
+// The search can't tell a fade time this long from the period's length, where it stops.
+fn search_limit(period: Period) -> F64 {
+  claim if period.length() > 0.0 { result <= period.length() }
+
+  period.length() * (1.0 - peak.precision)
 }
 
 // Fits some kinds with the one fade time that suits them best. The likelihood can have a peak at

@@ -17,6 +17,10 @@ pub type Model {
 
   // The mean delay from a parent to a follow-on of each kind.
   pub readonly fade_times: List<F64>,
+
+  // Whether a fit's search stopped at its limit, for a kind that something triggers. A longer fade
+  // time may then be likelier, with larger strengths.
+  pub readonly has_unseen_fade: Bool = false,
 }
   where background_rates.size == kinds.size,
     fade_times.size == kinds.size,
@@ -54,6 +58,26 @@ pub fn Model.new(
   if not is_valid { fail :invalid_parameter }
 
   Model { kinds, background_rates, strengths, fade_times }
+}
+
+// Records that the fade times were fitted, by a search that couldn't see beyond `limit`.
+internal fn Model.mark_search_limit(edit self, limit: F64) {
+  require not limit.is_nan()
+
+  claim @has_unseen_fade or @fades_before(limit)
+
+  @has_unseen_fade = @strengths.any(row => {
+    any target, strength in row { strength > 0.0 and @fade_times[target] >= limit }
+  })
+}
+
+// Whether each kind that something triggers has a fade time under a limit.
+internal spec fn Model.fades_before(self, limit: F64) -> Bool {
+  every row in @strengths {
+    every target, strength in row {
+      if strength > 0.0 { @fade_times[target] < limit }
+    }
+  }
 }
 
 fn is_amount(number: F64) -> Bool { number >= 0.0 and number.is_finite() }

@@ -3,7 +3,7 @@
 data Point { x: F64, height: F64 }
 
 // An interval this narrow isn't split.
-const precision = 1e-5
+pub const precision = 1e-5
 
 // A gain under this share of the height could be rounding.
 const noise = 1e-12

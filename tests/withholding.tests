@@ -1,6 +1,8 @@
 // Tests which fits get cascade sizes.
 
-import hawkes { Event, Fading, Period, analyze, branching_ratio, cascade_sizes, fit }
+import hawkes {
+  Event, Fading, Model, Period, analyze, branching_ratio, cascade_sizes, fit, why_withheld,
+}
 import ./plain { Case, case_period, events_at }
 
 const quickening_period = Period { start: 0.0, end: 41.0 }
@@ -14,7 +16,7 @@ test "a boost that wasn't seen to fade gives no sizes" {
   fading = each(Fading.common, :per_kind)
   model = fit(quickening(), quickening_period, fading)
   expect model.fade_times == [41.0] and model.strengths[0][0].is_near(0.474, 0.0005)
-  expect cascade_sizes(model) is none
+  expect cascade_sizes(model) is none and why_withheld(model) == :not_seen_to_fade
   expect analyze(quickening(), quickening_period, fading).cascade_sizes is none
 }
 
@@ -37,4 +39,36 @@ test "a fit gets sizes exactly if it settles, and each boost that it fitted was 
     settles = branching_ratio(model) < 0.999_999_999
     expect (cascade_sizes(model) is not none) == (settles and is_seen)
   }
+}
+
+test "a fade time that the caller gave keeps its sizes, unless the process runs away" {
+  fitted = fit(quickening(), quickening_period)
+  model = each(
+    fit(quickening(), quickening_period, :fixed(41.0)),
+    Model(fitted.kinds, fitted.background_rates, fitted.strengths, fitted.fade_times),
+  )
+
+  expect cascade_sizes(model) is some([size]) and size.is_near(1.90, 0.005)
+  expect why_withheld(model) is none
+
+  slower = fit(quickening(), quickening_period, :fixed(410.0))
+  expect cascade_sizes(slower) is none and why_withheld(slower) == :grows_without_limit
+}
+
+test "a fade time at the limit withholds nothing if nothing triggers its kind" {
+  clockwork = events_at(List.filled_by(100, at => F64(at + 1)))
+  analysis = analyze(clockwork, Period { start: 0.0, end: 101.0 })
+  expect analysis.model.fade_times == [101.0] and analysis.model.strengths == [[0.0]]
+  expect analysis.cascade_sizes == [1.0]
+}
+
+test "growth without limit is the reason if both apply" {
+  events = events_at(List.filled_by(100, at => F64(at + 1).ln()))
+  model = fit(events, Period { start: -0.1, end: 4.61 })
+  expect model.has_unseen_fade and why_withheld(model) == :grows_without_limit
+}
+
+test "each reason says what it is" {
+  expect "{hawkes.Withheld.grows_without_limit}" == "the process grows without limit"
+  expect "{hawkes.Withheld.not_seen_to_fade}" == "a boost wasn't seen to fade within the period"
 }

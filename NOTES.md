@@ -1,7 +1,7 @@
 # Notes
 
 ## Open questions
-- **Should a caller be able to give the events before the period?** Without them, a period that starts in a burst has follow-ons that nothing explains. The check can then fail the true model, as it did in 300 of 300 periods that were five fade times long, at a branching ratio of 0.9. For the same reason, an event that comes when its kind's rate is 0 doesn't fail the check by itself: a true model had one in 40% of later periods, in a trial with a kind that has no background rate.
+None.
 
 ## Rules that must always hold
 1. An event's proposed parent is strictly earlier than it. Events at the same instant never trigger each other.
@@ -9,11 +9,11 @@
 3. An event is called background exactly when no earlier event is a likelier source. Otherwise its parent is the likeliest one.
 4. I'm never given a cascade size for a process that would grow without limit, or one that rests on a fitted boost that wasn't seen to fade.
 5. The fit is the one that makes my events likeliest, whatever order I list them in and whatever unit of time I use.
-6. The check passes a model that made the events, and fails one that's far from it.
+6. Given the earlier events, the check fails a model that made my events about as often as its level says. It fails one that's far from them, in any kind's own timing or in the timing between kinds.
 7. Bad input is refused with a reason. No event is dropped, and no answer is NaN.
 
 ## Other rules
-- The period includes both its ends. An event outside it is refused, and nothing before its start is taken to boost anything.
+- The period includes both its ends. An event outside it is refused, and nothing before its start boosts anything unless it's given as an earlier event. An earlier event only adds to the rates, so the check doesn't judge what comes soon after it.
 - A boost fades exponentially. Real aftershocks fade by a power law, so the check may reject a fit to a long catalog of them.
 - A fit of no events is refused. A model can still be checked or scored on none.
 - A model refuses an event of a kind that it doesn't have.

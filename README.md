@@ -46,23 +46,23 @@ So a strength is how many targets one source triggers directly, and a fade time 
 |-|-|
 | `analyze(events, period, fading)` | The `model`, `check`, `forest` and `cascade_sizes` below, in one call |
 | `fit(events, period, fading)` | The likeliest `Model`: its `kinds`, sorted by name, and their `background_rates`, `strengths` and `fade_times` |
-| `check_fit(model, events, period)` | A `p_value`, `passes(level = 0.05)`, and each kind's rescaled gaps and Kolmogorov-Smirnov distance |
+| `check_fit(model, events, period, earlier)` | A `p_value`, `passes(level = 0.05)`, and each kind's rescaled gaps and Kolmogorov-Smirnov distance |
 | `likely_causes(model, events)` | Each event's `parent` (none for background), with its `probability` and `background_probability` |
 | `family_trees(model, events)` | Those `causes`, with the `trees`, each event's `children`, and its tree in `tree_of` |
 | `cascade_sizes(model)` | The expected size of a cascade from each kind, counting its first event, or none if they're withheld |
 | `why_withheld(model)` | `:grows_without_limit`, or else `:not_seen_to_fade`, or none if there are sizes |
 | `branching_ratio(model)` | The long-run growth from one generation to the next. At 1 or more, it's without limit |
-| `log_likelihood(model, events, period)` | A score for comparing models |
+| `log_likelihood(model, events, period, earlier)` | A score for comparing models |
 | `Model(kinds, background_rates, strengths, fade_times)` | A model from parameters that you already have |
 | `model.boost(source, target, age)` | What one event adds to a rate, with the kinds given by position. It's 0 unless the age is above 0 |
 
-`fading` is `:common` (the default) for one fitted fade time, `:per_kind` for one for each kind of follow-on, or `:fixed(time)`. Bad input fails with a `Problem` that says what's wrong.
+`fading` is `:common` (the default) for one fitted fade time, `:per_kind` for one for each kind of follow-on, or `:fixed(time)`. `earlier` is an optional list of events from strictly before the period, in any order. They boost the rates in it, but aren't scored or counted, and have no gaps. Bad input fails with a `Problem` that says what's wrong.
 
 ## Reading the answers
 - **Each pair of kinds needs data.** Chance coincidences become small strengths, which add up. With 50 kinds and 100,000 events, a true branching ratio of 0.6 was fitted as 0.67, and with 200 kinds and 10,000 events, as 1.0. Merge rare kinds.
 - **The background is taken to be steady.** A daily rhythm, a trend or a hidden common cause looks like triggering.
 - **Watch for much longer than a boost lasts.** The search for a fade time stops at the period's length. If it ends there for a kind that something triggers, the strengths may be far too low, so the model has `has_unseen_fade` and gets no cascade sizes. Some records with no triggering lose their sizes that way: about 1 in 10 with one kind, and more with few events or `:per_kind`. Some slow runaways keep theirs, when the search ends short of the limit. A `:fixed` fit, or a model made from parameters, never loses its sizes for this reason.
-- **The check is lenient on the events that were fitted.** Run `check_fit` on a later period for a stronger one. Start that period at a quiet time, since follow-ons of earlier events count against a model. So do outages, and the ties within a kind that coarse timestamps make. With only a few events, a true model fails up to about 9% of the time at the 5% level.
+- **The check is lenient on the events that were fitted.** Run `check_fit` on a later period for a stronger one. Give it the `earlier` events too, or their follow-ons count against the model. So do outages, and the ties within a kind that coarse timestamps make. With only a few events, a true model fails up to about 9% of the time at the 5% level.
 - **A pass doesn't confirm every link.** The check fails a kind that comes far more or less often than expected soon after another kind, and that lowers the p-value of the kind that follows. But it can still miss:
   - A link with few follow-ons, or a delay that's only a few times out. With 90 follow-ons, a delay that was 3 times out was caught in about 85% of records. A link that isn't there needs about 10 expected follow-ons to show.
   - A delay that's as long as the gaps between the source's events, or longer, since it only looks back to the latest one.
@@ -81,13 +81,13 @@ These are proved for every call that returns an answer:
 - A `:common` or `:per_kind` fit gets no sizes if a kind that something triggers has a fade time as long as the period. A `:fixed` fit never has `has_unseen_fade`. The margin for the search's precision, and that other fits don't have it, are only tested.
 - `analyze` gives the model that `fit` gives for the same arguments, with that model's own check, trees and sizes. It fails only if one of those calls does.
 - Every model has distinct kinds, finite rates and strengths of 0 or more, and finite fade times above 0.
-- No call accepts an event whose time isn't finite or whose kind the model lacks, a period without a finite length above 0, or an event outside its period. Scoring, checking and finding causes refuse nothing else, except with `:overflow`. That `:overflow` takes absurd numbers, and that `fit` accepts good input, is only tested.
+- No call accepts an event whose time isn't finite or whose kind the model lacks, a period without a finite length above 0, an event outside its period, or an earlier event that isn't strictly before it. Scoring, checking and finding causes refuse nothing else, except with `:overflow`. That `:overflow` takes absurd numbers, and that `fit` accepts good input, is only tested.
 
 This is checked on every call, which would panic if it failed: each cascade size is at least 1, and equals its first event plus its follow-ons' cascades, to ten digits. No finite sizes do that at a branching ratio above 1.0000000001. The sums aren't checked if a size is infinite.
 
 The rest is only tested:
 - Ratios and sizes are compared with exact whole-number arithmetic, with simulated families, and with processes of up to 70 kinds whose answers are known.
-- Likelihoods, probabilities and rescaled times are compared with a slow version that visits every pair of events, for up to 20 kinds. Extreme models are tested to give no NaN.
+- Likelihoods, probabilities and rescaled times are compared with a slow version that visits every pair of events, for up to 20 kinds, and with earlier events for 3. Extreme models are tested to give no NaN.
 - Fits are compared with a slow fit of another kind, and with simulated processes of up to 250,000 events. For up to 20 kinds, no rate or strength can be changed for the better.
 - The fade time is found by a numerical search, which could miss a very narrow peak of the likelihood. It's compared with many fixed fade times, on short records and on long ones with bursts on two time scales.
 - The check's p-values are compared with published tables and cases worked by hand. It's tested to fail a true model about as often as its level says, and to fail wrong ones, including any with a silence or a number of events that has almost no chance, or with a prompt link that's missing, 100 times out or from the wrong kind. Its counts between kinds are compared with a slow version, and tried on rounded times.

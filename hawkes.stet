@@ -75,17 +75,14 @@ pub fn fit(events: [Event], period: Period, fading: Fading = :common) -> Model f
 }
 
 // How well a model explains some events, for comparing it with another model. Higher is better, and
-// it's negative infinity if an event came when the model gave its kind a rate of 0.
-pub fn log_likelihood(model: Model, events: [Event], period: Period) -> F64 fails Problem {
-  claim if succeeds {
-    period.holds(events) and timeline.are_valid(events, model.kinds)
-  }
+// it's negative infinity if an event came when the model gave its kind a rate of 0. `earlier` has
+// any events from before the period, in any order. They boost its rates, and aren't scored.
+pub fn log_likelihood(model: Model, events: [Event], period: Period, earlier: [Event] = []) -> F64
+    fails Problem {
+  claim if succeeds { is_good_input(model, events, period, earlier) }
+  claim if is_good_input(model, events, period, earlier) { succeeds or fails :overflow }
 
-  claim if period.holds(events) and timeline.are_valid(events, model.kinds) {
-    succeeds or fails :overflow
-  }
-
-  intensity.log_likelihood(model, events, period)
+  intensity.log_likelihood(model, events, period, earlier)
 }
 
 // How many times larger each generation of follow-ons is than the last, in the long run. At 1 or
@@ -141,15 +138,19 @@ pub fn family_trees(model: Model, events: [Event]) -> Forest fails Problem {
 }
 
 // Checks a model against some events by rescaling time. The check is lenient on the events that the
-// model was fitted to, so it's stronger on others.
-pub fn check_fit(model: Model, events: [Event], period: Period) -> Check fails Problem {
-  claim if succeeds {
-    period.holds(events) and timeline.are_valid(events, model.kinds)
-  }
+// model was fitted to, so it's stronger on others. `earlier` has any events from before the period,
+// in any order. They boost its rates, and aren't checked.
+pub fn check_fit(model: Model, events: [Event], period: Period, earlier: [Event] = []) -> Check
+    fails Problem {
+  claim if succeeds { is_good_input(model, events, period, earlier) }
+  claim if is_good_input(model, events, period, earlier) { succeeds or fails :overflow }
 
-  claim if period.holds(events) and timeline.are_valid(events, model.kinds) {
-    succeeds or fails :overflow
-  }
+  rescaling.check(model, events, period, earlier)
+}
 
-  rescaling.check(model, events, period)
+spec fn is_good_input(model: Model, events: [Event], period: Period, earlier: [Event]) -> Bool {
+  period.holds(events)
+    and period.follows(earlier)
+    and timeline.are_valid(events, model.kinds)
+    and timeline.are_valid(earlier, model.kinds)
 }

@@ -103,6 +103,7 @@ test "no answer is NaN, however extreme the model" (
   strengths: [[Extreme; 2]; 2],
   fades: [Extreme; 2],
   marks: List<(Extreme, Bool)>,
+  earlier_marks: List<(Extreme, Bool)>,
 ) {
   extreme = Model(
     ["a", "b"],
@@ -114,9 +115,13 @@ test "no answer is NaN, however extreme the model" (
   events =
     marks.map(((at, is_a)) => Event { time: extremes[at], kind: if is_a { "a" } else { "b" } })
   period = Period { start: -1.0, end: events.map(event => event.time).max() else 0.0 }
+  earlier = earlier_marks.map(((at, is_a)) => {
+    Event { time: -2.0 - extremes[at], kind: if is_a { "a" } else { "b" } }
+  })
+
   expect branching_ratio(extreme) >= 0.0
 
-  score = log_likelihood(extreme, events, period) catch :overflow { 0.0 }
+  score = log_likelihood(extreme, events, period, earlier) catch :overflow { 0.0 }
   expect score < F64.infinity()
 
   found = likely_causes(extreme, events) catch :overflow { [] }
@@ -124,7 +129,7 @@ test "no answer is NaN, however extreme the model" (
     expect 0.0 <= cause.background_probability <= cause.probability <= 1.0
   }
 
-  check = check_fit(extreme, events, period) catch :overflow { return }
+  check = check_fit(extreme, events, period, earlier) catch :overflow { return }
   expect is_probability(check.p_value)
   for kind in check.by_kind {
     expect is_probability(kind.p_value) and is_probability(kind.distance)

@@ -4,7 +4,7 @@
 import math
 import ./model { Model }
 import ./problem { Problem }
-import ./timeline { Event, Period, Timeline }
+import ./timeline { Entry, Event, Period, Timeline }
 
 // The rate of one kind, at a time that only moves forward.
 pub type Intensity {
@@ -23,13 +23,23 @@ pub type Intensity {
   peak_owed: F64 = 0.0,
 }
 
-pub fn Intensity.new(model: Model, kind: Size, start: F64) -> Intensity {
-  Intensity {
+// The rate at `start`, as boosted by some earlier entries, which are in order of time.
+pub fn Intensity.new(model: Model, kind: Size, start: F64, earlier: [Entry]) -> Intensity {
+  first_time = earlier.first()?.time else start
+  var intensity = Intensity {
     background_rate: model.background_rates[kind],
     fade_time: model.fade_times[kind],
-    now: start,
-    peak_time: start,
+    now: first_time,
+    peak_time: first_time,
   }
+
+  for entry in earlier {
+    _ = intensity.advance(entry.time)
+    intensity.excite(model.strengths[entry.kind][kind])
+  }
+
+  _ = intensity.advance(start)
+  intensity
 }
 
 pub fn Intensity.log_rate(self) -> F64 {
@@ -69,13 +79,14 @@ fn log_quotient(a: F64, b: F64) -> F64 {
 }
 
 // Returns the logarithm of the rate of each entry's own kind, just before it happened.
-pub fn log_rates_at_entries(model: Model, timeline: Timeline) -> List<F64> fails Problem {
+pub fn log_rates_at_entries(model: Model, timeline: Timeline, earlier: [Entry] = []) -> List<F64>
+    fails Problem {
   claim if succeeds { result.size == timeline.entries.size }
 
   first = timeline.entries.first() else return []
   var log_rates = List.filled(timeline.entries.size, 0.0)
   for kind in 0..model.kinds.size {
-    var intensity = Intensity(model, kind, first.time)
+    var intensity = Intensity(model, kind, first.time, earlier)
     for at, entry in timeline.entries {
       _ = intensity.advance(entry.time)
       if entry.kind == kind { log_rates[at] = intensity.log_rate() }
@@ -88,12 +99,17 @@ pub fn log_rates_at_entries(model: Model, timeline: Timeline) -> List<F64> fails
   log_rates
 }
 
-pub fn log_likelihood(model: Model, events: [Event], period: Period) -> F64 fails Problem {
+pub fn log_likelihood(model: Model, events: [Event], period: Period, earlier: [Event]) -> F64
+    fails Problem {
   timeline = Timeline.within(period, events, model.kinds)
+  past = Timeline.before(period, earlier, model.kinds)
 
   var expected_count = 0.0
   for kind, fade_time in model.fade_times {
-    expected_count += model.background_rates[kind] * period.length()
+    // This is what the background and the earlier events bring.
+    var inherited = Intensity(model, kind, period.start, past.entries)
+    expected_count += inherited.advance(period.end)
+
     for entry in timeline.entries {
       share = faded_share(period.end - entry.time, fade_time)
       expected_count += model.strengths[entry.kind][kind] * share
@@ -101,7 +117,7 @@ pub fn log_likelihood(model: Model, events: [Event], period: Period) -> F64 fail
   }
 
   if not expected_count.is_finite() { fail :overflow }
-  math.sum(log_rates_at_entries(model, timeline)) - expected_count
+  math.sum(log_rates_at_entries(model, timeline, past.entries)) - expected_count
 }
 
 // Even with rounding, a boost is no larger when it's older.

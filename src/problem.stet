@@ -1,6 +1,7 @@
 // The reasons for which a call can be refused.
 
-// A number in a case is a position in the caller's list of events.
+// A number in a case is a position in the caller's list of events, or for an `earlier_` case, in
+// the list of those from before the period.
 pub type Problem =
   | time_not_finite(Size)
   | unknown_kind(Size)
@@ -12,6 +13,9 @@ pub type Problem =
   | invalid_parameter
   | overflow
   | no_convergence
+  | earlier_time_not_finite(Size)
+  | earlier_unknown_kind(Size)
+  | earlier_not_before_period(Size)
 
 Problem is Shown {
   fn text(self) -> Text {
@@ -27,6 +31,10 @@ Problem is Shown {
         "rates and strengths have to be 0 or more, fade times above 0, and all of them finite"
       :overflow => "a rate or an expected count is too large for a float"
       :no_convergence => "the search for the likeliest parameters didn't settle"
+      :earlier_time_not_finite(event) => "the time of earlier event {event} isn't finite"
+      :earlier_unknown_kind(event) =>
+        "earlier event {event} is of a kind that the model doesn't have"
+      :earlier_not_before_period(event) => "earlier event {event} isn't before the period's start"
     }
   }
 }

@@ -48,15 +48,24 @@ pub fn Check.passes(self, level: F64 = 0.05) -> Bool {
   @p_value >= level
 }
 
-pub fn check(model: Model, events: [Event], period: Period) -> Check fails Problem {
+pub fn check(model: Model, events: [Event], period: Period, earlier: [Event]) -> Check
+    fails Problem {
   timeline = Timeline.within(period, events, model.kinds)
-  by_kind = parallel.filled_by(model.kinds.size, kind => check_kind(model, timeline, period, kind))
+  past = Timeline.before(period, earlier, model.kinds)
+  by_kind =
+    parallel.filled_by(model.kinds.size, kind => check_kind(model, past, timeline, period, kind))
   Check { p_value: bonferroni(by_kind.map(each_kind => each_kind.p_value)), by_kind }
 }
 
-fn check_kind(model: Model, timeline: Timeline, period: Period, kind: Size) -> KindCheck
-    fails Problem {
-  var intensity = Intensity(model, kind, period.start), gaps = List<F64>(), gap = 0.0
+fn check_kind(
+  model: Model,
+  past: Timeline,
+  timeline: Timeline,
+  period: Period,
+  kind: Size,
+) -> KindCheck fails Problem {
+  var intensity = Intensity(model, kind, period.start, past.entries)
+  var gaps = List<F64>(), gap = 0.0
   var clock = List<F64>(), now = 0.0
   clock.reserve(timeline.entries.size + 1)
   for entry in timeline.entries {

@@ -67,6 +67,28 @@ pub fn Timeline.within(period: Period, events: [Event], kinds: [Text]) -> Timeli
   timeline
 }
 
+// Like `new`, for a list of earlier events, which all have to come before a period.
+pub fn Timeline.before(period: Period, earlier: [Event], kinds: [Text]) -> Timeline fails Problem {
+  claim succeeds == (period.follows(earlier) and are_valid(earlier, kinds))
+  claim if succeeds {
+    result.kind_count == kinds.size and result.describes(earlier, kinds)
+  }
+
+  timeline = Timeline(earlier, kinds) catch problem {
+    fail match problem {
+      :time_not_finite(index) => Problem.earlier_time_not_finite(index)
+      :unknown_kind(index) => Problem.earlier_unknown_kind(index)
+      else => problem
+    }
+  }
+
+  if earlier.find_where(event => not (event.time < period.start)) is some(index) {
+    fail :earlier_not_before_period(index)
+  }
+
+  timeline
+}
+
 // The names are sorted, so that a fit doesn't depend on the order of the events.
 pub fn kinds_of(events: [Event]) -> List<Text> {
   var names = Set<Text>()
@@ -77,6 +99,11 @@ pub fn kinds_of(events: [Event]) -> List<Text> {
 // Whether the period has a finite length above 0, and every event lies in it.
 pub spec fn Period.holds(self, events: [Event]) -> Bool {
   0.0 < @end - @start < F64.infinity() and every event in events { @start <= event.time <= @end }
+}
+
+// Whether every event is strictly before the period's start.
+pub spec fn Period.follows(self, events: [Event]) -> Bool {
+  every event in events { event.time < @start }
 }
 
 // Whether every event has a finite time, and one of the kinds.

@@ -1,16 +1,25 @@
 // Tests checking and scoring a period that had events before it.
 
 import hawkes { Check, Event, Model, Period, check_fit, log_likelihood }
-import ./plain { Case, case_period }
+import ./plain { Case, case_period, events_at }
 import ./simulation { simulate_events }
 
-// Checks one period of a record that may start before it.
+// Returns a record's events in a period, and those before it.
+fn split(record: [Event], period: Period) -> (List<Event>, List<Event>) {
+  (
+    record.filter(event => period.start <= event.time <= period.end),
+    record.filter(event => event.time < period.start),
+  )
+}
+
 fn check_part(model: Model, record: [Event], period: Period) -> Check {
-  check_fit(model, record.filter(event => period.start <= event.time <= period.end), period)
+  (events, earlier) = split(record, period)
+  check_fit(model, events, period, earlier)
 }
 
 fn score_part(model: Model, record: [Event], period: Period) -> F64 {
-  log_likelihood(model, record.filter(event => period.start <= event.time <= period.end), period)
+  (events, earlier) = split(record, period)
+  log_likelihood(model, events, period, earlier)
 }
 
 test "the true model passes a short period that starts in the middle of its bursts" {
@@ -55,4 +64,64 @@ test "a period's score and rescaled times are its share of the whole record's" (
   }
 
   expect score_part(model, record, period).is_near(score, 1e-9)
+}
+
+test "true links between kinds fail by chance about as often as the level says, on a later period" {
+  truth = Model(["a", "b"], [1.0, 0.0], [[0.5, 0.6], [0.4, 0.2]], [2.0, 0.05])
+  var failures = 0
+  for seed in 0..400 {
+    record = simulate_events(truth, Period { start: 0.0, end: 60.0 }, seed).events
+    failures += Int(not check_part(truth, record, Period { start: 50.0, end: 60.0 }).passes())
+  }
+
+  expect 8 <= failures <= 32
+}
+
+const period_of_two = Period { start: 0.0, end: 2.0 }
+
+fn halving() -> Model { Model(["a"], [1.0], [[0.5]], [1.0]) }
+
+test "one earlier event, worked by hand" {
+  (earlier, gap, silence, score) = each(
+    (events_at([-1.0]), 1.116_272, 1.358_834, -2.409_630),
+    (events_at([]), 1.0, 1.316_060, -2.316_060),
+  )
+
+  events = events_at([1.0])
+  found = check_fit(halving(), events, period_of_two, earlier).by_kind[0]
+  expect found.gaps.size == 1 and found.gaps[0].is_near(gap, 1e-6)
+  expect found.final_silence.is_near(silence, 1e-6)
+  expect log_likelihood(halving(), events, period_of_two, earlier).is_near(score, 1e-6)
+}
+
+test "a bad earlier event is refused, by its position in that list" {
+  (time, kind, message) = each(
+    (F64.nan(), "a", "the time of earlier event 1 isn't finite"),
+    (-F64.infinity(), "a", "the time of earlier event 1 isn't finite"),
+    (F64.infinity(), "a", "the time of earlier event 1 isn't finite"),
+    (-3.0, "b", "earlier event 1 is of a kind that the model doesn't have"),
+    (0.0, "a", "earlier event 1 isn't before the period's start"),
+    (7.0, "a", "earlier event 1 isn't before the period's start"),
+  )
+
+  earlier = events_at([-1.0]) + events_at([time], kind) + events_at([-2.0])
+  var messages = List<Text>()
+  _ = check_fit(halving(), [], period_of_two, earlier) catch problem { messages.push("{problem}") }
+  _ = log_likelihood(halving(), [], period_of_two, earlier) catch problem {
+    messages.push("{problem}")
+  }
+
+  expect messages == [message, message]
+}
+
+test "an event from before the period is still refused in the main list" {
+  (events, earlier) = (events_at([1.0, -0.5]), events_at([-1.0]))
+  expect check_fit(halving(), events, period_of_two, earlier) fails :outside_period(1)
+  expect log_likelihood(halving(), events, period_of_two, earlier) fails :outside_period(1)
+}
+
+test "an earlier event's boost never fades to 0" {
+  model = Model(["a", "b"], [0.0, 0.0], [[0.0, 1.0], [0.0, 0.0]], [1.0, 1.0])
+  score = log_likelihood(model, events_at([1.0], "b"), period_of_two, events_at([-5000.0]))
+  expect score.is_near(-5001.0, 1e-9)
 }

@@ -1,7 +1,7 @@
 // Tests checking a model that gives some event a rate of 0.
 
 import hawkes { Event, Model, Period, check_fit, log_likelihood }
-import ./plain { events_at }
+import ./plain { Case, case_period, events_at }
 
 const period = Period { start: 0.0, end: 10.0 }
 
@@ -18,4 +18,38 @@ test "one impossible event among plausible ones fails, unless an earlier event e
   check = check_fit(b_needs_a(), events, period)
   expect check.p_value == 0.0 and check.by_kind[1].p_value == 0.0
   expect check.by_kind[0].p_value > 0.05
+}
+
+// Which rates and strengths of a Case are set to 0.
+data Zeros { rates: [Bool; 3], strengths: [[Bool; 3]; 3] }
+
+fn with_zeros(numbers: [F64], zeros: [Bool]) -> List<F64> {
+  List.filled_by(numbers.size, at => if zeros[at] { 0.0 } else { numbers[at] })
+}
+
+test "an event at a rate of 0 gives a p-value of 0 to its kind, and overall" (
+  case: Case,
+  zeros: Zeros,
+) {
+  full = case.model()
+  model = Model(
+    full.kinds,
+    with_zeros(full.background_rates, zeros.rates),
+    List.filled_by(3, source => with_zeros(full.strengths[source], zeros.strengths[source])),
+    full.fade_times,
+  )
+
+  record = case.events()
+  for start in [case_period.start, -1.0, 1.0] {
+    events = record.filter(event => event.time >= start)
+    earlier = record.filter(event => event.time < start)
+    check = check_fit(model, events, Period { ..case_period, start }, earlier)
+    for kind, found in check.by_kind {
+      is_impossible = events.any(event => {
+        event.kind == found.kind and plain.rate(model, record, kind, event.time) == 0.0
+      })
+
+      if is_impossible { expect found.p_value == 0.0 and check.p_value == 0.0 }
+    }
+  }
 }

@@ -1,7 +1,7 @@
 # Notes
 
 ## Open questions
-None.
+- **May a tie make an event impossible?** A tie between kinds shouldn't count against a model. But if a kind has no background rate, and its first event ties with the first event that could trigger it, its rate is 0 by rule 1. Rule 8 wins there, and the p-value is 0. Coarse timestamps can do that to a true model.
 
 ## Rules that must always hold
 1. An event's proposed parent is strictly earlier than it. Events at the same instant never trigger each other.
@@ -11,6 +11,7 @@ None.
 5. The fit is the one that makes my events likeliest, whatever order I list them in and whatever unit of time I use.
 6. Given the earlier events, the check fails a model that made my events about as often as its level says. It fails one that's far from them, in any kind's own timing or in the timing between kinds.
 7. Bad input is refused with a reason. No event is dropped, and no answer is NaN.
+8. The check never passes a model under which my events are impossible.
 
 ## Other rules
 - The period includes both its ends. An event outside it is refused, and nothing before its start boosts anything unless it's given as an earlier event. An earlier event only adds to the rates, so the check doesn't judge what comes soon after it.

@@ -63,6 +63,7 @@ So a strength is how many targets one source triggers directly, and a fade time 
 - **The background is taken to be steady.** A daily rhythm, a trend or a hidden common cause looks like triggering.
 - **Watch for much longer than a boost lasts.** The search for a fade time stops at the period's length. If it ends there for a kind that something triggers, the strengths may be far too low, so the model has `has_unseen_fade` and gets no cascade sizes. Some records with no triggering lose their sizes that way: about 1 in 10 with one kind, and more with few events or `:per_kind`. Some slow runaways keep theirs, when the search ends short of the limit. A `:fixed` fit, or a model made from parameters, never loses its sizes for this reason.
 - **The check is lenient on the events that were fitted.** Run `check_fit` on a later period for a stronger one. Give it the `earlier` events too, or their follow-ons count against the model. So do outages, and the ties within a kind that coarse timestamps make. With only a few events, a true model fails up to about 9% of the time at the 5% level.
+- **An impossible event gives a p-value of 0,** for its kind and overall. That's one whose kind has no background rate, and that comes after nothing that triggers it. A boost never fades to 0, so a source counts however long ago it was, and so does one in `earlier`.
 - **A pass doesn't confirm every link.** The check fails a kind that comes far more or less often than expected soon after another kind, and that lowers the p-value of the kind that follows. But it can still miss:
   - A link with few follow-ons, or a delay that's only a few times out. With 90 follow-ons, a delay that was 3 times out was caught in about 85% of records. A link that isn't there needs about 10 expected follow-ons to show.
   - A delay that's as long as the gaps between the source's events, or longer, since it only looks back to the latest one.
@@ -79,6 +80,7 @@ These are proved for every call that returns an answer:
 - An event is called background exactly when no earlier event's boost is above the background rate. Otherwise no earlier event's boost is above its parent's, and ties go as NOTES.md says. This compares their computed logarithms, rounding included. That those match the model's formula is only tested, and so are the probabilities.
 - Cascade sizes are given exactly when the computed branching ratio is under 0.999999999 and the model doesn't have `has_unseen_fade`. Otherwise `why_withheld` gives a reason, which is growth without limit exactly when the ratio isn't under that. Computing that ratio is only tested.
 - A `:common` or `:per_kind` fit gets no sizes if a kind that something triggers has a fade time as long as the period. A `:fixed` fit never has `has_unseen_fade`. The margin for the search's precision, and that other fits don't have it, are only tested.
+- The check never passes a model under which one of the events is impossible. That the p-values are then exactly 0 is only tested.
 - `analyze` gives the model that `fit` gives for the same arguments, with that model's own check, trees and sizes. It fails only if one of those calls does.
 - Every model has distinct kinds, finite rates and strengths of 0 or more, and finite fade times above 0.
 - No call accepts an event whose time isn't finite or whose kind the model lacks, a period without a finite length above 0, an event outside its period, or an earlier event that isn't strictly before it. Scoring, checking and finding causes refuse nothing else, except with `:overflow`. That `:overflow` takes absurd numbers, and that `fit` accepts good input, is only tested.

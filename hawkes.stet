@@ -148,7 +148,7 @@ pub fn check_fit(model: Model, events: [Event], period: Period, earlier: [Event]
   // A model under which an event is impossible passes at no level.
   claim if succeeds {
     every kind in 0..model.kinds.size {
-      if rules_out(model, kind, events, earlier) { not (result.p_value > 0.0) }
+      if rescaling.rules_out(model, kind, events, earlier) { not (result.p_value > 0.0) }
     }
   }
 
@@ -160,16 +160,4 @@ spec fn is_good_input(model: Model, events: [Event], period: Period, earlier: [E
     and period.follows(earlier)
     and timeline.are_valid(events, model.kinds)
     and timeline.are_valid(earlier, model.kinds)
-}
-
-// Whether an event of this kind came with no background rate, and nothing before it to boost it.
-spec fn rules_out(model: Model, kind: Int, events: [Event], earlier: [Event]) -> Bool {
-  model.background_rates[kind] == 0.0 and any event in events {
-    event.kind == model.kinds[kind] and every source, name in model.kinds {
-      if model.strengths[source][kind] > 0.0 {
-        (every other in earlier { other.kind != name })
-          and every other in events { other.kind != name or other.time >= event.time }
-      }
-    }
-  }
 }

@@ -29,7 +29,7 @@ pub data KindCheck {
   distance: F64,
 
   // About how often a right model would look this wrong, by its distance, a silence, its count or
-  // its timing after another kind.
+  // its timing after another kind. It's 0 if an event came when this kind's rate was 0.
   p_value: F64,
 }
 
@@ -50,10 +50,26 @@ pub fn Check.passes(self, level: F64 = 0.05) -> Bool {
 
 pub fn check(model: Model, events: [Event], period: Period, earlier: [Event]) -> Check
     fails Problem {
+  claim if succeeds {
+    every kind in 0..model.kinds.size {
+      if rules_out(model, kind, events, earlier) { not (result.p_value > 0.0) }
+    }
+  }
+
   timeline = Timeline.within(period, events, model.kinds)
   past = Timeline.before(period, earlier, model.kinds)
   by_kind =
     parallel.filled_by(model.kinds.size, kind => check_kind(model, past, timeline, period, kind))
+  prove every kind, found in by_kind {
+    if not is_first_possible(model, past, timeline, kind) { found.p_value == 0.0 }
+  }
+
+  prove every kind in 0..model.kinds.size {
+    if rules_out(model, kind, events, earlier) {
+      not is_first_possible(model, past, timeline, kind)
+    }
+  }
+
   Check { p_value: bonferroni(by_kind.map(each_kind => each_kind.p_value)), by_kind }
 }
 
@@ -64,6 +80,8 @@ fn check_kind(
   period: Period,
   kind: Size,
 ) -> KindCheck fails Problem {
+  claim if succeeds and not is_first_possible(model, past, timeline, kind) { result.p_value == 0.0 }
+
   var intensity = Intensity(model, kind, period.start, past.entries)
   var gaps = List<F64>(), gap = 0.0
   var clock = List<F64>(), now = 0.0
@@ -94,8 +112,23 @@ fn check_kind(
 
   // A rare kind's gaps hardly depend on what it follows, or how soon.
   timing = timing_p_value(windows.after_other_kinds(timeline, clock, kind))
-  p_value = min(min(usual, backstop_factor * backstop), timing)
+
+  // On the rescaled clock, an event at a rate of 0 looks like any other.
+  is_possible = is_first_possible(model, past, timeline, kind)
+  p_value = if is_possible { min(min(usual, backstop_factor * backstop), timing) } else { 0.0 }
   KindCheck { kind: model.kinds[kind], gaps, final_silence, distance, p_value }
+}
+
+// Whether a kind's first event, if it has one, came at a rate above 0. Then so did the rest, since
+// a boost never fades to 0. This looks for a source, because a rate that's computed can underflow.
+fn is_first_possible(model: Model, past: Timeline, timeline: Timeline, kind: Size) -> Bool {
+  if model.background_rates[kind] > 0.0 { return true }
+
+  first = timeline.entries.first_where(entry => entry.kind == kind) else return true
+  past.entries.any(entry => model.strengths[entry.kind][kind] > 0.0)
+    or timeline.entries.any(entry => {
+      entry.time < first.time and model.strengths[entry.kind][kind] > 0.0
+    })
 }
 
 // A bound on the chance that any of the stretches around some events is this long. That suits the
@@ -135,6 +168,8 @@ fn timing_p_value(windows: [Window]) -> F64 {
 
 // Combines p-values, whether or not they're independent.
 fn bonferroni(p_values: [F64]) -> F64 {
+  claim if p_values.has(0.0) { not (result > 0.0) }
+
   var combined = 1.0
   for p_value in p_values { combined = min(combined, p_value * F64(p_values.size)) }
   combined
@@ -167,4 +202,16 @@ fn kolmogorov_tail(x: F64) -> F64 {
   var tail = 0.0
   for term in reverse 1..25 { tail = (-2.0 * (F64(term) * x).powi(2)).exp() - tail }
   2.0 * tail
+}
+
+// Whether an event of this kind came with no background rate, and nothing before it to boost it.
+pub spec fn rules_out(model: Model, kind: Int, events: [Event], earlier: [Event]) -> Bool {
+  model.background_rates[kind] == 0.0 and any event in events {
+    event.kind == model.kinds[kind] and every source, name in model.kinds {
+      if model.strengths[source][kind] > 0.0 {
+        (every other in earlier { other.kind != name })
+          and every other in events { other.kind != name or other.time >= event.time }
+      }
+    }
+  }
 }

@@ -53,3 +53,11 @@ test "an event at a rate of 0 gives a p-value of 0 to its kind, and overall" (
     }
   }
 }
+
+test "an event is possible however long after its only source, but not at the same instant" {
+  model = Model(["a", "b"], [0.1, 0.0], [[0.0, 1.0], [0.0, 0.0]], [1.0, each(1e-3, 5e-324)])
+  later = events_at([5.0]) + events_at([9.0], "b")
+  expect check_fit(model, later, period).passes()
+  expect check_fit(model, later + events_at([5.0], "b"), period).p_value == 0.0
+  expect check_fit(model, later + events_at([1.0], "b"), period, events_at([-1e300])).passes()
+}

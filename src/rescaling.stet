@@ -157,7 +157,7 @@ fn timing_p_value(windows: [Window]) -> F64 {
     miss = max(F64(fewest) - expected, expected - F64(most))
 
     // Most misses are under two standard deviations, which can't show after the correction.
-    if miss <= 2.0 * expected.sqrt() { continue }
+    if miss * miss.abs() <= 4.0 * expected { continue }
 
     count = if F64(fewest) > expected { fewest } else { most }
     p_value = min(p_value, F64(2 * windows.size) * count_p_value(count, expected))

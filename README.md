@@ -65,7 +65,7 @@ So a strength is how many targets one source triggers directly, and a fade time 
 - **The check is lenient on the events that were fitted.** Run `check_fit` on a later period for a stronger one. Give it the `earlier` events too, or their follow-ons count against the model. So do outages, and the ties within a kind that coarse timestamps make. With only a few events, a true model fails up to about 9% of the time at the 5% level.
 - **An impossible event gives a p-value of 0,** for its kind and overall. That's one whose kind has no background rate, and that comes after nothing that triggers it. A boost never fades to 0, so a source counts however long ago it was, and so does one in `earlier`.
 - **A pass doesn't confirm every link.** The check fails a kind that comes far more or less often than expected soon after another kind, and that lowers the p-value of the kind that follows. But it can still miss:
-  - A link with few follow-ons, or a delay that's only a few times out. With 90 follow-ons, a delay that was 3 times out was caught in about 85% of records. A link that isn't there needs about 10 expected follow-ons to show.
+  - A link with few follow-ons, or a delay that's only a few times out. With 90 follow-ons, a delay that was 3 times out was caught in about 85% of records. A link that isn't there needs about 20 expected follow-ons to show.
   - A delay that's as long as the gaps between the source's events, or longer, since it only looks back to the latest one.
   - A link whose follow-ons have the same timestamps as their sources, since ties between kinds don't count against a model.
   - The wrong one of two sources that come together, or a wrong link from a rare kind to itself.

@@ -1,25 +1,34 @@
 # Notes
 
 ## Open questions
-- **May a tie make an event impossible?** A tie between kinds shouldn't count against a model. But if a kind has no background rate, and its first event ties with the first event that could trigger it, its rate is 0 by rule 1. Rule 8 wins there, and the p-value is 0. Coarse timestamps can do that to a true model.
+- **Is the instant between two outages that touch watched?** An event may fall on either end of an outage, so one at 24 is accepted with outages from 22 to 24 and from 24 to 28. With one outage from 22 to 28, it's refused. If those calendars say the same thing, rule 10 would have both refuse it. Nothing else differs between them.
 
 ## Rules that must always hold
 1. An event's proposed parent is strictly earlier than it. Events at the same instant never trigger each other.
 2. Every event lies in exactly one family tree, the same as its parent's, and each tree starts with one background event.
 3. An event is called background exactly when no earlier event is a likelier source. Otherwise its parent is the likeliest one.
 4. I'm never given a cascade size for a process that would grow without limit, or one that rests on a fitted boost that wasn't seen to fade.
-5. The fit is the one that makes my events likeliest, whatever order I list them in and whatever unit of time I use.
+5. The fit is the one that makes my events likeliest, whatever order I list them in and whatever unit of time I use. The exception is that a kind that only occurs where an outage starts or the period ends gets no strength to trigger anything.
 6. Given the earlier events, the check fails a model that made my events about as often as its level says. It fails one that's far from them, in any kind's own timing or in the timing between kinds.
 7. Bad input is refused with a reason. No event is dropped, and no answer is NaN.
-8. The check never passes a model under which my events are impossible.
+8. The check never passes a model under which my events are impossible. An impossible event gives a p-value of 0, even when a tie made it so.
+9. Time that I didn't watch never counts for or against a model.
+10. Calendars that say the same thing give the same answers, to the fit's precision, however they're ordered or cut up. One shift throughout, with no outages, gives the answers of no calendar.
+11. Every rule here holds with a calendar too.
 
 ## Other rules
 - The period includes both its ends. An event outside it is refused, and nothing before its start boosts anything unless it's given as an earlier event. An earlier event only adds to the rates, so the check doesn't judge what comes soon after it.
+- A calendar may reach beyond the period, and it doesn't apply to the earlier events. All of it has to be valid, even the part that's beyond.
+- A shift is in force from the instant of its change until the next change. Causes, their probabilities, the score and the whole check use the background rate in force at each instant, and a steady model has its one rate in every shift.
+- Each kind has a background rate in each shift. All shifts share the strengths and fade times, and boosts carry on across a change. A fitted model has the shifts with watched time in its period, sorted by name.
+- No event is expected in an outage, so the rescaled clock stands still. Boosts go on fading through it, a parent may lie before it, and cascade sizes still count the follow-ons in it. Outages may overlap, and an event may fall on either end of one.
+- A calendar is refused for a time that isn't finite, two changes at one instant (even to the same shift), or an outage that doesn't end after it starts.
+- An event strictly inside an outage is refused, and so is a period with no watched time. If there are changes, so is an event or a period's start before the first, even for a steady model.
+- A model with shifts is refused if it's given no changes, or lacks a shift that's in force at an event or for some watched time. A fit refuses an event in a shift that has no watched time in the period.
 - A boost fades exponentially. Real aftershocks fade by a power law, so the check may reject a fit to a long catalog of them.
 - A fit of no events is refused. A model can still be checked or scored on none.
 - A model refuses an event of a kind that it doesn't have.
-- Fade times are searched from the shortest gap between events (or 2^-52 of the period, if that's longer) up to the period's length. One within 1 part in 100,000 of that upper end, which is the search's precision, means that the boost wasn't seen to fade. One for a kind that nothing triggers means nothing, and withholds no sizes.
-- A kind that only occurs at the period's last instant is given no strength to trigger anything.
+- Fade times are searched from the shortest gap between events (or 2^-52 of the watched span, if that's longer) up to the watched span. That runs from the start of the first watched stretch to the end of the last, and a lone instant isn't a stretch. One within 1 part in 100,000 of that upper end, which is the search's precision, means that the boost wasn't seen to fade. One for a kind that nothing triggers means nothing, and withholds no sizes.
 - The background competes with each earlier event singly, and wins a tie. So an event can be called background with a probability under a half, when many weak boosts together outweigh it.
 - If two parents are equally likely, the one whose kind is first in the model wins. Of one kind's events at the same instant, the last in the caller's list wins.
 - An event that comes when its kind's rate is 0 is called background, with a probability of 1. A boost never fades to 0, so a kind with no background rate gets a parent however long ago that was, up to 1e308 fade times.
@@ -27,7 +36,7 @@
 - Cascade sizes are all given or all withheld, even if some kinds' cascades would be finite.
 - Absurd strengths, such as 1e200 twice in a cycle, can make the branching ratio come out too high. That error may only ever withhold sizes.
 - A branching ratio within a billionth of 1 counts as 1, since rounding could put it on either side.
-- The check also fails a kind with a silence that's too long, anywhere in the period, so an outage in the record counts against a model. Its overall p-value is the smallest of any kind times the number of kinds, and at most 1.
+- The check also fails a kind with a silence that's too long, anywhere in the period, so an outage that isn't in the calendar counts against a model. Its overall p-value is the smallest of any kind times the number of kinds, and at most 1.
 - The check also fails a kind that comes far more or less often than the model expects over the whole period, even if it comes just once.
 - The check also fails a kind that comes far more or less often than the model expects soon after another kind. "Soon" is tried on every scale, and runs from the other kind's latest event. One near tie isn't enough to fail a model.
 - In judging that timing, an event that shares its instant with any other never counts toward too many, and counts twice against too few. That makes up for the follow-ons that coarse timestamps turn into ties.

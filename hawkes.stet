@@ -3,6 +3,7 @@
 
 pub module
 
+import ./src/calendar as calendars
 import ./src/cascades
 import ./src/causes
 import ./src/fitting
@@ -13,6 +14,7 @@ import ./src/problem
 import ./src/rescaling
 import ./src/timeline
 
+pub type Calendar = calendars.Calendar
 pub type Cause = causes.Cause
 pub type Check = rescaling.Check
 pub type Event = timeline.Event
@@ -21,6 +23,7 @@ pub type Fading = fitting.Fading
 pub type Forest = forest.Forest
 pub type KindCheck = rescaling.KindCheck
 pub type Model = model.Model
+pub type Outage = calendars.Outage
 pub type Problem = problem.Problem
 pub type Withheld = cascades.Withheld
 
@@ -77,12 +80,17 @@ pub fn fit(events: [Event], period: Period, fading: Fading = :common) -> Model f
 // How well a model explains some events, for comparing it with another model. Higher is better, and
 // it's negative infinity if an event came when the model gave its kind a rate of 0. `earlier` has
 // any events from before the period, in any order. They boost its rates, and aren't scored.
-pub fn log_likelihood(model: Model, events: [Event], period: Period, earlier: [Event] = []) -> F64
-    fails Problem {
-  claim if succeeds { is_good_input(model, events, period, earlier) }
-  claim if is_good_input(model, events, period, earlier) { succeeds or fails :overflow }
+pub fn log_likelihood(
+  model: Model,
+  events: [Event],
+  period: Period,
+  earlier: [Event] = [],
+  calendar: Calendar = Calendar {},
+) -> F64 fails Problem {
+  claim if succeeds { is_good_input(model, events, period, earlier, calendar) }
+  claim if is_good_input(model, events, period, earlier, calendar) { succeeds or fails :overflow }
 
-  intensity.log_likelihood(model, events, period, earlier)
+  intensity.log_likelihood(model, events, period, earlier, calendar)
 }
 
 // How many times larger each generation of follow-ons is than the last, in the long run. At 1 or
@@ -140,10 +148,15 @@ pub fn family_trees(model: Model, events: [Event]) -> Forest fails Problem {
 // Checks a model against some events by rescaling time. The check is lenient on the events that the
 // model was fitted to, so it's stronger on others. `earlier` has any events from before the period,
 // in any order. They boost its rates, and aren't checked.
-pub fn check_fit(model: Model, events: [Event], period: Period, earlier: [Event] = []) -> Check
-    fails Problem {
-  claim if succeeds { is_good_input(model, events, period, earlier) }
-  claim if is_good_input(model, events, period, earlier) { succeeds or fails :overflow }
+pub fn check_fit(
+  model: Model,
+  events: [Event],
+  period: Period,
+  earlier: [Event] = [],
+  calendar: Calendar = Calendar {},
+) -> Check fails Problem {
+  claim if succeeds { is_good_input(model, events, period, earlier, calendar) }
+  claim if is_good_input(model, events, period, earlier, calendar) { succeeds or fails :overflow }
 
   // A model under which an event is impossible passes at no level.
   claim if succeeds {
@@ -152,12 +165,20 @@ pub fn check_fit(model: Model, events: [Event], period: Period, earlier: [Event]
     }
   }
 
-  rescaling.check(model, events, period, earlier)
+  rescaling.check(model, events, period, earlier, calendar)
 }
 
-spec fn is_good_input(model: Model, events: [Event], period: Period, earlier: [Event]) -> Bool {
+spec fn is_good_input(
+  model: Model,
+  events: [Event],
+  period: Period,
+  earlier: [Event],
+  calendar: Calendar,
+) -> Bool {
   period.holds(events)
     and period.follows(earlier)
     and timeline.are_valid(events, model.kinds)
     and timeline.are_valid(earlier, model.kinds)
+    and calendar.admits(events)
+    and calendar.covers(period)
 }

@@ -2,9 +2,11 @@
 // pace, so one running total stands for all of them, and nothing has to visit each pair of events.
 
 import math
+import ./calendar { Calendar, Schedule }
 import ./model { Model }
 import ./problem { Problem }
 import ./timeline { Entry, Event, Period, Timeline }
+import ./watch { Stretch, Watch }
 
 // The rate of one kind, at a time that only moves forward.
 pub type Intensity {
@@ -21,6 +23,9 @@ pub type Intensity {
   // When `owed` last rose, and to what. This is still known after `owed` has underflowed.
   peak_time: F64,
   peak_owed: F64 = 0.0,
+
+  // How many stretches `watch_until` has come to the end of.
+  passed: Size = 0,
 }
 
 // The rate at `start`, as boosted by some earlier entries, which are in order of time.
@@ -50,8 +55,23 @@ pub fn Intensity.log_rate(self) -> F64 {
 // Records an event that happens now.
 pub fn Intensity.excite(edit self, strength: F64) { @held_back += strength }
 
-// Moves on to a time, and returns how many events were expected on the way.
-pub fn Intensity.advance(edit self, time: F64) -> F64 {
+// Moves on to a time, and returns how many events were expected in the watched stretches on the
+// way. Each call has to be given the same stretches.
+pub fn Intensity.watch_until(edit self, stretches: [Stretch], time: F64) -> F64 {
+  var expected = 0.0
+  while stretches.get(@passed) is some(stretch) and stretch.start < time {
+    if @now < stretch.start { _ = @advance(stretch.start) }
+    if time < stretch.end { return expected + @advance(time) }
+    expected += @advance(stretch.end)
+    @passed += 1
+  }
+
+  _ = @advance(time)
+  expected
+}
+
+// Moves on to a time, and returns how many events were expected on the way, if it was all watched.
+fn Intensity.advance(edit self, time: F64) -> F64 {
   if time == @now { return 0.0 }
 
   elapsed = time - @now
@@ -99,20 +119,27 @@ pub fn log_rates_at_entries(model: Model, timeline: Timeline, earlier: [Entry] =
   log_rates
 }
 
-pub fn log_likelihood(model: Model, events: [Event], period: Period, earlier: [Event]) -> F64
-    fails Problem {
+pub fn log_likelihood(
+  model: Model,
+  events: [Event],
+  period: Period,
+  earlier: [Event],
+  calendar: Calendar,
+) -> F64 fails Problem {
   timeline = Timeline.within(period, events, model.kinds)
   past = Timeline.before(period, earlier, model.kinds)
+  schedule = Schedule(calendar)
+  watch = Watch(schedule, period)
+  schedule.admit(events)
 
   var expected_count = 0.0
   for kind, fade_time in model.fade_times {
     // This is what the background and the earlier events bring.
     var inherited = Intensity(model, kind, period.start, past.entries)
-    expected_count += inherited.advance(period.end)
+    expected_count += inherited.watch_until(watch.stretches, period.end)
 
-    for entry in timeline.entries {
-      share = faded_share(period.end - entry.time, fade_time)
-      expected_count += model.strengths[entry.kind][kind] * share
+    for at, share in watch.seen_shares(timeline.entries, fade_time) {
+      expected_count += model.strengths[timeline.entries[at].kind][kind] * share
     }
   }
 

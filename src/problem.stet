@@ -1,7 +1,7 @@
 // The reasons for which a call can be refused.
 
 // A number in a case is a position in the caller's list of events, or for an `earlier_` case, in
-// the list of those from before the period.
+// the list of those from before the period. A field named `outage` is one in the calendar's list.
 pub type Problem =
   | time_not_finite(Size)
   | unknown_kind(Size)
@@ -16,6 +16,10 @@ pub type Problem =
   | earlier_time_not_finite(Size)
   | earlier_unknown_kind(Size)
   | earlier_not_before_period(Size)
+  | outage_not_finite(outage: Size)
+  | invalid_outage(outage: Size)
+  | inside_outage(event: Size, outage: Size)
+  | no_watched_time
 
 Problem is Shown {
   fn text(self) -> Text {
@@ -35,6 +39,10 @@ Problem is Shown {
       :earlier_unknown_kind(event) =>
         "earlier event {event} is of a kind that the model doesn't have"
       :earlier_not_before_period(event) => "earlier event {event} isn't before the period's start"
+      :outage_not_finite(outage) => "the start or the end of outage {outage} isn't finite"
+      :invalid_outage(outage) => "outage {outage} doesn't end after it starts"
+      :inside_outage(event, outage) => "event {event} is inside outage {outage}"
+      :no_watched_time => "the outages leave no watched time in the period"
     }
   }
 }

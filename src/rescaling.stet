@@ -3,10 +3,12 @@
 
 import math
 import parallel
+import ./calendar { Calendar, Schedule }
 import ./intensity { Intensity }
 import ./model { Model }
 import ./problem { Problem }
 import ./timeline { Event, Period, Timeline }
+import ./watch { Watch }
 import ./windows { Window }
 
 // A backstop catches a gross miss that the distance can't show. Its p-value is multiplied by this,
@@ -48,8 +50,13 @@ pub fn Check.passes(self, level: F64 = 0.05) -> Bool {
   @p_value >= level
 }
 
-pub fn check(model: Model, events: [Event], period: Period, earlier: [Event]) -> Check
-    fails Problem {
+pub fn check(
+  model: Model,
+  events: [Event],
+  period: Period,
+  earlier: [Event],
+  calendar: Calendar,
+) -> Check fails Problem {
   claim if succeeds {
     every kind in 0..model.kinds.size {
       if rules_out(model, kind, events, earlier) { not (result.p_value > 0.0) }
@@ -58,8 +65,14 @@ pub fn check(model: Model, events: [Event], period: Period, earlier: [Event]) ->
 
   timeline = Timeline.within(period, events, model.kinds)
   past = Timeline.before(period, earlier, model.kinds)
-  by_kind =
-    parallel.filled_by(model.kinds.size, kind => check_kind(model, past, timeline, period, kind))
+  schedule = Schedule(calendar)
+  watch = Watch(schedule, period)
+  schedule.admit(events)
+
+  by_kind = parallel.filled_by(
+    model.kinds.size,
+    kind => check_kind(model, past, timeline, period, watch, kind),
+  )
   prove every kind, found in by_kind {
     if not is_first_possible(model, past, timeline, kind) { found.p_value == 0.0 }
   }
@@ -78,6 +91,7 @@ fn check_kind(
   past: Timeline,
   timeline: Timeline,
   period: Period,
+  watch: Watch,
   kind: Size,
 ) -> KindCheck fails Problem {
   claim if succeeds and not is_first_possible(model, past, timeline, kind) { result.p_value == 0.0 }
@@ -87,7 +101,7 @@ fn check_kind(
   var clock = List<F64>(), now = 0.0
   clock.reserve(timeline.entries.size + 1)
   for entry in timeline.entries {
-    step = intensity.advance(entry.time)
+    step = intensity.watch_until(watch.stretches, entry.time)
     gap += step
     now += step
     clock.push(now)
@@ -95,7 +109,7 @@ fn check_kind(
     intensity.excite(model.strengths[entry.kind][kind])
   }
 
-  last_step = intensity.advance(period.end)
+  last_step = intensity.watch_until(watch.stretches, period.end)
   clock.push(now + last_step)
   final_silence = gap + last_step
   expected = math.sum(gaps) + final_silence

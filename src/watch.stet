@@ -1,0 +1,48 @@
+// The time in a period that was watched. No event is expected at any other.
+
+import ./calendar { Schedule }
+import ./intensity { faded_share }
+import ./problem { Problem }
+import ./timeline { Entry, Period }
+
+pub data Stretch { start: F64, end: F64 }
+
+// The stretches are in order, and each has a length above 0.
+pub type Watch { pub readonly stretches: List<Stretch> }
+
+pub fn Watch.new(schedule: Schedule, period: Period) -> Watch fails Problem {
+  parts = schedule.watched_parts(period)
+  Watch { stretches: parts.map(part => Stretch { start: part.start, end: part.end }) }
+}
+
+// For each of some entries in order of time, the share of its follow-ons that would be seen.
+pub fn Watch.seen_shares(self, entries: [Entry], fade_time: F64) -> List<F64> {
+  var shares = List.filled(entries.size, 0.0)
+
+  // This works back from the end. `ahead` is the share for an event at the start of stretch `next`.
+  var next = @stretches.size, ahead = 0.0
+  for at, entry in reverse entries {
+    while next > 0 and entry.time < @stretches[next - 1].start {
+      ahead = @seen_share(@stretches[next - 1].start, fade_time, next, ahead)
+      next -= 1
+    }
+
+    shares[at] = @seen_share(entry.time, fade_time, next, ahead)
+  }
+
+  shares
+}
+
+// `next` is the first stretch that starts after the time, and `ahead` is the share from its start.
+inline fn Watch.seen_share(self, time: F64, fade_time: F64, next: Size, ahead: F64) -> F64 {
+  var share = 0.0
+  if next > 0 and time < @stretches[next - 1].end {
+    share = faded_share(@stretches[next - 1].end - time, fade_time)
+  }
+
+  if @stretches.get(next) is some(later) {
+    share += ahead * ((time - later.start) / fade_time).exp()
+  }
+
+  share
+}

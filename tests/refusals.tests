@@ -1,0 +1,69 @@
+// Tests what's refused when there's a calendar.
+
+import hawkes { Calendar, Event, Model, Outage, Period, check_fit, log_likelihood }
+import ./plain { Case, case_period, events_at }
+import ./plain_calendar { Plan, is_down, watched_ticks }
+
+const month = Period { start: 0.0, end: 30.0 }
+
+fn steady() -> Model { Model(["a"], [1.0], [[0.5]], [1.0]) }
+
+fn down(stretches: [(F64, F64)]) -> Calendar {
+  Calendar { outages: stretches.map(((start, end)) => Outage { start, end }) }
+}
+
+// What each call that takes a period says is wrong.
+fn refusals(events: [Event], period: Period, calendar: Calendar) -> List<Text> {
+  var said = List<Text>()
+  _ = check_fit(steady(), events, period, [], calendar) catch e { said.push("{e}") }
+  _ = log_likelihood(steady(), events, period, [], calendar) catch e { said.push("{e}") }
+  said
+}
+
+fn from_each(message: Str) -> List<Text> { List.filled(2, "{message}") }
+
+test "a bad outage is refused by its position, even beyond the period" {
+  (start, end, message) = each(
+    (F64.nan(), 5.0, "the start or the end of outage 1 isn't finite"),
+    (5.0, F64.nan(), "the start or the end of outage 1 isn't finite"),
+    (-F64.infinity(), -5.0, "the start or the end of outage 1 isn't finite"),
+    (50.0, F64.infinity(), "the start or the end of outage 1 isn't finite"),
+    (5.0, 5.0, "outage 1 doesn't end after it starts"),
+    (51.0, 50.0, "outage 1 doesn't end after it starts"),
+  )
+
+  calendar = down([(22.0, 26.0), (start, end), (2.0, 3.0)])
+  expect refusals(events_at([1.0]), month, calendar) == from_each(message)
+}
+
+test "an event on the end of one outage is refused if it's inside another" {
+  calendar = down([(24.0, 28.0), (23.0, 24.0), (22.0, 26.0)])
+  expect refusals(events_at([29.0, 24.0]), month, calendar)
+    == from_each("event 1 is inside outage 2")
+  expect refusals(events_at([22.0, 28.0]), month, calendar) == []
+}
+
+test "an event between two outages that touch is accepted" {
+  expect refusals(events_at([24.0]), month, down([(22.0, 24.0), (24.0, 28.0)])) == []
+}
+
+test "a period with no watched time is refused" {
+  calendar = each(down([(0.0, 30.0)]), down([(10.0, 99.0), (-1.0, 10.0)]))
+  expect refusals(events_at([0.0]), month, calendar)
+    == from_each("the outages leave no watched time in the period")
+}
+
+test "the first event that's inside an outage is refused, and no other" (case: Case, plan: Plan) {
+  (events, calendar) = (case.events(), plan.calendar())
+  if watched_ticks(calendar, case_period).is_empty() { return }
+
+  hidden = events.find_where(event => is_down(calendar, event.time))
+  _ = log_likelihood(case.model(), events, case_period, [], calendar) catch problem {
+    :inside_outage(event, outage) = problem else panic("nothing else is wrong")
+    expect event == hidden
+    expect calendar.outages[outage].start < events[event].time < calendar.outages[outage].end
+    return
+  }
+
+  expect hidden is none
+}

@@ -31,26 +31,36 @@ pub type Withheld = cascades.Withheld
 pub data Analysis { model: Model, check: Check, forest: Forest, cascade_sizes: List<F64>? }
 
 // Fits a model to the events, checks it, and works out their family trees and its cascade sizes.
-pub fn analyze(events: [Event], period: Period, fading: Fading = :common) -> Analysis
-    fails Problem {
+pub fn analyze(
+  events: [Event],
+  period: Period,
+  fading: Fading = :common,
+  calendar: Calendar = Calendar {},
+) -> Analysis fails Problem {
   claim succeeds
-    == (fit(events, period, fading) returns found
-      and check_fit(found, events, period) returns _
-      and family_trees(found, events) returns _)
-  claim if succeeds { identical(result.model, fit(events, period, fading)) }
+    == (fit(events, period, fading, calendar) returns found
+      and check_fit(found, events, period, [], calendar) returns _
+      and family_trees(found, events, calendar) returns _)
   claim if succeeds {
-    identical(result.check, check_fit(result.model, events, period))
+    identical(result.model, fit(events, period, fading, calendar))
+  }
+
+  claim if succeeds {
+    identical(result.check, check_fit(result.model, events, period, [], calendar))
   }
 
   claim if succeeds { causes.parents_are_earlier(result.forest.causes, events) }
-  claim if succeeds { identical(result.forest, family_trees(result.model, events)) }
+  claim if succeeds {
+    identical(result.forest, family_trees(result.model, events, calendar))
+  }
+
   claim if succeeds { identical(result.cascade_sizes, cascade_sizes(result.model)) }
   claim if succeeds and result.cascade_sizes is not none { branching_ratio(result.model) < 1.0 }
 
-  fitted = fit(events, period, fading)
+  fitted = fit(events, period, fading, calendar)
   Analysis {
-    check: check_fit(fitted, events, period),
-    forest: family_trees(fitted, events),
+    check: check_fit(fitted, events, period, [], calendar),
+    forest: family_trees(fitted, events, calendar),
     cascade_sizes: cascade_sizes(fitted),
     model: fitted,
   }
@@ -58,10 +68,17 @@ pub fn analyze(events: [Event], period: Period, fading: Fading = :common) -> Ana
 
 // Finds the model that makes the events likeliest. They can be in any order, and the model's kinds
 // are their names, sorted.
-pub fn fit(events: [Event], period: Period, fading: Fading = :common) -> Model fails Problem {
+pub fn fit(
+  events: [Event],
+  period: Period,
+  fading: Fading = :common,
+  calendar: Calendar = Calendar {},
+) -> Model fails Problem {
   claim if succeeds {
     not events.is_empty() and period.holds(events) and timeline.are_valid(events, result.kinds)
   }
+
+  claim if succeeds { calendar.admits(events) and calendar.covers(period) }
 
   // No cascade size rests on a boost whose fade time was fitted and reached the period's length.
   claim if succeeds and fading is not :fixed(_) and cascade_sizes(result) is not none {
@@ -74,7 +91,7 @@ pub fn fit(events: [Event], period: Period, fading: Fading = :common) -> Model f
 
   claim if succeeds and fading is :fixed(_) { not result.has_unseen_fade }
 
-  fitting.fit(events, period, fading)
+  fitting.fit(events, period, fading, calendar)
 }
 
 // How well a model explains some events, for comparing it with another model. Higher is better, and
@@ -122,9 +139,16 @@ pub fn why_withheld(model: Model) -> Withheld? {
 }
 
 // Returns the likeliest source of each event, in the order that the events were given.
-pub fn likely_causes(model: Model, events: [Event]) -> List<Cause> fails Problem {
-  claim if succeeds { timeline.are_valid(events, model.kinds) }
-  claim if timeline.are_valid(events, model.kinds) { succeeds or fails :overflow }
+pub fn likely_causes(model: Model, events: [Event], calendar: Calendar = Calendar {}) -> List<Cause>
+    fails Problem {
+  claim if succeeds {
+    timeline.are_valid(events, model.kinds) and calendar.admits(events)
+  }
+
+  claim if timeline.are_valid(events, model.kinds) and calendar.admits(events) {
+    succeeds or fails :overflow
+  }
+
   claim if succeeds { causes.parents_are_earlier(result, events) }
   claim if succeeds and timeline.Timeline(events, model.kinds) returns in_order {
     every entry in in_order.entries {
@@ -132,16 +156,22 @@ pub fn likely_causes(model: Model, events: [Event]) -> List<Cause> fails Problem
     }
   }
 
-  causes.find(model, timeline.Timeline(events, model.kinds))
+  in_order = timeline.Timeline(events, model.kinds)
+  calendars.Schedule(calendar).admit(events)
+  causes.find(model, in_order)
 }
 
 // Gives each event its likeliest source, and gathers the events into family trees.
-pub fn family_trees(model: Model, events: [Event]) -> Forest fails Problem {
-  claim succeeds == (likely_causes(model, events) returns _)
+pub fn family_trees(model: Model, events: [Event], calendar: Calendar = Calendar {}) -> Forest
+    fails Problem {
+  claim succeeds == (likely_causes(model, events, calendar) returns _)
   claim if succeeds { causes.parents_are_earlier(result.causes, events) }
-  claim if succeeds { identical(result.causes, likely_causes(model, events)) }
+  claim if succeeds {
+    identical(result.causes, likely_causes(model, events, calendar))
+  }
 
   in_order = timeline.Timeline(events, model.kinds)
+  calendars.Schedule(calendar).admit(events)
   forest.gather(in_order, causes.find(model, in_order))
 }
 

@@ -2,11 +2,13 @@
 
 import math
 import parallel
+import ./calendar { Calendar, Schedule }
 import ./model { Model }
 import ./peak
 import ./problem { Problem }
 import ./timeline { Event, Period, Timeline, kinds_of }
 import ./trial { KindFit }
+import ./watch { Watch }
 
 // How a fit chooses its fade times.
 pub type Fading =
@@ -19,7 +21,8 @@ pub type Fading =
   // The caller knows the fade time.
   | fixed(F64)
 
-pub fn fit(events: [Event], period: Period, fading: Fading) -> Model fails Problem {
+pub fn fit(events: [Event], period: Period, fading: Fading, calendar: Calendar) -> Model
+    fails Problem {
   claim if succeeds and fading is not :fixed(_) {
     result.has_unseen_fade or result.fades_before(period.length())
   }
@@ -28,45 +31,49 @@ pub fn fit(events: [Event], period: Period, fading: Fading) -> Model fails Probl
   timeline = Timeline.within(period, events, kinds)
   if events.is_empty() { fail :no_events }
 
-  starts = List.filled_by(kinds.size, kind => trial.untriggered(timeline, period, kind))
+  schedule = Schedule(calendar)
+  watch = Watch(schedule, period)
+  schedule.admit(events)
+
+  starts = List.filled_by(kinds.size, kind => trial.untriggered(timeline, watch, kind))
   fits = match fading {
-    :common => fit_together(timeline, period, starts)
-    :per_kind => parallel.map(starts, start => fit_together(timeline, period, [start])[0])
+    :common => fit_together(timeline, watch, starts)
+    :per_kind => parallel.map(starts, start => fit_together(timeline, watch, [start])[0])
     :fixed(fade_time) => {
       if not (fade_time > 0.0 and fade_time.is_finite()) { fail :invalid_parameter }
-      trial.refit(timeline, period, starts, fade_time)
+      trial.refit(timeline, watch, starts, fade_time)
     }
   }
 
   var fitted = model_of(kinds, fits)
-  if fading is not :fixed(_) { fitted.mark_search_limit(search_limit(period)) }
+  if fading is not :fixed(_) { fitted.mark_search_limit(search_limit(watch.span())) }
   fitted
 }
 
-// The search can't tell a fade time this long from the period's length, where it stops.
-fn search_limit(period: Period) -> F64 {
-  claim if period.length() > 0.0 { result <= period.length() }
+// The search can't tell a fade time this long from the watched span, where it stops.
+fn search_limit(span: F64) -> F64 {
+  claim if span > 0.0 { result <= span }
 
-  period.length() * (1.0 - peak.precision)
+  span * (1.0 - peak.precision)
 }
 
 // Fits some kinds with the one fade time that suits them best. The likelihood can have a peak at
-// each time scale, so all are scanned, from the shortest gap up to the period's length.
-fn fit_together(timeline: Timeline, period: Period, starts: [KindFit]) -> List<KindFit>
+// each time scale, so all are scanned, from the shortest gap up to the watched span.
+fn fit_together(timeline: Timeline, watch: Watch, starts: [KindFit]) -> List<KindFit>
     fails Problem {
-  // The search is over the logarithm of a share of the period, so the unit of time doesn't matter.
-  // A share under epsilon is finer than times across the period can be written.
-  shortest = max(shortest_gap(timeline, period) / period.length(), F64.epsilon())
+  // The search is over the logarithm of a share of the span, so the unit of time doesn't matter.
+  // A share under epsilon is finer than times across the span can be written.
+  shortest = max(shortest_gap(timeline, watch) / watch.span(), F64.epsilon())
   fitted_count = timeline.entries.count(entry => starts.any(start => start.kind == entry.kind))
   spacing = scan_spacing(timeline.entries.size, fitted_count)
 
   var fits = copy starts
   best = peak.highest(shortest.ln(), 0.0, spacing, log_share => {
-    fits = trial.refit(timeline, period, fits, period.length() * log_share.exp())
+    fits = trial.refit(timeline, watch, fits, watch.span() * log_share.exp())
     height_of(fits)
   })
 
-  trial.refit(timeline, period, fits, period.length() * best.exp())
+  trial.refit(timeline, watch, fits, watch.span() * best.exp())
 }
 
 // Each fade time in a scan is about twice the last. A few events can make low peaks that lie close
@@ -86,8 +93,8 @@ fn height_of(fits: [KindFit]) -> F64 {
 }
 
 // A fade time is a mean delay, so one that's shorter than every delay is never the likeliest.
-fn shortest_gap(timeline: Timeline, period: Period) -> F64 {
-  var shortest = period.length()
+fn shortest_gap(timeline: Timeline, watch: Watch) -> F64 {
+  var shortest = watch.span()
   for at in 1..timeline.entries.size {
     gap = timeline.entries[at].time - timeline.entries[at - 1].time
     if gap > 0.0 { shortest = min(shortest, gap) }

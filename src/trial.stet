@@ -2,10 +2,10 @@
 // own, since the likelihood is a product over them.
 
 import parallel
-import ./intensity { faded_share }
 import ./mixture { Densities }
 import ./problem { Problem }
-import ./timeline { Period, Timeline }
+import ./timeline { Timeline }
+import ./watch { Watch }
 
 pub data KindFit {
   kind: Size,
@@ -30,13 +30,13 @@ pub data KindFit {
 const negligible = 1e-100
 
 // A place to start from, in which nothing triggers anything.
-pub fn untriggered(timeline: Timeline, period: Period, kind: Size) -> KindFit {
+pub fn untriggered(timeline: Timeline, watch: Watch, kind: Size) -> KindFit {
   count = F64(timeline.entries.count(entry => entry.kind == kind))
   strengths = List.filled(timeline.kind_count, 0.0)
   KindFit {
     kind,
-    fade_time: period.length(),
-    background_rate: count / period.length(),
+    fade_time: watch.span(),
+    background_rate: count / watch.length(),
     counts: [count] + strengths,
     strengths,
     log_likelihood: count * count.ln() - count,
@@ -44,13 +44,14 @@ pub fn untriggered(timeline: Timeline, period: Period, kind: Size) -> KindFit {
 }
 
 // Fits some kinds again with another fade time. It's quickest if that's near their last one.
-pub fn refit(timeline: Timeline, period: Period, fits: [KindFit], fade_time: F64) -> List<KindFit>
+pub fn refit(timeline: Timeline, watch: Watch, fits: [KindFit], fade_time: F64) -> List<KindFit>
     fails Problem {
-  exposures = exposures_of(timeline, period, fade_time)
+  exposures = exposures_of(timeline, watch, fade_time)
+  length = watch.length()
 
-  // A kind that only came at the period's very end had no time to trigger anything.
+  // A kind with no exposure had no time to trigger anything.
   per_exposure = exposures.map(exposure => if exposure > 0.0 { 1.0 / exposure } else { 0.0 })
-  scales = per_exposure.map(share => period.length() / fade_time * share)
+  scales = per_exposure.map(share => length / fade_time * share)
 
   parallel.map(fits, last => {
     densities = densities_of(timeline, last.kind, fade_time, scales)
@@ -58,7 +59,7 @@ pub fn refit(timeline: Timeline, period: Period, fits: [KindFit], fade_time: F64
     KindFit {
       kind: last.kind,
       fade_time,
-      background_rate: counts[0] / period.length(),
+      background_rate: counts[0] / length,
       strengths: List.filled_by(
         exposures.size,
         source => counts[source + 1] * per_exposure[source],
@@ -70,14 +71,20 @@ pub fn refit(timeline: Timeline, period: Period, fits: [KindFit], fade_time: F64
   })
 }
 
-// Counts the events of each kind, each by the share of its follow-ons that the period would show.
-fn exposures_of(timeline: Timeline, period: Period, fade_time: F64) -> List<F64> {
+// Counts the events of each kind, each by the share of its follow-ons that would be seen.
+//
+// A kind gets none if it only came where an outage starts or the period ends. Only the tail of its
+// boost could be seen, and ever shorter fade times would explain an outage's end ever better.
+fn exposures_of(timeline: Timeline, watch: Watch, fade_time: F64) -> List<F64> {
   var exposures = List.filled(timeline.kind_count, 0.0)
-  for entry in timeline.entries {
-    exposures[entry.kind] += faded_share(period.end - entry.time, fade_time)
+  var is_exposed = List.filled(timeline.kind_count, false)
+  for at, share in watch.seen_shares(timeline.entries, fade_time) {
+    entry = timeline.entries[at]
+    exposures[entry.kind] += share
+    if not is_exposed[entry.kind] { is_exposed[entry.kind] = watch.goes_on_from(entry.time) }
   }
 
-  exposures
+  List.filled_by(exposures.size, kind => if is_exposed[kind] { exposures[kind] } else { 0.0 })
 }
 
 fn densities_of(timeline: Timeline, target: Size, fade_time: F64, scales: [F64]) -> Densities {

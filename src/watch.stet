@@ -15,6 +15,21 @@ pub fn Watch.new(schedule: Schedule, period: Period) -> Watch fails Problem {
   Watch { stretches: parts.map(part => Stretch { start: part.start, end: part.end }) }
 }
 
+// From the start of the first stretch to the end of the last.
+pub fn Watch.span(self) -> F64 { @stretches[@stretches.size - 1].end - @stretches[0].start }
+
+pub fn Watch.length(self) -> F64 {
+  var length = 0.0
+  for stretch in @stretches { length += stretch.end - stretch.start }
+  length
+}
+
+// Whether watched time comes straight after an instant.
+pub fn Watch.goes_on_from(self, time: F64) -> Bool {
+  begun = @stretches.partition_point(stretch => stretch.start <= time)
+  begun > 0 and time < @stretches[begun - 1].end
+}
+
 // For each of some entries in order of time, the share of its follow-ons that would be seen.
 pub fn Watch.seen_shares(self, entries: [Entry], fade_time: F64) -> List<F64> {
   var shares = List.filled(entries.size, 0.0)

@@ -1,6 +1,9 @@
 // Tests what's refused when there's a calendar.
 
-import hawkes { Calendar, Event, Model, Outage, Period, check_fit, log_likelihood }
+import hawkes {
+  Calendar, Event, Model, Outage, Period, analyze, check_fit, family_trees, fit, likely_causes,
+  log_likelihood,
+}
 import ./plain { Case, case_period, events_at }
 import ./plain_calendar { Plan, is_down, watched_ticks }
 
@@ -12,15 +15,21 @@ fn down(stretches: [(F64, F64)]) -> Calendar {
   Calendar { outages: stretches.map(((start, end)) => Outage { start, end }) }
 }
 
-// What each call that takes a period says is wrong.
+// What each call says is wrong. The last two take no period.
 fn refusals(events: [Event], period: Period, calendar: Calendar) -> List<Text> {
   var said = List<Text>()
+  _ = analyze(events, period, :fixed(0.01), calendar) catch e { said.push("{e}") }
+  _ = fit(events, period, :common, calendar) catch e { said.push("{e}") }
   _ = check_fit(steady(), events, period, [], calendar) catch e { said.push("{e}") }
   _ = log_likelihood(steady(), events, period, [], calendar) catch e { said.push("{e}") }
+  _ = likely_causes(steady(), events, calendar) catch e { said.push("{e}") }
+  _ = family_trees(steady(), events, calendar) catch e { said.push("{e}") }
   said
 }
 
-fn from_each(message: Str) -> List<Text> { List.filled(2, "{message}") }
+fn from_each(message: Str) -> List<Text> { List.filled(6, "{message}") }
+
+fn from_each_with_a_period(message: Str) -> List<Text> { List.filled(4, "{message}") }
 
 test "a bad outage is refused by its position, even beyond the period" {
   (start, end, message) = each(
@@ -48,9 +57,9 @@ test "an event between two outages that touch is accepted" {
 }
 
 test "a period with no watched time is refused" {
-  calendar = each(down([(0.0, 30.0)]), down([(10.0, 99.0), (-1.0, 10.0)]))
-  expect refusals(events_at([0.0]), month, calendar)
-    == from_each("the outages leave no watched time in the period")
+  (time, calendar) = each((0.0, down([(0.0, 30.0)])), (10.0, down([(10.0, 99.0), (-1.0, 10.0)])))
+  expect refusals(events_at([time]), month, calendar)
+    == from_each_with_a_period("the outages leave no watched time in the period")
 }
 
 test "the first event that's inside an outage is refused, and no other" (case: Case, plan: Plan) {

@@ -29,6 +29,7 @@
 - A fit of no events is refused. A model can still be checked or scored on none.
 - A model refuses an event of a kind that it doesn't have.
 - Fade times are searched from the shortest gap between events (or 2^-52 of the watched span, if that's longer) up to the watched span. That runs from the start of the first watched stretch to the end of the last, and a lone instant isn't a stretch. One within 1 part in 100,000 of that upper end, which is the search's precision, means that the boost wasn't seen to fade. One for a kind that nothing triggers means nothing, and withholds no sizes.
+- An outage hides short delays, so the likeliest fade time can be shorter than every gap. If watching resumes after any event, the search starts from about 1/230 of the shortest gap.
 - The background competes with each earlier event singly, and wins a tie. So an event can be called background with a probability under a half, when many weak boosts together outweigh it.
 - If two parents are equally likely, the one whose kind is first in the model wins. Of one kind's events at the same instant, the last in the caller's list wins.
 - An event that comes when its kind's rate is 0 is called background, with a probability of 1. A boost never fades to 0, so a kind with no background rate gets a parent however long ago that was, up to 1e308 fade times.

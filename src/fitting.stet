@@ -58,12 +58,12 @@ fn search_limit(span: F64) -> F64 {
 }
 
 // Fits some kinds with the one fade time that suits them best. The likelihood can have a peak at
-// each time scale, so all are scanned, from the shortest gap up to the watched span.
+// each time scale, so all are scanned, from the shortest that could win up to the watched span.
 fn fit_together(timeline: Timeline, watch: Watch, starts: [KindFit]) -> List<KindFit>
     fails Problem {
   // The search is over the logarithm of a share of the span, so the unit of time doesn't matter.
   // A share under epsilon is finer than times across the span can be written.
-  shortest = max(shortest_gap(timeline, watch) / watch.span(), F64.epsilon())
+  shortest = max(shortest_fade_time(timeline, watch) / watch.span(), F64.epsilon())
   fitted_count = timeline.entries.count(entry => starts.any(start => start.kind == entry.kind))
   spacing = scan_spacing(timeline.entries.size, fitted_count)
 
@@ -92,7 +92,14 @@ fn height_of(fits: [KindFit]) -> F64 {
   math.sum_of(fits, found => found.log_likelihood) - shortfall
 }
 
-// A fade time is a mean delay, so one that's shorter than every delay is never the likeliest.
+// A fade time is a mean delay, so one that's shorter than every delay is never the likeliest. But
+// an outage hides the short delays from an event before it. The scan then goes down to where every
+// boost is negligible by the next event.
+fn shortest_fade_time(timeline: Timeline, watch: Watch) -> F64 {
+  gap = shortest_gap(timeline, watch)
+  if watch.resumes_after(timeline.entries[0].time) { gap / -trial.negligible.ln() } else { gap }
+}
+
 fn shortest_gap(timeline: Timeline, watch: Watch) -> F64 {
   var shortest = watch.span()
   for at in 1..timeline.entries.size {

@@ -27,7 +27,7 @@ pub data KindFit {
 
 // A boost under this share of its first size is dropped. It can't show beside the background, and
 // arithmetic near underflow is slow.
-const negligible = 1e-100
+pub const negligible = 1e-100
 
 // A place to start from, in which nothing triggers anything.
 pub fn untriggered(timeline: Timeline, watch: Watch, kind: Size) -> KindFit {

@@ -30,6 +30,11 @@ pub fn Watch.goes_on_from(self, time: F64) -> Bool {
   begun > 0 and time < @stretches[begun - 1].end
 }
 
+// Whether an outage ends after an instant, with watched time to follow.
+pub fn Watch.resumes_after(self, time: F64) -> Bool {
+  @stretches.last() is some(last) and time < last.start
+}
+
 // For each of some entries in order of time, the share of its follow-ons that would be seen.
 pub fn Watch.seen_shares(self, entries: [Entry], fade_time: F64) -> List<F64> {
   var shares = List.filled(entries.size, 0.0)

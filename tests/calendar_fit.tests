@@ -88,3 +88,31 @@ test "a parent may lie before an outage" {
   model = Model(["a"], [0.01], [[0.5]], [1.0])
   expect hawkes.family_trees(model, events_at([12.0, 9.0]), down(10.0, 12.0)).trees == [[1, 0]]
 }
+
+test "across an outage, the likeliest fade time can be shorter than every gap" {
+  // A long fade time would expect more of the a's follow-ons after the outage's end. With fade
+  // time f, the b's density is exp(-2.01 / f) / f over the share of those that would be seen.
+  events = events_at([9.99]) + events_at([12.0], "b")
+  calendar = down(10.0, 12.0)
+  model = fit(events, until(20.0), :common, calendar)
+  expect model.fade_times[0].is_near(0.6547, 0.0001)
+}
+
+test "no fixed fade time does better than the fitted ones" (case: Case, plan: Plan) {
+  calendar = plan.calendar()
+  (events, ticks) = (recorded(calendar, case.events()), watched_ticks(calendar, case_period))
+  if events.is_empty() or ticks.is_empty() { return }
+
+  common = fitted_score(events, :common, calendar)
+  expect fitted_score(events, :per_kind, calendar) >= common - 1e-5
+
+  span = ticks[ticks.size - 1] + tick - ticks[0]
+  for step in 0..30 {
+    expect common >= fitted_score(events, :fixed(span * F64(0.8).powi(step)), calendar) - 1e-5
+  }
+}
+
+fn fitted_score(events: [Event], fading: Fading, calendar: Calendar) -> F64 {
+  model = fit(events, case_period, fading, calendar)
+  plain_calendar.log_likelihood(model, events, case_period, calendar)
+}

@@ -16,6 +16,7 @@ import ./src/timeline
 
 pub type Calendar = calendars.Calendar
 pub type Cause = causes.Cause
+pub type Change = calendars.Change
 pub type Check = rescaling.Check
 pub type Event = timeline.Event
 pub type Period = timeline.Period

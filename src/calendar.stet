@@ -3,16 +3,22 @@
 import ./problem { Problem }
 import ./timeline { Event, Period }
 
+// The shift is in force from this instant until the next change. A name may come back any number of
+// times.
+pub data Change { time: F64, shift: Text }
+
 // A stretch of time that wasn't watched. An event may fall on either end.
 pub data Outage { start: F64, end: F64 }
 
-// The outages can be in any order, can overlap, and can reach beyond the period.
-pub data Calendar { outages: List<Outage> = [] }
+// Both lists can be in any order, and can reach beyond the period. Outages can overlap.
+pub data Calendar { changes: List<Change> = [], outages: List<Outage> = [] }
 
 // A calendar that has been checked, and put in order for searching.
 pub type Schedule {
   // As the caller gave it, so that a refusal can name a position in it.
   pub readonly calendar: Calendar,
+
+  changes: List<Change>,
 
   // This leaves out any that lies within an earlier one, so their ends are in order too.
   outages: List<Outage>,
@@ -24,7 +30,29 @@ pub fn Schedule.new(calendar: Calendar) -> Schedule fails Problem {
     if outage.end <= outage.start { fail :invalid_outage(at) }
   }
 
-  Schedule { calendar, outages: outermost(calendar.outages) }
+  Schedule { calendar, changes: in_order(calendar.changes), outages: outermost(calendar.outages) }
+}
+
+fn in_order(changes: [Change]) -> List<Change> fails Problem {
+  if changes.find_where(change => not change.time.is_finite()) is some(at) {
+    fail :change_not_finite(at)
+  }
+
+  sorted = changes.sorted_by(change => change.time)
+  for at in 1..sorted.size {
+    time = sorted[at].time
+    if sorted[at - 1].time == time {
+      last = changes.find_last_where(change => change.time == time) else panic("it was listed")
+      fail :simultaneous_changes(position_of(changes, time), last)
+    }
+  }
+
+  sorted
+}
+
+// Where the caller listed the change that's at a time.
+fn position_of(changes: [Change], time: F64) -> Size {
+  changes.find_where(change => change.time == time) else panic("the caller listed it")
 }
 
 fn outermost(outages: [Outage]) -> List<Outage> {
@@ -37,9 +65,17 @@ fn outermost(outages: [Outage]) -> List<Outage> {
   kept
 }
 
-// Refuses any event that's strictly inside an outage.
+// The caller's position of the first change, if a time is before it.
+fn Schedule.too_early(self, time: F64) -> Size? {
+  first = try @changes.first()
+  if time < first.time { position_of(@calendar.changes, first.time) } else { none }
+}
+
+// Refuses any event that's before the first change, or strictly inside an outage.
 pub fn Schedule.admit(self, events: [Event]) fails Problem {
   for index, event in events {
+    if @too_early(event.time) is some(change) { fail :before_first_change(index, change) }
+
     begun = @outages.partition_point(outage => outage.start < event.time)
     if begun > 0 and event.time < @outages[begun - 1].end {
       outage = @calendar.outages.find(@outages[begun - 1]) else panic("the caller listed it")
@@ -50,6 +86,8 @@ pub fn Schedule.admit(self, events: [Event]) fails Problem {
 
 // Returns the parts of a period that were watched, in order. Each has a length above 0.
 pub fn Schedule.watched_parts(self, period: Period) -> List<Period> fails Problem {
+  if @too_early(period.start) is some(change) { fail :period_before_first_change(change) }
+
   var parts = List<Period>(), start = period.start
   while start < period.end {
     begun = @outages.partition_point(outage => outage.start <= start)
@@ -69,21 +107,35 @@ pub fn Schedule.watched_parts(self, period: Period) -> List<Period> fails Proble
 }
 
 pub spec fn Calendar.is_valid(self) -> Bool {
-  every outage in @outages {
+  are_distinct(@changes) and every outage in @outages {
     outage.start.is_finite() and outage.end.is_finite() and outage.start < outage.end
   }
 }
 
-// Whether the calendar is valid, and no event is strictly inside an outage.
-pub spec fn Calendar.admits(self, events: [Event]) -> Bool {
-  @is_valid() and every event in events {
-    every outage in @outages { not (outage.start < event.time < outage.end) }
+// Whether each change has a finite time of its own.
+spec fn are_distinct(changes: [Change]) -> Bool {
+  every later, change in changes {
+    change.time.is_finite() and every earlier in 0..later { changes[earlier].time != change.time }
   }
 }
 
-// Whether the period has some watched time.
+// Whether there are no changes, or the first is no later than a time.
+spec fn Calendar.has_begun(self, time: F64) -> Bool {
+  @changes.is_empty() or any change in @changes { change.time <= time }
+}
+
+// Whether the calendar is valid, and no event is before its first change or strictly inside an
+// outage.
+pub spec fn Calendar.admits(self, events: [Event]) -> Bool {
+  @is_valid() and every event in events {
+    @has_begun(event.time)
+      and every outage in @outages { not (outage.start < event.time < outage.end) }
+  }
+}
+
+// Whether the period has some watched time, and doesn't start before the first change.
 pub spec fn Calendar.covers(self, period: Period) -> Bool {
-  any time: F64 { @watches(period, time) }
+  @has_begun(period.start) and any time: F64 { @watches(period, time) }
 }
 
 // Whether some watched time in the period begins at this instant.

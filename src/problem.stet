@@ -1,7 +1,8 @@
 // The reasons for which a call can be refused.
 
 // A number in a case is a position in the caller's list of events, or for an `earlier_` case, in
-// the list of those from before the period. A field named `outage` is one in the calendar's list.
+// the list of those from before the period. A `change` or an `outage` is a position in that
+// list of the calendar's.
 pub type Problem =
   | time_not_finite(Size)
   | unknown_kind(Size)
@@ -20,6 +21,10 @@ pub type Problem =
   | invalid_outage(outage: Size)
   | inside_outage(event: Size, outage: Size)
   | no_watched_time
+  | change_not_finite(change: Size)
+  | simultaneous_changes(change: Size, other_change: Size)
+  | before_first_change(event: Size, change: Size)
+  | period_before_first_change(change: Size)
 
 Problem is Shown {
   fn text(self) -> Text {
@@ -43,6 +48,12 @@ Problem is Shown {
       :invalid_outage(outage) => "outage {outage} doesn't end after it starts"
       :inside_outage(event, outage) => "event {event} is inside outage {outage}"
       :no_watched_time => "the outages leave no watched time in the period"
+      :change_not_finite(change) => "the time of change {change} isn't finite"
+      :simultaneous_changes(change, other) => "changes {change} and {other} are at the same instant"
+      :before_first_change(event, change) =>
+        "event {event} is before change {change}, which is the first"
+      :period_before_first_change(change) =>
+        "the period starts before change {change}, which is the first"
     }
   }
 }

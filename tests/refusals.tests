@@ -1,8 +1,8 @@
 // Tests what's refused when there's a calendar.
 
 import hawkes {
-  Calendar, Event, Model, Outage, Period, analyze, check_fit, family_trees, fit, likely_causes,
-  log_likelihood,
+  Calendar, Change, Event, Model, Outage, Period, analyze, check_fit, family_trees, fit,
+  likely_causes, log_likelihood,
 }
 import ./plain { Case, case_period, events_at }
 import ./plain_calendar { Plan, is_down, watched_ticks }
@@ -13,6 +13,10 @@ fn steady() -> Model { Model(["a"], [1.0], [[0.5]], [1.0]) }
 
 fn down(stretches: [(F64, F64)]) -> Calendar {
   Calendar { outages: stretches.map(((start, end)) => Outage { start, end }) }
+}
+
+fn shifts(changes: [(F64, Str)]) -> Calendar {
+  Calendar { changes: changes.map(((time, shift)) => Change { time, shift }) }
 }
 
 // What each call says is wrong. The last two take no period.
@@ -75,4 +79,32 @@ test "the first event that's inside an outage is refused, and no other" (case: C
   }
 
   expect hidden is none
+}
+
+test "a bad change is refused by its position, even beyond the period" {
+  (time, shift, message) = each(
+    (F64.nan(), "day", "the time of change 1 isn't finite"),
+    (F64.infinity(), "day", "the time of change 1 isn't finite"),
+    (-F64.infinity(), "day", "the time of change 1 isn't finite"),
+    (-0.0, "day", "changes 1 and 3 are at the same instant"),
+    (40.0, "day", "changes 0 and 1 are at the same instant"),
+  )
+
+  calendar = shifts([(40.0, "holiday"), (time, shift), (10.0, "night"), (0.0, "day")])
+  expect refusals(events_at([1.0]), month, calendar) == from_each(message)
+}
+
+test "a period's start or an event before the first change is refused" {
+  calendar = shifts([(10.0, "night"), (2.0, "day")])
+  expect refusals(events_at([2.0]), Period { ..month, start: 2.0 }, calendar) == []
+
+  of_period = from_each_with_a_period("the period starts before change 1, which is the first")
+  expect refusals(events_at([2.0]), month, calendar) == of_period
+  expect refusals(events_at([2.0]), month, Calendar {
+    ..calendar,
+    outages: down([(0.0, 2.0)]).outages,
+  }) == of_period
+
+  of_event = List<Text>.filled(2, "event 1 is before change 1, which is the first")
+  expect refusals(events_at([2.0, 1.0]), month, calendar) == of_period + of_event
 }

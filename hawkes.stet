@@ -79,7 +79,9 @@ pub fn fit(
     not events.is_empty() and period.holds(events) and timeline.are_valid(events, result.kinds)
   }
 
-  claim if succeeds { calendar.admits(events) and calendar.covers(period) }
+  claim if succeeds {
+    calendar.admits(events, result.shifts) and calendar.covers(period, result.shifts)
+  }
 
   // No cascade size rests on a boost whose fade time was fitted and reached the period's length.
   claim if succeeds and fading is not :fixed(_) and cascade_sizes(result) is not none {
@@ -143,23 +145,21 @@ pub fn why_withheld(model: Model) -> Withheld? {
 pub fn likely_causes(model: Model, events: [Event], calendar: Calendar = Calendar {}) -> List<Cause>
     fails Problem {
   claim if succeeds {
-    timeline.are_valid(events, model.kinds) and calendar.admits(events)
+    timeline.are_valid(events, model.kinds) and calendar.admits(events, model.shifts)
   }
 
-  claim if timeline.are_valid(events, model.kinds) and calendar.admits(events) {
+  claim if timeline.are_valid(events, model.kinds) and calendar.admits(events, model.shifts) {
     succeeds or fails :overflow
   }
 
   claim if succeeds { causes.parents_are_earlier(result, events) }
-  claim if succeeds and timeline.Timeline(events, model.kinds) returns in_order {
+  claim if succeeds and placed(model, events, calendar) returns in_order {
     every entry in in_order.entries {
       causes.is_explained(model, in_order.entries, entry, result[entry.event])
     }
   }
 
-  in_order = timeline.Timeline(events, model.kinds)
-  calendars.Schedule(calendar).admit(events)
-  causes.find(model, in_order)
+  causes.find(model, placed(model, events, calendar))
 }
 
 // Gives each event its likeliest source, and gathers the events into family trees.
@@ -171,9 +171,15 @@ pub fn family_trees(model: Model, events: [Event], calendar: Calendar = Calendar
     identical(result.causes, likely_causes(model, events, calendar))
   }
 
-  in_order = timeline.Timeline(events, model.kinds)
-  calendars.Schedule(calendar).admit(events)
+  in_order = placed(model, events, calendar)
   forest.gather(in_order, causes.find(model, in_order))
+}
+
+// Puts the events in order of time, each with its shift.
+fn placed(model: Model, events: [Event], calendar: Calendar) -> timeline.Timeline fails Problem {
+  var in_order = timeline.Timeline(events, model.kinds)
+  in_order.place(calendars.Schedule(calendar).shifts_of(events, model.shifts))
+  in_order
 }
 
 // Checks a model against some events by rescaling time. The check is lenient on the events that the
@@ -192,7 +198,7 @@ pub fn check_fit(
   // A model under which an event is impossible passes at no level.
   claim if succeeds {
     every kind in 0..model.kinds.size {
-      if rescaling.rules_out(model, kind, events, earlier) { not (result.p_value > 0.0) }
+      if rescaling.rules_out(model, kind, events, earlier, calendar) { not (result.p_value > 0.0) }
     }
   }
 
@@ -210,6 +216,6 @@ spec fn is_good_input(
     and period.follows(earlier)
     and timeline.are_valid(events, model.kinds)
     and timeline.are_valid(earlier, model.kinds)
-    and calendar.admits(events)
-    and calendar.covers(period)
+    and calendar.admits(events, model.shifts)
+    and calendar.covers(period, model.shifts)
 }

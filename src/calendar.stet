@@ -71,8 +71,27 @@ fn Schedule.too_early(self, time: F64) -> Size? {
   if time < first.time { position_of(@calendar.changes, first.time) } else { none }
 }
 
-// Refuses any event that's before the first change, or strictly inside an outage.
-pub fn Schedule.admit(self, events: [Event]) fails Problem {
+// The latest change at or before a time.
+pub fn Schedule.change_at(self, time: F64) -> read Change? {
+  @changes.get(@changes.partition_point(change => change.time <= time) - 1)
+}
+
+// The position among a model's shifts of the one that's in force. A steady model has none, and
+// gets 0.
+pub fn Schedule.shift_at(self, time: F64, shifts: [Text]) -> Size fails Problem {
+  if shifts.is_empty() { return 0 }
+
+  change = @change_at(time) else fail :no_changes
+  shifts.find(change.shift) else fail :unknown_shift(position_of(@calendar.changes, change.time))
+}
+
+// Returns `shift_at` for each event, and refuses any that's before the first change or strictly
+// inside an outage.
+pub fn Schedule.shifts_of(self, events: [Event], shifts: [Text]) -> List<Size> fails Problem {
+  if @changes.is_empty() and not shifts.is_empty() { fail :no_changes }
+
+  var found = List<Size>()
+  found.reserve(events.size)
   for index, event in events {
     if @too_early(event.time) is some(change) { fail :before_first_change(index, change) }
 
@@ -81,10 +100,17 @@ pub fn Schedule.admit(self, events: [Event]) fails Problem {
       outage = @calendar.outages.find(@outages[begun - 1]) else panic("the caller listed it")
       fail :inside_outage(index, outage)
     }
+
+    found.push(@shift_at(event.time, shifts) catch :unknown_shift(change) {
+      fail :event_in_unknown_shift(index, change)
+    })
   }
+
+  found
 }
 
-// Returns the parts of a period that were watched, in order. Each has a length above 0.
+// Returns the parts of a period that were watched, in order and cut at each change. Each has a
+// length above 0.
 pub fn Schedule.watched_parts(self, period: Period) -> List<Period> fails Problem {
   if @too_early(period.start) is some(change) { fail :period_before_first_change(change) }
 
@@ -98,6 +124,9 @@ pub fn Schedule.watched_parts(self, period: Period) -> List<Period> fails Proble
 
     var end = period.end
     if @outages.get(begun) is some(next) and next.start < end { end = next.start }
+    changed = @changes.partition_point(change => change.time <= start)
+    if @changes.get(changed) is some(next) and next.time < end { end = next.time }
+
     parts.push(Period { start, end })
     start = end
   }
@@ -125,21 +154,39 @@ spec fn Calendar.has_begun(self, time: F64) -> Bool {
 }
 
 // Whether the calendar is valid, and no event is before its first change or strictly inside an
-// outage.
-pub spec fn Calendar.admits(self, events: [Event]) -> Bool {
-  @is_valid() and every event in events {
+// outage. A model with these shifts has the changes that it needs, and a rate at each event.
+pub spec fn Calendar.admits(self, events: [Event], shifts: [Text]) -> Bool {
+  @is_valid() and (shifts.is_empty() or not @changes.is_empty()) and every event in events {
     @has_begun(event.time)
+      and @is_known(shifts, event.time)
       and every outage in @outages { not (outage.start < event.time < outage.end) }
   }
 }
 
-// Whether the period has some watched time, and doesn't start before the first change.
-pub spec fn Calendar.covers(self, period: Period) -> Bool {
-  @has_begun(period.start) and any time: F64 { @watches(period, time) }
+// Whether the period has some watched time, and doesn't start before the first change. A model with
+// these shifts has a rate for all of that time.
+pub spec fn Calendar.covers(self, period: Period, shifts: [Text]) -> Bool {
+  @has_begun(period.start) and (any time: F64 { @watches(period, time) }) and every time: F64 {
+    if @watches(period, time) { @is_known(shifts, time) }
+  }
 }
 
 // Whether some watched time in the period begins at this instant.
 pub spec fn Calendar.watches(self, period: Period, time: F64) -> Bool {
   period.start <= time < period.end
     and every outage in @outages { not (outage.start <= time < outage.end) }
+}
+
+// Whether the latest change at or before a time is to this shift.
+pub spec fn Calendar.is_in_force(self, shift: Text, time: F64) -> Bool {
+  any change in @changes {
+    change.shift == shift
+      and change.time <= time
+      and every other in @changes { not (change.time < other.time <= time) }
+  }
+}
+
+// Whether a model with these shifts has a rate at a time.
+spec fn Calendar.is_known(self, shifts: [Text], time: F64) -> Bool {
+  shifts.is_empty() or any shift in shifts { @is_in_force(shift, time) }
 }

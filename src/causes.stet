@@ -142,7 +142,7 @@ fn strongest(model: Model, candidates: [Entry?], entry: Entry) -> Entry? {
 // The logarithm of the part of an entry's rate that comes from a parent, or with none, from the
 // background.
 fn log_rate_from(model: Model, parent: Entry?, entry: Entry) -> F64 {
-  source = parent else return model.background_rates[entry.kind].ln()
+  source = parent else return model.rate_in(entry.kind, entry.shift).ln()
   strength = model.strengths[source.kind][entry.kind]
   intensity.log_boost(strength, model.fade_times[entry.kind], entry.time - source.time)
 }

@@ -32,8 +32,8 @@ pub fn fit(events: [Event], period: Period, fading: Fading, calendar: Calendar) 
   if events.is_empty() { fail :no_events }
 
   schedule = Schedule(calendar)
-  watch = Watch(schedule, period)
-  schedule.admit(events)
+  watch = Watch(schedule, period, [])
+  _ = schedule.shifts_of(events, [])
 
   starts = List.filled_by(kinds.size, kind => trial.untriggered(timeline, watch, kind))
   fits = match fading {

@@ -10,7 +10,8 @@ import ./watch { Stretch, Watch }
 
 // The rate of one kind, at a time that only moves forward.
 pub type Intensity {
-  background_rate: F64,
+  // The background rate in each shift.
+  background_rates: List<F64>,
   fade_time: F64,
   now: F64,
 
@@ -32,7 +33,10 @@ pub type Intensity {
 pub fn Intensity.new(model: Model, kind: Size, start: F64, earlier: [Entry]) -> Intensity {
   first_time = earlier.first()?.time else start
   var intensity = Intensity {
-    background_rate: model.background_rates[kind],
+    background_rates: List.filled_by(
+      max(model.shifts.size, 1),
+      shift => model.rate_in(kind, shift),
+    ),
     fade_time: model.fade_times[kind],
     now: first_time,
     peak_time: first_time,
@@ -47,9 +51,10 @@ pub fn Intensity.new(model: Model, kind: Size, start: F64, earlier: [Entry]) -> 
   intensity
 }
 
-pub fn Intensity.log_rate(self) -> F64 {
-  if @background_rate == 0.0 { return log_boost(@peak_owed, @fade_time, @now - @peak_time) }
-  (@background_rate + @owed / @fade_time).ln()
+pub fn Intensity.log_rate(self, shift: Size) -> F64 {
+  background_rate = @background_rates[shift]
+  if background_rate == 0.0 { return log_boost(@peak_owed, @fade_time, @now - @peak_time) }
+  (background_rate + @owed / @fade_time).ln()
 }
 
 // Records an event that happens now.
@@ -61,8 +66,11 @@ pub fn Intensity.watch_until(edit self, stretches: [Stretch], time: F64) -> F64 
   var expected = 0.0
   while stretches.get(@passed) is some(stretch) and stretch.start < time {
     if @now < stretch.start { _ = @advance(stretch.start) }
-    if time < stretch.end { return expected + @advance(time) }
-    expected += @advance(stretch.end)
+
+    end = if time < stretch.end { time } else { stretch.end }
+    background = @background_rates[stretch.shift] * (end - @now)
+    expected += background + @advance(end)
+    if time < stretch.end { return expected }
     @passed += 1
   }
 
@@ -70,7 +78,8 @@ pub fn Intensity.watch_until(edit self, stretches: [Stretch], time: F64) -> F64 
   expected
 }
 
-// Moves on to a time, and returns how many events were expected on the way, if it was all watched.
+// Moves on to a time, and returns how many follow-ons were expected on the way, if it was all
+// watched.
 fn Intensity.advance(edit self, time: F64) -> F64 {
   if time == @now { return 0.0 }
 
@@ -80,7 +89,7 @@ fn Intensity.advance(edit self, time: F64) -> F64 {
   @owed = owed * (-elapsed / @fade_time).exp()
   @held_back = 0.0
   @now = time
-  @background_rate * elapsed + owed * faded_share(elapsed, @fade_time)
+  owed * faded_share(elapsed, @fade_time)
 }
 
 // The share of an event's follow-ons that are expected by the time that it has the given age.
@@ -109,7 +118,7 @@ pub fn log_rates_at_entries(model: Model, timeline: Timeline, earlier: [Entry] =
     var intensity = Intensity(model, kind, first.time, earlier)
     for at, entry in timeline.entries {
       _ = intensity.advance(entry.time)
-      if entry.kind == kind { log_rates[at] = intensity.log_rate() }
+      if entry.kind == kind { log_rates[at] = intensity.log_rate(entry.shift) }
       intensity.excite(model.strengths[entry.kind][kind])
     }
   }
@@ -126,11 +135,11 @@ pub fn log_likelihood(
   earlier: [Event],
   calendar: Calendar,
 ) -> F64 fails Problem {
-  timeline = Timeline.within(period, events, model.kinds)
+  var timeline = Timeline.within(period, events, model.kinds)
   past = Timeline.before(period, earlier, model.kinds)
   schedule = Schedule(calendar)
-  watch = Watch(schedule, period)
-  schedule.admit(events)
+  watch = Watch(schedule, period, model.shifts)
+  timeline.place(schedule.shifts_of(events, model.shifts))
 
   var expected_count = 0.0
   for kind, fade_time in model.fade_times {

@@ -1,5 +1,5 @@
-// The parameters of a Hawkes process. The rate of a target kind is its background rate, plus this
-// boost from each earlier event:
+// The parameters of a Hawkes process. The rate of a target kind is its background rate in the shift
+// that's in force, plus this boost from each earlier event:
 //
 //     strengths[source][target] / fade_times[target] * exp(-age / fade_times[target])
 
@@ -9,8 +9,14 @@ import ./problem { Problem }
 pub type Model {
   pub readonly kinds: List<Text>,
 
-  // How many events of each kind arrive by themselves in one unit of time.
+  // How many events of each kind arrive by themselves in one unit of time. It's empty if the model
+  // has shifts, since no one rate would be right.
   pub readonly background_rates: List<F64>,
+
+  // These are both empty for a steady model. shift_rates[kind][shift] is a background rate, with
+  // each row in the order of `shifts`.
+  pub readonly shifts: List<Text>,
+  pub readonly shift_rates: List<List<F64>>,
 
   // strengths[source][target] is how many targets one source triggers directly, on average.
   pub readonly strengths: List<List<F64>>,
@@ -22,42 +28,77 @@ pub type Model {
   // time may then be likelier, with larger strengths.
   pub readonly has_unseen_fade: Bool = false,
 }
-  where background_rates.size == kinds.size,
+  where background_rates.size == if shifts.is_empty() { kinds.size } else { 0 },
+    shift_rates.size == if shifts.is_empty() { 0 } else { kinds.size },
+    shift_rates.all(row => row.size == shifts.size),
     fade_times.size == kinds.size,
     strengths.size == kinds.size,
     strengths.all(row => row.size == kinds.size)
   claim every later, name in @kinds { not @kinds[..later].has(name) }
+  claim every later, name in @shifts { not @shifts[..later].has(name) }
   claim every rate in @background_rates { rate >= 0.0 and rate.is_finite() }
+  claim every row in @shift_rates {
+    every rate in row { rate >= 0.0 and rate.is_finite() }
+  }
   claim every row in @strengths {
     every strength in row { strength >= 0.0 and strength.is_finite() }
   }
   claim every time in @fade_times { time > 0.0 and time.is_finite() }
 
-// Makes a model from parameters that you already have, such as those of an earlier fit.
+// Makes a steady model from parameters that you already have, such as those of an earlier fit.
 pub fn Model.new(
   kinds: [Text],
   background_rates: [F64],
   strengths: [List<F64>],
   fade_times: [F64],
 ) -> Model fails Problem {
-  var seen = Set<Text>()
-  for at, name in kinds {
-    invariant every other: Text { seen.has(other) == kinds[..at].has(other) }
+  if first_repeat(kinds) is some(name) { fail :repeated_kind(name) }
+  if background_rates.size != kinds.size { fail :mismatched_sizes }
+  check_boosts(kinds.size, strengths, fade_times)
+  if not background_rates.all(is_amount) { fail :invalid_parameter }
 
-    if seen.has(name) { fail :repeated_kind(name) }
+  Model { kinds, background_rates, shifts: [], shift_rates: [], strengths, fade_times }
+}
+
+// Like `new`, with a row of background rates for each kind, which has one for each shift.
+pub fn Model.with_shifts(
+  kinds: [Text],
+  shifts: [Text],
+  shift_rates: [List<F64>],
+  strengths: [List<F64>],
+  fade_times: [F64],
+) -> Model fails Problem {
+  if first_repeat(kinds) is some(name) { fail :repeated_kind(name) }
+  if first_repeat(shifts) is some(name) { fail :repeated_shift(name) }
+  if shifts.is_empty() or shift_rates.size != kinds.size { fail :mismatched_shifts }
+  if shift_rates.any(row => row.size != shifts.size) { fail :mismatched_shifts }
+  check_boosts(kinds.size, strengths, fade_times)
+  if not shift_rates.all(row => row.all(is_amount)) { fail :invalid_parameter }
+
+  Model { kinds, background_rates: [], shifts, shift_rates, strengths, fade_times }
+}
+
+fn first_repeat(names: [Text]) -> Text? {
+  claim (result is none) == every later, name in names { not names[..later].has(name) }
+
+  var seen = Set<Text>()
+  for at, name in names {
+    invariant every other: Text { seen.has(other) == names[..at].has(other) }
+
+    if seen.has(name) { return name }
     seen.add(name)
   }
 
-  count = kinds.size
-  if background_rates.size != count or fade_times.size != count { fail :mismatched_sizes }
+  none
+}
+
+fn check_boosts(count: Size, strengths: [List<F64>], fade_times: [F64]) fails Problem {
+  if fade_times.size != count { fail :mismatched_sizes }
   if strengths.size != count or strengths.any(row => row.size != count) { fail :mismatched_sizes }
 
-  is_valid = background_rates.all(is_amount)
-    and strengths.all(row => row.all(is_amount))
+  is_valid = strengths.all(row => row.all(is_amount))
     and fade_times.all(time => is_amount(time) and time > 0.0)
   if not is_valid { fail :invalid_parameter }
-
-  Model { kinds, background_rates, strengths, fade_times }
 }
 
 // Records that the fade times were fitted, by a search that couldn't see beyond `limit`.
@@ -81,6 +122,17 @@ internal spec fn Model.fades_before(self, limit: F64) -> Bool {
 }
 
 fn is_amount(number: F64) -> Bool { number >= 0.0 and number.is_finite() }
+
+// A kind's background rate in a shift, or none if the model lacks either. A steady model has its
+// one rate in every shift.
+pub fn Model.background_rate(self, kind: Str, shift: Str) -> F64? {
+  @rate_in(try @kinds.find(kind), if @shifts.is_empty() { 0 } else { try @shifts.find(shift) })
+}
+
+// Like `background_rate`, by position.
+internal fn Model.rate_in(self, kind: Size, shift: Size) -> F64 {
+  if @shifts.is_empty() { @background_rates[kind] } else { @shift_rates[kind][shift] }
+}
 
 // How many events of kind `to` one event of kind `from` triggers directly, on average. It's none if
 // the model lacks either kind.

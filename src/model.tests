@@ -32,3 +32,30 @@ test "each kind needs one name and one of each parameter" {
     "a"
   )
 }
+
+fn day_and_night(shifts: [Text], rates: [List<F64>]) -> Model {
+  Model.with_shifts(["a", "b"], shifts, rates, [[0.0, 0.5], [0.0, 0.0]], [1.0, 1.0])
+}
+
+test "a rate is read by its kind and its shift" {
+  model = day_and_night(["night", "day"], [[0.1, 2.0], [0.0, 3.0]])
+  expect model.background_rate("a", "day") == 2.0 and model.background_rate("b", "night") == 0.0
+  expect model.background_rate("a", "holiday") is none and model.background_rate("c", "day") is none
+  expect model.background_rates == []
+}
+
+test "a steady model has its one rate in every shift" {
+  model = Model(["a"], [0.3], [[0.5]], [1.0])
+  expect model.shifts == [] and model.background_rate("a", "holiday") == 0.3
+}
+
+test "each shift needs one name, and a good rate for each kind" {
+  expect day_and_night(["day", "day"], [[1.0, 1.0], [1.0, 1.0]]) fails :repeated_shift("day")
+  expect day_and_night([], [[], []]) fails :mismatched_shifts
+  expect day_and_night(["day"], [[1.0]]) fails :mismatched_shifts
+  expect day_and_night(["day"], [[1.0], [1.0, 1.0]]) fails :mismatched_shifts
+
+  bad = each(-0.1, F64.nan(), F64.infinity())
+  expect day_and_night(["day"], [[1.0], [bad]]) fails :invalid_parameter
+  expect Model.with_shifts(["a"], ["day"], [[1.0]], [[bad]], [1.0]) fails :invalid_parameter
+}

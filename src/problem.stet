@@ -25,6 +25,11 @@ pub type Problem =
   | simultaneous_changes(change: Size, other_change: Size)
   | before_first_change(event: Size, change: Size)
   | period_before_first_change(change: Size)
+  | repeated_shift(Text)
+  | mismatched_shifts
+  | no_changes
+  | unknown_shift(change: Size)
+  | event_in_unknown_shift(event: Size, change: Size)
 
 Problem is Shown {
   fn text(self) -> Text {
@@ -54,6 +59,12 @@ Problem is Shown {
         "event {event} is before change {change}, which is the first"
       :period_before_first_change(change) =>
         "the period starts before change {change}, which is the first"
+      :repeated_shift(name) => "the shift {name} is listed twice"
+      :mismatched_shifts => "there has to be a shift, and each kind needs a rate in each one"
+      :no_changes => "the model has shifts, so it needs a calendar with changes"
+      :unknown_shift(change) => "change {change} is to a shift that the model doesn't have"
+      :event_in_unknown_shift(event, change) =>
+        "event {event} is in the shift of change {change}, which the model doesn't have"
     }
   }
 }

@@ -59,15 +59,15 @@ pub fn check(
 ) -> Check fails Problem {
   claim if succeeds {
     every kind in 0..model.kinds.size {
-      if rules_out(model, kind, events, earlier) { not (result.p_value > 0.0) }
+      if rules_out(model, kind, events, earlier, calendar) { not (result.p_value > 0.0) }
     }
   }
 
-  timeline = Timeline.within(period, events, model.kinds)
+  var timeline = Timeline.within(period, events, model.kinds)
   past = Timeline.before(period, earlier, model.kinds)
   schedule = Schedule(calendar)
-  watch = Watch(schedule, period)
-  schedule.admit(events)
+  watch = Watch(schedule, period, model.shifts)
+  timeline.place(schedule.shifts_of(events, model.shifts))
 
   by_kind = parallel.filled_by(
     model.kinds.size,
@@ -78,7 +78,7 @@ pub fn check(
   }
 
   prove every kind in 0..model.kinds.size {
-    if rules_out(model, kind, events, earlier) {
+    if rules_out(model, kind, events, earlier, calendar) {
       not is_first_possible(model, past, timeline, kind)
     }
   }
@@ -133,12 +133,14 @@ fn check_kind(
   KindCheck { kind: model.kinds[kind], gaps, final_silence, distance, p_value }
 }
 
-// Whether a kind's first event, if it has one, came at a rate above 0. Then so did the rest, since
-// a boost never fades to 0. This looks for a source, because a rate that's computed can underflow.
+// Whether a kind's first event with no background rate, if it has one, came at a rate above 0. Then
+// so did the rest, since a boost never fades to 0. This looks for a source, because a rate that's
+// computed can underflow.
 fn is_first_possible(model: Model, past: Timeline, timeline: Timeline, kind: Size) -> Bool {
-  if model.background_rates[kind] > 0.0 { return true }
+  first = timeline.entries.first_where(entry => {
+    entry.kind == kind and model.rate_in(kind, entry.shift) == 0.0
+  }) else return true
 
-  first = timeline.entries.first_where(entry => entry.kind == kind) else return true
   past.entries.any(entry => model.strengths[entry.kind][kind] > 0.0)
     or timeline.entries.any(entry => {
       entry.time < first.time and model.strengths[entry.kind][kind] > 0.0
@@ -219,13 +221,29 @@ fn kolmogorov_tail(x: F64) -> F64 {
 }
 
 // Whether an event of this kind came with no background rate, and nothing before it to boost it.
-pub spec fn rules_out(model: Model, kind: Int, events: [Event], earlier: [Event]) -> Bool {
-  model.background_rates[kind] == 0.0 and any event in events {
-    event.kind == model.kinds[kind] and every source, name in model.kinds {
-      if model.strengths[source][kind] > 0.0 {
-        (every other in earlier { other.kind != name })
-          and every other in events { other.kind != name or other.time >= event.time }
+pub spec fn rules_out(
+  model: Model,
+  kind: Int,
+  events: [Event],
+  earlier: [Event],
+  calendar: Calendar,
+) -> Bool {
+  any event in events {
+    event.kind == model.kinds[kind]
+      and lacks_background(model, kind, event.time, calendar)
+      and every source, name in model.kinds {
+        if model.strengths[source][kind] > 0.0 {
+          (every other in earlier { other.kind != name })
+            and every other in events { other.kind != name or other.time >= event.time }
+        }
       }
-    }
+  }
+}
+
+spec fn lacks_background(model: Model, kind: Int, time: F64, calendar: Calendar) -> Bool {
+  if model.shifts.is_empty() { return model.background_rates[kind] == 0.0 }
+
+  any shift, name in model.shifts {
+    calendar.is_in_force(name, time) and model.shift_rates[kind][shift] == 0.0
   }
 }

@@ -10,8 +10,9 @@ pub data Period { start: F64, end: F64 }
 
 pub fn Period.length(self) -> F64 { @end - @start }
 
-// An event, with its position in the caller's list and the position of its kind's name.
-pub data Entry { event: Size, time: F64, kind: Size }
+// An event, with its position in the caller's list and the position of its kind's name. Its shift
+// is 0 until it's placed in one.
+pub data Entry { event: Size, time: F64, kind: Size, shift: Size = 0 }
 
 pub type Timeline { pub readonly entries: List<Entry>, pub readonly kind_count: Size }
   claim every entry in @entries {
@@ -87,6 +88,13 @@ pub fn Timeline.before(period: Period, earlier: [Event], kinds: [Text]) -> Timel
   }
 
   timeline
+}
+
+// Gives each entry its event's shift, from a list that's in the caller's order.
+pub fn Timeline.place(edit self, shifts: [Size]) {
+  require shifts.size == @entries.size
+
+  for edit entry in @entries { entry.shift = shifts[entry.event] }
 }
 
 // The names are sorted, so that a fit doesn't depend on the order of the events.

@@ -5,14 +5,26 @@ import ./intensity { faded_share }
 import ./problem { Problem }
 import ./timeline { Entry, Period }
 
-pub data Stretch { start: F64, end: F64 }
+// Watched time in one shift, which is given by its position among a model's.
+pub data Stretch { start: F64, end: F64, shift: Size }
 
 // The stretches are in order, and each has a length above 0.
 pub type Watch { pub readonly stretches: List<Stretch> }
 
-pub fn Watch.new(schedule: Schedule, period: Period) -> Watch fails Problem {
-  parts = schedule.watched_parts(period)
-  Watch { stretches: parts.map(part => Stretch { start: part.start, end: part.end }) }
+// Parts that touch in one shift are joined, so that how a calendar is cut up can't alter any
+// rounding.
+pub fn Watch.new(schedule: Schedule, period: Period, shifts: [Text]) -> Watch fails Problem {
+  var stretches = List<Stretch>()
+  for part in schedule.watched_parts(period) {
+    shift = schedule.shift_at(part.start, shifts)
+    if stretches.last() is some(last) and last.end == part.start and last.shift == shift {
+      stretches[stretches.size - 1].end = part.end
+    } else {
+      stretches.push(Stretch { start: part.start, end: part.end, shift })
+    }
+  }
+
+  Watch { stretches }
 }
 
 // From the start of the first stretch to the end of the last.
@@ -32,7 +44,9 @@ pub fn Watch.goes_on_from(self, time: F64) -> Bool {
 
 // Whether an outage ends after an instant, with watched time to follow.
 pub fn Watch.resumes_after(self, time: F64) -> Bool {
-  @stretches.last() is some(last) and time < last.start
+  any at, stretch in @stretches {
+    time < stretch.start and (at == 0 or @stretches[at - 1].end < stretch.start)
+  }
 }
 
 // For each of some entries in order of time, the share of its follow-ons that would be seen.

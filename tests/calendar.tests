@@ -1,9 +1,58 @@
-// Tests scoring and checking with a calendar.
+// Tests scoring, checking and finding causes with a calendar.
 
-import hawkes { Calendar, Model, Outage, Period, check_fit, log_likelihood }
+import hawkes {
+  Calendar, Change, Model, Outage, Period, cascade_sizes, check_fit, family_trees, likely_causes,
+  log_likelihood,
+}
 import ./plain { Case, case_period, events_at }
 import ./plain_calendar { Plan, recorded, time_of, watched_ticks }
 import ./simulation { simulate_events }
+
+fn day_and_night() -> Model {
+  Model.with_shifts(["a"], ["day", "night"], [[2.0, 0.1]], [[0.5]], [1.0])
+}
+
+fn short_day() -> Calendar {
+  Calendar {
+    changes: [Change { time: 0.0, shift: "day" }, Change { time: 4.0, shift: "night" }],
+    outages: [Outage { start: 5.0, end: 6.0 }],
+  }
+}
+
+fn are_near(found: [F64], wanted: [F64]) -> Bool {
+  found.size == wanted.size and every at, number in found { number.is_near(wanted[at], 1e-6) }
+}
+
+test "a day, a night and an outage, worked by hand" {
+  (model, events) = (day_and_night(), events_at([3.0, 3.5, 4.0, 5.0, 6.25]))
+  period = Period { start: 0.0, end: 10.0 }
+  found = check_fit(model, events, period, [], short_day()).by_kind[0]
+  expect are_near(found.gaps, [6.0, 1.196_735, 1.316_060, 0.724_033, 0.095_240])
+  expect found.final_silence.is_near(1.104_728, 1e-6)
+  expect log_likelihood(model, events, period, [], short_day()).is_near(-11.268_916, 1e-6)
+
+  causes = likely_causes(model, events, short_day())
+  expect causes.map(cause => cause.parent) == [none, none, 1, 2, 3]
+  chances = causes.map(cause => cause.probability)
+  expect are_near(chances, [1.0, 0.868_332, 0.516_456, 0.397_130, 0.412_471])
+  expect family_trees(model, events, short_day()).trees == [[0], [1, 2, 3, 4]]
+  expect cascade_sizes(model) == [2.0]
+}
+
+test "the same calendar serves a later period" {
+  (events, earlier) = (events_at([5.0, 6.25]), events_at([3.0, 3.5, 4.0]))
+  period = Period { start: 4.5, end: 10.0 }
+  found = check_fit(day_and_night(), events, period, earlier, short_day()).by_kind[0]
+  expect are_near(found.gaps, [0.285_598, 0.095_240])
+    and found.final_silence.is_near(1.104_728, 1e-6)
+
+  score = log_likelihood(day_and_night(), events, period, earlier, short_day())
+  expect score.is_near(-3.312_780, 1e-6)
+
+  // An earlier event may come before the first change.
+  expect log_likelihood(day_and_night(), events, period, earlier + events_at([-1e3]), short_day())
+    == score
+}
 
 // Where a period starts, on the ticks of a Case.
 type Cut = Int where 0 <= it < 20
@@ -12,8 +61,9 @@ test "the score and the rescaled times agree with a sum over every watched tick"
   case: Case,
   plan: Plan,
   cut: Cut,
+  is_steady: Bool,
 ) {
-  (model, calendar) = (case.model(), plan.calendar())
+  (model, calendar) = (if is_steady { case.model() } else { plan.model(case) }, plan.calendar())
   period = Period { ..case_period, start: time_of(cut) }
 
   // The calendar doesn't apply to the earlier events, so those may lie in an outage.
@@ -67,4 +117,46 @@ test "a silence only counts against a model if it was watched" {
   events = recorded(calendar, simulate_events(truth, period, 1).events)
   expect check_fit(truth, events, period, calendar: calendar).passes()
   expect not check_fit(truth, events, period).passes()
+}
+
+test "no source is likelier than the one that's named, in any shift" (case: Case, plan: Plan) {
+  (model, calendar) = (plan.model(case), plan.calendar())
+  events = recorded(calendar, case.events())
+  for index, cause in likely_causes(model, events, calendar) {
+    (time, kind) = (events[index].time, plain.kind_of(model, events[index]))
+    rate = plain_calendar.rate(model, events, calendar, kind, time)
+    background = plain_calendar.background(model, calendar, kind, time) / rate
+    chances = events.map(source => plain.boost(model, source, kind, time) / rate)
+
+    named = if cause.parent is some(parent) { chances[parent] } else { background }
+    expect cause.probability.is_near(named, 1e-12)
+    expect cause.background_probability.is_near(background, 1e-12)
+    expect background <= named + 1e-12 and chances.all(chance => chance <= named + 1e-12)
+  }
+}
+
+test "an event at a rate of 0 in its own shift gives a p-value of 0" (case: Case, plan: Plan) {
+  (model, calendar) = (plan.model(case, least: 0.0), plan.calendar())
+  events = recorded(calendar, case.events())
+  if watched_ticks(calendar, case_period).is_empty() { return }
+
+  check = check_fit(model, events, case_period, [], calendar)
+  for kind, found in check.by_kind {
+    is_impossible = events.any(event => {
+      event.kind == found.kind
+        and plain_calendar.rate(model, events, calendar, kind, event.time) == 0.0
+    })
+
+    if is_impossible { expect found.p_value == 0.0 and check.p_value == 0.0 }
+  }
+}
+
+test "an event in a shift with no background is possible only after a source" {
+  model = Model.with_shifts(["a"], ["day", "night"], [[0.25, 0.0]], [[each(0.5, 0.0)]], [1.0])
+  period = Period { start: 0.0, end: 10.0 }
+  expect check_fit(model, events_at([3.0]), period, [], short_day()).passes()
+  expect check_fit(model, events_at([4.0]), period, [], short_day()).p_value == 0.0
+
+  both = check_fit(model, events_at([3.0, 4.0]), period, [], short_day())
+  expect if model.strengths == [[0.0]] { both.p_value == 0.0 } else { both.passes() }
 }

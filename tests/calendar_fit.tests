@@ -15,7 +15,7 @@ fn is_at_top(parameter: F64, gain: F64, cost: F64) -> Bool {
 }
 
 test "no rate or strength can be changed for the better" (case: Case, plan: Plan, is_fixed: Bool) {
-  calendar = plan.calendar()
+  calendar = Calendar { outages: plan.calendar().outages }
   (events, ticks) = (recorded(calendar, case.events()), watched_ticks(calendar, case_period))
   if events.is_empty() or ticks.is_empty() { return }
 
@@ -99,7 +99,7 @@ test "across an outage, the likeliest fade time can be shorter than every gap" {
 }
 
 test "no fixed fade time does better than the fitted ones" (case: Case, plan: Plan) {
-  calendar = plan.calendar()
+  calendar = Calendar { outages: plan.calendar().outages }
   (events, ticks) = (recorded(calendar, case.events()), watched_ticks(calendar, case_period))
   if events.is_empty() or ticks.is_empty() { return }
 

@@ -108,3 +108,29 @@ test "a period's start or an event before the first change is refused" {
   of_event = List<Text>.filled(2, "event 1 is before change 1, which is the first")
   expect refusals(events_at([2.0, 1.0]), month, calendar) == of_period + of_event
 }
+
+fn day_and_night() -> Model {
+  Model.with_shifts(["a"], ["day", "night"], [[2.0, 0.1]], [[0.5]], [1.0])
+}
+
+test "a model with shifts is refused without changes, even with no events" {
+  (model, events) = (day_and_night(), events_at(each([3.0, 3.5, 4.0, 5.0, 6.25], List<F64>())))
+  calendar = each(Calendar {}, down([(22.0, 26.0)]))
+  expect likely_causes(model, events, calendar) fails :no_changes
+  expect family_trees(model, events, calendar) fails :no_changes
+  expect check_fit(model, events, month, [], calendar) fails :no_changes
+  expect log_likelihood(model, events, month, [], calendar) fails :no_changes
+}
+
+test "a model only needs the shifts that are in force at an event or for some watched time" {
+  model = day_and_night()
+  calendar = shifts([(20.0, "night"), (0.0, "day"), (10.0, "holiday"), (-5.0, "strike")])
+  expect likely_causes(model, events_at([9.0, 20.0]), calendar).size == 2
+  expect likely_causes(model, events_at([9.0, 10.0]), calendar) fails :event_in_unknown_shift(1, 2)
+  expect check_fit(model, [], month, [], calendar) fails :unknown_shift(2)
+  expect log_likelihood(model, [], month, [], calendar) fails :unknown_shift(2)
+
+  hidden = Calendar { ..calendar, outages: down([(10.0, 20.0)]).outages }
+  expect log_likelihood(model, [], month, events_at([-1.0]), hidden).is_finite()
+  expect check_fit(model, events_at([10.0]), month, [], hidden) fails :event_in_unknown_shift(0, 2)
+}

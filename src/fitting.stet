@@ -8,7 +8,7 @@ import ./peak
 import ./problem { Problem }
 import ./timeline { Event, Period, Timeline, kinds_of }
 import ./trial { KindFit }
-import ./watch { Watch }
+import ./watch { Watch, watched_shifts }
 
 // How a fit chooses its fade times.
 pub type Fading =
@@ -28,12 +28,15 @@ pub fn fit(events: [Event], period: Period, fading: Fading, calendar: Calendar) 
   }
 
   kinds = kinds_of(events)
-  timeline = Timeline.within(period, events, kinds)
+  var timeline = Timeline.within(period, events, kinds)
   if events.is_empty() { fail :no_events }
 
   schedule = Schedule(calendar)
-  watch = Watch(schedule, period, [])
-  _ = schedule.shifts_of(events, [])
+  shifts = watched_shifts(schedule, period)
+  watch = Watch(schedule, period, shifts)
+  timeline.place(schedule.shifts_of(events, shifts) catch :event_in_unknown_shift(event, change) {
+    fail :event_in_unwatched_shift(event, change)
+  })
 
   starts = List.filled_by(kinds.size, kind => trial.untriggered(timeline, watch, kind))
   fits = match fading {
@@ -45,7 +48,7 @@ pub fn fit(events: [Event], period: Period, fading: Fading, calendar: Calendar) 
     }
   }
 
-  var fitted = model_of(kinds, fits)
+  var fitted = model_of(kinds, shifts, fits)
   if fading is not :fixed(_) { fitted.mark_search_limit(search_limit(watch.span())) }
   fitted
 }
@@ -110,10 +113,12 @@ fn shortest_gap(timeline: Timeline, watch: Watch) -> F64 {
   shortest
 }
 
-fn model_of(kinds: [Text], fits: [KindFit]) -> Model fails Problem {
-  rates = fits.map(found => found.background_rate)
+fn model_of(kinds: [Text], shifts: [Text], fits: [KindFit]) -> Model fails Problem {
+  rates = fits.map(found => found.background_rates)
   strengths = List.filled_by(kinds.size, source => fits.map(found => found.strengths[source]))
-  if not (rates + strengths.join([])).all(number => number.is_finite()) { fail :overflow }
+  if not (rates + strengths).join([]).all(number => number.is_finite()) { fail :overflow }
 
-  Model(kinds, rates, strengths, fits.map(found => found.fade_time))
+  fade_times = fits.map(found => found.fade_time)
+  if shifts.is_empty() { return Model(kinds, rates.join([]), strengths, fade_times) }
+  Model.with_shifts(kinds, shifts, rates, strengths, fade_times)
 }

@@ -6,6 +6,9 @@
 //     sum(ln(row * counts)) - sum(counts)
 //
 // That's concave, so Newton's method finds the one top.
+//
+// Each shift's background is a source of its own. An event's row only has the one for its shift, so
+// that more shifts don't make the rows longer.
 
 import math
 import ./problem { Problem }
@@ -13,6 +16,9 @@ import ./quadratic { Quadratic }
 
 // The rows lie end to end. The first source is the background, whose density is always 1.
 pub data Densities { source_count: Size where it > 0, cells: List<F64> }
+
+// The rows of each shift. Its counts have each shift's background, and then the other sources.
+pub data Mixture { by_shift: List<Densities> where it.size > 0 }
 
 // The search ends when a step promises less than this much log likelihood for each event.
 const tolerance = 1e-11
@@ -27,33 +33,52 @@ fn Densities.event_count(self) -> Size { @cells.size / @source_count }
 
 fn Densities.row(self, event: Int) -> [F64] { @cells.chunk(event, @source_count) }
 
-pub fn Densities.log_likelihood(self, counts: [F64]) -> F64 {
+fn Mixture.event_count(self) -> Int { @by_shift.sum(rows => rows.event_count()) }
+
+// How many sources there are besides the backgrounds.
+fn Mixture.trigger_count(self) -> Int { @by_shift[0].source_count - 1 }
+
+// Of a number for each source, those that go with one shift's rows.
+fn Mixture.for_shift(self, shift: Size, numbers: [F64]) -> List<F64> {
+  [numbers[shift]] + numbers[@by_shift.size..]
+}
+
+pub fn Mixture.log_likelihood(self, counts: [F64]) -> F64 {
   var total = -math.sum(counts)
-  for event in 0..@event_count() { total += math.dot(@row(event), counts).ln() }
+  for shift, rows in @by_shift {
+    own_counts = @for_shift(shift, counts)
+    for event in 0..rows.event_count() { total += math.dot(rows.row(event), own_counts).ln() }
+  }
+
   total
 }
 
 // How far the best source is from being worth adding to the background, from 0 to 1. It's above 0
 // only if the background alone is the likeliest explanation.
-pub fn Densities.shortfall(self) -> F64 {
-  var totals = List.filled(@source_count, 0.0)
-  for event in 0..@event_count() { add_scaled(edit totals, @row(event), 1.0) }
+pub fn Mixture.shortfall(self) -> F64 {
+  var gains = List.filled(@trigger_count(), 0.0)
+  for rows in @by_shift {
+    if rows.event_count() == 0 { continue }
 
-  var shortfall = 1.0
-  for total in totals[1..] {
-    shortfall = min(shortfall, 1.0 - total / F64(@event_count()))
+    var totals = List.filled(rows.source_count, 0.0)
+    for event in 0..rows.event_count() { add_scaled(edit totals, rows.row(event), 1.0) }
+    for source, total in totals[1..] { gains[source] += total / F64(rows.event_count()) }
   }
 
+  var shortfall = 1.0
+  for gain in gains { shortfall = min(shortfall, 1.0 - gain) }
   max(shortfall, 0.0)
 }
 
 // Starts from a guess, which only affects how long it takes.
-pub fn Densities.likeliest_counts(self, guess: [F64]) -> List<F64> fails Problem {
-  require guess.size == @source_count, @event_count() > 0
+pub fn Mixture.likeliest_counts(self, guess: [F64]) -> List<F64> fails Problem {
+  require guess.size == @by_shift.size + @trigger_count(), @event_count() > 0
 
   // Some background keeps every event possible at the start.
   var counts = copy guess
-  counts[0] = max(counts[0], 1.0)
+  for shift, rows in @by_shift {
+    if rows.event_count() > 0 { counts[shift] = max(counts[shift], 1.0) }
+  }
 
   for _ in 0..max_steps {
     nearby = @expand_around(counts)
@@ -67,23 +92,33 @@ pub fn Densities.likeliest_counts(self, guess: [F64]) -> List<F64> fails Problem
 }
 
 // The second-order expansion of the log likelihood.
-simd fn Densities.expand_around(self, counts: [F64]) -> Quadratic fails Problem {
-  var slope = List.filled(@source_count, -1.0), shares = List.filled(@source_count, 0.0)
-  var curvature = List.filled(@source_count, List.filled(@source_count, 0.0))
-  for event in 0..@event_count() {
-    row = @row(event)
-    per_rate = 1.0 / math.dot(row, counts)
-    for i, density in row { shares[i] = density * per_rate }
-    for i, share in shares {
-      if share == 0.0 { continue }
-      slope[i] += share
-      add_scaled(edit curvature[i][..i + 1], shares[..i + 1], share)
+simd fn Mixture.expand_around(self, counts: [F64]) -> Quadratic fails Problem {
+  first = @by_shift.size
+  var slope = List.filled(counts.size, -1.0), shares = List.filled(@trigger_count(), 0.0)
+  var curvature = List.filled(counts.size, List.filled(counts.size, 0.0))
+  for shift, rows in @by_shift {
+    own_counts = @for_shift(shift, counts)
+    for event in 0..rows.event_count() {
+      row = rows.row(event)
+      per_rate = 1.0 / math.dot(row, own_counts)
+      slope[shift] += per_rate
+      curvature[shift][shift] += per_rate * per_rate
+
+      for i, density in row[1..] { shares[i] = density * per_rate }
+      for i, share in shares {
+        if share == 0.0 { continue }
+        slope[first + i] += share
+        edit line = curvature[first + i]
+        line[shift] += share * per_rate
+        add_scaled(edit line[first..first + i + 1], shares[..i + 1], share)
+      }
     }
   }
 
-  for i in 0..@source_count {
+  event_count = F64(@event_count())
+  for i in 0..counts.size {
     if not curvature[i][i].is_finite() { fail :overflow }
-    curvature[i][i] += ridge * (curvature[i][i] + 1.0 / F64(@event_count()))
+    curvature[i][i] += ridge * (curvature[i][i] + 1.0 / event_count)
     for j in 0..i { curvature[j][i] = curvature[i][j] }
   }
 
@@ -98,12 +133,15 @@ inline fn add_scaled(edit totals: [F64], items: [F64], scale: F64) {
 
 // The share of a Newton step that leaves every event at least half of its rate. For r >= -1/2,
 // ln(1 + r) >= r - 0.78 r^2, so such a step always gains, and needs no line search.
-fn Densities.safe_length(self, counts: [F64], step: [F64]) -> F64 {
+fn Mixture.safe_length(self, counts: [F64], step: [F64]) -> F64 {
   var length = 1.0
-  for event in 0..@event_count() {
-    room = 0.5 * math.dot(@row(event), counts)
-    drop = -math.dot(@row(event), step)
-    if length * drop > room { length = room / drop }
+  for shift, rows in @by_shift {
+    (own_counts, own_step) = (@for_shift(shift, counts), @for_shift(shift, step))
+    for event in 0..rows.event_count() {
+      room = 0.5 * math.dot(rows.row(event), own_counts)
+      drop = -math.dot(rows.row(event), own_step)
+      if length * drop > room { length = room / drop }
+    }
   }
 
   length

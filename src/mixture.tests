@@ -1,23 +1,27 @@
+fn one_shift(source_count: Size, cells: [F64]) -> Mixture {
+  Mixture { by_shift: [Densities { source_count, cells }] }
+}
+
 test "a source that explains nothing gets exactly nothing" {
-  counts = Densities { source_count: 2, cells: [1.0, 0.0, 1.0, 0.5] }.likeliest_counts([5.0, 5.0])
+  counts = one_shift(2, [1.0, 0.0, 1.0, 0.5]).likeliest_counts([5.0, 5.0])
   expect counts[0].is_near(2.0, 1e-9) and counts[1] == 0.0
 }
 
 test "a mixture that can be worked by hand" {
   // ln(a) + ln(a + 4 b) - a - b is largest at a = 4/3 and b = 2/3.
-  densities = Densities { source_count: 2, cells: [1.0, 0.0, 1.0, 4.0] }
+  densities = one_shift(2, [1.0, 0.0, 1.0, 4.0])
   counts = densities.likeliest_counts([0.0, each(0.0, 1000.0)])
   expect counts[0].is_near(4.0 / 3.0, 1e-9) and counts[1].is_near(2.0 / 3.0, 1e-9)
   expect densities.log_likelihood(counts).is_near(F64(16.0 / 3.0).ln() - 2.0, 1e-9)
 }
 
 test "sources that can't be told apart still share out the events" {
-  counts = Densities { source_count: 3, cells: [1.0, 7.0, 7.0] }.likeliest_counts([0.0, 0.0, 0.0])
+  counts = one_shift(3, [1.0, 7.0, 7.0]).likeliest_counts([0.0, 0.0, 0.0])
   expect counts[0] == 0.0 and (counts[1] + counts[2]).is_near(1.0, 1e-9)
 }
 
 test "a density too large to square is refused" {
-  densities = Densities { source_count: 2, cells: [1.0, 1e200] }
+  densities = one_shift(2, [1.0, 1e200])
   expect densities.likeliest_counts([1.0, 0.0]) fails :overflow
 }
 
@@ -29,7 +33,7 @@ fn amount(magnitude: Magnitude?) -> F64 { magnitude.map(power => F64(4).powi(pow
 
 test "no count can be changed for the better" (rows: Rows, guess: [u8; 5]) {
   cells = rows.flat_map(row => [1.0] + row.map(amount))
-  counts = Densities { source_count: 5, cells }.likeliest_counts(guess.map(count => F64(count)))
+  counts = one_shift(5, cells).likeliest_counts(guess.map(count => F64(count)))
   expect math.sum(counts).is_near(F64(rows.size), 1e-6)
 
   for source, count in counts {
@@ -40,7 +44,15 @@ test "no count can be changed for the better" (rows: Rows, guess: [u8; 5]) {
 }
 
 test "the shortfall is that of the best source, and 0 once one is worth adding" {
-  weak = Densities { source_count: 3, cells: [1.0, 0.0, 1.0, 1.0, 0.5, 0.5] }
+  weak = one_shift(3, [1.0, 0.0, 1.0, 1.0, 0.5, 0.5])
   expect weak.shortfall() == 0.25
-  expect Densities { source_count: 2, cells: [1.0, 0.0, 1.0, 2.5] }.shortfall() == 0.0
+  expect one_shift(2, [1.0, 0.0, 1.0, 2.5]).shortfall() == 0.0
+}
+
+test "each shift's background explains its own events, and one with no events gets nothing" {
+  cells: List<List<F64>> = [[1.0, 0.5], [], [1.0, 0.0, 1.0, 0.5]]
+  mixture = Mixture { by_shift: cells.map(own => Densities { source_count: 2, cells: own }) }
+  counts = mixture.likeliest_counts([5.0, each(0.0, 5.0), 0.0, 5.0])
+  expect counts[0].is_near(1.0, 1e-9) and counts[2].is_near(2.0, 1e-9)
+  expect counts[1] == 0.0 and counts[3] == 0.0 and mixture.shortfall() == 0.25
 }

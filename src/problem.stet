@@ -30,6 +30,7 @@ pub type Problem =
   | no_changes
   | unknown_shift(change: Size)
   | event_in_unknown_shift(event: Size, change: Size)
+  | event_in_unwatched_shift(event: Size, change: Size)
 
 Problem is Shown {
   fn text(self) -> Text {
@@ -65,6 +66,8 @@ Problem is Shown {
       :unknown_shift(change) => "change {change} is to a shift that the model doesn't have"
       :event_in_unknown_shift(event, change) =>
         "event {event} is in the shift of change {change}, which the model doesn't have"
+      :event_in_unwatched_shift(event, change) =>
+        "event {event} is in the shift of change {change}, which has no watched time in the period"
     }
   }
 }

@@ -1,8 +1,9 @@
 // Finds the likeliest rates and strengths for one fade time. Each target kind is a problem of its
 // own, since the likelihood is a product over them.
 
+import math
 import parallel
-import ./mixture { Densities }
+import ./mixture { Densities, Mixture }
 import ./problem { Problem }
 import ./timeline { Timeline }
 import ./watch { Watch }
@@ -10,12 +11,14 @@ import ./watch { Watch }
 pub data KindFit {
   kind: Size,
   fade_time: F64,
-  background_rate: F64,
+
+  // One for each shift.
+  background_rates: List<F64>,
 
   // How strongly each kind triggers this one.
   strengths: List<F64>,
 
-  // How many of its events the background explains, and then how many each kind does.
+  // How many of its events each shift's background explains, and then how many each kind does.
   counts: List<F64>,
 
   // This leaves out a term that no parameter changes.
@@ -31,27 +34,40 @@ pub const negligible = 1e-100
 
 // A place to start from, in which nothing triggers anything.
 pub fn untriggered(timeline: Timeline, watch: Watch, kind: Size) -> KindFit {
-  count = F64(timeline.entries.count(entry => entry.kind == kind))
+  var counts = List.filled(watch.lengths.size, 0.0)
+  for entry in timeline.entries {
+    if entry.kind == kind { counts[entry.shift] += 1.0 }
+  }
+
   strengths = List.filled(timeline.kind_count, 0.0)
   KindFit {
     kind,
     fade_time: watch.span(),
-    background_rate: count / watch.length(),
-    counts: [count] + strengths,
+    background_rates: rates_of(counts, watch),
+    counts: counts + strengths,
     strengths,
-    log_likelihood: count * count.ln() - count,
+    log_likelihood: math.sum_of(counts, count => if count > 0.0 {
+      count * count.ln() - count
+    } else {
+      0.0
+    }),
   }
+}
+
+fn rates_of(counts: [F64], watch: Watch) -> List<F64> {
+  List.filled_by(watch.lengths.size, shift => counts[shift] / watch.lengths[shift])
 }
 
 // Fits some kinds again with another fade time. It's quickest if that's near their last one.
 pub fn refit(timeline: Timeline, watch: Watch, fits: [KindFit], fade_time: F64) -> List<KindFit>
     fails Problem {
   exposures = exposures_of(timeline, watch, fade_time)
-  length = watch.length()
 
   // A kind with no exposure had no time to trigger anything.
   per_exposure = exposures.map(exposure => if exposure > 0.0 { 1.0 / exposure } else { 0.0 })
-  scales = per_exposure.map(share => length / fade_time * share)
+
+  // A shift's densities are scaled by its length, which makes that of its background 1.
+  scales = watch.lengths.map(length => per_exposure.map(share => length / fade_time * share))
 
   parallel.map(fits, last => {
     densities = densities_of(timeline, last.kind, fade_time, scales)
@@ -59,10 +75,10 @@ pub fn refit(timeline: Timeline, watch: Watch, fits: [KindFit], fade_time: F64) 
     KindFit {
       kind: last.kind,
       fade_time,
-      background_rate: counts[0] / length,
+      background_rates: rates_of(counts, watch),
       strengths: List.filled_by(
         exposures.size,
-        source => counts[source + 1] * per_exposure[source],
+        source => counts[watch.lengths.size + source] * per_exposure[source],
       ),
       log_likelihood: densities.log_likelihood(counts),
       shortfall: densities.shortfall(),
@@ -87,12 +103,13 @@ fn exposures_of(timeline: Timeline, watch: Watch, fade_time: F64) -> List<F64> {
   List.filled_by(exposures.size, kind => if is_exposed[kind] { exposures[kind] } else { 0.0 })
 }
 
-fn densities_of(timeline: Timeline, target: Size, fade_time: F64, scales: [F64]) -> Densities {
+fn densities_of(timeline: Timeline, target: Size, fade_time: F64, scales: [List<F64>]) -> Mixture {
   entries = timeline.entries
 
   // `boosts` has the faded total of each kind's events among the first `earlier_count`.
   var boosts = List.filled(timeline.kind_count, 0.0), earlier_count = 0, now = entries[0].time
-  var cells = List<F64>()
+  var by_shift =
+    List.filled(scales.size, Densities { source_count: timeline.kind_count + 1, cells: [] })
   for entry in entries {
     if entry.kind != target { continue }
 
@@ -106,12 +123,13 @@ fn densities_of(timeline: Timeline, target: Size, fade_time: F64, scales: [F64])
       earlier_count += 1
     }
 
+    edit cells = by_shift[entry.shift].cells
     cells.push(1.0)
-    for source, scale in scales {
+    for source, scale in scales[entry.shift] {
       if boosts[source] < negligible { boosts[source] = 0.0 }
       cells.push(boosts[source] * scale)
     }
   }
 
-  Densities { source_count: timeline.kind_count + 1, cells }
+  Mixture { by_shift }
 }

@@ -9,7 +9,12 @@ import ./timeline { Entry, Period }
 pub data Stretch { start: F64, end: F64, shift: Size }
 
 // The stretches are in order, and each has a length above 0.
-pub type Watch { pub readonly stretches: List<Stretch> }
+pub type Watch {
+  pub readonly stretches: List<Stretch>,
+
+  // The watched time in each shift. A steady model counts as having one.
+  pub readonly lengths: List<F64>,
+}
 
 // Parts that touch in one shift are joined, so that how a calendar is cut up can't alter any
 // rounding.
@@ -24,17 +29,23 @@ pub fn Watch.new(schedule: Schedule, period: Period, shifts: [Text]) -> Watch fa
     }
   }
 
-  Watch { stretches }
+  var lengths = List.filled(max(shifts.size, 1), 0.0)
+  for stretch in stretches { lengths[stretch.shift] += stretch.end - stretch.start }
+  Watch { stretches, lengths }
+}
+
+// The names of the shifts that have watched time in a period, sorted.
+pub fn watched_shifts(schedule: Schedule, period: Period) -> List<Text> fails Problem {
+  var names = Set<Text>()
+  for part in schedule.watched_parts(period) {
+    if schedule.change_at(part.start) is some(change) { names.add(change.shift) }
+  }
+
+  names.keys().sorted()
 }
 
 // From the start of the first stretch to the end of the last.
 pub fn Watch.span(self) -> F64 { @stretches[@stretches.size - 1].end - @stretches[0].start }
-
-pub fn Watch.length(self) -> F64 {
-  var length = 0.0
-  for stretch in @stretches { length += stretch.end - stretch.start }
-  length
-}
 
 // Whether watched time comes straight after an instant.
 pub fn Watch.goes_on_from(self, time: F64) -> Bool {

@@ -1,12 +1,20 @@
 // Tests fitting with a calendar. test/calendars.stet fits many long records.
 
-import hawkes { Calendar, Event, Fading, Model, Outage, Period, analyze, fit, why_withheld }
+import hawkes {
+  Calendar, Change, Event, Fading, Model, Outage, Period, analyze, check_fit, fit, why_withheld,
+}
 import ./plain { Case, case_period, events_at }
-import ./plain_calendar { Plan, recorded, share_in, tick, watched_ticks }
+import ./plain_calendar { Plan, recorded, share_in, shift_at, tick, watched_ticks }
 
 fn until(end: F64) -> Period { Period { start: 0.0, end } }
 
 fn down(start: F64, end: F64) -> Calendar { Calendar { outages: [Outage { start, end }] } }
+
+// The events that no outage hides, and whose shift has some watched time.
+fn fittable(calendar: Calendar, events: [Event]) -> List<Event> {
+  shifts = watched_ticks(calendar, case_period).map(time => shift_at(calendar, time))
+  recorded(calendar, events).filter(event => shifts.has(shift_at(calendar, event.time)))
+}
 
 // The likelihood is concave in the rates and strengths. So it's at its top if each one gains as
 // much as it costs, or is 0 and would gain less.
@@ -15,28 +23,35 @@ fn is_at_top(parameter: F64, gain: F64, cost: F64) -> Bool {
 }
 
 test "no rate or strength can be changed for the better" (case: Case, plan: Plan, is_fixed: Bool) {
-  calendar = Calendar { outages: plan.calendar().outages }
-  (events, ticks) = (recorded(calendar, case.events()), watched_ticks(calendar, case_period))
+  calendar = plan.calendar()
+  (events, ticks) = (fittable(calendar, case.events()), watched_ticks(calendar, case_period))
   if events.is_empty() or ticks.is_empty() { return }
 
   fading = if is_fixed { Fading.fixed(case.model().fade_times[0]) } else { :per_kind }
   model = fit(events, case_period, fading, calendar)
+  expect model.shifts == Set.of(ticks.map(time => shift_at(calendar, time))).keys().sorted()
+
   for target, name in model.kinds {
     fade_time = model.fade_times[target]
-    var background_gain = 0.0, gains = List.filled(model.kinds.size, 0.0), costs = copy gains
+    var shift_gains = Map.of(model.shifts, shift => (shift, 0.0))
+    var gains = List.filled(model.kinds.size, 0.0), costs = copy gains
     for event in events {
       costs[plain.kind_of(model, event)] += share_in(ticks, event, fade_time)
       if event.kind != name { continue }
 
-      rate = plain.rate(model, events, target, event.time)
-      background_gain += 1.0 / rate
+      rate = plain_calendar.rate(model, events, calendar, target, event.time)
+      shift_gains.get_or_insert(shift_at(calendar, event.time), 0.0) += 1.0 / rate
       for source in events.filter(other => other.time < event.time) {
         faded = ((source.time - event.time) / fade_time).exp()
         gains[plain.kind_of(model, source)] += faded / fade_time / rate
       }
     }
 
-    expect is_at_top(model.background_rates[target], background_gain, tick * F64(ticks.size))
+    for shift, gain in shift_gains {
+      length = tick * F64(ticks.count(time => shift_at(calendar, time) == shift))
+      expect model.background_rate(name, shift) is some(rate) and is_at_top(rate, gain, length)
+    }
+
     for source, gain in gains {
       strength = model.strengths[source][target]
       if events.any(event => event.kind == model.kinds[source] and ticks.has(event.time)) {
@@ -98,9 +113,14 @@ test "across an outage, the likeliest fade time can be shorter than every gap" {
   expect model.fade_times[0].is_near(0.6547, 0.0001)
 }
 
+test "a shorter fade time than the one gap is found when two events bound an outage" {
+  events = events_at([0.0, 0.25])
+  expect fit(events, until(5.0), :common, down(0.0, 0.25)).fade_times[0] < 0.25
+}
+
 test "no fixed fade time does better than the fitted ones" (case: Case, plan: Plan) {
-  calendar = Calendar { outages: plan.calendar().outages }
-  (events, ticks) = (recorded(calendar, case.events()), watched_ticks(calendar, case_period))
+  calendar = plan.calendar()
+  (events, ticks) = (fittable(calendar, case.events()), watched_ticks(calendar, case_period))
   if events.is_empty() or ticks.is_empty() { return }
 
   common = fitted_score(events, :common, calendar)
@@ -115,4 +135,109 @@ test "no fixed fade time does better than the fitted ones" (case: Case, plan: Pl
 fn fitted_score(events: [Event], fading: Fading, calendar: Calendar) -> F64 {
   model = fit(events, case_period, fading, calendar)
   plain_calendar.log_likelihood(model, events, case_period, calendar)
+}
+
+fn month_with_a_holiday() -> Calendar {
+  changes = [(20.0, "day"), (0.0, "day"), (10.0, "night"), (40.0, "holiday")]
+  Calendar {
+    changes: changes.map(((time, shift)) => Change { time, shift }),
+    outages: down(22.0, 26.0).outages + down(24.0, 28.0).outages,
+  }
+}
+
+fn by_day() -> List<Event> { events_at([1.0, 3.0, 5.0, 7.0, 9.0, 21.0, 29.0]) }
+
+test "a fit has the shifts that were watched, and can only be checked on those" {
+  calendar = month_with_a_holiday()
+  model = fit(by_day(), until(30.0), :fixed(0.01), calendar)
+  expect model.shifts == ["day", "night"] and model.strengths == [[0.0]]
+  expect model.shift_rates[0][0].is_near(0.5, 1e-9) and model.shift_rates[0][1] == 0.0
+
+  expect check_fit(model, events_at([5.0, 15.0]), until(30.0), [], calendar).p_value == 0.0
+  expect check_fit(model, by_day(), until(40.0), [], calendar).p_value > 0.0
+  expect check_fit(model, by_day(), until(41.0), [], calendar) fails :unknown_shift(3)
+}
+
+test "one bad thing in that fit is refused" {
+  var events = by_day(), period = until(30.0), calendar = month_with_a_holiday()
+  wanted: hawkes.Problem = match each(0..5) {
+    0 => {
+      events += events_at([24.0])
+      :inside_outage(7, 0)
+    }
+    1 => {
+      calendar.changes.push(Change { time: 10.0, shift: "night" })
+      :simultaneous_changes(2, 4)
+    }
+    2 => {
+      calendar.outages += down(5.0, 5.0).outages
+      :invalid_outage(2)
+    }
+    3 => {
+      period.start = -1.0
+      :period_before_first_change(1)
+    }
+    else => {
+      events += events_at([40.0])
+      period.end = 40.0
+      :event_in_unwatched_shift(7, 3)
+    }
+  }
+
+  _ = fit(events, period, :fixed(0.01), calendar) catch problem {
+    expect problem == wanted
+    return
+  }
+
+  panic("the fit should have been refused")
+}
+
+test "one shift throughout gives the answers of no calendar" (case: Case) {
+  events = case.events()
+  if events.is_empty() { return }
+
+  calendar = Calendar { changes: [1.0, -2.0, 3.0, 0.1].map(time => Change { time, shift: "all" }) }
+  for fading in [Fading.common, :per_kind, :fixed(0.5)] {
+    (found, steady) =
+      (analyze(events, case_period, fading, calendar), analyze(events, case_period, fading))
+    expect found.model.shift_rates.join([]) == steady.model.background_rates
+    expect found.model.strengths == steady.model.strengths
+    expect found.model.fade_times == steady.model.fade_times
+    expect found == hawkes.Analysis { ..steady, model: found.model }
+  }
+}
+
+// Says the same in the opposite order, with each outage in overlapping pieces, a change that
+// changes nothing in each tick, and a visit to another shift inside each outage.
+fn cut_up(calendar: Calendar) -> Calendar {
+  var changes = copy calendar.changes
+  for at in 0..20 {
+    start = plain_calendar.time_of(at)
+    if plain_calendar.is_down(calendar, start + 0.1) {
+      changes.push(Change { time: start + 0.1, shift: "unseen" })
+    }
+
+    changes.push(Change { time: start + 0.2, shift: shift_at(calendar, start) })
+  }
+
+  outages = calendar.outages.flat_map(outage => {
+    [
+      Outage { ..outage, end: outage.start + 0.05 },
+      Outage { ..outage, start: outage.start + 0.05 },
+      Outage { start: outage.start + 0.1, end: outage.end - 0.1 },
+    ]
+  })
+
+  Calendar { changes: changes.reversed(), outages: outages.reversed() }
+}
+
+test "calendars that say the same thing give the same analysis" (case: Case, plan: Plan) {
+  calendar = plan.calendar()
+  events = fittable(calendar, case.events())
+  if events.is_empty() { return }
+
+  expect analyze(events, case_period, :common, cut_up(calendar))
+    == analyze(events, case_period, :common, calendar)
+  expect fit(events.reversed(), case_period, :per_kind, cut_up(calendar))
+    == fit(events, case_period, :per_kind, calendar)
 }

@@ -1,20 +1,22 @@
 // Makes events whose true parents are known. It grows each family from its root, and never works
 // out a rate, so it shares nothing with the way that the package reads a model.
 
-import hawkes { Event, Model, Period }
+import hawkes { Change, Event, Model, Period }
 import random { Rng }
 
 pub data Sample { events: List<Event>, parents: List<Size?> }
 
-// The events come a generation at a time, and not in order of time.
-pub fn simulate_events(model: Model, period: Period, seed: Int) -> Sample {
+// The events come a generation at a time, and not in order of time. A model with shifts needs some
+// changes, which have to be in order, from the period's start to before its end.
+pub fn simulate_events(model: Model, period: Period, seed: Int, changes: [Change] = []) -> Sample {
   var rng = random.new(seed), sample = Sample { events: [], parents: [] }, kinds = List<Size>()
-  for kind, rate in model.background_rates {
-    for _ in 0..poisson(edit rng, rate * period.length()) {
-      time = period.start + rng.float() * period.length()
-      sample.events.push(Event { time, kind: model.kinds[kind] })
-      sample.parents.push(none)
-      kinds.push(kind)
+  for kind, name in model.kinds {
+    for (part, rate) in backgrounds(model, kind, period, changes) {
+      for _ in 0..poisson(edit rng, rate * part.length()) {
+        sample.events.push(Event { time: part.start + rng.float() * part.length(), kind: name })
+        sample.parents.push(none)
+        kinds.push(kind)
+      }
     }
   }
 
@@ -34,6 +36,29 @@ pub fn simulate_events(model: Model, period: Period, seed: Int) -> Sample {
   }
 
   sample
+}
+
+// Each part of the period, with a kind's background rate in it.
+fn backgrounds(model: Model, kind: Size, period: Period, changes: [Change]) -> List<(Period, F64)> {
+  if model.shifts.is_empty() { return [(period, model.background_rates[kind])] }
+
+  List.filled_by(changes.size, at => {
+    part = Period { start: changes[at].time, end: changes.get(at + 1)?.time else period.end }
+    shift = model.shifts.find(changes[at].shift) else panic("the model has every shift")
+    (part, model.shift_rates[kind][shift])
+  })
+}
+
+// In hours, open from 9 to 17 on the first five days of every seven.
+pub fn office_hours(day_count: Int) -> List<Change> {
+  var changes: List<Change> = [Change { time: 0.0, shift: "closed" }]
+  for day in 0..day_count {
+    if day % 7 >= 5 { continue }
+    changes.push(Change { time: F64(24 * day + 9), shift: "open" })
+    changes.push(Change { time: F64(24 * day + 17), shift: "closed" })
+  }
+
+  changes
 }
 
 fn exponential(edit rng: Rng) -> F64 { -(1.0 - rng.float()).ln() }

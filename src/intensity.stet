@@ -62,7 +62,7 @@ pub fn Intensity.excite(edit self, strength: F64) { @held_back += strength }
 
 // Moves on to a time, and returns how many events were expected in the watched stretches on the
 // way. Each call has to be given the same stretches.
-pub fn Intensity.watch_until(edit self, stretches: [Stretch], time: F64) -> F64 {
+pub inline fn Intensity.watch_until(edit self, stretches: [Stretch], time: F64) -> F64 {
   var expected = 0.0
   while stretches.get(@passed) is some(stretch) and stretch.start < time {
     if @now < stretch.start { _ = @advance(stretch.start) }
@@ -147,9 +147,9 @@ pub fn log_likelihood(
     var inherited = Intensity(model, kind, period.start, past.entries)
     expected_count += inherited.watch_until(watch.stretches, period.end)
 
-    for at, share in watch.seen_shares(timeline.entries, fade_time) {
-      expected_count += model.strengths[timeline.entries[at].kind][kind] * share
-    }
+    watch.each_seen_share(timeline.entries, fade_time, (entry, share) => {
+      expected_count += model.strengths[entry.kind][kind] * share
+    })
   }
 
   if not expected_count.is_finite() { fail :overflow }

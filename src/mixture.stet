@@ -92,27 +92,18 @@ pub fn Mixture.likeliest_counts(self, guess: [F64]) -> List<F64> fails Problem {
 }
 
 // The second-order expansion of the log likelihood.
-simd fn Mixture.expand_around(self, counts: [F64]) -> Quadratic fails Problem {
-  first = @by_shift.size
-  var slope = List.filled(counts.size, -1.0), shares = List.filled(@trigger_count(), 0.0)
+fn Mixture.expand_around(self, counts: [F64]) -> Quadratic fails Problem {
+  var slope = List.filled(counts.size, -1.0)
   var curvature = List.filled(counts.size, List.filled(counts.size, 0.0))
-  for shift, rows in @by_shift {
-    own_counts = @for_shift(shift, counts)
-    for event in 0..rows.event_count() {
-      row = rows.row(event)
-      per_rate = 1.0 / math.dot(row, own_counts)
-      slope[shift] += per_rate
-      curvature[shift][shift] += per_rate * per_rate
 
-      for i, density in row[1..] { shares[i] = density * per_rate }
-      for i, share in shares {
-        if share == 0.0 { continue }
-        slope[first + i] += share
-        edit line = curvature[first + i]
-        line[shift] += share * per_rate
-        add_scaled(edit line[first..first + i + 1], shares[..i + 1], share)
-      }
-    }
+  // Each background is added up in the last one's place, which is next to the other sources, and
+  // then moved to its own.
+  last = @by_shift.size - 1
+  for shift, rows in @by_shift {
+    rows.add_expansion(@for_shift(shift, counts), edit slope[last..], edit curvature[last..], last)
+    slope.swap(shift, last)
+    curvature[shift][shift] = replace(edit curvature[last][last], 0.0)
+    for edit line in curvature[last + 1..] { line.swap(shift, last) }
   }
 
   event_count = F64(@event_count())
@@ -123,6 +114,30 @@ simd fn Mixture.expand_around(self, counts: [F64]) -> Quadratic fails Problem {
   }
 
   Quadratic { slope, curvature }
+}
+
+// Adds the rows' slope, and the lower half of their curvature, which starts at `column` in each
+// line.
+simd fn Densities.add_expansion(
+  self,
+  counts: [F64],
+  edit slope: [F64],
+  edit curvature: [List<F64>],
+  column: Size,
+) {
+  require counts.size == @source_count, slope.size == @source_count, curvature.size == @source_count
+
+  var shares = List.filled(@source_count, 0.0)
+  for event in 0..@event_count() {
+    row = @row(event)
+    per_rate = 1.0 / math.dot(row, counts)
+    for i, density in row { shares[i] = density * per_rate }
+    for i, share in shares {
+      if share == 0.0 { continue }
+      slope[i] += share
+      add_scaled(edit curvature[i][column..column + i + 1], shares[..i + 1], share)
+    }
+  }
 }
 
 inline fn add_scaled(edit totals: [F64], items: [F64], scale: F64) {

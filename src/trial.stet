@@ -93,14 +93,15 @@ pub fn refit(timeline: Timeline, watch: Watch, fits: [KindFit], fade_time: F64) 
 // boost could be seen, and ever shorter fade times would explain an outage's end ever better.
 fn exposures_of(timeline: Timeline, watch: Watch, fade_time: F64) -> List<F64> {
   var exposures = List.filled(timeline.kind_count, 0.0)
-  var is_exposed = List.filled(timeline.kind_count, false)
-  for at, share in watch.seen_shares(timeline.entries, fade_time) {
-    entry = timeline.entries[at]
+  watch.each_seen_share(timeline.entries, fade_time, (entry, share) => {
     exposures[entry.kind] += share
-    if not is_exposed[entry.kind] { is_exposed[entry.kind] = watch.goes_on_from(entry.time) }
-  }
+  })
 
-  List.filled_by(exposures.size, kind => if is_exposed[kind] { exposures[kind] } else { 0.0 })
+  List.filled_by(exposures.size, kind => {
+    is_exposed =
+      timeline.entries.any(entry => entry.kind == kind and watch.goes_on_from(entry.time))
+    if is_exposed { exposures[kind] } else { 0.0 }
+  })
 }
 
 fn densities_of(timeline: Timeline, target: Size, fade_time: F64, scales: [List<F64>]) -> Mixture {

@@ -60,34 +60,35 @@ pub fn Watch.resumes_after(self, time: F64) -> Bool {
   }
 }
 
-// For each of some entries in order of time, the share of its follow-ons that would be seen.
-pub fn Watch.seen_shares(self, entries: [Entry], fade_time: F64) -> List<F64> {
-  var shares = List.filled(entries.size, 0.0)
+// Visits some entries, which are in order of time, each with the share of its follow-ons that would
+// be seen. Its loops have no branches, so that they run on vectors.
+pub inline fn Watch.each_seen_share(self, entries: [Entry], fade_time: F64, visit: fn(Entry, F64)) {
+  ahead = @shares_from_starts(fade_time)
 
-  // This works back from the end. `ahead` is the share for an event at the start of stretch `next`.
-  var next = @stretches.size, ahead = 0.0
-  for at, entry in reverse entries {
-    while next > 0 and entry.time < @stretches[next - 1].start {
-      ahead = @seen_share(@stretches[next - 1].start, fade_time, next, ahead)
-      next -= 1
+  // The entries that are left come no sooner than the start of the stretch that has this end.
+  var left = entries[..], end = -F64.infinity()
+  for at, next in @stretches {
+    count = left.partition_point(entry => entry.time < next.start)
+    for entry in left[..count] {
+      later_share = ahead[at] * ((entry.time - next.start) / fade_time).exp()
+      visit(entry, faded_share(max(end - entry.time, 0.0), fade_time) + later_share)
     }
 
-    shares[at] = @seen_share(entry.time, fade_time, next, ahead)
+    (left, end) = (left[count..], next.end)
+  }
+
+  for entry in left {
+    visit(entry, faded_share(max(end - entry.time, 0.0), fade_time))
+  }
+}
+
+// The share of follow-ons that would be seen, for an event at the start of each stretch.
+fn Watch.shares_from_starts(self, fade_time: F64) -> List<F64> {
+  var shares = @stretches.map(stretch => faded_share(stretch.end - stretch.start, fade_time))
+  for at in reverse 1..shares.size {
+    kept = ((@stretches[at - 1].start - @stretches[at].start) / fade_time).exp()
+    shares[at - 1] += kept * shares[at]
   }
 
   shares
-}
-
-// `next` is the first stretch that starts after the time, and `ahead` is the share from its start.
-inline fn Watch.seen_share(self, time: F64, fade_time: F64, next: Size, ahead: F64) -> F64 {
-  var share = 0.0
-  if next > 0 and time < @stretches[next - 1].end {
-    share = faded_share(@stretches[next - 1].end - time, fade_time)
-  }
-
-  if @stretches.get(next) is some(later) {
-    share += ahead * ((time - later.start) / fade_time).exp()
-  }
-
-  share
 }

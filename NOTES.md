@@ -40,5 +40,5 @@
 - The check also fails a kind with a silence that's too long, anywhere in the period, so an outage that isn't in the calendar counts against a model. Its overall p-value is the smallest of any kind times the number of kinds, and at most 1.
 - The check also fails a kind that comes far more or less often than the model expects over the whole period, even if it comes just once.
 - The check also fails a kind that comes far more or less often than the model expects soon after another kind. "Soon" is tried on every scale, and runs from the other kind's latest event. One near tie isn't enough to fail a model.
-- In judging that timing, an event that shares its instant with any other never counts toward too many, and counts twice against too few. That makes up for the follow-ons that coarse timestamps turn into ties.
+- In judging that timing, an event that shares its instant with any other never counts toward too many, and counts twice against too few. That makes up for the follow-ons that coarse timestamps turn into ties. The same goes for an event at the very instant when an outage ends, or when its kind's background rate rises.
 - A rate or an expected count beyond the range of floats fails with `:overflow`. A cascade size beyond it, which takes absurd strengths, is given as infinity.

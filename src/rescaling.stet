@@ -125,12 +125,27 @@ fn check_kind(
   backstop = min(silence_p_value(longest_gap, gaps.size), count_p_value(gaps.size, expected))
 
   // A rare kind's gaps hardly depend on what it follows, or how soon.
-  timing = timing_p_value(windows.after_other_kinds(timeline, clock, kind))
+  jumps = jumps_in_rate(model, watch, kind)
+  timing = timing_p_value(windows.after_other_kinds(timeline, clock, kind, jumps))
 
   // On the rescaled clock, an event at a rate of 0 looks like any other.
   is_possible = is_first_possible(model, past, timeline, kind)
   p_value = if is_possible { min(min(usual, backstop_factor * backstop), timing) } else { 0.0 }
   KindCheck { kind: model.kinds[kind], gaps, final_silence, distance, p_value }
+}
+
+// The times at which an outage ends, or a kind's background rate rises. The rescaled clock may have
+// stood still until then, so an event that's rounded to one would seem to tie with those before.
+fn jumps_in_rate(model: Model, watch: Watch, kind: Size) -> List<F64> {
+  var jumps = List<F64>()
+  for at in 1..watch.stretches.size {
+    (last, next) = (watch.stretches[at - 1], watch.stretches[at])
+    if last.end < next.start or model.rate_in(kind, last.shift) < model.rate_in(kind, next.shift) {
+      jumps.push(next.start)
+    }
+  }
+
+  jumps
 }
 
 // Whether a kind's first event with no background rate, if it has one, came at a rate above 0. Then

@@ -15,7 +15,8 @@ const length_count = 48
 pub data Window {
   expected: F64 = 0.0,
 
-  // The events that came at an instant of their own, and those that shared it with another.
+  // The events that came at an instant of their own, and those that shared it with another event or
+  // a jump in the rate.
   untied: Size = 0,
   tied: Size = 0,
 }
@@ -25,14 +26,20 @@ pub data Window {
 data Band { stretch_count: Size = 0, stretch_total: F64 = 0.0, untied: Size = 0, tied: Size = 0 }
 
 // Returns a window of each length for each other kind. `clock` has the target's rescaled time at
-// each entry, and then at the period's end.
-pub fn after_other_kinds(timeline: Timeline, clock: [F64], target: Size) -> List<Window> {
+// each entry, and then at the period's end. `jumps` has the times, in order, at which the calendar
+// raises its rate.
+pub fn after_other_kinds(
+  timeline: Timeline,
+  clock: [F64],
+  target: Size,
+  jumps: [F64],
+) -> List<Window> {
   require clock.size == timeline.entries.size + 1
 
   // The last band has what's too long for any window.
   var bands = List.filled(timeline.kind_count, List.filled(length_count + 1, Band {}))
   add_stretches(edit bands, timeline, clock)
-  add_events(edit bands, timeline, clock, target)
+  add_events(edit bands, timeline, clock, target, jumps)
 
   var windows = List<Window>()
   windows.reserve(timeline.kind_count * length_count)
@@ -53,7 +60,13 @@ fn add_stretches(edit bands: [List<Band>], timeline: Timeline, clock: [F64]) {
   }
 }
 
-fn add_events(edit bands: [List<Band>], timeline: Timeline, clock: [F64], target: Size) {
+fn add_events(
+  edit bands: [List<Band>],
+  timeline: Timeline,
+  clock: [F64],
+  target: Size,
+  jumps: [F64],
+) {
   entries = timeline.entries
 
   // `latest` has the rescaled time of each kind's last event among the first `seen_count`.
@@ -66,7 +79,9 @@ fn add_events(edit bands: [List<Band>], timeline: Timeline, clock: [F64], target
       seen_count += 1
     }
 
-    is_tied = seen_count > at + 1 or (at > 0 and entries[at - 1].time == entry.time)
+    is_tied = seen_count > at + 1
+      or (at > 0 and entries[at - 1].time == entry.time)
+      or jumps.get(jumps.partition_point(time => time < entry.time)) == entry.time
     for source, last in latest {
       opened = last else continue
       edit band = bands[source][band_of(clock[at] - opened)]

@@ -5,7 +5,7 @@ type Tick = Int where 0 <= it <= 20
 type Power = Int where -38 <= it <= 16
 
 // Looks at every pair of events, on a clock that's the time multiplied by a rate.
-fn plain_window(events: [Event], source: Str, rate: F64, length: F64) -> Window {
+fn plain_window(events: [Event], jumps: [F64], source: Str, rate: F64, length: F64) -> Window {
   starts = events.filter(event => event.kind == source).map(event => event.time).sorted()
   var window = Window {}
   for at, start in starts {
@@ -15,7 +15,7 @@ fn plain_window(events: [Event], source: Str, rate: F64, length: F64) -> Window 
       if event.kind != "b" or not (start <= event.time < (next else 21.0)) { continue }
       if rate * (event.time - start) >= length { continue }
 
-      is_tied = events.count(other => other.time == event.time) > 1
+      is_tied = events.count(other => other.time == event.time) > 1 or jumps.has(event.time)
       if is_tied { window.tied += 1 } else { window.untied += 1 }
     }
   }
@@ -23,7 +23,12 @@ fn plain_window(events: [Event], source: Str, rate: F64, length: F64) -> Window 
   window
 }
 
-test "windows agree with a look at every pair" (marks: List<(Tick, Name)>, power: Power) {
+test "windows agree with a look at every pair" (
+  marks: List<(Tick, Name)>,
+  power: Power,
+  jump_ticks: List<Tick>,
+) {
+  jumps = jump_ticks.map(tick => F64(tick)).sorted()
   events = marks.map(((tick, name)) => Event { time: F64(tick), kind: name.name })
   timeline = Timeline(events, ["a", "b", "c"])
   rate = F64(2).powi(power)
@@ -32,9 +37,9 @@ test "windows agree with a look at every pair" (marks: List<(Tick, Name)>, power
   var plain = List<Window>()
   for source in ["a", "c"] {
     for length in -32..=15 {
-      plain.push(plain_window(events, source, rate, F64(2).powi(length)))
+      plain.push(plain_window(events, jumps, source, rate, F64(2).powi(length)))
     }
   }
 
-  expect after_other_kinds(timeline, clock, 1) == plain
+  expect after_other_kinds(timeline, clock, 1, jumps) == plain
 }

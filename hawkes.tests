@@ -112,8 +112,7 @@ test "no answer is NaN, however extreme the model" (
     fades.map(at => extremes[max(at, 1)]),
   )
 
-  events =
-    marks.map(((at, is_a)) => Event { time: extremes[at], kind: if is_a { "a" } else { "b" } })
+  events = extreme_events(marks)
   period = Period { start: -1.0, end: events.map(event => event.time).max() else 0.0 }
   earlier = earlier_marks.map(((at, is_a)) => {
     Event { time: -2.0 - extremes[at], kind: if is_a { "a" } else { "b" } }
@@ -134,6 +133,83 @@ test "no answer is NaN, however extreme the model" (
   for kind in check.by_kind {
     expect is_probability(kind.p_value) and is_probability(kind.distance)
     expect kind.final_silence >= 0.0 and kind.gaps.all(gap => gap >= 0.0)
+  }
+}
+
+// Each of the extremes starts a shift, and any stretch from one to the next may be an outage.
+data WildCalendar { is_day: [Bool; 9], is_down: [Bool; 8] }
+
+fn WildCalendar.calendar(self) -> Calendar {
+  var calendar = Calendar { changes: [Change { time: -F64.max_value(), shift: "day" }] }
+  for at, time in extremes {
+    calendar.changes.push(Change { time, shift: if @is_day[at] { "day" } else { "night" } })
+    if at > 0 and @is_down[at - 1] {
+      calendar.outages.push(Outage { start: extremes[at - 1], end: time })
+    }
+  }
+
+  calendar
+}
+
+fn extreme_events(marks: [(Extreme, Bool)]) -> List<Event> {
+  marks.map(((at, is_a)) => Event { time: extremes[at], kind: if is_a { "a" } else { "b" } })
+}
+
+test "no answer is NaN, however extreme the model and its calendar" (
+  rates: [[Extreme; 2]; 2],
+  strengths: [[Extreme; 2]; 2],
+  fades: [Extreme; 2],
+  marks: List<(Extreme, Bool)>,
+  wild: WildCalendar,
+) {
+  extreme = Model.with_shifts(
+    ["a", "b"],
+    ["day", "night"],
+    rates.map(row => row.map(at => extremes[at])),
+    strengths.map(row => row.map(at => extremes[at])),
+    fades.map(at => extremes[max(at, 1)]),
+  )
+
+  (events, calendar) = (extreme_events(marks), wild.calendar())
+  period = Period { start: -1.0, end: events.map(event => event.time).max() else 0.0 }
+  score = log_likelihood(extreme, events, period, [], calendar) catch :overflow { 0.0 }
+  expect score < F64.infinity()
+
+  found = likely_causes(extreme, events, calendar) catch :overflow { [] }
+  expect found.all(cause => 0.0 <= cause.background_probability <= cause.probability <= 1.0)
+
+  check = check_fit(extreme, events, period, [], calendar) catch :overflow { return }
+  expect is_probability(check.p_value)
+  for kind in check.by_kind {
+    expect is_probability(kind.p_value) and is_probability(kind.distance)
+    expect kind.final_silence >= 0.0 and kind.gaps.all(gap => gap >= 0.0)
+  }
+}
+
+test "a fit with an extreme calendar gets a sound answer, or overflows" (
+  marks: List<(Extreme, Bool)>,
+  wild: WildCalendar,
+  is_common: Bool,
+) {
+  events = extreme_events(marks)
+  period = Period { start: -1.0, end: events.map(event => event.time).max() else return }
+  fading = if is_common { Fading.common } else { :per_kind }
+  analysis = analyze(events, period, fading, wild.calendar()) catch problem {
+    // Night, which is the second shift, may not be watched at all.
+    if problem is :event_in_unwatched_shift(_, change) {
+      expect not wild.is_day[change - 1] and every at, is_down in wild.is_down {
+        wild.is_day[at] or is_down or extremes[at] >= period.end
+      }
+    } else {
+      expect problem == :overflow and period.end > 0.0
+    }
+
+    return
+  }
+
+  expect is_probability(analysis.check.p_value)
+  for cause in analysis.forest.causes {
+    expect is_probability(cause.probability) and is_probability(cause.background_probability)
   }
 }
 

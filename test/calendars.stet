@@ -43,13 +43,21 @@ fn busy_desk() {
 fn true_weeks() {
   (truth, week) = (desk([0.3, 0.5]), Period { start: 0.0, end: 168.0 })
   calendar = Calendar { changes: office_hours(7) }
-  var failures = 0
+
+  // The logger is down for an hour in every five.
+  outages = List.filled_by(34, at => Outage { start: F64(5 * at), end: F64(5 * at + 1) })
+  broken = Calendar { ..calendar, outages }
+  var failures = 0, broken_failures = 0
   for seed in 0..1000 {
     events = simulate_events(truth, week, seed, calendar.changes).events
     failures += Int(not check_fit(truth, events, week, calendar: calendar).passes())
+
+    seen = events.filter(event => event.time % 5.0 >= 1.0)
+    broken_failures += Int(not check_fit(truth, seen, week, calendar: broken).passes())
   }
 
   insist(failures, 0, 80, "weeks of 1,000 that fail the true model")
+  insist(broken_failures, 0, 80, "weeks of 1,000 with outages that fail the true model")
 }
 
 fn long_outage() {

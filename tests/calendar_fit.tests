@@ -5,6 +5,7 @@ import hawkes {
 }
 import ./plain { Case, case_period, events_at }
 import ./plain_calendar { Plan, recorded, share_in, shift_at, tick, watched_ticks }
+import ./simulation { office_hours, simulate_events }
 
 fn until(end: F64) -> Period { Period { start: 0.0, end } }
 
@@ -240,4 +241,37 @@ test "calendars that say the same thing give the same analysis" (case: Case, pla
     == analyze(events, case_period, :common, calendar)
   expect fit(events.reversed(), case_period, :per_kind, cut_up(calendar))
     == fit(events, case_period, :per_kind, calendar)
+}
+
+test "the unit and the origin of time change nothing" {
+  truth = Model.with_shifts(["a"], ["closed", "open"], [[0.2, 2.0]], [[0.4]], [0.5])
+  calendar = Calendar {
+    changes: office_hours(21),
+    outages: down(30.0, 36.0).outages + down(100.0, 200.0).outages,
+  }
+
+  events = recorded(calendar, simulate_events(truth, until(504.0), 1, calendar.changes).events)
+  in_hours = fit(events, until(504.0), :common, calendar)
+
+  (origin, scale) = each((1.8e12, 3.6e6), (-5e-98, 1e-100), (0.0, 1e100))
+  moved = fit(
+    events.map(event => Event { ..event, time: origin + scale * event.time }),
+    Period { start: origin, end: origin + scale * 504.0 },
+    :common,
+    Calendar {
+      changes: calendar.changes.map(change => Change {
+        ..change,
+        time: origin + scale * change.time,
+      }),
+      outages: calendar.outages.map(outage => {
+        Outage { start: origin + scale * outage.start, end: origin + scale * outage.end }
+      }),
+    },
+  )
+
+  expect (moved.fade_times[0] / scale).is_near(in_hours.fade_times[0], 1e-4)
+  expect moved.strengths[0][0].is_near(in_hours.strengths[0][0], 1e-4)
+  for shift, rate in moved.shift_rates[0] {
+    expect (rate * scale).is_near(in_hours.shift_rates[0][shift], 1e-4)
+  }
 }

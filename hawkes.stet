@@ -83,11 +83,22 @@ pub fn fit(
     calendar.admits(events, result.shifts) and calendar.covers(period, result.shifts)
   }
 
-  // No cascade size rests on a boost whose fade time was fitted and reached the period's length.
+  claim if succeeds {
+    every shift: Text {
+      result.shifts.has(shift) == calendar.watches_shift(period, shift)
+    }
+  }
+
+  // No cascade size rests on a boost whose fade time was fitted and reached the period's length, or
+  // that of any other bounds around the watched time.
   claim if succeeds and fading is not :fixed(_) and cascade_sizes(result) is not none {
-    every row in result.strengths {
-      every target, strength in row {
-        if strength > 0.0 { result.fade_times[target] < period.length() }
+    every bounds: Period {
+      if bounds == period or calendar.only_watches(period, bounds) {
+        every row in result.strengths {
+          every target, strength in row {
+            if strength > 0.0 { result.fade_times[target] < bounds.length() }
+          }
+        }
       }
     }
   }
@@ -177,6 +188,11 @@ pub fn family_trees(model: Model, events: [Event], calendar: Calendar = Calendar
 
 // Puts the events in order of time, each with its shift.
 fn placed(model: Model, events: [Event], calendar: Calendar) -> timeline.Timeline fails Problem {
+  claim if succeeds {
+    result.describes(events, model.kinds)
+      and every entry in result.entries { calendar.selects(model.shifts, entry.time, entry.shift) }
+  }
+
   var in_order = timeline.Timeline(events, model.kinds)
   in_order.place(calendars.Schedule(calendar).shifts_of(events, model.shifts))
   in_order

@@ -24,7 +24,21 @@ pub type Fading =
 pub fn fit(events: [Event], period: Period, fading: Fading, calendar: Calendar) -> Model
     fails Problem {
   claim if succeeds and fading is not :fixed(_) {
-    result.has_unseen_fade or result.fades_before(period.length())
+    every bounds: Period {
+      if calendar.only_watches(period, bounds) {
+        result.has_unseen_fade or result.fades_before(bounds.length())
+      }
+    }
+  }
+
+  claim if succeeds {
+    calendar.admits(events, result.shifts) and calendar.covers(period, result.shifts)
+  }
+
+  claim if succeeds {
+    every shift: Text {
+      result.shifts.has(shift) == calendar.watches_shift(period, shift)
+    }
   }
 
   kinds = kinds_of(events)
@@ -46,6 +60,12 @@ pub fn fit(events: [Event], period: Period, fading: Fading, calendar: Calendar) 
       if not (fade_time > 0.0 and fade_time.is_finite()) { fail :invalid_parameter }
       trial.refit(timeline, watch, starts, fade_time)
     }
+  }
+
+  prove every bounds: Period {
+    if calendar.only_watches(period, bounds) { 0.0 < watch.span() <= bounds.length() }
+  } by {
+    watch.span_is_least(calendar, period, shifts, bounds)
   }
 
   var fitted = model_of(kinds, shifts, fits)
@@ -114,6 +134,10 @@ fn shortest_gap(timeline: Timeline, watch: Watch) -> F64 {
 }
 
 fn model_of(kinds: [Text], shifts: [Text], fits: [KindFit]) -> Model fails Problem {
+  claim if succeeds {
+    result.kinds == kinds and result.shifts == shifts and not result.has_unseen_fade
+  }
+
   rates = fits.map(found => found.background_rates)
   strengths = List.filled_by(kinds.size, source => fits.map(found => found.strengths[source]))
   if not (rates + strengths).join([]).all(number => number.is_finite()) { fail :overflow }

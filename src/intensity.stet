@@ -110,7 +110,7 @@ fn log_quotient(a: F64, b: F64) -> F64 {
 // Returns the logarithm of the rate of each entry's own kind, just before it happened.
 pub fn log_rates_at_entries(model: Model, timeline: Timeline, earlier: [Entry] = []) -> List<F64>
     fails Problem {
-  claim if succeeds { result.size == timeline.entries.size }
+  claim if succeeds { result.size == timeline.entries.size } else { fails :overflow }
 
   first = timeline.entries.first() else return []
   var log_rates = List.filled(timeline.entries.size, 0.0)

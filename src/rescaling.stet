@@ -95,6 +95,7 @@ fn check_kind(
   kind: Size,
 ) -> KindCheck fails Problem {
   claim if succeeds and not is_first_possible(model, past, timeline, kind) { result.p_value == 0.0 }
+  claim succeeds or fails :overflow
 
   var intensity = Intensity(model, kind, period.start, past.entries)
   var gaps = List<F64>(), gap = 0.0

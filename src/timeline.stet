@@ -94,6 +94,11 @@ pub fn Timeline.before(period: Period, earlier: [Event], kinds: [Text]) -> Timel
 pub fn Timeline.place(edit self, shifts: [Size]) {
   require shifts.size == @entries.size
 
+  claim @kind_count == old @kind_count and @entries.size == shifts.size
+  claim every at, entry in old @entries {
+    identical(@entries[at], Entry { ..entry, shift: shifts[entry.event] })
+  }
+
   for edit entry in @entries { entry.shift = shifts[entry.event] }
 }
 

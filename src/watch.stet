@@ -1,6 +1,6 @@
 // The time in a period that was watched. No event is expected at any other.
 
-import ./calendar { Schedule }
+import ./calendar { Calendar, Schedule }
 import ./intensity { faded_share }
 import ./problem { Problem }
 import ./timeline { Entry, Period }
@@ -15,13 +15,33 @@ pub type Watch {
   // The watched time in each shift. A steady model counts as having one.
   pub readonly lengths: List<F64>,
 }
+  claim not @stretches.is_empty() and are_in_order(@stretches)
 
 // Parts that touch in one shift are joined, so that how a calendar is cut up can't alter any
 // rounding.
 pub fn Watch.new(schedule: Schedule, period: Period, shifts: [Text]) -> Watch fails Problem {
+  spec calendar = schedule.calendar
+
+  claim succeeds == calendar.covers(period, shifts)
+  claim if succeeds { result.describes(calendar, period, shifts) }
+
+  parts = schedule.watched_parts(period)
   var stretches = List<Stretch>()
-  for part in schedule.watched_parts(period) {
+  for at, part in parts {
+    invariant if at > 0 {
+      stretches.last() is some(last) and last.end == parts[at - 1].end
+    }
+
+    invariant if at == 0 { stretches.is_empty() }
+    invariant are_in_order(stretches)
+    invariant every stretch in stretches { stretch.is_watched(calendar, period, shifts) }
+    invariant every done in parts[..at] {
+      any stretch in stretches { stretch.start <= done.start and done.end <= stretch.end }
+    }
+
+    prove calendar.watches(period, part.start)
     shift = schedule.shift_at(part.start, shifts)
+    prove Stretch { start: part.start, end: part.end, shift }.is_watched(calendar, period, shifts)
     if stretches.last() is some(last) and last.end == part.start and last.shift == shift {
       stretches[stretches.size - 1].end = part.end
     } else {
@@ -36,9 +56,31 @@ pub fn Watch.new(schedule: Schedule, period: Period, shifts: [Text]) -> Watch fa
 
 // The names of the shifts that have watched time in a period, sorted.
 pub fn watched_shifts(schedule: Schedule, period: Period) -> List<Text> fails Problem {
+  claim if succeeds {
+    every shift: Text {
+      result.has(shift) == schedule.calendar.watches_shift(period, shift)
+    }
+  }
+
+  spec calendar = schedule.calendar
+
+  parts = schedule.watched_parts(period)
   var names = Set<Text>()
-  for part in schedule.watched_parts(period) {
+  for at, part in parts {
+    invariant every shift: Text {
+      names.has(shift) == any done in parts[..at] { calendar.is_in_force(shift, done.start) }
+    }
+
     if schedule.change_at(part.start) is some(change) { names.add(change.shift) }
+  }
+
+  prove every part in parts { calendar.watches(period, part.start) }
+  prove every shift: Text {
+    if names.has(shift) { calendar.watches_shift(period, shift) }
+  }
+
+  prove every shift: Text {
+    if calendar.watches_shift(period, shift) { names.has(shift) }
   }
 
   names.keys().sorted()
@@ -91,4 +133,61 @@ fn Watch.shares_from_starts(self, fade_time: F64) -> List<F64> {
   }
 
   shares
+}
+
+// Whether the stretches have all of a period's watched time and no other, each in its shift.
+pub spec fn Watch.describes(self, calendar: Calendar, period: Period, shifts: [Text]) -> Bool {
+  (every stretch in @stretches { stretch.is_watched(calendar, period, shifts) })
+    and every time: F64 {
+      if calendar.watches(period, time) { @stretches.any(stretch => stretch.has(time)) }
+    }
+}
+
+spec fn are_in_order(stretches: [Stretch]) -> Bool {
+  every later, stretch in stretches {
+    stretch.start < stretch.end
+      and every earlier in 0..later { stretches[earlier].end <= stretch.start }
+  }
+}
+
+spec fn Stretch.has(self, time: F64) -> Bool { @start <= time < @end }
+
+// Whether all of a stretch was watched, in its shift.
+spec fn Stretch.is_watched(self, calendar: Calendar, period: Period, shifts: [Text]) -> Bool {
+  period.start <= @start < @end <= period.end and every time: F64 {
+    if @has(time) {
+      calendar.watches(period, time) and calendar.selects(shifts, time, @shift)
+    }
+  }
+}
+
+// The span is no longer than any bounds that have all of the watched time between them.
+pub proof fn Watch.span_is_least(
+  self,
+  calendar: Calendar,
+  period: Period,
+  shifts: [Text],
+  bounds: Period,
+) {
+  require @describes(calendar, period, shifts), calendar.only_watches(period, bounds)
+  require period.start.is_finite(), period.end.is_finite()
+
+  claim 0.0 < @span() <= bounds.length()
+
+  (first, last) = (@stretches[0], @stretches[@stretches.size - 1])
+  prove first.has(first.start) and calendar.watches(period, first.start)
+  prove last.has(last.start) and calendar.watches(period, last.start)
+  prove if last.has(bounds.end) { calendar.watches(period, bounds.end) }
+  inner_is_shorter(bounds, Period { start: first.start, end: last.end })
+}
+
+proof fn inner_is_shorter(outer: Period, inner: Period) {
+  require outer.start <= inner.start < inner.end <= outer.end
+  require inner.start.is_finite(), inner.end.is_finite()
+
+  claim 0.0 < inner.length() <= outer.length()
+
+  prove 0.0 < inner.end - inner.start
+  prove inner.end - inner.start <= outer.end - inner.start
+  prove outer.end - inner.start <= outer.end - outer.start
 }

@@ -138,11 +138,6 @@ pub fn Schedule.shifts_of(self, events: [Event], shifts: [Text]) -> List<Size> f
   var found = List<Size>()
   found.reserve(events.size)
   for index, event in events {
-    invariant found.size == index and every at in 0..index {
-      @calendar.allows(shifts, events[at].time)
-        and @calendar.selects(shifts, events[at].time, found[at])
-    }
-
     if @too_early(event.time) is some(change) { fail :before_first_change(index, change) }
     if @outage_around(event.time) is some(outage) { fail :inside_outage(index, outage) }
 

@@ -69,6 +69,15 @@ pub fn check(
   watch = Watch(schedule, period, model.shifts)
   timeline.place(schedule.shifts_of(events, model.shifts))
 
+  // Each entry has the shift that's in force, so its background rate is the one that the claim
+  // means.
+  prove timeline.describes(events, model.kinds)
+  prove every entry in timeline.entries {
+    if lacks_background(model, entry.kind, entry.time, calendar) {
+      model.rate_in(entry.kind, entry.shift) == 0.0
+    }
+  }
+
   by_kind = parallel.filled_by(
     model.kinds.size,
     kind => check_kind(model, past, timeline, period, watch, kind),

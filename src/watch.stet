@@ -34,12 +34,10 @@ pub fn Watch.new(schedule: Schedule, period: Period, shifts: [Text]) -> Watch fa
 
     invariant if at == 0 { stretches.is_empty() }
     invariant are_in_order(stretches)
-    invariant every stretch in stretches { stretch.is_watched(calendar, period, shifts) }
     invariant every done in parts[..at] {
       any stretch in stretches { stretch.start <= done.start and done.end <= stretch.end }
     }
 
-    prove calendar.watches(period, part.start)
     shift = schedule.shift_at(part.start, shifts)
     prove Stretch { start: part.start, end: part.end, shift }.is_watched(calendar, period, shifts)
     if stretches.last() is some(last) and last.end == part.start and last.shift == shift {
@@ -175,9 +173,6 @@ pub proof fn Watch.span_is_least(
   claim 0.0 < @span() <= bounds.length()
 
   (first, last) = (@stretches[0], @stretches[@stretches.size - 1])
-  prove first.has(first.start) and calendar.watches(period, first.start)
-  prove last.has(last.start) and calendar.watches(period, last.start)
-  prove if last.has(bounds.end) { calendar.watches(period, bounds.end) }
   inner_is_shorter(bounds, Period { start: first.start, end: last.end })
 }
 
@@ -187,7 +182,5 @@ proof fn inner_is_shorter(outer: Period, inner: Period) {
 
   claim 0.0 < inner.length() <= outer.length()
 
-  prove 0.0 < inner.end - inner.start
   prove inner.end - inner.start <= outer.end - inner.start
-  prove outer.end - inner.start <= outer.end - outer.start
 }

@@ -35,8 +35,38 @@ fn main() {
 
 Events can be in any order and any unit of time, and the answers name an event by its position in your list. demo/main.stet reads a CSV file and prints a full report with a family tree. Build it with `stet build demo/main.stet -o tmp/demo`.
 
+## Shifts and outages
+Office hours look like triggering, and so does a logger that goes down. Give a calendar of them, with either list or both, in any order:
+
+```stet
+import local/hawkes { Calendar, Change, Event, Outage, Period }
+
+fn main() {
+  events = [1.0, 3.0, 5.0, 7.0, 9.0, 14.0, 21.0, 29.0].map(time => Event { time, kind: "mail" })
+  calendar = Calendar {
+    changes: [
+      Change { time: 0.0, shift: "open" },
+      Change { time: 10.0, shift: "closed" },
+      Change { time: 20.0, shift: "open" },
+    ],
+    outages: [Outage { start: 22.0, end: 28.0 }],
+  }
+
+  model = hawkes.analyze(events, Period { start: 0.0, end: 30.0 }, calendar: calendar).model
+  for shift in model.shifts {
+    if model.background_rate("mail", shift) is some(rate) {
+      Console.print("{shift}: {rate.to_fixed(1)} an hour")  // closed: 0.1, open: 0.5
+    }
+  }
+}
+```
+
+A shift is in force from its change until the next, and the first change can't be after the period's start. Each kind gets a background rate in each shift. Nothing is expected in an outage, and an event may fall on either end of one, but not inside. Boosts carry on across a change, and go on fading through an outage.
+
+A calendar may reach beyond the period, so one can serve a fit and a later check. A model with shifts needs it in every call that takes one, and is refused where it lacks the shift that's in force.
+
 ## The model
-The rate of each kind is a steady background rate, plus this boost from every earlier event:
+The rate of each kind is its background rate in the shift that's in force, plus this boost from every earlier event:
 
     strength[source][target] / fade_time[target] * exp(-age / fade_time[target])
 
@@ -44,26 +74,30 @@ So a strength is how many targets one source triggers directly, and a fade time 
 
 | Call | What it gives |
 |-|-|
-| `analyze(events, period, fading)` | The `model`, `check`, `forest` and `cascade_sizes` below, in one call |
-| `fit(events, period, fading)` | The likeliest `Model`: its `kinds`, sorted by name, and their `background_rates`, `strengths` and `fade_times` |
-| `check_fit(model, events, period, earlier)` | A `p_value`, `passes(level = 0.05)`, and each kind's rescaled gaps and Kolmogorov-Smirnov distance |
-| `likely_causes(model, events)` | Each event's `parent` (none for background), with its `probability` and `background_probability` |
-| `family_trees(model, events)` | Those `causes`, with the `trees`, each event's `children`, and its tree in `tree_of` |
+| `analyze(events, period, fading, calendar)` | The `model`, `check`, `forest` and `cascade_sizes` below, in one call |
+| `fit(events, period, fading, calendar)` | The likeliest `Model`: its `kinds`, sorted by name, and their `background_rates`, `strengths` and `fade_times`. If the calendar has changes, `background_rates` is empty, and it has the watched `shifts`, sorted by name, and `shift_rates[kind][shift]` |
+| `check_fit(model, events, period, earlier, calendar)` | A `p_value`, `passes(level = 0.05)`, and each kind's rescaled gaps and Kolmogorov-Smirnov distance |
+| `likely_causes(model, events, calendar)` | Each event's `parent` (none for background), with its `probability` and `background_probability` |
+| `family_trees(model, events, calendar)` | Those `causes`, with the `trees`, each event's `children`, and its tree in `tree_of` |
 | `cascade_sizes(model)` | The expected size of a cascade from each kind, counting its first event, or none if they're withheld |
 | `why_withheld(model)` | `:grows_without_limit`, or else `:not_seen_to_fade`, or none if there are sizes |
 | `branching_ratio(model)` | The long-run growth from one generation to the next. At 1 or more, it's without limit |
-| `log_likelihood(model, events, period, earlier)` | A score for comparing models |
-| `Model(kinds, background_rates, strengths, fade_times)` | A model from parameters that you already have |
+| `log_likelihood(model, events, period, earlier, calendar)` | A score for comparing models |
+| `Model(kinds, background_rates, strengths, fade_times)` | A steady model from parameters that you already have. It has its one rate in every shift |
+| `Model.with_shifts(kinds, shifts, shift_rates, strengths, fade_times)` | The same, with a rate for each kind in each shift |
+| `model.background_rate(kind, shift)` | One background rate, by name, or none if the model lacks the kind or the shift |
 | `model.boost(source, target, age)` | What one event adds to a rate, with the kinds given by position. It's 0 unless the age is above 0 |
 
-`fading` is `:common` (the default) for one fitted fade time, `:per_kind` for one for each kind of follow-on, or `:fixed(time)`. `earlier` is an optional list of events from strictly before the period, in any order. They boost the rates in it, but aren't scored or counted, and have no gaps. Bad input fails with a `Problem` that says what's wrong.
+`fading` is `:common` (the default) for one fitted fade time, `:per_kind` for one for each kind of follow-on, or `:fixed(time)`. `earlier` is an optional list of events from strictly before the period, in any order. They boost the rates in it, but aren't scored or counted, and have no gaps. `calendar` is optional too, and doesn't apply to them. Bad input fails with a `Problem` that says what's wrong.
 
 ## Reading the answers
 - **Each pair of kinds needs data.** Chance coincidences become small strengths, which add up. With 50 kinds and 100,000 events, a true branching ratio of 0.6 was fitted as 0.67, and with 200 kinds and 10,000 events, as 1.0. Merge rare kinds.
-- **The background is taken to be steady.** A daily rhythm, a trend or a hidden common cause looks like triggering.
-- **Watch for much longer than a boost lasts.** The search for a fade time stops at the period's length. If it ends there for a kind that something triggers, the strengths may be far too low, so the model has `has_unseen_fade` and gets no cascade sizes. Some records with no triggering lose their sizes that way: about 1 in 10 with one kind, and more with few events or `:per_kind`. Some slow runaways keep theirs, when the search ends short of the limit. A `:fixed` fit, or a model made from parameters, never loses its sizes for this reason.
-- **The check is lenient on the events that were fitted.** Run `check_fit` on a later period for a stronger one. Give it the `earlier` events too, or their follow-ons count against the model. So do outages, and the ties within a kind that coarse timestamps make. With only a few events, a true model fails up to about 9% of the time at the 5% level.
-- **An impossible event gives a p-value of 0,** for its kind and overall. That's one whose kind has no background rate, and that comes after nothing that triggers it. A boost never fades to 0, so a source counts however long ago it was, and so does one in `earlier`.
+- **Each shift needs data.** A rate that rests on a few events is rough. A kind that never came in a shift gets a rate of 0 there, so the check may call a later one impossible. Merge short shifts.
+- **The background is taken to be steady within each shift.** A rhythm that you leave out of the calendar still looks like triggering, and so does a trend or a hidden common cause.
+- **The follow-ons of events lost in an outage go unexplained.** They're put down to the background or to another parent, and count against a true model. That matters when outages are frequent beside the fade time. A kind that only occurs where an outage starts or the period ends gets no strength to trigger anything.
+- **Watch for much longer than a boost lasts.** The search for a fade time stops at the watched span, from the start of the first watched stretch to the end of the last. If it ends there for a kind that something triggers, the strengths may be far too low, so the model has `has_unseen_fade` and gets no cascade sizes. Some records with no triggering lose their sizes that way: about 1 in 10 with one kind, and more with few events or `:per_kind`. Some slow runaways keep theirs, when the search ends short of the limit. A `:fixed` fit, or a model made from parameters, never loses its sizes for this reason.
+- **The check is lenient on the events that were fitted.** Run `check_fit` on a later period for a stronger one. Give it the `earlier` events too, or their follow-ons count against the model. So do outages that aren't in the calendar, and the ties within a kind that coarse timestamps make. With only a few events, a true model fails up to about 9% of the time at the 5% level.
+- **An impossible event gives a p-value of 0,** for its kind and overall. That's one whose kind has no background rate in its shift, and that comes after nothing that triggers it. A boost never fades to 0, so a source counts however long ago it was, and so does one in `earlier`. **A tie can make an event impossible:** events at one instant never trigger each other, so a follow-on that's rounded to the time of its only source gives a true model a p-value of 0.
 - **A pass doesn't confirm every link.** The check fails a kind that comes far more or less often than expected soon after another kind, and that lowers the p-value of the kind that follows. But it can still miss:
   - A link with few follow-ons, or a delay that's only a few times out. With 90 follow-ons, a delay that was 3 times out was caught in about 85% of records. A link that isn't there needs about 20 expected follow-ons to show.
   - A delay that's as long as the gaps between the source's events, or longer, since it only looks back to the latest one.
@@ -71,25 +105,28 @@ So a strength is how many targets one source triggers directly, and a fade time 
   - The wrong one of two sources that come together, or a wrong link from a rare kind to itself.
 
   For those, compare models by `log_likelihood`, such as a `:common` fit with a `:per_kind` one.
-- **Speed.** On four cores, `analyze` takes about 1 second for 100,000 events of 3 kinds, and 20 seconds for a million of 10 kinds. Many kinds are slow: 10,000 events take 3 seconds with 200 kinds, and 25 with 500.
+- **Speed.** On four cores, `analyze` takes about 1 second for 100,000 events of 3 kinds, and 20 seconds for a million of 10 kinds. Many kinds are slow: 10,000 events take 3 seconds with 200 kinds, and 25 with 500. A calendar of 24 shifts, 10,000 changes and 1,000 outages makes 100,000 events take up to about 2.5 times as long. Very many shifts are slow: 1,000 of them take 25 seconds.
 
 ## What's proved, and what's tested
 These are proved for every call that returns an answer:
 - An event's proposed parent is strictly earlier than it.
 - Every event lies in exactly one family tree, once, and its parent is in the same one. A tree's first event is its only background event. An event's children are exactly those that name it as their parent.
-- An event is called background exactly when no earlier event's boost is above the background rate. Otherwise no earlier event's boost is above its parent's, and ties go as NOTES.md says. This compares their computed logarithms, rounding included. That those match the model's formula is only tested, and so are the probabilities.
+- An event is called background exactly when no earlier event's boost is above the background rate that's in force. Otherwise no earlier event's boost is above its parent's, and ties go as NOTES.md says. This compares their computed logarithms, rounding included. That those match the model's formula is only tested, and so are the probabilities.
 - Cascade sizes are given exactly when the computed branching ratio is under 0.999999999 and the model doesn't have `has_unseen_fade`. Otherwise `why_withheld` gives a reason, which is growth without limit exactly when the ratio isn't under that. Computing that ratio is only tested.
-- A `:common` or `:per_kind` fit gets no sizes if a kind that something triggers has a fade time as long as the period. A `:fixed` fit never has `has_unseen_fade`. The margin for the search's precision, and that other fits don't have it, are only tested.
+- A `:common` or `:per_kind` fit gets no sizes if a kind that something triggers has a fade time as long as the watched span. A `:fixed` fit never has `has_unseen_fade`. The margin for the search's precision, and that other fits don't have it, are only tested.
 - The check never passes a model under which one of the events is impossible. That the p-values are then exactly 0 is only tested.
 - `analyze` gives the model that `fit` gives for the same arguments, with that model's own check, trees and sizes. It fails only if one of those calls does.
-- Every model has distinct kinds, finite rates and strengths of 0 or more, and finite fade times above 0.
-- No call accepts an event whose time isn't finite or whose kind the model lacks, a period without a finite length above 0, an event outside its period, or an earlier event that isn't strictly before it. Scoring, checking and finding causes refuse nothing else, except with `:overflow`. That `:overflow` takes absurd numbers, and that `fit` accepts good input, is only tested.
+- Every model has distinct kinds and shifts, finite rates and strengths of 0 or more, and finite fade times above 0.
+- A fitted model has exactly the shifts with watched time in its period.
+- The stretches in which a fit, a score or a check expects events have all of the period's watched time, once, and no other, each with the shift that's in force. Adding up what's expected in them is only tested.
+- No call accepts an event whose time isn't finite or whose kind the model lacks, a period without a finite length above 0, an event outside its period, or an earlier event that isn't strictly before it. Nor does any accept a calendar with a time that isn't finite, two changes at one instant or an outage that doesn't end after it starts; an event strictly inside an outage; a period with no watched time; an event or a period's start before the first change; or a model with shifts that has no changes, or lacks a shift that's in force at an event or for some watched time. Scoring, checking and finding causes refuse nothing else, except with `:overflow`. That `:overflow` takes absurd numbers, that `fit` accepts good input, and which event, change or outage a refusal names, are only tested.
 
 This is checked on every call, which would panic if it failed: each cascade size is at least 1, and equals its first event plus its follow-ons' cascades, to ten digits. No finite sizes do that at a branching ratio above 1.0000000001. The sums aren't checked if a size is infinite.
 
 The rest is only tested:
 - Ratios and sizes are compared with exact whole-number arithmetic, with simulated families, and with processes of up to 70 kinds whose answers are known.
 - Likelihoods, probabilities and rescaled times are compared with a slow version that visits every pair of events, for up to 20 kinds, and with earlier events for 3. Extreme models are tested to give no NaN.
+- With a calendar, they're compared with a slow version that steps through the watched time, and no fitted rate or strength can be changed for the better. Reordering a calendar, cutting it up, or adding unwatched time at a period's ends changes no answer, and one shift throughout gives those of no calendar. Simulated office hours and outages are fitted and checked.
 - Fits are compared with a slow fit of another kind, and with simulated processes of up to 250,000 events. For up to 20 kinds, no rate or strength can be changed for the better.
 - The fade time is found by a numerical search, which could miss a very narrow peak of the likelihood. It's compared with many fixed fade times, on short records and on long ones with bursts on two time scales.
 - The check's p-values are compared with published tables and cases worked by hand. It's tested to fail a true model about as often as its level says, and to fail wrong ones, including any with a silence or a number of events that has almost no chance, or with a prompt link that's missing, 100 times out or from the wrong kind. Its counts between kinds are compared with a slow version, and tried on rounded times.

@@ -32,6 +32,7 @@ pub type Withheld = cascades.Withheld
 pub data Analysis { model: Model, check: Check, forest: Forest, cascade_sizes: List<F64>? }
 
 // Fits a model to the events, checks it, and works out their family trees and its cascade sizes.
+// The calendar has any shifts and outages, and may reach beyond the period.
 pub fn analyze(
   events: [Event],
   period: Period,
@@ -68,7 +69,7 @@ pub fn analyze(
 }
 
 // Finds the model that makes the events likeliest. They can be in any order, and the model's kinds
-// are their names, sorted.
+// are their names, sorted. Its shifts are those of the calendar's that have watched time, sorted.
 pub fn fit(
   events: [Event],
   period: Period,
@@ -110,7 +111,8 @@ pub fn fit(
 
 // How well a model explains some events, for comparing it with another model. Higher is better, and
 // it's negative infinity if an event came when the model gave its kind a rate of 0. `earlier` has
-// any events from before the period, in any order. They boost its rates, and aren't scored.
+// any events from before the period, in any order. They boost its rates, and aren't scored. The
+// calendar doesn't apply to them.
 pub fn log_likelihood(
   model: Model,
   events: [Event],
@@ -152,7 +154,8 @@ pub fn why_withheld(model: Model) -> Withheld? {
   cascades.why_withheld(model)
 }
 
-// Returns the likeliest source of each event, in the order that the events were given.
+// Returns the likeliest source of each event, in the order that the events were given. A model with
+// shifts needs a calendar, which says which background rate was in force.
 pub fn likely_causes(model: Model, events: [Event], calendar: Calendar = Calendar {}) -> List<Cause>
     fails Problem {
   claim if succeeds {
@@ -200,7 +203,7 @@ fn placed(model: Model, events: [Event], calendar: Calendar) -> timeline.Timelin
 
 // Checks a model against some events by rescaling time. The check is lenient on the events that the
 // model was fitted to, so it's stronger on others. `earlier` has any events from before the period,
-// in any order. They boost its rates, and aren't checked.
+// in any order. They boost its rates, and aren't checked. The calendar doesn't apply to them.
 pub fn check_fit(
   model: Model,
   events: [Event],

@@ -1,20 +1,22 @@
 # Notes
 
 ## Open questions
-- **Is the instant between two outages that touch watched?** An event may fall on either end of an outage, so one at 24 is accepted with outages from 22 to 24 and from 24 to 28. With one outage from 22 to 28, it's refused. If those calendars say the same thing, rule 10 would have both refuse it. Nothing else differs between them.
+- **Should a known parent be allowed at its event's own instant?** Coarse timestamps can give a reply the same time as the mail that it quotes. Following that link would break rule 1, and ignoring it would break rule 12, so it's refused, like a link to a later event or to the event itself. Allowing it would take an exception to rule 1 and SPEC.md, and a refusal of links that form a cycle.
 
 ## Rules that must always hold
 1. An event's proposed parent is strictly earlier than it. Events at the same instant never trigger each other.
 2. Every event lies in exactly one family tree, the same as its parent's, and each tree starts with one background event.
-3. An event is called background exactly when no earlier event is a likelier source. Otherwise its parent is the likeliest one.
+3. An event is called background exactly when no earlier event is a likelier source. Otherwise its parent is the likeliest one. A parent that I name is certain, so it's the likeliest however unlikely the model finds it, even at a strength of 0.
 4. I'm never given a cascade size for a process that would grow without limit, or one that rests on a fitted boost that wasn't seen to fade.
 5. The fit is the one that makes my events likeliest, whatever order I list them in and whatever unit of time I use. The exception is that a kind that only occurs where an outage starts or the period ends gets no strength to trigger anything.
 6. Given the earlier events, the check fails a model that made my events about as often as its level says. It fails one that's far from them, in any kind's own timing or in the timing between kinds.
 7. Bad input is refused with a reason. No event is dropped, and no answer is NaN.
 8. The check never passes a model under which my events are impossible. An impossible event gives a p-value of 0, even when a tie made it so.
 9. Time that I didn't watch never counts for or against a model.
-10. Calendars that say the same thing give the same answers, to the fit's precision, however they're ordered or cut up. One shift throughout, with no outages, gives the answers of no calendar.
-11. Every rule here holds with a calendar too.
+10. Calendars that say the same thing give the same answers, to the fit's precision, however they're ordered or cut up. One shift throughout, with no outages, gives the answers of no calendar. Two outages that touch say that the instant between them was watched, so an event may fall on it, and one outage over both is a different calendar.
+11. Every rule here holds with a calendar too, and with known links.
+12. No answer contradicts a link that I gave. The event has that parent, with a probability of 1 and a background probability of 0, and brings its own follow-ons into that parent's tree.
+13. Every event that I give no parent keeps the cause and the probabilities that it has with no links. The fitted model, the check and the cascade sizes don't use the links.
 
 ## Other rules
 - The period includes both its ends. An event outside it is refused, and nothing before its start boosts anything unless it's given as an earlier event. An earlier event only adds to the rates, so the check doesn't judge what comes soon after it.
@@ -23,16 +25,18 @@
 - Each kind has a background rate in each shift. All shifts share the strengths and fade times, and boosts carry on across a change. A fitted model has the shifts with watched time in its period, sorted by name.
 - No event is expected in an outage, so the rescaled clock stands still. Boosts go on fading through it, a parent may lie before it, and cascade sizes still count the follow-ons in it. Outages may overlap, and an event may fall on either end of one.
 - A calendar is refused for a time that isn't finite, two changes at one instant (even to the same shift), or an outage that doesn't end after it starts.
-- An event strictly inside an outage is refused, and so is a period with no watched time. If there are changes, so is an event or a period's start before the first, even for a steady model.
+- An event strictly inside an outage is refused, and so is a period with no watched time. A lone instant, such as the one between two outages that touch, adds no watched time. If there are changes, so is an event or a period's start before the first, even for a steady model.
 - A model with shifts is refused if it's given no changes, or lacks a shift that's in force at an event or for some watched time. A fit refuses an event in a shift that has no watched time in the period.
 - A boost fades exponentially. Real aftershocks fade by a power law, so the check may reject a fit to a long catalog of them.
 - A fit of no events is refused. A model can still be checked or scored on none.
 - A model refuses an event of a kind that it doesn't have.
 - Fade times are searched from the shortest gap between events (or 2^-52 of the watched span, if that's longer) up to the watched span. That runs from the start of the first watched stretch to the end of the last, and a lone instant isn't a stretch. One within 1 part in 100,000 of that upper end, which is the search's precision, means that the boost wasn't seen to fade. One for a kind that nothing triggers means nothing, and withholds no sizes.
 - An outage hides short delays, so the likeliest fade time can be shorter than every gap. If watching resumes after any event, the search starts from about 1/230 of the shortest gap.
+- Links may be in any order, and giving one twice is the same as giving it once.
+- A link is refused for a position that isn't in my list, including a negative one, or a parent that isn't strictly earlier than its event. So are two links that give one event different parents. The refusal names the link, or both, by position in my list of links.
 - The background competes with each earlier event singly, and wins a tie. So an event can be called background with a probability under a half, when many weak boosts together outweigh it.
 - If two parents are equally likely, the one whose kind is first in the model wins. Of one kind's events at the same instant, the last in the caller's list wins.
-- An event that comes when its kind's rate is 0 is called background, with a probability of 1. A boost never fades to 0, so a kind with no background rate gets a parent however long ago that was, up to 1e308 fade times.
+- An event that comes when its kind's rate is 0 is called background, with a probability of 1, unless I name its parent. The check calls it impossible either way. A boost never fades to 0, so a kind with no background rate gets a parent however long ago that was, up to 1e308 fade times.
 - Trees are in the order of their first events' times.
 - Cascade sizes are all given or all withheld, even if some kinds' cascades would be finite.
 - Absurd strengths, such as 1e200 twice in a cycle, can make the branching ratio come out too high. That error may only ever withhold sizes.

@@ -61,7 +61,7 @@ fn main() {
 }
 ```
 
-A shift is in force from its change until the next, and the first change can't be after the period's start. Each kind gets a background rate in each shift. Nothing is expected in an outage, and an event may fall on either end of one, but not inside. Boosts carry on across a change, and go on fading through an outage.
+A shift is in force from its change until the next, and the first change can't be after the period's start. Each kind gets a background rate in each shift. Nothing is expected in an outage, and an event may fall on either end of one, but not inside. So two outages that touch allow an event between them, and one outage over both doesn't. Boosts carry on across a change, and go on fading through an outage.
 
 A calendar may reach beyond the period, so one can serve a fit and a later check. A model with shifts needs it in every call that takes one, and is refused where it lacks the shift that's in force.
 

@@ -159,6 +159,16 @@ test "a fit has the shifts that were watched, and can only be checked on those" 
   expect check_fit(model, by_day(), until(41.0), [], calendar) fails :unknown_shift(3)
 }
 
+test "an event may fall between two outages that touch, and not in one outage over both" {
+  events = by_day() + events_at([24.0])
+  whole = Calendar { ..month_with_a_holiday(), outages: down(22.0, 28.0).outages }
+  expect analyze(events, until(30.0), :fixed(0.01), whole) fails :inside_outage(7, 0)
+
+  touching = Calendar { ..whole, outages: down(22.0, 24.0).outages + down(24.0, 28.0).outages }
+  model = analyze(events, until(30.0), :fixed(0.01), touching).model
+  expect model.background_rate("a", "day") is some(rate) and rate.is_near(0.571_429, 1e-6)
+}
+
 test "one bad thing in that fit is refused" {
   var events = by_day(), period = until(30.0), calendar = month_with_a_holiday()
   wanted: hawkes.Problem = match each(0..5) {

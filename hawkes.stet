@@ -9,6 +9,7 @@ import ./src/causes
 import ./src/fitting
 import ./src/forest
 import ./src/intensity
+import ./src/links as known
 import ./src/model
 import ./src/problem
 import ./src/rescaling
@@ -23,6 +24,7 @@ pub type Period = timeline.Period
 pub type Fading = fitting.Fading
 pub type Forest = forest.Forest
 pub type KindCheck = rescaling.KindCheck
+pub type Link = known.Link
 pub type Model = model.Model
 pub type Outage = calendars.Outage
 pub type Problem = problem.Problem
@@ -155,25 +157,36 @@ pub fn why_withheld(model: Model) -> Withheld? {
 }
 
 // Returns the likeliest source of each event, in the order that the events were given. A model with
-// shifts needs a calendar, which says which background rate was in force.
-pub fn likely_causes(model: Model, events: [Event], calendar: Calendar = Calendar {}) -> List<Cause>
-    fails Problem {
+// shifts needs a calendar, which says which background rate was in force. `links` has any parents
+// that are known, in any order. Those are certain, and the other events' causes don't change.
+pub fn likely_causes(
+  model: Model,
+  events: [Event],
+  calendar: Calendar = Calendar {},
+  links: [Link] = [],
+) -> List<Cause> fails Problem {
   claim if succeeds {
-    timeline.are_valid(events, model.kinds) and calendar.admits(events, model.shifts)
+    timeline.are_valid(events, model.kinds)
+      and calendar.admits(events, model.shifts)
+      and known.are_valid(links, events)
   }
 
-  claim if timeline.are_valid(events, model.kinds) and calendar.admits(events, model.shifts) {
+  claim if timeline.are_valid(events, model.kinds)
+      and calendar.admits(events, model.shifts)
+      and known.are_valid(links, events) {
     succeeds or fails :overflow
   }
 
   claim if succeeds { causes.parents_are_earlier(result, events) }
+  claim if succeeds { known.are_obeyed(links, result) }
   claim if succeeds and placed(model, events, calendar) returns in_order {
     every entry in in_order.entries {
-      causes.is_explained(model, in_order.entries, entry, result[entry.event])
+      known.give_parent_to(links, entry.event)
+        or causes.is_explained(model, in_order.entries, entry, result[entry.event])
     }
   }
 
-  causes.find(model, placed(model, events, calendar))
+  known.impose(links, events, causes.find(model, placed(model, events, calendar)))
 }
 
 // Gives each event its likeliest source, and gathers the events into family trees.

@@ -2,7 +2,7 @@
 
 // A number in a case is a position in the caller's list of events, or for an `earlier_` case, in
 // the list of those from before the period. A `change` or an `outage` is a position in that
-// list of the calendar's.
+// list of the calendar's, and a `link` is one in the list of links.
 pub type Problem =
   | time_not_finite(Size)
   | unknown_kind(Size)
@@ -31,6 +31,10 @@ pub type Problem =
   | unknown_shift(change: Size)
   | event_in_unknown_shift(event: Size, change: Size)
   | event_in_unwatched_shift(event: Size, change: Size)
+  | link_event_not_listed(link: Size)
+  | link_parent_not_listed(link: Size)
+  | link_parent_not_earlier(link: Size)
+  | conflicting_links(link: Size, other_link: Size)
 
 Problem is Shown {
   fn text(self) -> Text {
@@ -68,6 +72,11 @@ Problem is Shown {
         "event {event} is in the shift of change {change}, which the model doesn't have"
       :event_in_unwatched_shift(event, change) =>
         "event {event} is in the shift of change {change}, which has no watched time in the period"
+      :link_event_not_listed(link) => "the event of link {link} isn't in the list of events"
+      :link_parent_not_listed(link) => "the parent of link {link} isn't in the list of events"
+      :link_parent_not_earlier(link) =>
+        "the parent of link {link} isn't strictly earlier than its event"
+      :conflicting_links(link, other) => "links {link} and {other} give one event different parents"
     }
   }
 }

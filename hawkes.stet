@@ -34,17 +34,19 @@ pub type Withheld = cascades.Withheld
 pub data Analysis { model: Model, check: Check, forest: Forest, cascade_sizes: List<F64>? }
 
 // Fits a model to the events, checks it, and works out their family trees and its cascade sizes.
-// The calendar has any shifts and outages, and may reach beyond the period.
+// The calendar has any shifts and outages, and may reach beyond the period. `links` has any parents
+// that are known, and only the trees use them.
 pub fn analyze(
   events: [Event],
   period: Period,
   fading: Fading = :common,
   calendar: Calendar = Calendar {},
+  links: [Link] = [],
 ) -> Analysis fails Problem {
   claim succeeds
     == (fit(events, period, fading, calendar) returns found
       and check_fit(found, events, period, [], calendar) returns _
-      and family_trees(found, events, calendar) returns _)
+      and family_trees(found, events, calendar, links) returns _)
   claim if succeeds {
     identical(result.model, fit(events, period, fading, calendar))
   }
@@ -54,8 +56,9 @@ pub fn analyze(
   }
 
   claim if succeeds { causes.parents_are_earlier(result.forest.causes, events) }
+  claim if succeeds { known.are_obeyed(links, result.forest.causes) }
   claim if succeeds {
-    identical(result.forest, family_trees(result.model, events, calendar))
+    identical(result.forest, family_trees(result.model, events, calendar, links))
   }
 
   claim if succeeds { identical(result.cascade_sizes, cascade_sizes(result.model)) }
@@ -64,7 +67,7 @@ pub fn analyze(
   fitted = fit(events, period, fading, calendar)
   Analysis {
     check: check_fit(fitted, events, period, [], calendar),
-    forest: family_trees(fitted, events, calendar),
+    forest: family_trees(fitted, events, calendar, links),
     cascade_sizes: cascade_sizes(fitted),
     model: fitted,
   }
@@ -189,17 +192,23 @@ pub fn likely_causes(
   known.impose(links, events, causes.find(model, placed(model, events, calendar)))
 }
 
-// Gives each event its likeliest source, and gathers the events into family trees.
-pub fn family_trees(model: Model, events: [Event], calendar: Calendar = Calendar {}) -> Forest
-    fails Problem {
-  claim succeeds == (likely_causes(model, events, calendar) returns _)
+// Gives each event its likeliest source, and gathers the events into family trees. An event with a
+// known parent goes in that parent's tree, along with its own follow-ons.
+pub fn family_trees(
+  model: Model,
+  events: [Event],
+  calendar: Calendar = Calendar {},
+  links: [Link] = [],
+) -> Forest fails Problem {
+  claim succeeds == (likely_causes(model, events, calendar, links) returns _)
   claim if succeeds { causes.parents_are_earlier(result.causes, events) }
+  claim if succeeds { known.are_obeyed(links, result.causes) }
   claim if succeeds {
-    identical(result.causes, likely_causes(model, events, calendar))
+    identical(result.causes, likely_causes(model, events, calendar, links))
   }
 
   in_order = placed(model, events, calendar)
-  forest.gather(in_order, causes.find(model, in_order))
+  forest.gather(in_order, known.impose(links, events, causes.find(model, in_order)))
 }
 
 // Puts the events in order of time, each with its shift.

@@ -1,7 +1,10 @@
 // Tests the parents that the caller knows.
 
-import hawkes { Cause, Event, Link, Model, likely_causes }
-import ./plain { Case, events_at }
+import hawkes {
+  Analysis, Calendar, Cause, Change, Event, Link, Model, Outage, Period, analyze, family_trees,
+  likely_causes,
+}
+import ./plain { Case, case_period, events_at }
 import ./plain_calendar { Plan, recorded }
 
 fn bursty() -> Model { Model(["a"], [0.5], [[0.8]], [1.0]) }
@@ -31,6 +34,26 @@ test "a known parent is certain, and the other causes are as before" {
   expect likely_causes(bursty(), two_bursts(), links: [Link { event, parent }]) == wanted
 }
 
+test "a linked event moves to its known parent's children" {
+  forest = family_trees(bursty(), two_bursts(), links: links_of([(2, 0)]))
+  expect forest.causes[2] == certain(0)
+  expect forest.children == [[1, 2], [], [], [4], []]
+  expect forest.trees == [[0, 1, 2], [3, 4]]
+}
+
+test "a linked event brings its own follow-ons along" {
+  forest = family_trees(bursty(), two_bursts(), links: links_of([(3, 1)]))
+  expect forest.trees == [[0, 1, 2, 3, 4]] and forest.children[1] == [2, 3]
+  expect forest.causes[4].parent == 3 and forest.causes[4].probability.is_near(0.591_006, 1e-6)
+}
+
+test "links use the caller's positions, and may repeat" {
+  links = links_of([(2, 4), (1, 3), (2, 4)])
+  forest = family_trees(bursty(), two_bursts().reversed(), links: links)
+  expect forest.trees == [[4, 3, 2, 1, 0]]
+  expect forest.children[4] == [3, 2] and forest.children[3] == [1]
+}
+
 // Mail has a background rate and tickets have none, and nothing triggers anything.
 fn inert() -> Model {
   Model(["mail", "ticket"], [1.0, 0.0], [[0.0, 0.0], [0.0, 0.0]], [1.0, 1.0])
@@ -39,17 +62,42 @@ fn inert() -> Model {
 fn mail_and_ticket() -> List<Event> { events_at([1.0], "mail") + events_at([2.0], "ticket") }
 
 test "a known parent is certain even at a strength of 0" {
-  expect likely_causes(inert(), mail_and_ticket(), links: links_of([(1, 0)]))[1] == certain(0)
+  links = links_of([(1, 0)])
+  expect likely_causes(inert(), mail_and_ticket(), links: links)[1] == certain(0)
+
+  forest = family_trees(inert(), mail_and_ticket(), links: links)
+  expect forest.trees == [[0, 1]] and forest.causes[1] == certain(0)
+}
+
+test "a link across shifts and an outage changes an analysis's trees, and nothing else" {
+  (events, period) =
+    (events_at([1.0, 3.0, 5.0, 7.0, 9.0, 21.0, 29.0]), Period { start: 0.0, end: 30.0 })
+  changes = [(0.0, "day"), (10.0, "night"), (20.0, "day")]
+  calendar = Calendar {
+    changes: changes.map(((time, shift)) => Change { time, shift }),
+    outages: [Outage { start: 22.0, end: 28.0 }],
+  }
+
+  linked = analyze(events, period, :fixed(0.01), calendar, links_of([(6, 0)]))
+  expect linked.forest.trees == [[0, 6], [1], [2], [3], [4], [5]]
+  expect linked
+    == Analysis { ..analyze(events, period, :fixed(0.01), calendar), forest: linked.forest }
+
+  expect linked.model.shifts == ["day", "night"] and linked.model.strengths == [[0.0]]
+  expect linked.model.shift_rates[0][0].is_near(0.5, 1e-9) and linked.model.shift_rates[0][1] == 0.0
+  expect linked.cascade_sizes == [1.0]
 }
 
 // What each call says is wrong.
 fn refusals(events: [Event], links: [Link]) -> List<Text> {
   var said = List<Text>()
   _ = likely_causes(bursty(), events, links: links) catch e { said.push("{e}") }
+  _ = family_trees(bursty(), events, links: links) catch e { said.push("{e}") }
+  _ = analyze(events, Period { start: 0.0, end: 10.0 }, links: links) catch e { said.push("{e}") }
   said
 }
 
-fn from_each(message: Str) -> List<Text> { List.filled(1, "{message}") }
+fn from_each(message: Str) -> List<Text> { List.filled(3, "{message}") }
 
 test "a position that isn't in the list is refused" {
   position = each(5, -1, Int.max_value(), Int.min_value())
@@ -117,6 +165,35 @@ test "links change only their own events' causes, however they're ordered or rep
 
   expect likely_causes(model, events, calendar, links.reversed()) == causes
   expect likely_causes(model, events, calendar, links + links) == causes
+}
+
+fn root_of(causes: [Cause], event: Size) -> Size {
+  var root = event
+  while causes[root].parent is some(parent) { root = parent }
+  root
+}
+
+test "an analysis's trees follow the links, and the rest of it ignores them" (
+  case: Case,
+  picks: List<(Pick, Pick)>,
+) {
+  events = case.events()
+  if events.is_empty() { return }
+
+  links = good_links(events, picks)
+  linked = analyze(events, case_period, links: links)
+  forest = linked.forest
+  expect linked == Analysis { ..analyze(events, case_period), forest }
+  expect forest.causes == likely_causes(linked.model, events, links: links)
+
+  in_order =
+    List<Size>.filled_by(events.size, event => event).sorted_by(event => events[event].time)
+  roots = in_order.filter(event => forest.causes[event].is_background())
+  expect forest.trees
+    == roots.map(root => in_order.filter(event => root_of(forest.causes, event) == root))
+  for parent, children in forest.children {
+    expect children == in_order.filter(event => forest.causes[event].parent == parent)
+  }
 }
 
 // This reaches beyond a list of five events at both ends.

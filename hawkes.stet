@@ -192,6 +192,23 @@ pub fn likely_causes(
   known.impose(links, events, causes.find(model, placed(model, events, calendar)))
 }
 
+// Good links are never refused, and every event that they give no parent keeps its cause and its
+// probabilities.
+pub proof fn links_change_no_other_cause(
+  model: Model,
+  events: [Event],
+  calendar: Calendar,
+  links: [Link],
+) {
+  require known.are_valid(links, events)
+
+  claim if likely_causes(model, events, calendar, []) returns guessed {
+    likely_causes(model, events, calendar, links) returns linked and every event, cause in guessed {
+      known.give_parent_to(links, event) or identical(linked[event], cause)
+    }
+  }
+}
+
 // Gives each event its likeliest source, and gathers the events into family trees. An event with a
 // known parent goes in that parent's tree, along with its own follow-ons.
 pub fn family_trees(

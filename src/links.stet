@@ -14,7 +14,22 @@ pub fn impose(links: [Link], events: [Event], take causes: List<Cause>) -> List<
     fails Problem {
   require causes.size == events.size
 
+  claim succeeds == are_valid(links, events)
+  claim if succeeds { result.size == events.size and are_obeyed(links, result) }
+  claim if succeeds {
+    every event, cause in old causes {
+      give_parent_to(links, event) or identical(result[event], cause)
+    }
+  }
+
   for at, link in links {
+    invariant every done in 0..at {
+      any last in 0..at {
+        links[last].event == links[done].event
+          and causes[links[done].event].parent == links[last].parent
+      }
+    }
+
     if not (0 <= link.event < events.size) { fail :link_event_not_listed(at) }
     if not (0 <= link.parent < events.size) { fail :link_parent_not_listed(at) }
     if not (events[link.parent].time < events[link.event].time) {

@@ -65,6 +65,28 @@ A shift is in force from its change until the next, and the first change can't b
 
 A calendar may reach beyond the period, so one can serve a fit and a later check. A model with shifts needs it in every call that takes one, and is refused where it lacks the shift that's in force.
 
+## Known parents
+A reply quotes its mail, and a ticket names its alarm. Give those links to `analyze`, `likely_causes` or `family_trees`, in any order, with or without a calendar. Each has an event and its parent, by their positions in your list:
+
+```stet
+import local/hawkes { Event, Link, Model }
+
+fn main() {
+  events = [1.0, 1.2, 1.5, 9.0, 9.1].map(time => Event { time, kind: "mail" })
+  model = Model(["mail"], [0.5], [[0.8]], [1.0])
+  Console.print("{hawkes.family_trees(model, events).trees}")  // [[0, 1, 2], [3, 4]]
+
+  forest = hawkes.family_trees(model, events, links: [Link { event: 3, parent: 1 }])
+  Console.print("{forest.trees}")  // [[0, 1, 2, 3, 4]]
+}
+```
+
+A known parent is certain, even at a strength of 0, so the cause has a probability of 1 and a background probability of 0. The event joins that parent's tree with its own follow-ons, and every other event keeps its cause and its probabilities.
+
+**The fitted model, the check and the cascade sizes don't use the links.** If you link every ticket to a mail, `analyze` can still fit a strength of 0 from mail to tickets, and give a mail's cascade a size of 1. And the check can still call a linked event impossible.
+
+A link may be given twice. A position that isn't in your list is refused, and so are two links that give one event different parents. **So is a parent that isn't strictly earlier than its event,** even if coarse timestamps made the tie. Leave that link out, or give finer times.
+
 ## The model
 The rate of each kind is its background rate in the shift that's in force, plus this boost from every earlier event:
 
@@ -74,11 +96,11 @@ So a strength is how many targets one source triggers directly, and a fade time 
 
 | Call | What it gives |
 |-|-|
-| `analyze(events, period, fading, calendar)` | The `model`, `check`, `forest` and `cascade_sizes` below, in one call |
+| `analyze(events, period, fading, calendar, links)` | The `model`, `check`, `forest` and `cascade_sizes` below, in one call |
 | `fit(events, period, fading, calendar)` | The likeliest `Model`: its `kinds`, sorted by name, and their `background_rates`, `strengths` and `fade_times`. If the calendar has changes, `background_rates` is empty, and it has the watched `shifts`, sorted by name, and `shift_rates[kind][shift]` |
 | `check_fit(model, events, period, earlier, calendar)` | A `p_value`, `passes(level = 0.05)`, and each kind's rescaled gaps and Kolmogorov-Smirnov distance |
-| `likely_causes(model, events, calendar)` | Each event's `parent` (none for background), with its `probability` and `background_probability` |
-| `family_trees(model, events, calendar)` | Those `causes`, with the `trees`, each event's `children`, and its tree in `tree_of` |
+| `likely_causes(model, events, calendar, links)` | Each event's `parent` (none for background), with its `probability` and `background_probability` |
+| `family_trees(model, events, calendar, links)` | Those `causes`, with the `trees`, each event's `children`, and its tree in `tree_of` |
 | `cascade_sizes(model)` | The expected size of a cascade from each kind, counting its first event, or none if they're withheld |
 | `why_withheld(model)` | `:grows_without_limit`, or else `:not_seen_to_fade`, or none if there are sizes |
 | `branching_ratio(model)` | The long-run growth from one generation to the next. At 1 or more, it's without limit |
@@ -88,7 +110,7 @@ So a strength is how many targets one source triggers directly, and a fade time 
 | `model.background_rate(kind, shift)` | One background rate, by name, or none if the model lacks the kind or the shift |
 | `model.boost(source, target, age)` | What one event adds to a rate, with the kinds given by position. It's 0 unless the age is above 0 |
 
-`fading` is `:common` (the default) for one fitted fade time, `:per_kind` for one for each kind of follow-on, or `:fixed(time)`. `earlier` is an optional list of events from strictly before the period, in any order. They boost the rates in it, but aren't scored or counted, and have no gaps. `calendar` is optional too, and doesn't apply to them. Bad input fails with a `Problem` that says what's wrong.
+`fading` is `:common` (the default) for one fitted fade time, `:per_kind` for one for each kind of follow-on, or `:fixed(time)`. `earlier` is an optional list of events from strictly before the period, in any order. They boost the rates in it, but aren't scored or counted, and have no gaps. `calendar` is optional too, and doesn't apply to them. `links` is optional as well. Bad input fails with a `Problem` that says what's wrong. It gains cases as the package takes new input, so give a `match` on it an `else`.
 
 ## Reading the answers
 - **Each pair of kinds needs data.** Chance coincidences become small strengths, which add up. With 50 kinds and 100,000 events, a true branching ratio of 0.6 was fitted as 0.67, and with 200 kinds and 10,000 events, as 1.0. Merge rare kinds.
@@ -105,28 +127,29 @@ So a strength is how many targets one source triggers directly, and a fade time 
   - The wrong one of two sources that come together, or a wrong link from a rare kind to itself.
 
   For those, compare models by `log_likelihood`, such as a `:common` fit with a `:per_kind` one.
-- **Speed.** On four cores, `analyze` takes about 1 second for 100,000 events of 3 kinds, and 20 seconds for a million of 10 kinds. Many kinds are slow: 10,000 events take 3 seconds with 200 kinds, and 25 with 500. A calendar of 24 shifts, 10,000 changes and 1,000 outages makes 100,000 events take up to about 2.5 times as long. Very many shifts are slow: 1,000 of them take 25 seconds.
+- **Speed.** On four cores, `analyze` takes about 1 second for 100,000 events of 3 kinds, and 20 seconds for a million of 10 kinds. Many kinds are slow: 10,000 events take 3 seconds with 200 kinds, and 25 with 500. A calendar of 24 shifts, 10,000 changes and 1,000 outages makes 100,000 events take up to about 2.5 times as long. Very many shifts are slow: 1,000 of them take 25 seconds. A million links add almost nothing.
 
 ## What's proved, and what's tested
 These are proved for every call that returns an answer:
 - An event's proposed parent is strictly earlier than it.
 - Every event lies in exactly one family tree, once, and its parent is in the same one. A tree's first event is its only background event. An event's children are exactly those that name it as their parent.
-- An event is called background exactly when no earlier event's boost is above the background rate that's in force. Otherwise no earlier event's boost is above its parent's, and ties go as NOTES.md says. This compares their computed logarithms, rounding included. That those match the model's formula is only tested, and so are the probabilities.
+- An event that you link has the parent that you gave, with a probability of 1 and a background probability of 0. Every other event has exactly the cause and the probabilities that it has with no links.
+- An event with no link is called background exactly when no earlier event's boost is above the background rate that's in force. Otherwise no earlier event's boost is above its parent's, and ties go as NOTES.md says. This compares their computed logarithms, rounding included. That those match the model's formula is only tested, and so are the probabilities.
 - Cascade sizes are given exactly when the computed branching ratio is under 0.999999999 and the model doesn't have `has_unseen_fade`. Otherwise `why_withheld` gives a reason, which is growth without limit exactly when the ratio isn't under that. Computing that ratio is only tested.
 - A `:common` or `:per_kind` fit gets no sizes if a kind that something triggers has a fade time as long as the watched span. A `:fixed` fit never has `has_unseen_fade`. The margin for the search's precision, and that other fits don't have it, are only tested.
 - The check never passes a model under which one of the events is impossible. That the p-values are then exactly 0 is only tested.
-- `analyze` gives the model that `fit` gives for the same arguments, with that model's own check, trees and sizes. It fails only if one of those calls does.
+- `analyze` gives the model that `fit` gives for the same arguments, with that model's own check, trees and sizes. Only the trees depend on the links. It fails only if one of those calls does.
 - Every model has distinct kinds and shifts, finite rates and strengths of 0 or more, and finite fade times above 0.
 - A fitted model has exactly the shifts with watched time in its period.
 - The stretches in which a fit, a score or a check expects events have all of the period's watched time, once, and no other, each with the shift that's in force. Adding up what's expected in them is only tested.
-- No call accepts an event whose time isn't finite or whose kind the model lacks, a period without a finite length above 0, an event outside its period, or an earlier event that isn't strictly before it. Nor does any accept a calendar with a time that isn't finite, two changes at one instant or an outage that doesn't end after it starts; an event strictly inside an outage; a period with no watched time; an event or a period's start before the first change; or a model with shifts that has no changes, or lacks a shift that's in force at an event or for some watched time. Scoring, checking and finding causes refuse nothing else, except with `:overflow`. That `:overflow` takes absurd numbers, that `fit` accepts good input, and which event, change or outage a refusal names, are only tested.
+- No call accepts an event whose time isn't finite or whose kind the model lacks, a period without a finite length above 0, an event outside its period, or an earlier event that isn't strictly before it. Nor does any accept a calendar with a time that isn't finite, two changes at one instant or an outage that doesn't end after it starts; an event strictly inside an outage; a period with no watched time; an event or a period's start before the first change; or a model with shifts that has no changes, or lacks a shift that's in force at an event or for some watched time. Nor does any accept a link with a position that isn't in the list or a parent that isn't strictly earlier, or two links that give one event different parents. Scoring, checking and finding causes refuse nothing else, except with `:overflow`. That `:overflow` takes absurd numbers, that `fit` accepts good input, and which event, change, outage or link a refusal names, are only tested.
 
 This is checked on every call, which would panic if it failed: each cascade size is at least 1, and equals its first event plus its follow-ons' cascades, to ten digits. No finite sizes do that at a branching ratio above 1.0000000001. The sums aren't checked if a size is infinite.
 
 The rest is only tested:
 - Ratios and sizes are compared with exact whole-number arithmetic, with simulated families, and with processes of up to 70 kinds whose answers are known.
 - Likelihoods, probabilities and rescaled times are compared with a slow version that visits every pair of events, for up to 20 kinds, and with earlier events for 3. Extreme models are tested to give no NaN.
-- With a calendar, they're compared with a slow version that steps through the watched time, and no fitted rate or strength can be changed for the better. Reordering a calendar, cutting it up, or adding unwatched time at a period's ends changes no answer, and one shift throughout gives those of no calendar. Simulated office hours and outages are fitted and checked.
+- With a calendar, they're compared with a slow version that steps through the watched time, and no fitted rate or strength can be changed for the better. Reordering a calendar, cutting it up without changing which instants were watched, or adding unwatched time at a period's ends changes no answer, and one shift throughout gives those of no calendar. Simulated office hours and outages are fitted and checked.
 - Fits are compared with a slow fit of another kind, and with simulated processes of up to 250,000 events. For up to 20 kinds, no rate or strength can be changed for the better.
 - The fade time is found by a numerical search, which could miss a very narrow peak of the likelihood. It's compared with many fixed fade times, on short records and on long ones with bursts on two time scales.
 - The check's p-values are compared with published tables and cases worked by hand. It's tested to fail a true model about as often as its level says, and to fail wrong ones, including any with a silence or a number of events that has almost no chance, or with a prompt link that's missing, 100 times out or from the wrong kind. Its counts between kinds are compared with a slow version, and tried on rounded times.

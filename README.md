@@ -130,23 +130,38 @@ So a strength is how many targets one source triggers directly, and a fade time 
 - **Speed.** On four cores, `analyze` takes about 1 second for 100,000 events of 3 kinds, and 20 seconds for a million of 10 kinds. Many kinds are slow: 10,000 events take 3 seconds with 200 kinds, and 25 with 500. A calendar of 24 shifts, 10,000 changes and 1,000 outages makes 100,000 events take up to about 2.5 times as long. Very many shifts are slow: 1,000 of them take 25 seconds. A million links add almost nothing.
 
 ## What's proved, and what's tested
-These are proved for every call that returns an answer:
+The rules below are proved. The proofs don't show that a fit is the likeliest model, that a rate, a score or a probability has the right value, or that a call never panics. Those are only tested.
+
+**Causes and trees**
 - An event's proposed parent is strictly earlier than it.
-- Every event lies in exactly one family tree, once, and its parent is in the same one. A tree's first event is its only background event. An event's children are exactly those that name it as their parent.
+- Every event lies in exactly one family tree, once, and its parent is in the same one. A tree's first event is its only background event. An event's children are the events that name it as their parent.
 - An event that you link has the parent that you gave, with a probability of 1 and a background probability of 0. Every other event has exactly the cause and the probabilities that it has with no links.
-- An event with no link is called background exactly when no earlier event's boost is above the background rate that's in force. Otherwise no earlier event's boost is above its parent's, and ties go as NOTES.md says. This compares their computed logarithms, rounding included. That those match the model's formula is only tested, and so are the probabilities.
-- Cascade sizes are given exactly when the computed branching ratio is under 0.999999999 and the model doesn't have `has_unseen_fade`. Otherwise `why_withheld` gives a reason, which is growth without limit exactly when the ratio isn't under that. Computing that ratio is only tested.
-- A `:common` or `:per_kind` fit gets no sizes if a kind that something triggers has a fade time as long as the watched span. A `:fixed` fit never has `has_unseen_fade`. The margin for the search's precision, and that other fits don't have it, are only tested.
-- The check never passes a model under which one of the events is impossible. That the p-values are then exactly 0 is only tested.
-- `analyze` gives the model that `fit` gives for the same arguments, with that model's own check, trees and sizes. Only the trees depend on the links. It fails only if one of those calls does.
+- An event with no link is called background exactly when no earlier event's boost is above the background rate that's in force. Otherwise its parent is the earlier event with the largest boost, and ties go as NOTES.md says. This is proved of the boosts and rates as they're computed, rounding included.
+
+**Cascade sizes**
+- Sizes are given exactly when the branching ratio is under 0.999999999 and the model doesn't have `has_unseen_fade`. Otherwise `why_withheld` gives the reason, which is growth without limit if both apply. Computing the ratio is only tested. It's the ratio of the model, so a real runaway that's fitted too low still gets sizes.
+- A `:common` or `:per_kind` fit gets no sizes if a kind that something triggers has a fitted fade time as long as the watched span. A `:fixed` fit never loses its sizes that way. That the search gets that far for a boost that doesn't fade, and that other fits keep their sizes, are only tested.
+
+**Models and the check**
 - Every model has distinct kinds and shifts, finite rates and strengths of 0 or more, and finite fade times above 0.
 - A fitted model has exactly the shifts with watched time in its period.
-- The stretches in which a fit, a score or a check expects events have all of the period's watched time, once, and no other, each with the shift that's in force. Adding up what's expected in them is only tested.
-- No call accepts an event whose time isn't finite or whose kind the model lacks, a period without a finite length above 0, an event outside its period, or an earlier event that isn't strictly before it. Nor does any accept a calendar with a time that isn't finite, two changes at one instant or an outage that doesn't end after it starts; an event strictly inside an outage; a period with no watched time; an event or a period's start before the first change; or a model with shifts that has no changes, or lacks a shift that's in force at an event or for some watched time. Nor does any accept a link with a position that isn't in the list or a parent that isn't strictly earlier, or two links that give one event different parents. Scoring, checking and finding causes refuse nothing else, except with `:overflow`. That `:overflow` takes absurd numbers, that `fit` accepts good input, and which event, change, outage or link a refusal names, are only tested.
+- All of a period's watched time is found, once, with the shift that's in force, and no unwatched time is. How the fit, the score and the check then use it is only tested.
+- If an event is impossible under a model, the check's overall p-value is never above 0. That it's exactly 0, and that `passes` then says no, are only tested.
+- `analyze` gives the model that `fit` gives for the same arguments, with that model's own check, trees and sizes. Only the trees depend on the links. It fails only if one of those calls does.
 
-This is checked on every call, which would panic if it failed: each cascade size is at least 1, and equals its first event plus its follow-ons' cascades, to ten digits. No finite sizes do that at a branching ratio above 1.0000000001. The sums aren't checked if a size is infinite.
+**Bad input.** Every call refuses:
+- An event whose time isn't finite, or whose kind the model lacks.
+- A period without a finite length above 0, an event outside it, or an earlier event that isn't strictly before it.
+- A calendar with a time that isn't finite, two changes at one instant, or an outage that doesn't end after it starts.
+- An event strictly inside an outage, a period with no watched time, or an event or a period's start before the first change.
+- A model with shifts, if the calendar has no changes, or if the model lacks the shift that's in force at an event or for some watched time.
+- A link with a position that isn't in the list or a parent that isn't strictly earlier, or two links that give one event different parents.
 
-The rest is only tested:
+Scoring, checking and finding causes refuse nothing else, except with `:overflow`. It's only tested that `:overflow` takes absurd numbers, that `fit` and `analyze` accept good input, and that a refusal names the right event, change, outage or link.
+
+**One rule is checked on every call,** which would panic if it failed: each cascade size is at least 1, and equals its first event plus its follow-ons' cascades, to ten digits. So a slip in computing the branching ratio can't give finite sizes to a model whose true ratio is above 1.0000000001. The sums aren't checked if a size is infinite.
+
+**The rest is only tested:**
 - Ratios and sizes are compared with exact whole-number arithmetic, with simulated families, and with processes of up to 70 kinds whose answers are known.
 - Likelihoods, probabilities and rescaled times are compared with a slow version that visits every pair of events, for up to 20 kinds, and with earlier events for 3. Extreme models are tested to give no NaN.
 - With a calendar, they're compared with a slow version that steps through the watched time, and no fitted rate or strength can be changed for the better. Reordering a calendar, cutting it up without changing which instants were watched, or adding unwatched time at a period's ends changes no answer, and one shift throughout gives those of no calendar. Simulated office hours and outages are fitted and checked.

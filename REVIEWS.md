@@ -33,3 +33,40 @@ These follow the rules as they're written, but could hurt a user. README.md does
 6. **A crash that starts its own outage triggers nothing,** even with a `:fixed` fade time. With 20 crashes, each followed by three alarms after the outage, the strength is 0, and the alarms are said to trigger each other. Log each crash 0.001 sooner, and the strength is 6.
 7. **A parent that's lost in an outage can make its follow-on impossible.** For a kind with no background rate, and 50 outages of 5 fade times each, the true model got a p-value of 0 in 30 records of 300. Rule 9 says that unwatched time never counts against a model.
 8. **Coarse timestamps hide a link, and it can't be named either.** Alarms that follow faults after 0.05 seconds, at a strength of 0.8, are fitted at 0.04 when times are whole seconds. The check does fail that fit. Links between the tied events are refused, which is the open question in NOTES.md.
+
+## 2027-01-09, a second review, at 48fb217
+The code hasn't changed, so all of the above still stands. I added the package to a separate program with `stet add`, and tried:
+- Wrong models that the check should fail, and true ones on a later period with earlier events, with no background, or near a runaway. The true ones failed at most 3% of the time at the 5% level.
+- 23,000 random records of up to 60 kinds, with storms, near ties, and outages and changes on or beside events, under all three fadings. None panicked, overflowed, failed to settle or scored NaN.
+- 420 records of 1,000 events or more, against 120 fixed fade times each. No fit lost to one within the watched span, and `:per_kind` never lost to `:common`.
+- The speed of `:per_kind`, clockwork events, 100 copied kinds, and a shift for each hour of the week. Nothing took over 10 seconds. README.md's three examples print what they say.
+
+I found three bugs. In each, the check passes a model that's far from a kind's own timing, which rule 6 in NOTES.md rules out. README.md only warns that it can miss a *rare* kind's link to itself.
+
+### Bugs
+All three start from 2,000 events of kind "a". The gap before event i, from 1 to 2,000, is -ln(the fractional part of i × 0.6180339887498949), starting at 0. The steady model is `Model(["a"], [1], [[0]], [1])`, and over a period of 0 to 2000 it rightly gets a p-value of 1.
+
+**1. The check passes a model that misses a common kind's bursts.**
+- Input: add a storm of 50 events, at 1000 + j × 0.00001 for j from 1 to 50. Call `check_fit` with the steady model.
+  - Right: a fail, since 50 came where 0.0005 were expected. As a kind of their own, at a rate of 0.025, the same 50 get 2e-43.
+  - Seen: a p-value of 0.177. With random events in place of the 2,000, it passed 110 records of 200.
+- Input: simulate `Model(["a", "b"], [1, 0.5], [[0.02, 0], [0, 0.7]], [0.00001, 0.3])` from 0 to 2000, and call `analyze` with its defaults. It fits a's delay as about 0.3, which is 30,000 times out.
+  - Right: a fail, blamed on a. About 40 follow-ons show the true delay, and a `:per_kind` fit finds it and scores about 217 higher.
+  - Seen: a pass in 99 records of 100.
+
+**2. The check passes a model whose rate in a quiet shift is far out.**
+- Input: a period of 0 to 3000, "open" from 0 and "closed" from 2000. Add 50 events, at 2000 + 20 × j for j from 1 to 50. Call `check_fit` with `Model.with_shifts(["a"], ["open", "closed"], [[1, 1e-9]], [[0]], [1])`.
+- Right: a fail, by rules 6 and 11, since 50 came while closed and a millionth of one was expected. At a closed rate of 0, the p-value is 0.
+- Seen: a p-value of 0.177. Milder cases pass too. With 100 random days and nights of length 10, and a rate of 2 by day, 60 events at night where 0.1 were expected passed 80 records of 100. No events where 30 were expected passed 94.
+
+**3. The check passes a steady model when the rate nearly halves in mid-period.**
+- Input: move each time t to t / 1.3 if it's under 1300, and else to 1000 + (t - 1300) / 0.7. Call `check_fit` with the steady model, from 0 to 2000.
+- Right: a fail. The halves have 1,303 and 697 events where each expects 1,000, which is over 9 standard deviations out.
+- Seen: a p-value of 0.289. Random records at those rates passed 113 times of 200.
+
+### For the owner to decide
+README.md or NOTES.md names each of these gaps, but they could hurt a user.
+1. **Should a saved fit get back the sizes that were withheld?** Events at 100 × (i / 50)^0.8, for i from 1 to 50, watched from 0 to 100, get no sizes, as the boost wasn't seen to fade. Give that fit's numbers to `Model(…)`, which is the way to load one, and the size is 17.7. There's no way to pass `has_unseen_fade` along.
+2. **Should a source thousands of fade times ago make an event certain?** A fit can give alarms a background rate of 0. Take faults at a rate of 0.05, each with 0.8 alarms after 0.01, from 0 to 10000, and add 20 alarms that have no fault. Each is given an old fault as its parent, with a probability of 1, and the check passed 185 records of 200. One alarm before the first fault gives a p-value of 0.
+3. **Should a busy record have no families?** With a rate of 1, a strength of 0.8 and a fade time of 1, no single boost beats the background. All 11,052 events were called background, each in a tree of its own, while the same analysis gave a cascade size of 5.6 and background probabilities that add up to 1,964. SPEC.md asks for this, but README.md doesn't warn of it.
+4. **Should sizes be given when they're all chance?** 2,000 independent events of 50 kinds, whose true sizes are 1, got a branching ratio of about 0.9 and sizes of 10 to 20, with a p-value of 1, in three records of three. README.md says to merge rare kinds, but nothing in the answer says that it's needed.

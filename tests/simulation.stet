@@ -61,6 +61,20 @@ pub fn office_hours(day_count: Int) -> List<Change> {
   changes
 }
 
+pub const golden = 0.618_033_988_749_894_9
+
+// The times of 2,000 events, up to 1998.08, whose gaps are spread just as a steady rate of 1 would
+// have them. Nothing in them is left to chance, so a check can only object to what a test adds.
+pub fn even_times() -> List<F64> {
+  var times = List<F64>(), now = 0.0
+  for nth in 1..=2000 {
+    now -= (F64(nth) * golden % 1.0).ln()
+    times.push(now)
+  }
+
+  times
+}
+
 fn exponential(edit rng: Rng) -> F64 { -(1.0 - rng.float()).ln() }
 
 fn poisson(edit rng: Rng, mean: F64) -> Int {

@@ -1,0 +1,37 @@
+// Tests how the check judges an event at the very instant when an outage ends.
+
+import hawkes { Calendar, Change, Event, Model, Outage, Period, check_fit }
+import ./plain { events_at }
+import ./simulation { even_times }
+
+fn until(end: F64) -> Period { Period { start: 0.0, end } }
+
+fn down_from(starts: [F64], length: F64) -> Calendar {
+  Calendar { outages: starts.map(start => Outage { start, end: start + length }) }
+}
+
+fn unlinked(alarm_rate: F64, fault_rate: F64) -> Model {
+  Model(["alarm", "fault"], [alarm_rate, fault_rate], [[0.0, 0.0], [0.0, 0.0]], [1.0, 1.0])
+}
+
+test "alarms between outages that touch are judged like those at the end of both" {
+  calendar = down_from([10.0, 12.0, 30.0, 32.0, 50.0, 52.0], 2.0)
+  [between, after] = [[12.0, 32.0, 52.0], [14.0, 34.0, 54.0]].map(times => {
+    events = events_at([10.0, 30.0, 50.0], "fault") + events_at(times, "alarm")
+    check_fit(unlinked(0.1, 0.1), events, until(60.0), [], calendar).p_value
+  }) else panic("there are two records")
+
+  expect between == after and after.is_near(0.213, 0.0005)
+}
+
+test "alarms pass at the ends of outages that cover the period's ends" {
+  events = events_at([0.0, 36.0], "fault") + events_at([4.0, 40.0], "alarm")
+  calendar = down_from([0.0, 36.0], 4.0)
+  expect check_fit(unlinked(0.1, 0.1), events, until(40.0), [], calendar).passes()
+}
+
+test "a kind passes with an event at each end of ten outages in a row" {
+  ends = List.filled_by(11, at => 2000.0 + 10.0 * F64(at))
+  (steady, events) = (Model(["a"], [1.0], [[0.0]], [1.0]), events_at(even_times() + ends))
+  expect check_fit(steady, events, until(2100.0), [], down_from(ends[..10], 10.0)).passes()
+}

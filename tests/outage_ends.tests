@@ -35,3 +35,57 @@ test "a kind passes with an event at each end of ten outages in a row" {
   (steady, events) = (Model(["a"], [1.0], [[0.0]], [1.0]), events_at(even_times() + ends))
   expect check_fit(steady, events, until(2100.0), [], down_from(ends[..10], 10.0)).passes()
 }
+
+// Time in which the alarms' rescaled clock stands still. It may open with a shift in which they
+// hardly ever come, and goes on with outages that touch. Each of those is 1 long.
+data Pause { has_lull: Bool, outage_count: Int where 0 <= it <= 3, is_listed_twice: Bool }
+
+data Record { events: List<Event>, calendar: Calendar }
+
+// Adds a fault as the pause starts, and an alarm as each part of it ends. Returns its length.
+fn Record.add(edit self, pause: Pause, start: F64) -> F64 {
+  part_count = Int(pause.has_lull) + pause.outage_count
+  if part_count > 0 { @events += events_at([start], "fault") }
+
+  for part in 0..part_count {
+    (from, end) = (start + F64(part), start + F64(part + 1))
+    @events += events_at([end], "alarm")
+    if part == 0 and pause.has_lull {
+      @calendar.changes += [Change { time: from, shift: "off" }, Change { time: end, shift: "on" }]
+    } else {
+      @calendar.outages.push(Outage { start: from, end })
+      if pause.is_listed_twice { @calendar.outages.push(Outage { start: from + 0.5, end }) }
+    }
+  }
+
+  F64(part_count)
+}
+
+test "no alarm comes too soon as an outage ends or its rate rises, wherever that is" (
+  pauses: [Pause; 6],
+) {
+  calendar = Calendar { changes: [Change { time: -1.0, shift: "on" }] }
+  var record = Record { events: [], calendar }
+
+  // The first pause starts the period, and the last ends it. The rest come just after an alarm.
+  var end = record.add(pauses[0], 0.0), paused = end
+  for at, time in even_times() {
+    end = time + paused
+    record.events += events_at([end], "alarm")
+    if (at + 1) % 400 != 0 { continue }
+
+    start = end + 1e-6
+    length = record.add(pauses[(at + 1) / 400], start)
+    (end, paused) = (start + length, paused + length)
+  }
+
+  model = Model.with_shifts(
+    ["alarm", "fault"],
+    ["off", "on"],
+    [[1e-12, 1.0], [0.003, 0.003]],
+    [[0.0, 0.0], [0.0, 0.0]],
+    [1.0, 1.0],
+  )
+
+  expect check_fit(model, record.events, until(end), [], record.calendar).by_kind[0].p_value > 0.5
+}

@@ -17,6 +17,7 @@
 11. Every rule here holds with a calendar too, and with known links.
 12. No answer contradicts a link that I gave. The event has that parent, with a probability of 1 and a background probability of 0, and brings its own follow-ons into that parent's tree.
 13. Every event that I give no parent keeps the cause and the probabilities that it has with no links. The fitted model, the check and the cascade sizes don't use the links.
+14. An event at the instant when an outage ends never counts toward too many soon after another event.
 
 ## Other rules
 - The period includes both its ends. An event outside it is refused, and nothing before its start boosts anything unless it's given as an earlier event. An earlier event only adds to the rates, so the check doesn't judge what comes soon after it.

@@ -7,7 +7,7 @@ import ./calendar { Calendar, Schedule }
 import ./intensity { Intensity }
 import ./model { Model }
 import ./problem { Problem }
-import ./timeline { Event, Period, Timeline }
+import ./timeline { Entry, Event, Period, Timeline }
 import ./watch { Watch }
 import ./windows { Window }
 
@@ -135,8 +135,8 @@ fn check_kind(
   backstop = min(silence_p_value(longest_gap, gaps.size), count_p_value(gaps.size, expected))
 
   // A rare kind's gaps hardly depend on what it follows, or how soon.
-  jumps = jumps_in_rate(model, watch, kind)
-  timing = timing_p_value(windows.after_other_kinds(timeline, clock, kind, jumps))
+  soon = windows.after_other_kinds(timeline, clock, kind, entry => is_at_jump(model, watch, entry))
+  timing = timing_p_value(soon)
 
   // On the rescaled clock, an event at a rate of 0 looks like any other.
   is_possible = is_first_possible(model, past, timeline, kind)
@@ -144,18 +144,26 @@ fn check_kind(
   KindCheck { kind: model.kinds[kind], gaps, final_silence, distance, p_value }
 }
 
-// The times at which an outage ends, or a kind's background rate rises. The rescaled clock may have
-// stood still until then, so an event that's rounded to one would seem to tie with those before.
-fn jumps_in_rate(model: Model, watch: Watch, kind: Size) -> List<F64> {
-  var jumps = List<F64>()
-  for at in 1..watch.stretches.size {
-    (last, next) = (watch.stretches[at - 1], watch.stretches[at])
-    if last.end < next.start or model.rate_in(kind, last.shift) < model.rate_in(kind, next.shift) {
-      jumps.push(next.start)
-    }
-  }
+// Whether an entry came just as an outage ended, or its kind's background rate rose. The rescaled
+// clock may have stood still until then, so it would seem to tie with the events before.
+fn is_at_jump(model: Model, watch: Watch, entry: Entry) -> Bool {
+  before = watch.leading_up_to(entry.time) else return true
+  model.rate_in(entry.kind, before.shift) < model.rate_in(entry.kind, entry.shift)
+}
 
-  jumps
+// That holds for every outage, whatever it touches and wherever it lies.
+proof fn outages_end_in_jumps(
+  model: Model,
+  calendar: Calendar,
+  period: Period,
+  watch: Watch,
+  entry: Entry,
+) {
+  require watch.describes(calendar, period, model.shifts)
+
+  claim every outage in calendar.outages {
+    if outage.start < outage.end and entry.time == outage.end { is_at_jump(model, watch, entry) }
+  }
 }
 
 // Whether a kind's first event with no background rate, if it has one, came at a rate above 0. Then

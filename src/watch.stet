@@ -93,6 +93,16 @@ pub fn Watch.goes_on_from(self, time: F64) -> Bool {
   begun > 0 and time < @stretches[begun - 1].end
 }
 
+// The stretch that has the time just before an instant, if that was watched.
+pub fn Watch.leading_up_to(self, time: F64) -> Stretch? {
+  claim if result is some(stretch) {
+    stretch.start < time <= stretch.end and @stretches.any(other => identical(other, stretch))
+  }
+
+  stretch = try @stretches.get(@stretches.partition_point(other => other.start < time) - 1)
+  if time <= stretch.end { stretch } else { none }
+}
+
 // Whether an outage ends after an instant, with watched time to follow.
 pub fn Watch.resumes_after(self, time: F64) -> Bool {
   any at, stretch in @stretches {

@@ -4,7 +4,7 @@
 // rescaled clock, or at the source's next event if that's sooner. So the time that it's open is the
 // number of events that the model expects in it, whatever else is boosting them.
 
-import ./timeline { Timeline }
+import ./timeline { Entry, Timeline }
 
 // Nothing says how soon is soon, so the lengths double from 2^-32 to 2^15. The shortest expects
 // less than one event after a billion sources.
@@ -26,20 +26,20 @@ pub data Window {
 data Band { stretch_count: Size = 0, stretch_total: F64 = 0.0, untied: Size = 0, tied: Size = 0 }
 
 // Returns a window of each length for each other kind. `clock` has the target's rescaled time at
-// each entry, and then at the period's end. `jumps` has the times, in order, at which the calendar
-// raises its rate.
+// each entry, and then at the period's end. `is_at_jump` says whether the calendar raises its rate
+// at the instant of one of its entries.
 pub fn after_other_kinds(
   timeline: Timeline,
   clock: [F64],
   target: Size,
-  jumps: [F64],
+  is_at_jump: fn(Entry) -> Bool,
 ) -> List<Window> {
   require clock.size == timeline.entries.size + 1
 
   // The last band has what's too long for any window.
   var bands = List.filled(timeline.kind_count, List.filled(length_count + 1, Band {}))
   add_stretches(edit bands, timeline, clock)
-  add_events(edit bands, timeline, clock, target, jumps)
+  add_events(edit bands, timeline, clock, target, is_at_jump)
 
   var windows = List<Window>()
   windows.reserve(timeline.kind_count * length_count)
@@ -65,7 +65,7 @@ fn add_events(
   timeline: Timeline,
   clock: [F64],
   target: Size,
-  jumps: [F64],
+  is_at_jump: fn(Entry) -> Bool,
 ) {
   entries = timeline.entries
 
@@ -79,9 +79,8 @@ fn add_events(
       seen_count += 1
     }
 
-    is_tied = seen_count > at + 1
-      or (at > 0 and entries[at - 1].time == entry.time)
-      or jumps.get(jumps.partition_point(time => time < entry.time)) == entry.time
+    is_tied =
+      seen_count > at + 1 or (at > 0 and entries[at - 1].time == entry.time) or is_at_jump(entry)
     for source, last in latest {
       opened = last else continue
       edit band = bands[source][band_of(clock[at] - opened)]

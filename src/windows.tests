@@ -28,7 +28,7 @@ test "windows agree with a look at every pair" (
   power: Power,
   jump_ticks: List<Tick>,
 ) {
-  jumps = jump_ticks.map(tick => F64(tick)).sorted()
+  jumps = jump_ticks.map(tick => F64(tick))
   events = marks.map(((tick, name)) => Event { time: F64(tick), kind: name.name })
   timeline = Timeline(events, ["a", "b", "c"])
   rate = F64(2).powi(power)
@@ -41,5 +41,5 @@ test "windows agree with a look at every pair" (
     }
   }
 
-  expect after_other_kinds(timeline, clock, 1, jumps) == plain
+  expect after_other_kinds(timeline, clock, 1, entry => jumps.has(entry.time)) == plain
 }

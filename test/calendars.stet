@@ -1,14 +1,10 @@
 // Analyzes many simulated records with shifts or an outage, and one large record with both.
 
 import hawkes { Calendar, Change, Model, Outage, Period, analyze, branching_ratio, check_fit, fit }
+import ../tests/counting { insist }
 import ../tests/simulation { office_hours, simulate_events }
 
 const half_year = Period { start: 0.0, end: 4320.0 }
-
-fn insist(count: Int, low: Int, high: Int, what: Str) {
-  Console.print("{what}: {count}")
-  if not (low <= count <= high) { panic("that count is out of its range") }
-}
 
 fn desk(mail_triggers: List<F64>) -> Model {
   Model.with_shifts(

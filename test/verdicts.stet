@@ -1,16 +1,12 @@
 // Counts how often the check passes right and wrong models, on many simulated records.
 
-import hawkes { Event, Model, Period, check_fit, fit }
+import hawkes { Calendar, Event, Model, Period, check_fit, fit }
+import ../tests/counting { failures_of, insist }
 import ../tests/simulation { simulate_events }
 
 const kinds: List<Text> = ["alarm", "fault"]
 
 fn until(end: F64) -> Period { Period { start: 0.0, end } }
-
-fn insist(count: Int, low: Int, high: Int, what: Str) {
-  Console.print("{what}: {count}")
-  if not (low <= count <= high) { panic("that count is out of its range") }
-}
 
 fn rare_prompt_alarms() {
   truth = Model(kinds, [0.001, 0.2], [[0.0, 0.0], [0.01, 0.8]], [0.01, 3.0])
@@ -30,12 +26,9 @@ fn rare_prompt_alarms() {
 
 fn failures(model: Model, truth: Model, record_count: Int) -> Int {
   period = until(3000.0)
-  var count = 0
-  for seed in 0..record_count {
-    count += Int(not check_fit(model, simulate_events(truth, period, seed).events, period).passes())
-  }
-
-  count
+  failures_of(model, period, Calendar {}, record_count, seed => {
+    simulate_events(truth, period, seed).events
+  })
 }
 
 fn linked_or_not() {

@@ -152,7 +152,7 @@ fn is_at_jump(model: Model, watch: Watch, entry: Entry) -> Bool {
 }
 
 // That holds for every outage, whatever it touches and wherever it lies.
-proof fn outages_end_in_jumps(
+pub proof fn outages_end_in_jumps(
   model: Model,
   calendar: Calendar,
   period: Period,

@@ -31,7 +31,7 @@ pub data KindCheck {
   distance: F64,
 
   // About how often a right model would look this wrong, by its distance, a silence, its count or
-  // its timing after another kind. It's 0 if an event came when this kind's rate was 0.
+  // its timing after any kind. It's 0 if an event came when this kind's rate was 0.
   p_value: F64,
 }
 
@@ -132,11 +132,15 @@ fn check_kind(
   // One gap barely moves the distance, however long it is. And a few gaps can't make its p-value
   // small, however wrong they all are.
   longest_gap = gaps.max() else 0.0
-  backstop = min(silence_p_value(longest_gap, gaps.size), count_p_value(gaps.size, expected))
+  var backstop = min(silence_p_value(longest_gap, gaps.size), count_p_value(gaps.size, expected))
 
   // A rare kind's gaps hardly depend on what it follows, or how soon.
-  soon = windows.after_other_kinds(timeline, clock, kind, entry => is_at_jump(model, watch, entry))
-  timing = timing_p_value(soon)
+  soon = windows.after_each_kind(timeline, clock, kind, entry => is_at_jump(model, watch, entry))
+  timing = timing_p_value(soon.others)
+
+  // A common kind's bursts are too few of its gaps to move the distance. This is a backstop because
+  // rounded times can leave no ties by chance, and then seem to have too few short gaps.
+  backstop = min(backstop, timing_p_value(soon.own))
 
   // On the rescaled clock, an event at a rate of 0 looks like any other.
   is_possible = is_first_possible(model, past, timeline, kind)

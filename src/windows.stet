@@ -1,4 +1,4 @@
-// Counts the events of a target kind that come soon after each other kind's.
+// Counts the events of a target kind that come soon after each kind's, including its own.
 //
 // A window opens at each event of a source kind. It closes after a set length on the target's
 // rescaled clock, or at the source's next event if that's sooner. So the time that it's open is the
@@ -21,19 +21,21 @@ pub data Window {
   tied: Size = 0,
 }
 
+// A window of each length after the target's own events, and the same for each other kind.
+pub data Windows { own: List<Window> = [], others: List<Window> = [] }
+
 // The stretches from a source's event to its next, and the target's events, that one length of
 // window is the first to hold.
 data Band { stretch_count: Size = 0, stretch_total: F64 = 0.0, untied: Size = 0, tied: Size = 0 }
 
-// Returns a window of each length for each other kind. `clock` has the target's rescaled time at
-// each entry, and then at the period's end. `is_at_jump` says whether the calendar raises its rate
-// at the instant of one of its entries.
-pub fn after_other_kinds(
+// `clock` has the target's rescaled time at each entry, and then at the period's end. `is_at_jump`
+// says whether the calendar raises its rate at the instant of one of its entries.
+pub fn after_each_kind(
   timeline: Timeline,
   clock: [F64],
   target: Size,
   is_at_jump: fn(Entry) -> Bool,
-) -> List<Window> {
+) -> Windows {
   require clock.size == timeline.entries.size + 1
 
   // The last band has what's too long for any window.
@@ -41,10 +43,11 @@ pub fn after_other_kinds(
   add_stretches(edit bands, timeline, clock)
   add_events(edit bands, timeline, clock, target, is_at_jump)
 
-  var windows = List<Window>()
-  windows.reserve(timeline.kind_count * length_count)
+  var windows = Windows {}
+  windows.others.reserve(timeline.kind_count * length_count)
   for source, row in bands {
-    if source != target { add_windows(edit windows, row) }
+    edit list = if source == target { windows.own } else { windows.others }
+    add_windows(edit list, row)
   }
 
   windows
@@ -69,13 +72,15 @@ fn add_events(
 ) {
   entries = timeline.entries
 
-  // `latest` has the rescaled time of each kind's last event among the first `seen_count`.
+  // `latest` has the rescaled time of each other kind's last event among the first `seen_count`,
+  // and of the target's last before the one in hand.
   var latest = List<F64?>.filled(timeline.kind_count, none), seen_count = 0
   for at, entry in entries {
     if entry.kind != target { continue }
 
     while seen_count < entries.size and entries[seen_count].time <= entry.time {
-      latest[entries[seen_count].kind] = clock[seen_count]
+      source = entries[seen_count].kind
+      if source != target { latest[source] = clock[seen_count] }
       seen_count += 1
     }
 
@@ -86,6 +91,8 @@ fn add_events(
       edit band = bands[source][band_of(clock[at] - opened)]
       if is_tied { band.tied += 1 } else { band.untied += 1 }
     }
+
+    latest[target] = clock[at]
   }
 }
 

@@ -23,6 +23,22 @@ fn plain_window(events: [Event], jumps: [F64], source: Str, rate: F64, length: F
   window
 }
 
+// The same for the windows at b's own events, each of which can only hold the next.
+fn plain_own_window(events: [Event], jumps: [F64], rate: F64, length: F64) -> Window {
+  times = events.filter(event => event.kind == "b").map(event => event.time).sorted()
+  var window = Window {}
+  for at, start in times {
+    window.expected += min(rate * ((times.get(at + 1) else 20.0) - start), length)
+    next = times.get(at + 1) else continue
+    if rate * (next - start) >= length { continue }
+
+    is_tied = events.count(other => other.time == next) > 1 or jumps.has(next)
+    if is_tied { window.tied += 1 } else { window.untied += 1 }
+  }
+
+  window
+}
+
 test "windows agree with a look at every pair" (
   marks: List<(Tick, Name)>,
   power: Power,
@@ -34,12 +50,16 @@ test "windows agree with a look at every pair" (
   rate = F64(2).powi(power)
   clock = timeline.entries.map(entry => rate * entry.time) + [rate * 20.0]
 
-  var plain = List<Window>()
+  var plain = Windows {}
+  for length in -32..=15 {
+    plain.own.push(plain_own_window(events, jumps, rate, F64(2).powi(length)))
+  }
+
   for source in ["a", "c"] {
     for length in -32..=15 {
-      plain.push(plain_window(events, jumps, source, rate, F64(2).powi(length)))
+      plain.others.push(plain_window(events, jumps, source, rate, F64(2).powi(length)))
     }
   }
 
-  expect after_other_kinds(timeline, clock, 1, entry => jumps.has(entry.time)) == plain
+  expect after_each_kind(timeline, clock, 1, entry => jumps.has(entry.time)) == plain
 }

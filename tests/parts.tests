@@ -1,7 +1,7 @@
 // Tests how the check judges a kind's count in a part of the period. test/rates.stet counts its
 // verdicts on many more records.
 
-import hawkes { Model, Period, check_fit }
+import hawkes { Calendar, Model, Outage, Period, check_fit }
 import ./plain { events_at }
 import ./simulation { even_times }
 
@@ -14,4 +14,57 @@ test "a steady model fails on halves of 1,303 and 697 events" {
     .map(time => if time < 1300.0 { time / 1.3 } else { 1000.0 + (time - 1300.0) / 0.7 })
   expect times.count(time => time < 1000.0) == 1303
   expect check_fit(steady(), events_at(times), until(2000.0)).p_value < 1e-6
+}
+
+// A part of the watched time in which a kind's rate isn't what the model says. It's a tenth of that
+// time or more, and starts anywhere.
+data Drift {
+  thousandths: Int where 100 <= it <= 500,
+  place: Int where 0 <= it <= 1000,
+  is_busier: Bool,
+  has_outage: Bool,
+  unit_power: Int where -9 <= it <= 9,
+}
+
+test "a part that's far out fails its kind wherever it lies, though the total is right" (
+  drift: Drift,
+) {
+  length = 2.0 * F64(drift.thousandths)
+  start = (2000.0 - length) * F64(drift.place) / 1000.0
+  count = length + 10.0 * length.sqrt() * if drift.is_busier { 1.0 } else { -1.0 }
+  other_rate = (2000.0 - count) / (2000.0 - length)
+  watched_times = even_times().map(time => {
+    inside = (time - start * other_rate).clamp(0.0, count)
+    (time - inside) / other_rate + inside * length / count
+  })
+
+  // An outage that takes most of the period mustn't make the part any shorter.
+  (unit, down) = (F64(10).powi(drift.unit_power), if drift.has_outage { 1e6 } else { 0.0 })
+  var calendar = Calendar {}
+  if drift.has_outage {
+    calendar.outages.push(Outage { start: 700.0 * unit, end: (700.0 + down) * unit })
+  }
+
+  times = watched_times.map(time => unit * if time < 700.0 { time } else { time + down })
+  model = Model(["a", "b"], [0.0, 1.0 / unit], [[0.0, 0.0], [0.0, 0.0]], [1.0, 1.0])
+  check = check_fit(model, events_at(times, "b"), until((2000.0 + down) * unit), [], calendar)
+  expect check.by_kind[1].p_value < 1e-6 and check.by_kind[0].p_value == 1.0
+}
+
+test "a long part is judged even if the model expects almost all of its events in another" {
+  // A quake brings 2,000 shocks at once, and then one is due in the whole period.
+  model = Model(["quake", "shock"], [0.001, 0.001], [[0.0, 2000.0], [0.0, 0.0]], [1.0, 0.1])
+  prompt = even_times().map(time => -0.1 * (1.0 - time / 2000.0).ln())
+  events = events_at([0.0], "quake") + events_at(prompt, "shock")
+  expect check_fit(model, events, until(1000.0)).passes()
+
+  late = List.filled_by(20, at => 500.0 + 25.0 * F64(at))
+  expect check_fit(model, events + events_at(late, "shock"), until(1000.0)).p_value < 1e-6
+}
+
+test "what a failing logger reports each time that it comes back doesn't make a part too busy" {
+  ends = List.filled_by(50, at => 2010.0 + 10.0 * F64(at))
+  watched = each(0.0, 0.001)
+  calendar = Calendar { outages: ends.map(end => Outage { start: end - 10.0 + watched, end }) }
+  expect check_fit(steady(), events_at(even_times() + ends), until(2500.0), [], calendar).passes()
 }

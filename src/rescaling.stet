@@ -6,6 +6,7 @@ import parallel
 import ./calendar { Calendar, Schedule }
 import ./intensity { Intensity }
 import ./model { Model }
+import ./parts { Tally }
 import ./problem { Problem }
 import ./timeline { Entry, Event, Period, Timeline }
 import ./watch { Watch }
@@ -15,7 +16,8 @@ import ./windows { Window }
 // so that it adds little to how often a right model fails.
 const backstop_factor = 100.0
 
-// A window is taken to expect at least this many events, so that one near tie can't fail a model.
+// A window, or a part of the period, is taken to expect at least this many events, so that one near
+// tie can't fail a model.
 const least_expected = 0.01
 
 pub data KindCheck {
@@ -30,8 +32,9 @@ pub data KindCheck {
   // The Kolmogorov-Smirnov distance from the gaps to the exponential distribution.
   distance: F64,
 
-  // About how often a right model would look this wrong, by its distance, a silence, its count or
-  // its timing after any kind. It's 0 if an event came when this kind's rate was 0.
+  // About how often a right model would look this wrong, by its distance, a silence, its count
+  // over all or part of the time, or its timing after any kind. It's 0 if an event came when this
+  // kind's rate was 0.
   p_value: F64,
 }
 
@@ -41,6 +44,17 @@ pub data Check {
 
   // The smallest p-value of any kind, corrected for the number of kinds.
   p_value: F64,
+}
+
+// One kind's rescaled clock.
+data Rescaled {
+  gaps: List<F64>,
+  final_silence: F64,
+
+  // Its readings at each entry, and at each slice's start. Both end with the one at the period's
+  // end.
+  at_entries: List<F64>,
+  at_slices: List<F64>,
 }
 
 // The level is how often a right model may be failed by chance.
@@ -78,9 +92,10 @@ pub fn check(
     }
   }
 
+  slice_starts = parts.slice_starts(watch)
   by_kind = parallel.filled_by(
     model.kinds.size,
-    kind => check_kind(model, past, timeline, period, watch, kind),
+    kind => check_kind(model, past, timeline, period, watch, slice_starts, kind),
   )
   prove every kind, found in by_kind {
     if not is_first_possible(model, past, timeline, kind) { found.p_value == 0.0 }
@@ -101,27 +116,14 @@ fn check_kind(
   timeline: Timeline,
   period: Period,
   watch: Watch,
+  slice_starts: [F64],
   kind: Size,
 ) -> KindCheck fails Problem {
   claim if succeeds and not is_first_possible(model, past, timeline, kind) { result.p_value == 0.0 }
   claim succeeds or fails :overflow
 
-  var intensity = Intensity(model, kind, period.start, past.entries)
-  var gaps = List<F64>(), gap = 0.0
-  var clock = List<F64>(), now = 0.0
-  clock.reserve(timeline.entries.size + 1)
-  for entry in timeline.entries {
-    step = intensity.watch_until(watch.stretches, entry.time)
-    gap += step
-    now += step
-    clock.push(now)
-    if entry.kind == kind { gaps.push(replace(edit gap, 0.0)) }
-    intensity.excite(model.strengths[entry.kind][kind])
-  }
-
-  last_step = intensity.watch_until(watch.stretches, period.end)
-  clock.push(now + last_step)
-  final_silence = gap + last_step
+  clock = rescale(model, past, timeline, period, watch, slice_starts, kind)
+  (gaps, final_silence) = (clock.gaps, clock.final_silence)
   expected = math.sum(gaps) + final_silence
   if not expected.is_finite() { fail :overflow }
 
@@ -135,17 +137,75 @@ fn check_kind(
   var backstop = min(silence_p_value(longest_gap, gaps.size), count_p_value(gaps.size, expected))
 
   // A rare kind's gaps hardly depend on what it follows, or how soon.
-  soon = windows.after_each_kind(timeline, clock, kind, entry => is_at_jump(model, watch, entry))
+  soon = windows.after_each_kind(
+    timeline,
+    clock.at_entries,
+    kind,
+    entry => is_at_jump(model, watch, entry),
+  )
   timing = timing_p_value(soon.others)
 
   // A common kind's bursts are too few of its gaps to move the distance. This is a backstop because
   // rounded times can leave no ties by chance, and then seem to have too few short gaps.
   backstop = min(backstop, timing_p_value(soon.own))
 
+  // The gaps are pooled in no order, so a busy part of the period can make up for a quiet one.
+  drift = drift_p_value(parts.over_time(timeline, watch, kind, slice_starts, clock.at_slices))
+
   // On the rescaled clock, an event at a rate of 0 looks like any other.
   is_possible = is_first_possible(model, past, timeline, kind)
-  p_value = if is_possible { min(min(usual, backstop_factor * backstop), timing) } else { 0.0 }
+  smallest = min(min(usual, backstop_factor * backstop), min(timing, drift))
+  p_value = if is_possible { smallest } else { 0.0 }
   KindCheck { kind: model.kinds[kind], gaps, final_silence, distance, p_value }
+}
+
+fn rescale(
+  model: Model,
+  past: Timeline,
+  timeline: Timeline,
+  period: Period,
+  watch: Watch,
+  slice_starts: [F64],
+  kind: Size,
+) -> Rescaled {
+  var intensity = Intensity(model, kind, period.start, past.entries)
+  var gaps = List<F64>(), gap = 0.0
+  var at_entries = List<F64>(), at_slices = List<F64>(), now = 0.0
+  at_entries.reserve(timeline.entries.size + 1)
+  for entry in timeline.entries {
+    read_ahead(edit at_slices, slice_starts, intensity, watch, now, entry.time)
+    step = intensity.watch_until(watch.stretches, entry.time)
+    gap += step
+    now += step
+    at_entries.push(now)
+    if entry.kind == kind { gaps.push(replace(edit gap, 0.0)) }
+    intensity.excite(model.strengths[entry.kind][kind])
+  }
+
+  read_ahead(edit at_slices, slice_starts, intensity, watch, now, period.end)
+  last_step = intensity.watch_until(watch.stretches, period.end)
+  at_entries.push(now + last_step)
+  at_slices.push(now + last_step)
+  Rescaled { gaps, final_silence: gap + last_step, at_entries, at_slices }
+}
+
+// Adds the rescaled time at each of some times that has no reading yet, as far as `until`. It moves
+// a copy of the intensity, since stopping the real one on the way would round the gaps differently.
+inline fn read_ahead(
+  edit readings: List<F64>,
+  times: [F64],
+  intensity: Intensity,
+  watch: Watch,
+  now: F64,
+  until: F64,
+) {
+  if not (times.get(readings.size) is some(first) and first <= until) { return }
+
+  var ahead = copy intensity, reading = now
+  while times.get(readings.size) is some(time) and time <= until {
+    reading += ahead.watch_until(watch.stretches, time)
+    readings.push(reading)
+  }
 }
 
 // Whether an entry came just as an outage ended, or its kind's background rate rose. The rescaled
@@ -197,23 +257,33 @@ fn count_p_value(count: Size, expected: F64) -> F64 {
   (seen - expected + seen * (expected / seen).ln()).exp()
 }
 
-// Judges whether any window holds too many events, or too few, corrected for both tests of each.
-//
 // Coarse timestamps make ties, and leave the first step after an event empty. At least half of the
 // follow-ons that were due in that step become ties. So a tied event never counts toward too many,
 // and counts twice against too few.
 fn timing_p_value(windows: [Window]) -> F64 {
+  worst_p_value(windows, window => Tally {
+    expected: max(window.expected, least_expected),
+    fewest: window.untied,
+    most: window.untied + 2 * window.tied,
+  })
+}
+
+fn drift_p_value(runs: [Tally]) -> F64 {
+  worst_p_value(runs, run => Tally { ..run, expected: max(run.expected, least_expected) })
+}
+
+// Judges whether any item holds too many events, or too few, corrected for both tests of each.
+inline fn worst_p_value<T>(items: [T], tally_of: fn(T) -> Tally) -> F64 {
   var p_value = 1.0
-  for window in windows {
-    expected = max(window.expected, least_expected)
-    (fewest, most) = (window.untied, window.untied + 2 * window.tied)
+  for item in items {
+    Tally { expected, fewest, most } = tally_of(item)
     miss = max(F64(fewest) - expected, expected - F64(most))
 
     // Most misses are under two standard deviations, which can't show after the correction.
     if miss * miss.abs() <= 4.0 * expected { continue }
 
     count = if F64(fewest) > expected { fewest } else { most }
-    p_value = min(p_value, F64(2 * windows.size) * count_p_value(count, expected))
+    p_value = min(p_value, F64(2 * items.size) * count_p_value(count, expected))
   }
 
   p_value

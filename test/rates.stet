@@ -20,4 +20,37 @@ fn busy_middle() {
   insist(failures, 95, 100, "records of 100 with a busy middle that fail a steady model")
 }
 
-fn main() { busy_middle() }
+// Day and night take turns every 10.
+fn night_failures(night_rate: F64, true_rate: F64, record_count: Int) -> Int {
+  shifts: List<Text> = ["day", "night"]
+  changes = List.filled_by(200, at => Change { time: F64(10 * at), shift: shifts[at % 2] })
+  model = Model.with_shifts(["a"], shifts, [[2.0, night_rate]], [[0.0]], [1.0])
+  truth = Model.with_shifts(["a"], shifts, [[2.0, true_rate]], [[0.0]], [1.0])
+  failures_of(model, period, Calendar { changes }, record_count, seed => {
+    simulate_events(truth, period, seed, changes).events
+  })
+}
+
+fn quiet_nights() {
+  insist(night_failures(0.06, 0.06, 1000), 0, 80, "records of 1,000 that fail the true nights")
+  insist(night_failures(0.0001, 0.06, 100), 95, 100, "records of 100 that show busier nights")
+  insist(night_failures(0.03, 0.0, 100), 95, 100, "records of 100 that show empty nights")
+}
+
+fn daily_shifts() {
+  shifts = List.filled_by(365, day => "day {day}")
+  changes = List.filled_by(365, day => Change { time: F64(day), shift: shifts[day] })
+  truth = Model.with_shifts(["a"], shifts, [List.filled(365, 3.0)], [[0.0]], [1.0])
+  year = Period { start: 0.0, end: 365.0 }
+  failures = failures_of(truth, year, Calendar { changes }, 1000, seed => {
+    simulate_events(truth, year, seed, changes).events
+  })
+
+  insist(failures, 0, 80, "records of 1,000 that fail a truth with 365 shifts")
+}
+
+fn main() {
+  busy_middle()
+  daily_shifts()
+  quiet_nights()
+}

@@ -9,7 +9,7 @@
 3. An event is called background exactly when no earlier event is a likelier source. Otherwise its parent is the likeliest one. A parent that I name is certain, so it's the likeliest however unlikely the model finds it, even at a strength of 0.
 4. I'm never given a cascade size for a process that would grow without limit, or one that rests on a fitted boost that wasn't seen to fade.
 5. The fit is the one that makes my events likeliest, whatever order I list them in and whatever unit of time I use. The exception is that a kind that only occurs where an outage starts or the period ends gets no strength to trigger anything.
-6. Given the earlier events, the check fails a model that made my events about as often as its level says. It fails one that's far from them, in the timing between kinds or in any kind's own timing, such as soon after its own events or over a long part of the period.
+6. Given the earlier events, the check fails a model that made my events about as often as its level says, however many kinds and shifts it has. It fails one that's far from them, in the timing between kinds or in any kind's own timing: soon after its own events, over a long part of the period, or in a shift.
 7. Bad input is refused with a reason. No event is dropped, and no answer is NaN.
 8. The check never passes a model under which my events are impossible. An impossible event gives a p-value of 0, even when a tie made it so.
 9. Time that I didn't watch never counts for or against a model.
@@ -47,4 +47,6 @@
 - The check also fails a kind that comes far more or less often than the model expects soon after another kind, or soon after its own events. "Soon" is tried on every scale, and runs from that kind's latest event. One near tie isn't enough to fail a model.
 - In judging that timing, an event that shares its instant with any other never counts toward too many, and counts twice against too few. That makes up for the follow-ons that coarse timestamps turn into ties. The same goes for an event at the very instant when an outage ends, or when its kind's background rate rises.
 - The check also fails a kind that comes far more or less often than the model expects over a part of the period. A part is any run of 64 equal slices of the watched time. Toward too many in a part, a kind's events count once for each instant, and not at all where an outage ends or the period starts.
+- The check also fails a kind that comes far more or less often than the model expects in one of the model's shifts, over all of that shift's watched time, even if it comes just once. A steady model has no shifts to judge, whatever the calendar says. An event with none of its shift's watched time next to it never counts toward too many there.
+- An event at the very instant of a change may have caused it, or been rounded up to it. So it counts against too few in both shifts, and only counts toward too many in the new one if its kind's rate falls. The new one is then allowed as many such events as the old one's background would bring in the shortest gap between any two events.
 - A rate or an expected count beyond the range of floats fails with `:overflow`. A cascade size beyond it, which takes absurd strengths, is given as infinity.

@@ -119,18 +119,8 @@ fn height_of(fits: [KindFit]) -> F64 {
 // an outage hides the short delays from an event before it. The scan then goes down to where every
 // boost is negligible by the next event.
 fn shortest_fade_time(timeline: Timeline, watch: Watch) -> F64 {
-  gap = shortest_gap(timeline, watch)
+  gap = min(timeline.shortest_gap(), watch.span())
   if watch.resumes_after(timeline.entries[0].time) { gap / -trial.negligible.ln() } else { gap }
-}
-
-fn shortest_gap(timeline: Timeline, watch: Watch) -> F64 {
-  var shortest = watch.span()
-  for at in 1..timeline.entries.size {
-    gap = timeline.entries[at].time - timeline.entries[at - 1].time
-    if gap > 0.0 { shortest = min(shortest, gap) }
-  }
-
-  shortest
 }
 
 fn model_of(kinds: [Text], shifts: [Text], fits: [KindFit]) -> Model fails Problem {

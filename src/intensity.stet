@@ -27,16 +27,18 @@ pub type Intensity {
 
   // How many stretches `watch_until` has come to the end of.
   passed: Size = 0,
+
+  // How many events it has expected in each shift.
+  pub readonly expected_by_shift: List<F64>,
 }
 
 // The rate at `start`, as boosted by some earlier entries, which are in order of time.
 pub fn Intensity.new(model: Model, kind: Size, start: F64, earlier: [Entry]) -> Intensity {
   first_time = earlier.first()?.time else start
+  shift_count = max(model.shifts.size, 1)
   var intensity = Intensity {
-    background_rates: List.filled_by(
-      max(model.shifts.size, 1),
-      shift => model.rate_in(kind, shift),
-    ),
+    background_rates: List.filled_by(shift_count, shift => model.rate_in(kind, shift)),
+    expected_by_shift: List.filled(shift_count, 0.0),
     fade_time: model.fade_times[kind],
     now: first_time,
     peak_time: first_time,
@@ -69,7 +71,9 @@ pub inline fn Intensity.watch_until(edit self, stretches: [Stretch], time: F64) 
 
     end = if time < stretch.end { time } else { stretch.end }
     background = @background_rates[stretch.shift] * (end - @now)
-    expected += background + @advance(end)
+    step = background + @advance(end)
+    expected += step
+    @expected_by_shift[stretch.shift] += step
     if time < stretch.end { return expected }
     @passed += 1
   }

@@ -1,6 +1,8 @@
-// Counts a kind's events in parts of the watched time, beside the number that a model expects.
+// Counts a kind's events in parts of the watched time and in shifts, beside the number that a model
+// expects.
 
 import math
+import ./model { Model }
 import ./timeline { Timeline }
 import ./watch { Watch }
 
@@ -67,4 +69,60 @@ pub fn over_time(
   }
 
   runs
+}
+
+// Returns a tally for each of the model's shifts that has watched time. `expected` has a number for
+// every shift.
+//
+// An event at the instant of a change may have caused it, or been rounded up to it. So it counts
+// against too few in both shifts. It only counts toward too many in the new one if that's quieter,
+// and then that one expects as many more such events as rounding could bring.
+pub fn by_shift(
+  model: Model,
+  timeline: Timeline,
+  watch: Watch,
+  kind: Size,
+  expected: [F64],
+) -> List<Tally> {
+  if model.shifts.is_empty() { return [] }
+
+  var tallies = expected.map(count => Tally { expected: count })
+  var on_changes = List.filled(tallies.size, 0.0)
+  for entry in timeline.entries {
+    if entry.kind != kind { continue }
+
+    tallies[entry.shift].most += 1
+    before = watch.leading_up_to(entry.time)?.shift
+    if before is some(old_shift) and old_shift != entry.shift {
+      tallies[old_shift].most += 1
+      if model.rate_in(kind, old_shift) <= model.rate_in(kind, entry.shift) { continue }
+      on_changes[entry.shift] += 1.0
+    }
+
+    // An event that its shift has no watched time next to isn't one too many for that time.
+    if before == entry.shift or watch.goes_on_from(entry.time) { tallies[entry.shift].fewest += 1 }
+  }
+
+  var watched = List<Tally>()
+  for shift, allowance in rounded_into(model, timeline, watch, kind) {
+    if watch.lengths[shift] == 0.0 { continue }
+
+    tallies[shift].expected += min(on_changes[shift], allowance)
+    watched.push(tallies[shift])
+  }
+
+  watched
+}
+
+// The most background events that could be expected to be rounded up into each shift. Timestamps
+// are no coarser than the shortest gap between them.
+fn rounded_into(model: Model, timeline: Timeline, watch: Watch, kind: Size) -> List<F64> {
+  step = min(timeline.shortest_gap(), watch.span())
+  var counts = List.filled(watch.lengths.size, 0.0)
+  for at in 1..watch.stretches.size {
+    (last, next) = (watch.stretches[at - 1], watch.stretches[at])
+    if last.end == next.start { counts[next.shift] += step * model.rate_in(kind, last.shift) }
+  }
+
+  counts
 }

@@ -33,8 +33,8 @@ pub data KindCheck {
   distance: F64,
 
   // About how often a right model would look this wrong, by its distance, a silence, its count
-  // over all or part of the time, or its timing after any kind. It's 0 if an event came when this
-  // kind's rate was 0.
+  // over all or part of the time or in a shift, or its timing after any kind. It's 0 if an event
+  // came when this kind's rate was 0.
   p_value: F64,
 }
 
@@ -55,6 +55,9 @@ data Rescaled {
   // end.
   at_entries: List<F64>,
   at_slices: List<F64>,
+
+  // How far it moved in each shift.
+  by_shift: List<F64>,
 }
 
 // The level is how often a right model may be failed by chance.
@@ -149,6 +152,10 @@ fn check_kind(
   // rounded times can leave no ties by chance, and then seem to have too few short gaps.
   backstop = min(backstop, timing_p_value(soon.own))
 
+  // A quiet shift takes almost no time on the rescaled clock.
+  shifts = parts.by_shift(model, timeline, watch, kind, clock.by_shift)
+  backstop = min(backstop, worst_p_value(shifts, tally => tally))
+
   // The gaps are pooled in no order, so a busy part of the period can make up for a quiet one.
   drift = drift_p_value(parts.over_time(timeline, watch, kind, slice_starts, clock.at_slices))
 
@@ -186,7 +193,8 @@ fn rescale(
   last_step = intensity.watch_until(watch.stretches, period.end)
   at_entries.push(now + last_step)
   at_slices.push(now + last_step)
-  Rescaled { gaps, final_silence: gap + last_step, at_entries, at_slices }
+  by_shift = intensity.expected_by_shift
+  Rescaled { gaps, final_silence: gap + last_step, at_entries, at_slices, by_shift }
 }
 
 // Adds the rescaled time at each of some times that has no reading yet, as far as `until`. It moves

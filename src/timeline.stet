@@ -103,6 +103,17 @@ pub fn Timeline.place(edit self, shifts: [Size]) {
   for edit entry in @entries { entry.shift = shifts[entry.event] }
 }
 
+// The least time between two events that don't tie, or infinity if there are no such two.
+pub fn Timeline.shortest_gap(self) -> F64 {
+  var shortest = F64.infinity()
+  for at in 1..@entries.size {
+    gap = @entries[at].time - @entries[at - 1].time
+    if gap > 0.0 { shortest = min(shortest, gap) }
+  }
+
+  shortest
+}
+
 // The names are sorted, so that a fit doesn't depend on the order of the events.
 pub fn kinds_of(events: [Event]) -> List<Text> {
   var names = Set<Text>()

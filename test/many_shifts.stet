@@ -1,7 +1,8 @@
 // Times the analysis of records with very many shifts.
 
-import hawkes { Analysis, Calendar, Change, Event, Period, analyze, log_likelihood }
-import ../tests/simulation { golden }
+import hawkes { Analysis, Calendar, Change, Event, Model, Period, analyze, log_likelihood }
+import random
+import ../tests/simulation { golden, simulate_events }
 
 fn insist(holds: Bool, rule: Str) {
   if not holds { panic("it should be that {rule}") }
@@ -42,4 +43,28 @@ fn an_alarm_for_every_fault() {
   insist(sizes[0].is_near(1.0, 0.0005) and sizes[1].is_near(2.0, 0.0005), "the sizes are found")
 }
 
-fn main() { an_alarm_for_every_fault() }
+// Each kind follows the one before it, and has no background, a little or plenty.
+fn drawn_chain(seed: Int) {
+  var rng = random.new(seed)
+  (count, day_count) = (2 + rng.below(4), 1000 + rng.below(4000))
+  truth = Model(
+    List.filled_by(count, kind => "kind {kind}"),
+    List.filled_by(count, kind => if kind == 0 { 2.0 } else { [0.0, 0.05, 1.0][rng.below(3)] }),
+    List.filled_by(count, source => {
+      List.filled_by(count, target => if target == source + 1 { 0.8 } else { 0.0 })
+    }),
+    List.filled(count, 0.01),
+  )
+
+  period = Period { start: 0.0, end: F64(day_count) }
+  events = simulate_events(truth, period, seed).events
+  found = analyze_in_time(events, period, daily(day_count))
+  for source in 0..count - 1 {
+    insist(found.model.strengths[source][source + 1].is_near(0.8, 0.1), "each link is found")
+  }
+}
+
+fn main() {
+  an_alarm_for_every_fault()
+  for seed in 0..4 { drawn_chain(seed) }
+}

@@ -12,7 +12,7 @@
 
 import math
 import ./problem { Problem }
-import ./quadratic { Quadratic }
+import ./quadratic { Background, Quadratic }
 
 // The rows lie end to end. The first source is the background, whose density is always 1.
 pub data Densities { source_count: Size where it > 0, cells: List<F64> }
@@ -85,7 +85,7 @@ pub fn Mixture.likeliest_counts(self, guess: [F64]) -> List<F64> fails Problem {
     step = nearby.maximize(counts.map(count => -count)) else fail :no_convergence
     length = @safe_length(counts, step)
     for source, change in step { counts[source] += length * change }
-    if math.dot(nearby.slope, step) < tolerance * F64(@event_count()) { return counts }
+    if nearby.promise(step) < tolerance * F64(@event_count()) { return counts }
   }
 
   fail :no_convergence
@@ -93,51 +93,60 @@ pub fn Mixture.likeliest_counts(self, guess: [F64]) -> List<F64> fails Problem {
 
 // The second-order expansion of the log likelihood.
 fn Mixture.expand_around(self, counts: [F64]) -> Quadratic fails Problem {
-  var slope = List.filled(counts.size, -1.0)
-  var curvature = List.filled(counts.size, List.filled(counts.size, 0.0))
-
-  // Each background is added up in the last one's place, which is next to the other sources, and
-  // then moved to its own.
-  last = @by_shift.size - 1
+  count = @trigger_count()
+  var slope = List.filled(count, -1.0), curvature = List.filled(count, List.filled(count, 0.0))
+  var backgrounds = List<Background>()
   for shift, rows in @by_shift {
-    rows.add_expansion(@for_shift(shift, counts), edit slope[last..], edit curvature[last..], last)
-    slope.swap(shift, last)
-    curvature[shift][shift] = replace(edit curvature[last][last], 0.0)
-    for edit line in curvature[last + 1..] { line.swap(shift, last) }
+    backgrounds.push(rows.add_expansion(@for_shift(shift, counts), edit slope, edit curvature))
   }
 
   event_count = F64(@event_count())
-  for i in 0..counts.size {
-    if not curvature[i][i].is_finite() { fail :overflow }
-    curvature[i][i] += ridge * (curvature[i][i] + 1.0 / event_count)
+  for edit background in backgrounds {
+    background.curvature = with_ridge(background.curvature, event_count)
+  }
+
+  for i in 0..count {
+    curvature[i][i] = with_ridge(curvature[i][i], event_count)
     for j in 0..i { curvature[j][i] = curvature[i][j] }
   }
 
-  Quadratic { slope, curvature }
+  Quadratic { slope, curvature, backgrounds }
 }
 
-// Adds the rows' slope, and the lower half of their curvature, which starts at `column` in each
-// line.
+fn with_ridge(curvature: F64, event_count: F64) -> F64 fails Problem {
+  if not curvature.is_finite() { fail :overflow }
+  curvature + ridge * (curvature + 1.0 / event_count)
+}
+
+// Adds the rows' slope for the other sources, and the lower half of their curvature. Returns the
+// terms for the rows' own background.
 simd fn Densities.add_expansion(
   self,
   counts: [F64],
   edit slope: [F64],
   edit curvature: [List<F64>],
-  column: Size,
-) {
-  require counts.size == @source_count, slope.size == @source_count, curvature.size == @source_count
+) -> Background {
+  require counts.size == @source_count,
+    slope.size == @source_count - 1,
+    curvature.size == slope.size
 
-  var shares = List.filled(@source_count, 0.0)
+  var shares = List.filled(slope.size, 0.0), coupling = List.filled(slope.size, 0.0)
+  var own_slope = -1.0, own_curvature = 0.0
   for event in 0..@event_count() {
     row = @row(event)
     per_rate = 1.0 / math.dot(row, counts)
-    for i, density in row { shares[i] = density * per_rate }
+    own_slope += per_rate
+    own_curvature += per_rate * per_rate
+    for i, density in row[1..] { shares[i] = density * per_rate }
     for i, share in shares {
       if share == 0.0 { continue }
       slope[i] += share
-      add_scaled(edit curvature[i][column..column + i + 1], shares[..i + 1], share)
+      coupling[i] += share * per_rate
+      add_scaled(edit curvature[i][..i + 1], shares[..i + 1], share)
     }
   }
+
+  Background { slope: own_slope, curvature: own_curvature, coupling }
 }
 
 inline fn add_scaled(edit totals: [F64], items: [F64], scale: F64) {

@@ -58,6 +58,7 @@ pub fn over_time(
   }
 
   var runs = List<Tally>()
+  runs.reserve(slices.size * (slices.size + 1) / 2)
   for first in 0..slices.size {
     var run = Tally {}
     for last in first..slices.size {

@@ -1,22 +1,47 @@
 // Maximizes a concave quadratic under lower bounds, which is one Newton step of a fit.
+//
+// There may be thousands of backgrounds, but there's no curvature between any two. So each has a
+// best value of its own once the other items are chosen, and the search is over those items alone.
+// What it climbs is made of quadratic pieces, which meet where a background reaches its floor.
 
 import math
 
-// Its value at x is `slope * x - x * curvature * x / 2`. The curvature has to be positive definite.
-pub data Quadratic { slope: List<F64>, curvature: List<List<F64>> }
+// `coupling` has the curvature between the background and each of the other items.
+pub data Background { slope: F64, curvature: F64, coupling: List<F64> }
+
+// With no backgrounds, its value at x is `slope * x - x * curvature * x / 2`. The whole curvature
+// has to be positive definite. A step, or a floor, has each background and then the other items.
+pub data Quadratic {
+  slope: List<F64>,
+  curvature: List<List<F64>>,
+  backgrounds: List<Background> = [],
+}
 
 // A bound is only left for a gain above this, so that rounding can't leave and rejoin it forever.
 const least_gain = 1e-16
 
-// Returns the best x that's at least `floor`, or none if rounding defeats the search. It's an
-// active-set method that starts at 0, so no floor may be above 0.
-pub fn Quadratic.maximize(self, floor: [F64]) -> List<F64>? {
-  require floor.size == @slope.size
+// This many find a point on a line to the precision of a float.
+const halvings = 53
 
+// What the slope alone would gain from a step.
+pub fn Quadratic.promise(self, step: [F64]) -> F64 {
+  var total = math.dot(@slope, step[@backgrounds.size..])
+  for shift, background in @backgrounds { total += background.slope * step[shift] }
+  total
+}
+
+// Returns the best step that's at least `floors`, or none if rounding defeats the search. It's an
+// active-set method that starts at 0, so no floor may be above 0.
+pub fn Quadratic.maximize(self, floors: [F64]) -> List<F64>? {
+  require floors.size == @backgrounds.size + @slope.size
+
+  floor = floors[@backgrounds.size..]
   var x = List.filled(floor.size, 0.0), is_free = floor.map(low => low < 0.0)
-  for _ in 0..100 * (floor.size + 1) {
+  var levels = @levels_at(x, floors)
+  for _ in 0..100 * (floors.size + 1) {
     free = List<Size>.filled_by(x.size, i => i).filter(i => is_free[i])
-    direction = try @newton_direction(x, free)
+    slopes = free.map(i => @slope_at(x, levels, i))
+    direction = try solve(@curvature_among(free, levels, floors), copy slopes)
 
     var reach = 1.0, blocked: Size? = none
     for at, i in free {
@@ -25,14 +50,23 @@ pub fn Quadratic.maximize(self, floor: [F64]) -> List<F64>? {
       }
     }
 
-    // Rounding could otherwise leave an item a hair under its floor.
-    for at, i in free { x[i] = max(x[i] + reach * direction[at], floor[i]) }
+    // The direction only suits one piece. If it leads onto others, it's followed while it gains.
+    var (next, next_levels) = @moved(x, free, direction, reach, floors)
+    leaves_piece = math.dot(slopes, direction) > least_gain and any shift, level in levels {
+      (level > floors[shift]) != (next_levels[shift] > floors[shift])
+    }
 
+    if leaves_piece and @best_reach(x, free, direction, reach, floors) is some(shorter) {
+      (next, next_levels) = @moved(x, free, direction, shorter, floors)
+      blocked = none
+    }
+
+    (x, levels) = (next, next_levels)
     if blocked is some(i) {
       x[i] = floor[i]
       is_free[i] = false
-    } else {
-      released = @best_to_release(x, is_free) else return x
+    } else if not leaves_piece {
+      released = @best_to_release(x, levels, is_free) else return levels + x
       is_free[released] = true
     }
   }
@@ -40,18 +74,94 @@ pub fn Quadratic.maximize(self, floor: [F64]) -> List<F64>? {
   none
 }
 
-fn Quadratic.slope_at(self, x: [F64], i: Size) -> F64 { @slope[i] - math.dot(@curvature[i], x) }
-
-// The move of the free items that reaches the top, if the others stay where they are.
-fn Quadratic.newton_direction(self, x: [F64], free: [Size]) -> List<F64>? {
-  solve(free.map(i => free.map(j => @curvature[i][j])), free.map(i => @slope_at(x, i)))
+// The best value of each background, beside the other items.
+fn Quadratic.levels_at(self, x: [F64], floors: [F64]) -> List<F64> {
+  List.filled_by(@backgrounds.size, shift => max(@backgrounds[shift].peak(x), floors[shift]))
 }
 
-fn Quadratic.best_to_release(self, x: [F64], is_free: [Bool]) -> Size? {
+// The same for one that has no floor.
+fn Background.peak(self, x: [F64]) -> F64 { (@slope - math.dot(@coupling, x)) / @curvature }
+
+fn Quadratic.slope_at(self, x: [F64], levels: [F64], i: Size) -> F64 {
+  var slope = @slope[i] - math.dot(@curvature[i], x)
+  for shift, level in levels { slope -= @backgrounds[shift].coupling[i] * level }
+  slope
+}
+
+// The lower half of the curvature among the free items, as each background that's above its floor
+// follows them.
+fn Quadratic.curvature_among(self, free: [Size], levels: [F64], floors: [F64]) -> List<List<F64>> {
+  var matrix = List.filled_by(free.size, at => free[..at + 1].map(j => @curvature[free[at]][j]))
+  for shift, background in @backgrounds {
+    if levels[shift] == floors[shift] { continue }
+
+    for at, edit line in matrix {
+      share = background.coupling[free[at]] / background.curvature
+      for column, edit cell in line { cell -= share * background.coupling[free[column]] }
+    }
+  }
+
+  matrix
+}
+
+// The items and the backgrounds' levels, after a move of the free items.
+fn Quadratic.moved(
+  self,
+  x: [F64],
+  free: [Size],
+  direction: [F64],
+  reach: F64,
+  floors: [F64],
+) -> (List<F64>, List<F64>) {
+  // Rounding could otherwise leave an item a hair under its floor.
+  var next = copy x
+  for at, i in free {
+    next[i] = max(x[i] + reach * direction[at], floors[@backgrounds.size + i])
+  }
+
+  levels = @levels_at(next, floors)
+  (next, levels)
+}
+
+// How far a move gains, or none if it does so all the way to `reach`. It errs on the far side, so
+// that a top just over an edge is on the next piece.
+fn Quadratic.best_reach(
+  self,
+  x: [F64],
+  free: [Size],
+  direction: [F64],
+  reach: F64,
+  floors: [F64],
+) -> F64? {
+  var move = List.filled(x.size, 0.0), own_slope = 0.0, own_curvature = 0.0
+  for at, i in free { move[i] = direction[at] }
+  for i in free {
+    own_slope += move[i] * @slope_at(x, [], i)
+    own_curvature += move[i] * math.dot(@curvature[i], move)
+  }
+
+  peaks = @backgrounds.map(background => background.peak(x))
+  pushes = @backgrounds.map(background => math.dot(background.coupling, move))
+  var low = 0.0, high = reach
+  for _ in 0..halvings {
+    middle = (low + high) / 2.0
+    var slope = own_slope - middle * own_curvature
+    for shift, push in pushes {
+      peak = peaks[shift] - middle * push / @backgrounds[shift].curvature
+      slope -= push * max(peak, floors[shift])
+    }
+
+    if slope > 0.0 { low = middle } else { high = middle }
+  }
+
+  if high < reach { high } else { none }
+}
+
+fn Quadratic.best_to_release(self, x: [F64], levels: [F64], is_free: [Bool]) -> Size? {
   var best: Size? = none, best_gain = least_gain
   for i in 0..x.size {
     if is_free[i] { continue }
-    slope = @slope_at(x, i)
+    slope = @slope_at(x, levels, i)
     gain = slope * slope / @curvature[i][i]
     if slope > 0.0 and gain > best_gain { (best, best_gain) = (i, gain) }
   }
@@ -60,7 +170,7 @@ fn Quadratic.best_to_release(self, x: [F64], is_free: [Bool]) -> Size? {
 }
 
 // Solves `matrix * x = right` by Cholesky's method, or returns none if the matrix isn't positive
-// definite.
+// definite. It only needs the lower half.
 fn solve(take matrix: List<List<F64>>, take right: List<F64>) -> List<F64>? {
   for i in 0..right.size {
     for j in 0..=i {

@@ -124,10 +124,17 @@ So a strength is how many targets one source triggers directly, and a fade time 
   - A link with few follow-ons, or a delay that's only a few times out. With 90 follow-ons, a delay that was 3 times out was caught in about 85% of records. A link that isn't there needs about 20 expected follow-ons to show.
   - A delay that's as long as the gaps between the source's events, or longer, since it only looks back to the latest one.
   - A link whose follow-ons have the same timestamps as their sources, since ties between kinds don't count against a model.
-  - The wrong one of two sources that come together, or a wrong link from a rare kind to itself.
+  - The wrong one of two sources that come together.
 
   For those, compare models by `log_likelihood`, such as a `:common` fit with a `:per_kind` one.
-- **Speed.** On four cores, `analyze` takes about 1 second for 100,000 events of 3 kinds, and 20 seconds for a million of 10 kinds. Many kinds are slow: 10,000 events take 3 seconds with 200 kinds, and 25 with 500. A calendar of 24 shifts, 10,000 changes and 1,000 outages makes 100,000 events take up to about 2.5 times as long. Very many shifts are slow: 1,000 of them take 25 seconds. A million links add almost nothing.
+- **Nor does a pass confirm all of a kind's own timing.** The check fails a kind that comes far more or less often than expected soon after its own events, over any long part of the watched time, or in one of the model's shifts. But it can still miss:
+  - A kind's link to itself with under about 8 prompt follow-ons, or one that isn't there with under about 20 expected. It takes many more if the delay isn't far shorter than the kind's usual gaps, or if the follow-ons share their timestamps with other events.
+  - A mild change of rate. Among 2,000 events, a half that was 20% too busy was always caught, and 10% seldom. A tenth of the period has to be about 50% out.
+  - A short or repeating change that isn't a shift, since the shortest part that's counted is 1/64 of the watched time.
+  - An empty shift that expects under about 10 events, or a few more if there are many shifts or kinds. A steady model has no shifts to judge, even with a calendar.
+
+  For those, plot the running total of a kind's `gaps`, which should rise by about 1 for each event, or add shifts and compare by `log_likelihood`.
+- **Speed.** On four cores, `analyze` takes about 1 second for 100,000 events of 3 kinds, and 20 seconds for a million of 10 kinds. Many kinds are slow: 10,000 events take 3 seconds with 200 kinds, and 25 with 500. A calendar of 24 shifts, 10,000 changes and 1,000 outages makes 100,000 events take up to about 2.5 times as long. With 1,000 shifts they take 2 seconds, and with 10,000, about 7. A million links add almost nothing.
 
 ## What's proved, and what's tested
 The rules below are proved. The proofs don't show that a fit is the likeliest model, that a rate, a score or a probability has the right value, or that a call never panics. Those are only tested.
@@ -145,6 +152,7 @@ The rules below are proved. The proofs don't show that a fit is the likeliest mo
 **Models and the check**
 - Every model has distinct kinds and shifts, finite rates and strengths of 0 or more, and finite fade times above 0.
 - A fitted model has exactly the shifts with watched time in its period.
+- An event at the instant when any outage ends is marked as one that can't count toward too many soon after another event. That the counts then leave it out is only tested.
 - All of a period's watched time is found, once, with the shift that's in force, and no unwatched time is. How the fit, the score and the check then use it is only tested.
 - If an event is impossible under a model, the check's overall p-value is never above 0. That it's exactly 0, and that `passes` then says no, are only tested.
 - `analyze` gives the model that `fit` gives for the same arguments, with that model's own check, trees and sizes. Only the trees depend on the links. It fails only if one of those calls does.
@@ -165,7 +173,7 @@ Scoring, checking and finding causes refuse nothing else, except with `:overflow
 - Ratios and sizes are compared with exact whole-number arithmetic, with simulated families, and with processes of up to 70 kinds whose answers are known.
 - Likelihoods, probabilities and rescaled times are compared with a slow version that visits every pair of events, for up to 20 kinds, and with earlier events for 3. Extreme models are tested to give no NaN.
 - With a calendar, they're compared with a slow version that steps through the watched time, and no fitted rate or strength can be changed for the better. Reordering a calendar, cutting it up without changing which instants were watched, or adding unwatched time at a period's ends changes no answer, and one shift throughout gives those of no calendar. Simulated office hours and outages are fitted and checked.
-- Fits are compared with a slow fit of another kind, and with simulated processes of up to 250,000 events. For up to 20 kinds, no rate or strength can be changed for the better.
+- Fits are compared with a slow fit of another kind, and with simulated processes of up to 250,000 events. For up to 20 kinds, or 3,000 shifts, no rate or strength can be changed for the better. Analyses of up to 5,000 shifts are timed.
 - The fade time is found by a numerical search, which could miss a very narrow peak of the likelihood. It's compared with many fixed fade times, on short records and on long ones with bursts on two time scales.
-- The check's p-values are compared with published tables and cases worked by hand. It's tested to fail a true model about as often as its level says, and to fail wrong ones, including any with a silence or a number of events that has almost no chance, or with a prompt link that's missing, 100 times out or from the wrong kind. Its counts between kinds are compared with a slow version, and tried on rounded times.
+- The check's p-values are compared with published tables and cases worked by hand. It's tested to fail a true model about as often as its level says, and to fail wrong ones, including any with a silence or a number of events that has almost no chance, or with a prompt link that's missing, 100 times out or from the wrong kind. The same goes for a kind's link to itself, a long part of the period, or one of up to 40 shifts that's far out. Its counts after each kind and in parts of the period are compared with slow versions, and it's tried on rounded times.
 - Trees, their events and each event's children are in order of time.

@@ -1,18 +1,18 @@
 # Notes
 
 ## Open questions
-- **Should a known parent be allowed at its event's own instant?** Coarse timestamps can give a reply the same time as the mail that it quotes. Following that link would break rule 1, and ignoring it would break rule 12, so it's refused, like a link to a later event or to the event itself. Allowing it would take an exception to rule 1 and SPEC.md, and a refusal of links that form a cycle.
+None.
 
 ## Rules that must always hold
-1. An event's proposed parent is strictly earlier than it. Events at the same instant never trigger each other.
+1. An event's proposed parent is strictly earlier than it. Events at the same instant never trigger each other, so a known parent may not be at its event's own instant either.
 2. Every event lies in exactly one family tree, the same as its parent's, and each tree starts with one background event.
 3. An event is called background exactly when no earlier event is a likelier source. Otherwise its parent is the likeliest one. A parent that I name is certain, so it's the likeliest however unlikely the model finds it, even at a strength of 0.
-4. I'm never given a cascade size for a process that would grow without limit, or one that rests on a fitted boost that wasn't seen to fade.
+4. I'm never given a cascade size for a process that would grow without limit, or one that rests on a fitted boost that wasn't seen to fade. The exceptions are a slow runaway that's fitted as one that settles, a boost that only fades during an outage inside the watched span, and a fit whose numbers I load as a new model.
 5. The fit is the one that makes my events likeliest, whatever order I list them in and whatever unit of time I use. The exception is that a kind that only occurs where an outage starts or the period ends gets no strength to trigger anything.
-6. Given the earlier events, the check fails a model that made my events about as often as its level says, however many kinds and shifts it has. It fails one that's far from them, in the timing between kinds or in any kind's own timing: soon after its own events, over a long part of the period, or in a shift.
+6. Given the earlier events, the check fails a model that made my events about as often as its level says, however many kinds and shifts it has. It fails one that's far from them, in the timing between kinds or in any kind's own timing: soon after its own events, over a long part of the period, or in a shift. The exceptions are that it can fail a true model for coarse timestamps (including one that's rounded up to closing time) or a parent that's lost in an outage, and a fit for having many thin shifts. And it can pass a fit whose strengths rest on chance or on the period's last events, a slow runaway, or a model whose only source for an event is long faded. README.md has the milder errors that it can miss.
 7. Bad input is refused with a reason. No event is dropped, and no answer is NaN.
 8. The check never passes a model under which my events are impossible. An impossible event gives a p-value of 0, even when a tie made it so.
-9. Time that I didn't watch never counts for or against a model.
+9. Time that I didn't watch never counts for or against a model. The exceptions are that the follow-ons of a parent that's lost in an outage count against it, and can be impossible, and that an outage inside the watched span counts toward how long a fade time may be.
 10. Calendars that say the same thing give the same answers, to the fit's precision, however they're ordered or cut up. One shift throughout, with no outages, gives the answers of no calendar. Two outages that touch say that the instant between them was watched, so an event may fall on it, and one outage over both is a different calendar.
 11. Every rule here holds with a calendar too, and with known links.
 12. No answer contradicts a link that I gave. The event has that parent, with a probability of 1 and a background probability of 0, and brings its own follow-ons into that parent's tree.

@@ -113,13 +113,20 @@ So a strength is how many targets one source triggers directly, and a fade time 
 `fading` is `:common` (the default) for one fitted fade time, `:per_kind` for one for each kind of follow-on, or `:fixed(time)`. `earlier` is an optional list of events from strictly before the period, in any order. They boost the rates in it, but aren't scored or counted, and have no gaps. `calendar` is optional too, and doesn't apply to them. `links` is optional as well. Bad input fails with a `Problem` that says what's wrong. It gains cases as the package takes new input, so give a `match` on it an `else`.
 
 ## Reading the answers
-- **Each pair of kinds needs data.** Chance coincidences become small strengths, which add up. With 50 kinds and 100,000 events, a true branching ratio of 0.6 was fitted as 0.67, and with 200 kinds and 10,000 events, as 1.0. Merge rare kinds.
-- **Each shift needs data.** A rate that rests on a few events is rough. A kind that never came in a shift gets a rate of 0 there, so the check may call a later one impossible. Merge short shifts.
+- **Each pair of kinds needs data.** Chance coincidences become small strengths, which add up. With 50 kinds and 100,000 events, a true branching ratio of 0.6 was fitted as 0.67, and with 200 kinds and 10,000 events, as 1.0. Sizes can then be all chance, with nothing in the answer to say so: 2,000 independent events of 50 kinds got sizes of 10 and more, and passed the check. Merge rare kinds.
+- **Two events at a period's very end can decide every size.** A rare kind that comes just before the end, with another event straight after, gets a huge strength. That can inflate or withhold all the sizes while the check passes, so merge or leave out such a kind, or move the end.
+- **Each shift needs data.** A rate that rests on a few events is rough. A kind that never came in a shift gets a rate of 0 there, so the check may call a later one impossible. With many thin shifts, such as 365 with 3 events each, the check usually fails the fit on its own events, even if it has the right form. Merge short shifts.
 - **The background is taken to be steady within each shift.** A rhythm that you leave out of the calendar still looks like triggering, and so does a trend or a hidden common cause.
-- **The follow-ons of events lost in an outage go unexplained.** They're put down to the background or to another parent, and count against a true model. That matters when outages are frequent beside the fade time. A kind that only occurs where an outage starts or the period ends gets no strength to trigger anything.
-- **Watch for much longer than a boost lasts.** The search for a fade time stops at the watched span, from the start of the first watched stretch to the end of the last. If it ends there for a kind that something triggers, the strengths may be far too low, so the model has `has_unseen_fade` and gets no cascade sizes. Some records with no triggering lose their sizes that way: about 1 in 10 with one kind, and more with few events or `:per_kind`. Some slow runaways keep theirs, when the search ends short of the limit. A `:fixed` fit, or a model made from parameters, never loses its sizes for this reason.
+- **The follow-ons of events lost in an outage go unexplained.** They're put down to the background or to another parent, and count against a true model. That matters when outages are frequent beside the fade time. If their kind has no background rate, they can even be impossible, so give it a small one before you check.
+- **A crash that starts its own outage triggers nothing.** A kind that only occurs where an outage starts or the period ends gets no strength, even with a `:fixed` fade time, and its follow-ons seem to trigger each other. Start the outage a little after the crash.
+- **Watch for much longer than a boost lasts.** The search for a fade time stops at the watched span, from the start of the first watched stretch to the end of the last. If it ends there for a kind that something triggers, the strengths may be far too low, so the model has `has_unseen_fade` and gets no cascade sizes. Some records with no triggering lose their sizes that way: about 1 in 10 with one kind, and more with few events or `:per_kind`. A slow runaway often keeps its sizes and passes the check, when the search ends short of the limit, so distrust them if a fade time is more than a small share of the span. A `:fixed` fit never loses its sizes for this reason.
+- **An outage inside the span counts as time in which a boost could fade.** So a moment's watching after a long outage can turn withheld sizes into huge ones. End the period where that outage starts, or compare the fade time with the time that you really watched.
+- **A saved fit gets back the sizes that were withheld.** `Model(…)` and `Model.with_shifts(…)` never set `has_unseen_fade`. Save it beside the numbers, and ignore the sizes if it was true.
+- **A busy record can have no families.** The background competes with each earlier event singly, so every event can be called background while the cascade size is 5. Add up `background_probability` to see how many really are, and give `links` for the parents that you know.
+- **A very old source can be named as certain.** If a kind's background rate is 0, as a fit can make it, an event with no real source gets a parent from however long ago, with a probability of 1, and the check may pass. Compare the parent's age with the fade time, or give the kind a small background rate.
+- **Coarse timestamps hide a prompt link.** Events at one instant never trigger each other, and can't be linked, so a strength of 0.8 with a delay of 0.05 seconds was fitted as 0.04 from whole seconds. Give times that are much finer than the delay.
 - **The check is lenient on the events that were fitted.** Run `check_fit` on a later period for a stronger one. Give it the `earlier` events too, or their follow-ons count against the model. So do outages that aren't in the calendar, and the ties within a kind that coarse timestamps make. With only a few events, a true model fails up to about 9% of the time at the 5% level.
-- **An impossible event gives a p-value of 0,** for its kind and overall. That's one whose kind has no background rate in its shift, and that comes after nothing that triggers it. A boost never fades to 0, so a source counts however long ago it was, and so does one in `earlier`. **A tie can make an event impossible:** events at one instant never trigger each other, so a follow-on that's rounded to the time of its only source gives a true model a p-value of 0.
+- **An impossible event gives a p-value of 0,** for its kind and overall. That's one whose kind has no background rate in its shift, and that comes after nothing that triggers it. A boost never fades to 0, so a source counts however long ago it was, and so does one in `earlier`. **A tie can make an event impossible:** events at one instant never trigger each other, so a follow-on that's rounded to the time of its only source gives a true model a p-value of 0. **So can rounding up to closing time,** if the kind's rate is 0 while you're closed. Round times down, to a step that your changes of shift fall on, or a quiet shift may be blamed for a busy one's events.
 - **A pass doesn't confirm every link.** The check fails a kind that comes far more or less often than expected soon after another kind, and that lowers the p-value of the kind that follows. But it can still miss:
   - A link with few follow-ons, or a delay that's only a few times out. With 90 follow-ons, a delay that was 3 times out was caught in about 85% of records. A link that isn't there needs about 20 expected follow-ons to show.
   - A delay that's as long as the gaps between the source's events, or longer, since it only looks back to the latest one.

@@ -100,6 +100,13 @@ test "a kind that only comes where an outage starts triggers nothing" {
   expect model.kinds == ["alarm", "power cut"] and model.strengths[1] == [0.0, 0.0]
 }
 
+test "a crash just before its outage triggers alarms, most of them unseen" {
+  events = events_at([10.0], "crash") + events_at([2.0, 6.0, 12.0, 12.1, 12.2, 16.0], "alarm")
+  model = fit(events, until(20.0), :fixed(1.0), down(10.001, 12.0))
+  expect model.kinds == ["alarm", "crash"] and model.strengths[1][0].is_near(22.70, 0.005)
+  expect model.strengths[0] == [0.0, 0.0] and model.strengths[1][1] == 0.0
+}
+
 test "a parent may lie before an outage" {
   model = Model(["a"], [0.01], [[0.5]], [1.0])
   expect hawkes.family_trees(model, events_at([12.0, 9.0]), down(10.0, 12.0)).trees == [[1, 0]]

@@ -75,3 +75,11 @@ test "steady events pass however they're rounded, until their ties move the dist
   step = 0.0005 * F64(each(1..=40))
   expect steady_p_value(even_times().map(time => step * (time / step).floor())) > 0.05
 }
+
+test "three prompt follow-ons are judged by 100 times their chance, for both tests of 48 windows" {
+  events = events_at([1.0, 1.000_001, 1.000_002, 1.000_003, 3.0])
+
+  // This is 100 * 96 * exp(3 - 0.01) * (0.01 / 3)^3.
+  check = check_fit(steady(), events, Period { start: 0.0, end: 5.0 })
+  expect check.p_value.is_near(0.007_070_5, 5e-8)
+}

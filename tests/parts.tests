@@ -68,3 +68,11 @@ test "what a failing logger reports each time that it comes back doesn't make a 
   calendar = Calendar { outages: ends.map(end => Outage { start: end - 10.0 + watched, end }) }
   expect check_fit(steady(), events_at(even_times() + ends), until(2500.0), [], calendar).passes()
 }
+
+test "five events in one slice are judged by their chance, for both tests of 2,080 parts" {
+  events = events_at([101.0, 103.0, 105.0, 107.0, 109.0, 250.0, 400.0, 560.0])
+  check = check_fit(Model(["a"], [0.01], [[0.0]], [1.0]), events, until(640.0))
+
+  // This is 4,160 * exp(5 - 0.1) * (0.1 / 5)^5.
+  expect check.p_value.is_near(0.001_787_7, 5e-8)
+}

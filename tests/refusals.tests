@@ -1,7 +1,7 @@
 // Tests what's refused when there's a calendar.
 
 import hawkes {
-  Calendar, Change, Event, Model, Outage, Period, analyze, check_fit, family_trees, fit,
+  Calendar, Change, Event, Model, Outage, Period, Problem, analyze, check_fit, family_trees, fit,
   likely_causes, log_likelihood,
 }
 import ./plain { Case, case_period, events_at }
@@ -133,4 +133,30 @@ test "a model only needs the shifts that are in force at an event or for some wa
   hidden = Calendar { ..calendar, outages: down([(10.0, 20.0)]).outages }
   expect log_likelihood(model, [], month, events_at([-1.0]), hidden).is_finite()
   expect check_fit(model, events_at([10.0]), month, [], hidden) fails :event_in_unknown_shift(0, 2)
+}
+
+// What the check, the score and a fit with a bad fade time each refuse.
+fn first_refusals(events: [Event], earlier: [Event], calendar: Calendar) -> List<Problem> {
+  (model, period) = (Model(["a"], [1.0], [[0.0]], [1.0]), Period { start: 0.0, end: 10.0 })
+  var problems = List<Problem>()
+  _ = check_fit(model, events, period, earlier, calendar) catch e { problems.push(e) }
+  _ = log_likelihood(model, events, period, earlier, calendar) catch e { problems.push(e) }
+  _ = fit(events, period, :fixed(-1.0), calendar) catch e { problems.push(e) }
+  problems
+}
+
+test "when several things are wrong, they're refused in a set order" {
+  (events, earlier) = (events_at([5.0]), events_at([1.0]))
+  calendar = down([(3.0, 3.0), (-1.0, 20.0)])
+  expect first_refusals(events + events_at([11.0]), earlier, calendar)
+    == List.filled(3, Problem.outside_period(1))
+
+  // A fit takes no earlier events.
+  expect first_refusals(events, earlier, calendar)
+    == [:earlier_not_before_period(0), :earlier_not_before_period(0), :invalid_outage(0)]
+  expect first_refusals(events, [], calendar) == List.filled(3, Problem.invalid_outage(0))
+  expect first_refusals(events, [], down([(-1.0, 20.0)])) == List.filled(3, Problem.no_watched_time)
+  expect first_refusals(events, [], down([(4.0, 6.0)]))
+    == List.filled(3, Problem.inside_outage(0, 0))
+  expect first_refusals(events, [], Calendar {}) == [:invalid_parameter]
 }

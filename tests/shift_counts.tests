@@ -1,7 +1,7 @@
 // Tests how the check judges a kind's count in each shift. test/rates.stet counts its verdicts on
 // many more records.
 
-import hawkes { Calendar, Change, Model, Period, check_fit }
+import hawkes { Calendar, Change, Event, Model, Period, check_fit }
 import ./plain { events_at }
 import ./simulation { even_times }
 
@@ -103,4 +103,37 @@ test "a shift with no watched time isn't judged, and doesn't excuse the others" 
 
   // This is 100 times 1e-6 * exp(1 - 1e-6), for both tests of two shifts.
   expect check.p_value.is_near(0.001_087_312, 1e-9)
+}
+
+// A day starts at each even time, and a night at each odd one.
+fn short_days() -> Calendar {
+  Calendar {
+    changes: List.filled_by(480, at => Change { time: F64(at), shift: ["day", "night"][at % 2] }),
+  }
+}
+
+// Each of these comes a set time after a night starts.
+fn after_nightfall(delay: F64) -> List<Event> {
+  starts = [
+    9, 39, 41, 57, 105, 111, 135, 135, 147, 181, 185, 203, 271, 279, 305, 307, 321, 363, 369, 389,
+    389, 399, 431, 435,
+  ]
+  events_at(starts.map(start => F64(start) + delay))
+}
+
+test "an event on a change counts against too few in both shifts, and a later one only in its own" {
+  model = Model.with_shifts(["a"], ["day", "night"], [[0.05, 0.05]], [[0.0]], [1.0])
+  on_changes = check_fit(model, after_nightfall(0.0), until(480.0), [], short_days())
+  expect on_changes.p_value.is_near(0.9945, 5e-5)
+
+  // The days are empty where they expect 12, so this is 100 * 4 * exp(-12).
+  later = check_fit(model, after_nightfall(0.5), until(480.0), [], short_days())
+  expect later.p_value.is_near(0.002_457_7, 5e-8)
+}
+
+test "a steady model has no shifts to judge, whatever the calendar says" {
+  model = Model(["a"], [0.05], [[0.0]], [1.0])
+  check = check_fit(model, after_nightfall(0.5), until(480.0), [], short_days())
+  expect check.p_value.is_near(0.9945, 5e-5)
+  expect check == check_fit(model, after_nightfall(0.5), until(480.0))
 }

@@ -145,3 +145,13 @@ test "the order of the events doesn't change a check" (case: Case) {
   expect check_fit(case.model(), case.events(), case_period)
     == check_fit(case.model(), case.events().reversed(), case_period)
 }
+
+test "three prompt alarms are judged by their chance, for both tests of 48 windows" {
+  model = Model(["alarm", "fault"], [0.1, 0.1], [[0.0, 0.0], [0.0, 0.0]], [1.0, 1.0])
+  events = events_at([10.0, 30.0, 50.0], "fault") + events_at([10.001, 30.001, 50.001], "alarm")
+  check = check_fit(model, events, until(60.0))
+
+  // This is 96 * exp(3 - 0.01) * (0.01 / 3)^3.
+  expect check.by_kind[0].p_value.is_near(0.000_070_705, 5e-10)
+  expect check.p_value.is_near(0.000_141_41, 5e-9)
+}

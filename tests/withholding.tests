@@ -1,7 +1,8 @@
 // Tests which fits get cascade sizes.
 
 import hawkes {
-  Event, Fading, Model, Period, analyze, branching_ratio, cascade_sizes, fit, why_withheld,
+  Calendar, Change, Event, Fading, Model, Period, analyze, branching_ratio, cascade_sizes, fit,
+  why_withheld,
 }
 import ./plain { Case, case_period, events_at }
 
@@ -53,6 +54,17 @@ test "a fade time that the caller gave keeps its sizes, unless the process runs 
 
   slower = fit(quickening(), quickening_period, :fixed(410.0))
   expect cascade_sizes(slower) is none and why_withheld(slower) == :grows_without_limit
+}
+
+test "a fit with shifts gets its sizes back when its numbers are loaded as a new model" {
+  calendar = Calendar { changes: [Change { time: 0.0, shift: "all" }] }
+  fitted = fit(quickening(), quickening_period, calendar: calendar)
+  expect cascade_sizes(fitted) is none and why_withheld(fitted) == :not_seen_to_fade
+
+  loaded = Model.with_shifts(
+    fitted.kinds, fitted.shifts, fitted.shift_rates, fitted.strengths, fitted.fade_times,
+  )
+  expect cascade_sizes(loaded) is some([size]) and size.is_near(1.90, 0.005)
 }
 
 test "a fade time at the limit withholds nothing if nothing triggers its kind" {

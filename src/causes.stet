@@ -1,6 +1,7 @@
 // Finds each event's likeliest source. The chance of a source is its share of the rate at which the
 // event came.
 
+import ./boosts
 import ./intensity
 import ./model { Model }
 import ./problem { Problem }
@@ -144,7 +145,7 @@ fn strongest(model: Model, candidates: [Entry?], entry: Entry) -> Entry? {
 fn log_rate_from(model: Model, parent: Entry?, entry: Entry) -> F64 {
   source = parent else return model.rate_in(entry.kind, entry.shift).ln()
   strength = model.strengths[source.kind][entry.kind]
-  intensity.log_boost(strength, model.fade_times[entry.kind], entry.time - source.time)
+  boosts.log_boost(strength, model.fade_times[entry.kind], entry.time - source.time)
 }
 
 pub spec fn parents_are_earlier(causes: [Cause], events: [Event]) -> Bool {
@@ -211,7 +212,7 @@ proof fn older_is_weaker(model: Model, entry: Entry, older: Entry, newer: Entry)
   claim log_rate_from(model, older, entry) <= log_rate_from(model, newer, entry)
     or log_rate_from(model, older, entry).is_nan()
 
-  intensity.boosts_only_fade(
+  boosts.boosts_only_fade(
     model.strengths[older.kind][entry.kind],
     model.fade_times[entry.kind],
     entry.time - newer.time,

@@ -2,6 +2,7 @@
 // pace, so one running total stands for all of them, and nothing has to visit each pair of events.
 
 import math
+import ./boosts { faded_share, log_boost }
 import ./calendar { Calendar, Schedule }
 import ./model { Model }
 import ./problem { Problem }
@@ -96,21 +97,6 @@ fn Intensity.advance(edit self, time: F64) -> F64 {
   owed * faded_share(elapsed, @fade_time)
 }
 
-// The share of an event's follow-ons that are expected by the time that it has the given age.
-pub fn faded_share(age: F64, fade_time: F64) -> F64 { -(-age / fade_time).expm1() }
-
-// The logarithm of a boost. The boost itself underflows after about 745 fade times, and would then
-// lose to a background rate of 0.
-pub fn log_boost(strength: F64, fade_time: F64, age: F64) -> F64 {
-  log_quotient(strength, fade_time) - age / fade_time
-}
-
-// Dividing first is more exact, as long as the quotient fits a float.
-fn log_quotient(a: F64, b: F64) -> F64 {
-  quotient = a / b
-  if F64.smallest_normal() <= quotient < F64.infinity() { quotient.ln() } else { a.ln() - b.ln() }
-}
-
 // Returns the logarithm of the rate of each entry's own kind, just before it happened.
 pub fn log_rates_at_entries(model: Model, timeline: Timeline, earlier: [Entry] = []) -> List<F64>
     fails Problem {
@@ -158,20 +144,4 @@ pub fn log_likelihood(
 
   if not expected_count.is_finite() { fail :overflow }
   math.sum(log_rates_at_entries(model, timeline, past.entries)) - expected_count
-}
-
-// Even with rounding, a boost is no larger when it's older.
-pub proof fn boosts_only_fade(strength: F64, fade_time: F64, younger: F64, older: F64) {
-  require 0.0 < fade_time < F64.infinity(), 0.0 <= younger <= older
-
-  claim log_boost(strength, fade_time, older) <= log_boost(strength, fade_time, younger)
-    or log_boost(strength, fade_time, older).is_nan()
-
-  more_leaves_less(log_quotient(strength, fade_time), younger / fade_time, older / fade_time)
-}
-
-proof fn more_leaves_less(whole: F64, less: F64, more: F64) {
-  require 0.0 <= less <= more
-
-  claim whole - more <= whole - less or (whole - more).is_nan()
 }

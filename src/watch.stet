@@ -1,7 +1,7 @@
 // The time in a period that was watched. No event is expected at any other.
 
+import ./boosts { faded_share }
 import ./calendar { Calendar, Schedule }
-import ./intensity { faded_share }
 import ./problem { Problem }
 import ./timeline { Entry, Period }
 

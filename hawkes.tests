@@ -136,7 +136,7 @@ test "no answer is NaN, however extreme the model" (
   }
 }
 
-// Each of the extremes starts a shift, and any stretch from one to the next may be an outage.
+// Each of the extremes starts a shift, and the time from any one to the next may be an outage.
 data WildCalendar { is_day: [Bool; 9], is_down: [Bool; 8] }
 
 fn WildCalendar.calendar(self) -> Calendar {

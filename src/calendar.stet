@@ -7,7 +7,7 @@ import ./timeline { Event, Period }
 // times.
 pub data Change { time: F64, shift: Text }
 
-// A stretch of time that wasn't watched. An event may fall on either end.
+// Time that wasn't watched. An event may fall on either end.
 pub data Outage { start: F64, end: F64 }
 
 // Both lists can be in any order, and can reach beyond the period. Outages can overlap.
@@ -149,9 +149,9 @@ pub fn Schedule.shifts_of(self, events: [Event], shifts: [Text]) -> List<Size> f
   found
 }
 
-// Returns the parts of a period that were watched, in order and cut at each change. Each has a
-// length above 0.
-pub fn Schedule.watched_parts(self, period: Period) -> List<Period> fails Problem {
+// Returns a period's stretches, in order. A stretch is watched time with no outage and no change in
+// it, and has a length above 0.
+pub fn Schedule.watched_stretches(self, period: Period) -> List<Period> fails Problem {
   claim succeeds
     == (@calendar.has_begun(period.start) and any time: F64 { @calendar.watches(period, time) })
   claim if succeeds {
@@ -160,18 +160,21 @@ pub fn Schedule.watched_parts(self, period: Period) -> List<Period> fails Proble
 
   if @too_early(period.start) is some(change) { fail :period_before_first_change(change) }
 
-  var parts = List<Period>(), start = period.start
+  var stretches = List<Period>(), start = period.start
   while start < period.end {
     invariant if not period.start.is_nan() { period.start <= start }
     invariant if period.start.is_nan() { start.is_nan() }
-    invariant every part in parts { part.end <= start and @calendar.is_one_part(period, part) }
-    invariant every later, part in parts {
-      every earlier in 0..later { parts[earlier].end <= part.start }
+    invariant every stretch in stretches {
+      stretch.end <= start and @calendar.is_one_stretch(period, stretch)
+    }
+
+    invariant every later, stretch in stretches {
+      every earlier in 0..later { stretches[earlier].end <= stretch.start }
     }
 
     invariant every time: F64 {
       if time < start and @calendar.watches(period, time) {
-        any part in parts { part.start <= time < part.end }
+        any stretch in stretches { stretch.start <= time < stretch.end }
       }
     }
 
@@ -186,12 +189,12 @@ pub fn Schedule.watched_parts(self, period: Period) -> List<Period> fails Proble
     changed = @changes.partition_point(change => change.time <= start)
     if @changes.get(changed) is some(next) and next.time < end { end = next.time }
 
-    parts.push(Period { start, end })
+    stretches.push(Period { start, end })
     start = end
   }
 
-  if parts.is_empty() { fail :no_watched_time }
-  parts
+  if stretches.is_empty() { fail :no_watched_time }
+  stretches
 }
 
 pub spec fn Calendar.is_valid(self) -> Bool {
@@ -247,23 +250,24 @@ spec fn Calendar.allows(self, shifts: [Text], time: F64) -> Bool {
     and every outage in @outages { not (outage.start < time < outage.end) }
 }
 
-// Whether the parts are in order, and have all of a period's watched time and no other.
-pub spec fn Calendar.is_cut_into(self, period: Period, parts: [Period]) -> Bool {
-  (every later, part in parts {
-    @is_one_part(period, part) and every earlier in 0..later { parts[earlier].end <= part.start }
+// Whether the stretches are in order, and have all of a period's watched time and no other.
+pub spec fn Calendar.is_cut_into(self, period: Period, stretches: [Period]) -> Bool {
+  (every later, stretch in stretches {
+    @is_one_stretch(period, stretch)
+      and every earlier in 0..later { stretches[earlier].end <= stretch.start }
   })
     and every time: F64 {
       if @watches(period, time) {
-        any part in parts { part.start <= time < part.end }
+        any stretch in stretches { stretch.start <= time < stretch.end }
       }
     }
 }
 
-// Whether a part of a period has a length above 0, with no outage and no change in it.
-spec fn Calendar.is_one_part(self, period: Period, part: Period) -> Bool {
-  period.start <= part.start < part.end <= period.end
-    and (every outage in @outages { outage.end <= part.start or part.end <= outage.start })
-    and every change in @changes { not (part.start < change.time < part.end) }
+// Whether a stretch lies in a period and has a length above 0, with no outage and no change in it.
+spec fn Calendar.is_one_stretch(self, period: Period, stretch: Period) -> Bool {
+  period.start <= stretch.start < stretch.end <= period.end
+    and (every outage in @outages { outage.end <= stretch.start or stretch.end <= outage.start })
+    and every change in @changes { not (stretch.start < change.time < stretch.end) }
 }
 
 // Whether the period has some watched time, and doesn't start before the first change. A model with

@@ -109,7 +109,7 @@ fn scan_spacing(event_count: Size, fitted_count: Size) -> F64 {
 }
 
 // The likelihood is flat wherever nothing triggers anything, which would hide a narrow peak from
-// the scan. Taking off the shortfall makes those stretches slope toward one, and alters no other.
+// the scan. Taking off the shortfall makes it slope toward one there, and alters it nowhere else.
 fn height_of(fits: [KindFit]) -> F64 {
   shortfall = fits.map(found => found.shortfall).min() else panic("a fit has at least one kind")
   math.sum_of(fits, found => found.log_likelihood) - shortfall

@@ -8,7 +8,7 @@ pub const precision = 1e-5
 // A gain under this share of the height could be rounding.
 const noise = 1e-12
 
-// One peak takes about 60 splits. This ends a search that's only chasing noise on a level stretch.
+// One peak takes about 60 splits. This ends a search that's only chasing noise on level ground.
 const max_splits = 400
 
 // Scans from low to high in steps of at most `spacing`, and then keeps splitting the interval that

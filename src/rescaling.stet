@@ -252,7 +252,7 @@ fn is_first_possible(model: Model, past: Timeline, timeline: Timeline, kind: Siz
     })
 }
 
-// A bound on the chance that any of the stretches around some events is this long. That suits the
+// A bound on the chance that any of the silences around some events is this long. That suits the
 // final one too, since a period tends to end in one of its longer gaps.
 fn silence_p_value(silence: F64, count: Size) -> F64 { F64(count + 1) * (-silence).exp() }
 

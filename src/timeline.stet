@@ -5,8 +5,7 @@ import ./problem { Problem }
 // The time can be in any unit, and rates and fade times are then in that unit too.
 pub data Event { time: F64, kind: Text }
 
-// The stretch of time in which every event was recorded, apart from any outages. It includes both
-// ends.
+// The time in which every event was recorded, apart from any outages. It includes both ends.
 pub data Period { start: F64, end: F64 }
 
 pub fn Period.length(self) -> F64 { @end - @start }

@@ -17,7 +17,7 @@ pub type Watch {
 }
   claim not @stretches.is_empty() and are_in_order(@stretches)
 
-// Parts that touch in one shift are joined, so that how a calendar is cut up can't alter any
+// Stretches that touch in one shift are joined, so that how a calendar is cut up can't alter any
 // rounding.
 pub fn Watch.new(schedule: Schedule, period: Period, shifts: [Text]) -> Watch fails Problem {
   spec calendar = schedule.calendar
@@ -25,25 +25,25 @@ pub fn Watch.new(schedule: Schedule, period: Period, shifts: [Text]) -> Watch fa
   claim succeeds == calendar.covers(period, shifts)
   claim if succeeds { result.describes(calendar, period, shifts) }
 
-  parts = schedule.watched_parts(period)
+  unjoined = schedule.watched_stretches(period)
   var stretches = List<Stretch>()
-  for at, part in parts {
+  for at, next in unjoined {
     invariant if at > 0 {
-      stretches.last() is some(last) and last.end == parts[at - 1].end
+      stretches.last() is some(last) and last.end == unjoined[at - 1].end
     }
 
     invariant if at == 0 { stretches.is_empty() }
     invariant are_in_order(stretches)
-    invariant every done in parts[..at] {
+    invariant every done in unjoined[..at] {
       any stretch in stretches { stretch.start <= done.start and done.end <= stretch.end }
     }
 
-    shift = schedule.shift_at(part.start, shifts)
-    prove Stretch { start: part.start, end: part.end, shift }.is_watched(calendar, period, shifts)
-    if stretches.last() is some(last) and last.end == part.start and last.shift == shift {
-      stretches[stretches.size - 1].end = part.end
+    shift = schedule.shift_at(next.start, shifts)
+    prove Stretch { start: next.start, end: next.end, shift }.is_watched(calendar, period, shifts)
+    if stretches.last() is some(last) and last.end == next.start and last.shift == shift {
+      stretches[stretches.size - 1].end = next.end
     } else {
-      stretches.push(Stretch { start: part.start, end: part.end, shift })
+      stretches.push(Stretch { start: next.start, end: next.end, shift })
     }
   }
 
@@ -62,17 +62,17 @@ pub fn watched_shifts(schedule: Schedule, period: Period) -> List<Text> fails Pr
 
   spec calendar = schedule.calendar
 
-  parts = schedule.watched_parts(period)
+  stretches = schedule.watched_stretches(period)
   var names = Set<Text>()
-  for at, part in parts {
+  for at, stretch in stretches {
     invariant every shift: Text {
-      names.has(shift) == any done in parts[..at] { calendar.is_in_force(shift, done.start) }
+      names.has(shift) == any done in stretches[..at] { calendar.is_in_force(shift, done.start) }
     }
 
-    if schedule.change_at(part.start) is some(change) { names.add(change.shift) }
+    if schedule.change_at(stretch.start) is some(change) { names.add(change.shift) }
   }
 
-  prove every part in parts { calendar.watches(period, part.start) }
+  prove every stretch in stretches { calendar.watches(period, stretch.start) }
   prove every shift: Text {
     if names.has(shift) { calendar.watches_shift(period, shift) }
   }

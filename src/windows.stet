@@ -24,9 +24,9 @@ pub data Window {
 // A window of each length after the target's own events, and the same for each other kind.
 pub data Windows { own: List<Window> = [], others: List<Window> = [] }
 
-// The stretches from a source's event to its next, and the target's events, that one length of
-// window is the first to hold.
-data Band { stretch_count: Size = 0, stretch_total: F64 = 0.0, untied: Size = 0, tied: Size = 0 }
+// The waits from a source's event to its next, and the target's events, that one length of window
+// is the first to hold.
+data Band { wait_count: Size = 0, wait_total: F64 = 0.0, untied: Size = 0, tied: Size = 0 }
 
 // `clock` has the target's rescaled time at each entry, and then at the period's end. `is_at_jump`
 // says whether the calendar raises its rate at the instant of one of its entries.
@@ -40,7 +40,7 @@ pub fn after_each_kind(
 
   // The last band has what's too long for any window.
   var bands = List.filled(timeline.kind_count, List.filled(length_count + 1, Band {}))
-  add_stretches(edit bands, timeline, clock)
+  add_waits(edit bands, timeline, clock)
   add_events(edit bands, timeline, clock, target, is_at_jump)
 
   var windows = Windows {}
@@ -53,13 +53,13 @@ pub fn after_each_kind(
   windows
 }
 
-fn add_stretches(edit bands: [List<Band>], timeline: Timeline, clock: [F64]) {
+fn add_waits(edit bands: [List<Band>], timeline: Timeline, clock: [F64]) {
   var next = List.filled(timeline.kind_count, clock[timeline.entries.size])
   for at, entry in reverse timeline.entries {
-    stretch = replace(edit next[entry.kind], clock[at]) - clock[at]
-    edit band = bands[entry.kind][band_of(stretch)]
-    band.stretch_count += 1
-    band.stretch_total += stretch
+    wait = replace(edit next[entry.kind], clock[at]) - clock[at]
+    edit band = bands[entry.kind][band_of(wait)]
+    band.wait_count += 1
+    band.wait_total += wait
   }
 }
 
@@ -98,12 +98,12 @@ fn add_events(
 
 fn add_windows(edit windows: List<Window>, bands: [Band]) {
   var held = Window {}
-  var longer_count = bands.sum(band => band.stretch_count), length = F64(2).powi(shortest_power)
+  var longer_count = bands.sum(band => band.wait_count), length = F64(2).powi(shortest_power)
   for band in bands[..length_count] {
-    held.expected += band.stretch_total
+    held.expected += band.wait_total
     held.untied += band.untied
     held.tied += band.tied
-    longer_count -= band.stretch_count
+    longer_count -= band.wait_count
     windows.push(Window { ..held, expected: held.expected + F64(longer_count) * length })
     length *= 2.0
   }

@@ -40,7 +40,7 @@ test "a final silence is judged by the chance that any gap is that long" {
   found = check_fit(steady([1.0]), events_at([0.25, 1.0, 3.0]), until(8.0)).by_kind[0]
   expect found.gaps == [0.25, 0.75, 2.0] and found.final_silence == 5.0
 
-  // Each of the four stretches has a chance of exp(-5).
+  // Each of the four silences has a chance of exp(-5).
   expect found.p_value.is_near(0.026_951_788, 1e-9)
 }
 
@@ -48,7 +48,7 @@ test "the longest gap is judged by 100 times the chance that any gap is that lon
   events = events_at(each([12.0, 12.25, 13.0], [0.25, 12.25, 13.0], [0.25, 1.0, 13.0]))
   found = check_fit(steady([1.0]), events, until(13.5))
 
-  // Each of the four stretches has a chance of exp(-12).
+  // Each of the four silences has a chance of exp(-12).
   expect found.p_value.is_near(0.002_457_685, 1e-9)
 }
 

@@ -11,8 +11,8 @@ const month = Period { start: 0.0, end: 30.0 }
 
 fn steady() -> Model { Model(["a"], [1.0], [[0.5]], [1.0]) }
 
-fn down(stretches: [(F64, F64)]) -> Calendar {
-  Calendar { outages: stretches.map(((start, end)) => Outage { start, end }) }
+fn down(outages: [(F64, F64)]) -> Calendar {
+  Calendar { outages: outages.map(((start, end)) => Outage { start, end }) }
 }
 
 fn shifts(changes: [(F64, Str)]) -> Calendar {

@@ -11,9 +11,13 @@ pub data Sample { events: List<Event>, parents: List<Size?> }
 pub fn simulate_events(model: Model, period: Period, seed: Int, changes: [Change] = []) -> Sample {
   var rng = random.new(seed), sample = Sample { events: [], parents: [] }, kinds = List<Size>()
   for kind, name in model.kinds {
-    for (part, rate) in backgrounds(model, kind, period, changes) {
-      for _ in 0..poisson(edit rng, rate * part.length()) {
-        sample.events.push(Event { time: part.start + rng.float() * part.length(), kind: name })
+    for (stretch, rate) in backgrounds(model, kind, period, changes) {
+      for _ in 0..poisson(edit rng, rate * stretch.length()) {
+        sample.events.push(Event {
+          time: stretch.start + rng.float() * stretch.length(),
+          kind: name,
+        })
+
         sample.parents.push(none)
         kinds.push(kind)
       }
@@ -38,14 +42,14 @@ pub fn simulate_events(model: Model, period: Period, seed: Int, changes: [Change
   sample
 }
 
-// Each part of the period, with a kind's background rate in it.
+// Each stretch between two changes, with a kind's background rate in it.
 fn backgrounds(model: Model, kind: Size, period: Period, changes: [Change]) -> List<(Period, F64)> {
   if model.shifts.is_empty() { return [(period, model.background_rates[kind])] }
 
   List.filled_by(changes.size, at => {
-    part = Period { start: changes[at].time, end: changes.get(at + 1)?.time else period.end }
+    stretch = Period { start: changes[at].time, end: changes.get(at + 1)?.time else period.end }
     shift = model.shifts.find(changes[at].shift) else panic("the model has every shift")
-    (part, model.shift_rates[kind][shift])
+    (stretch, model.shift_rates[kind][shift])
   })
 }
 

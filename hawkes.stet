@@ -8,6 +8,7 @@ import ./src/cascades
 import ./src/causes
 import ./src/fitting
 import ./src/forest
+import ./src/input
 import ./src/intensity
 import ./src/links as known
 import ./src/model
@@ -128,7 +129,7 @@ pub fn log_likelihood(
   claim if succeeds { is_good_input(model, events, period, earlier, calendar) }
   claim if is_good_input(model, events, period, earlier, calendar) { succeeds or fails :overflow }
 
-  intensity.log_likelihood(model, events, period, earlier, calendar)
+  intensity.log_likelihood(model, input.for_model(model, events, period, earlier, calendar))
 }
 
 // How many times larger each generation of follow-ons is than the last, in the long run. At 1 or
@@ -182,14 +183,14 @@ pub fn likely_causes(
 
   claim if succeeds { causes.parents_are_earlier(result, events) }
   claim if succeeds { known.are_obeyed(links, result) }
-  claim if succeeds and placed(model, events, calendar) returns in_order {
+  claim if succeeds and input.for_causes(model, events, calendar) returns in_order {
     every entry in in_order.entries {
       known.give_parent_to(links, entry.event)
         or causes.is_explained(model, in_order.entries, entry, result[entry.event])
     }
   }
 
-  known.impose(links, events, causes.find(model, placed(model, events, calendar)))
+  known.impose(links, events, causes.find(model, input.for_causes(model, events, calendar)))
 }
 
 // Good links are never refused, and every event that they give no parent keeps its cause and its
@@ -224,20 +225,8 @@ pub fn family_trees(
     identical(result.causes, likely_causes(model, events, calendar, links))
   }
 
-  in_order = placed(model, events, calendar)
+  in_order = input.for_causes(model, events, calendar)
   forest.gather(in_order, known.impose(links, events, causes.find(model, in_order)))
-}
-
-// Puts the events in order of time, each with its shift.
-fn placed(model: Model, events: [Event], calendar: Calendar) -> timeline.Timeline fails Problem {
-  claim if succeeds {
-    result.describes(events, model.kinds)
-      and every entry in result.entries { calendar.selects(model.shifts, entry.time, entry.shift) }
-  }
-
-  var in_order = timeline.Timeline(events, model.kinds)
-  in_order.place(calendars.Schedule(calendar).shifts_of(events, model.shifts))
-  in_order
 }
 
 // Checks a model against some events by rescaling time. The check is lenient on the events that the

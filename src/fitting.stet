@@ -2,13 +2,13 @@
 
 import math
 import parallel
-import ./calendar { Calendar, Schedule }
+import ./calendar { Calendar }
+import ./input { FitInput, Record }
 import ./model { Model }
 import ./peak
 import ./problem { Problem }
-import ./timeline { Event, Period, Timeline, kinds_of }
+import ./timeline { Event, Period }
 import ./trial { KindFit }
-import ./watch { Watch, watched_shifts }
 
 // How a fit chooses its fade times.
 pub type Fading =
@@ -41,35 +41,25 @@ pub fn fit(events: [Event], period: Period, fading: Fading, calendar: Calendar) 
     }
   }
 
-  kinds = kinds_of(events)
-  var timeline = Timeline.within(period, events, kinds)
-  if events.is_empty() { fail :no_events }
-
-  schedule = Schedule(calendar)
-  shifts = watched_shifts(schedule, period)
-  watch = Watch(schedule, period, shifts)
-  timeline.place(schedule.shifts_of(events, shifts) catch :event_in_unknown_shift(event, change) {
-    fail :event_in_unwatched_shift(event, change)
-  })
-
-  starts = List.filled_by(kinds.size, kind => trial.untriggered(timeline, watch, kind))
+  FitInput { kinds, shifts, record } = input.for_fit(events, period, calendar)
+  starts = List.filled_by(kinds.size, kind => trial.untriggered(record, kind))
   fits = match fading {
-    :common => fit_together(timeline, watch, starts)
-    :per_kind => parallel.map(starts, start => fit_together(timeline, watch, [start])[0])
+    :common => fit_together(record, starts)
+    :per_kind => parallel.map(starts, start => fit_together(record, [start])[0])
     :fixed(fade_time) => {
       if not (fade_time > 0.0 and fade_time.is_finite()) { fail :invalid_parameter }
-      trial.refit(timeline, watch, starts, fade_time)
+      trial.refit(record, starts, fade_time)
     }
   }
 
   prove every bounds: Period {
-    if calendar.only_watches(period, bounds) { 0.0 < watch.span() <= bounds.length() }
+    if calendar.only_watches(period, bounds) { 0.0 < record.watch.span() <= bounds.length() }
   } by {
-    watch.span_is_least(calendar, period, shifts, bounds)
+    record.watch.span_is_least(calendar, period, shifts, bounds)
   }
 
   var fitted = model_of(kinds, shifts, fits)
-  if fading is not :fixed(_) { fitted.mark_search_limit(search_limit(watch.span())) }
+  if fading is not :fixed(_) { fitted.mark_search_limit(search_limit(record.watch.span())) }
   fitted
 }
 
@@ -82,21 +72,22 @@ fn search_limit(span: F64) -> F64 {
 
 // Fits some kinds with the one fade time that suits them best. The likelihood can have a peak at
 // each time scale, so all are scanned, from the shortest that could win up to the watched span.
-fn fit_together(timeline: Timeline, watch: Watch, starts: [KindFit]) -> List<KindFit>
-    fails Problem {
+fn fit_together(record: Record, starts: [KindFit]) -> List<KindFit> fails Problem {
+  (entries, span) = (record.timeline.entries, record.watch.span())
+
   // The search is over the logarithm of a share of the span, so the unit of time doesn't matter.
   // A share under epsilon is finer than times across the span can be written.
-  shortest = max(shortest_fade_time(timeline, watch) / watch.span(), F64.epsilon())
-  fitted_count = timeline.entries.count(entry => starts.any(start => start.kind == entry.kind))
-  spacing = scan_spacing(timeline.entries.size, fitted_count)
+  shortest = max(shortest_fade_time(record) / span, F64.epsilon())
+  fitted_count = entries.count(entry => starts.any(start => start.kind == entry.kind))
+  spacing = scan_spacing(entries.size, fitted_count)
 
   var fits = copy starts
   best = peak.highest(shortest.ln(), 0.0, spacing, log_share => {
-    fits = trial.refit(timeline, watch, fits, watch.span() * log_share.exp())
+    fits = trial.refit(record, fits, span * log_share.exp())
     height_of(fits)
   })
 
-  trial.refit(timeline, watch, fits, watch.span() * best.exp())
+  trial.refit(record, fits, span * best.exp())
 }
 
 // Each fade time in a scan is about twice the last. A few events can make low peaks that lie close
@@ -118,7 +109,8 @@ fn height_of(fits: [KindFit]) -> F64 {
 // A fade time is a mean delay, so one that's shorter than every delay is never the likeliest. But
 // an outage hides the short delays from an event before it. The scan then goes down to where every
 // boost is negligible by the next event.
-fn shortest_fade_time(timeline: Timeline, watch: Watch) -> F64 {
+fn shortest_fade_time(record: Record) -> F64 {
+  Record { watch, timeline, .. } = record
   gap = min(timeline.shortest_gap(), watch.span())
   if watch.resumes_after(timeline.entries[0].time) { gap / -trial.negligible.ln() } else { gap }
 }

@@ -3,11 +3,11 @@
 
 import math
 import ./boosts { faded_share, log_boost }
-import ./calendar { Calendar, Schedule }
+import ./input { Record }
 import ./model { Model }
 import ./problem { Problem }
-import ./timeline { Entry, Event, Period, Timeline }
-import ./watch { Stretch, Watch }
+import ./timeline { Mark, Timeline }
+import ./watch { Stretch }
 
 // The rate of one kind, at a time that only moves forward.
 pub type Intensity {
@@ -33,8 +33,8 @@ pub type Intensity {
   pub readonly expected_by_shift: List<F64>,
 }
 
-// The rate at `start`, as boosted by some earlier entries, which are in order of time.
-pub fn Intensity.new(model: Model, kind: Size, start: F64, earlier: [Entry]) -> Intensity {
+// The rate at `start`, as boosted by some earlier events, which are in order of time.
+pub fn Intensity.new(model: Model, kind: Size, start: F64, earlier: [Mark]) -> Intensity {
   first_time = earlier.first()?.time else start
   shift_count = max(model.shifts.size, 1)
   var intensity = Intensity {
@@ -45,9 +45,9 @@ pub fn Intensity.new(model: Model, kind: Size, start: F64, earlier: [Entry]) -> 
     peak_time: first_time,
   }
 
-  for entry in earlier {
-    _ = intensity.advance(entry.time)
-    intensity.excite(model.strengths[entry.kind][kind])
+  for mark in earlier {
+    _ = intensity.advance(mark.time)
+    intensity.excite(model.strengths[mark.kind][kind])
   }
 
   _ = intensity.advance(start)
@@ -98,7 +98,7 @@ fn Intensity.advance(edit self, time: F64) -> F64 {
 }
 
 // Returns the logarithm of the rate of each entry's own kind, just before it happened.
-pub fn log_rates_at_entries(model: Model, timeline: Timeline, earlier: [Entry] = []) -> List<F64>
+pub fn log_rates_at_entries(model: Model, timeline: Timeline, earlier: [Mark] = []) -> List<F64>
     fails Problem {
   claim if succeeds { result.size == timeline.entries.size } else { fails :overflow }
 
@@ -118,23 +118,12 @@ pub fn log_rates_at_entries(model: Model, timeline: Timeline, earlier: [Entry] =
   log_rates
 }
 
-pub fn log_likelihood(
-  model: Model,
-  events: [Event],
-  period: Period,
-  earlier: [Event],
-  calendar: Calendar,
-) -> F64 fails Problem {
-  var timeline = Timeline.within(period, events, model.kinds)
-  past = Timeline.before(period, earlier, model.kinds)
-  schedule = Schedule(calendar)
-  watch = Watch(schedule, period, model.shifts)
-  timeline.place(schedule.shifts_of(events, model.shifts))
-
+pub fn log_likelihood(model: Model, record: Record) -> F64 fails Problem {
+  Record { period, watch, timeline, earlier } = record
   var expected_count = 0.0
   for kind, fade_time in model.fade_times {
     // This is what the background and the earlier events bring.
-    var inherited = Intensity(model, kind, period.start, past.entries)
+    var inherited = Intensity(model, kind, period.start, earlier)
     expected_count += inherited.watch_until(watch.stretches, period.end)
 
     watch.each_seen_share(timeline.entries, fade_time, (entry, share) => {
@@ -143,5 +132,5 @@ pub fn log_likelihood(
   }
 
   if not expected_count.is_finite() { fail :overflow }
-  math.sum(log_rates_at_entries(model, timeline, past.entries)) - expected_count
+  math.sum(log_rates_at_entries(model, timeline, earlier)) - expected_count
 }

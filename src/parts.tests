@@ -1,4 +1,5 @@
-import ./calendar { Calendar, Outage, Schedule }
+import ./calendar { Calendar, Outage }
+import ./input
 import ./timeline { Event, Period }
 
 type Name = a | b
@@ -9,15 +10,17 @@ const down: List<(F64, F64)> = [(0.0, 4.0), (20.0, 24.0), (24.0, 28.0), (76.0, 8
 
 test "runs of slices agree with a look at every event" (marks: List<(Tick, Name)>) {
   calendar = Calendar { outages: down.map(((start, end)) => Outage { start, end }) }
-  watch = Watch(Schedule(calendar), Period { start: 0.0, end: 80.0 }, [])
   starts = List
     .filled_by(80, tick => F64(tick))
     .filter(time => not down.any(((start, end)) => start <= time < end))
-  expect slice_starts(watch) == starts
 
   events = marks
     .map(((tick, name)) => Event { time: F64(tick), kind: name.name })
     .filter(event => not down.any(((start, end)) => start < event.time < end))
+  model = Model(["a", "b"], [1.0, 1.0], [[0.0, 0.0], [0.0, 0.0]], [1.0, 1.0])
+  record = input.for_model(model, events, Period { start: 0.0, end: 80.0 }, [], calendar)
+  expect slice_starts(record.watch) == starts
+
   times = events.filter(event => event.kind == "b").map(event => event.time)
   clock = List.filled_by(65, at => F64(at * at))
 
@@ -33,5 +36,5 @@ test "runs of slices agree with a look at every event" (marks: List<(Tick, Name)
     }
   }
 
-  expect over_time(Timeline(events, ["a", "b"]), watch, 1, starts, clock) == plain
+  expect over_time(record.timeline, record.watch, 1, starts, clock) == plain
 }

@@ -3,12 +3,13 @@
 
 import math
 import parallel
-import ./calendar { Calendar, Schedule }
+import ./calendar { Calendar }
+import ./input { Record }
 import ./intensity { Intensity }
 import ./model { Model }
 import ./parts { Tally }
 import ./problem { Problem }
-import ./timeline { Entry, Event, Period, Timeline }
+import ./timeline { Entry, Event, Period }
 import ./watch { Watch }
 import ./windows { Window }
 
@@ -80,52 +81,39 @@ pub fn check(
     }
   }
 
-  var timeline = Timeline.within(period, events, model.kinds)
-  past = Timeline.before(period, earlier, model.kinds)
-  schedule = Schedule(calendar)
-  watch = Watch(schedule, period, model.shifts)
-  timeline.place(schedule.shifts_of(events, model.shifts))
+  record = input.for_model(model, events, period, earlier, calendar)
 
   // Each entry has the shift that's in force, so its background rate is the one that the claim
   // means.
-  prove timeline.describes(events, model.kinds)
-  prove every entry in timeline.entries {
+  prove every entry in record.timeline.entries {
     if lacks_background(model, entry.kind, entry.time, calendar) {
       model.rate_in(entry.kind, entry.shift) == 0.0
     }
   }
 
-  slice_starts = parts.slice_starts(watch)
-  by_kind = parallel.filled_by(
-    model.kinds.size,
-    kind => check_kind(model, past, timeline, period, watch, slice_starts, kind),
-  )
+  slice_starts = parts.slice_starts(record.watch)
+  by_kind =
+    parallel.filled_by(model.kinds.size, kind => check_kind(model, record, slice_starts, kind))
   prove every kind, found in by_kind {
-    if not is_first_possible(model, past, timeline, kind) { found.p_value == 0.0 }
+    if not is_first_possible(model, record, kind) { found.p_value == 0.0 }
   }
 
   prove every kind in 0..model.kinds.size {
     if rules_out(model, kind, events, earlier, calendar) {
-      not is_first_possible(model, past, timeline, kind)
+      not is_first_possible(model, record, kind)
     }
   }
 
   Check { p_value: bonferroni(by_kind.map(each_kind => each_kind.p_value)), by_kind }
 }
 
-fn check_kind(
-  model: Model,
-  past: Timeline,
-  timeline: Timeline,
-  period: Period,
-  watch: Watch,
-  slice_starts: [F64],
-  kind: Size,
-) -> KindCheck fails Problem {
-  claim if succeeds and not is_first_possible(model, past, timeline, kind) { result.p_value == 0.0 }
+fn check_kind(model: Model, record: Record, slice_starts: [F64], kind: Size) -> KindCheck
+    fails Problem {
+  claim if succeeds and not is_first_possible(model, record, kind) { result.p_value == 0.0 }
   claim succeeds or fails :overflow
 
-  clock = rescale(model, past, timeline, period, watch, slice_starts, kind)
+  Record { watch, timeline, .. } = record
+  clock = rescale(model, record, slice_starts, kind)
   (gaps, final_silence) = (clock.gaps, clock.final_silence)
   expected = math.sum(gaps) + final_silence
   if not expected.is_finite() { fail :overflow }
@@ -160,22 +148,15 @@ fn check_kind(
   drift = drift_p_value(parts.over_time(timeline, watch, kind, slice_starts, clock.at_slices))
 
   // On the rescaled clock, an event at a rate of 0 looks like any other.
-  is_possible = is_first_possible(model, past, timeline, kind)
+  is_possible = is_first_possible(model, record, kind)
   smallest = min(min(usual, backstop_factor * backstop), min(timing, drift))
   p_value = if is_possible { smallest } else { 0.0 }
   KindCheck { kind: model.kinds[kind], gaps, final_silence, distance, p_value }
 }
 
-fn rescale(
-  model: Model,
-  past: Timeline,
-  timeline: Timeline,
-  period: Period,
-  watch: Watch,
-  slice_starts: [F64],
-  kind: Size,
-) -> Rescaled {
-  var intensity = Intensity(model, kind, period.start, past.entries)
+fn rescale(model: Model, record: Record, slice_starts: [F64], kind: Size) -> Rescaled {
+  Record { period, watch, timeline, earlier } = record
+  var intensity = Intensity(model, kind, period.start, earlier)
   var gaps = List<F64>(), gap = 0.0
   var at_entries = List<F64>(), at_slices = List<F64>(), now = 0.0
   at_entries.reserve(timeline.entries.size + 1)
@@ -241,13 +222,13 @@ pub proof fn outages_end_in_jumps(
 // Whether a kind's first event with no background rate, if it has one, came at a rate above 0. Then
 // so did the rest, since a boost never fades to 0. This looks for a source, because a rate that's
 // computed can underflow.
-fn is_first_possible(model: Model, past: Timeline, timeline: Timeline, kind: Size) -> Bool {
-  first = timeline.entries.first_where(entry => {
+fn is_first_possible(model: Model, record: Record, kind: Size) -> Bool {
+  first = record.timeline.entries.first_where(entry => {
     entry.kind == kind and model.rate_in(kind, entry.shift) == 0.0
   }) else return true
 
-  past.entries.any(entry => model.strengths[entry.kind][kind] > 0.0)
-    or timeline.entries.any(entry => {
+  record.earlier.any(mark => model.strengths[mark.kind][kind] > 0.0)
+    or record.timeline.entries.any(entry => {
       entry.time < first.time and model.strengths[entry.kind][kind] > 0.0
     })
 }

@@ -3,6 +3,7 @@
 
 import math
 import parallel
+import ./input { Record }
 import ./mixture { Densities, Mixture }
 import ./problem { Problem }
 import ./timeline { Timeline }
@@ -33,7 +34,8 @@ pub data KindFit {
 pub const negligible = 1e-100
 
 // A place to start from, in which nothing triggers anything.
-pub fn untriggered(timeline: Timeline, watch: Watch, kind: Size) -> KindFit {
+pub fn untriggered(record: Record, kind: Size) -> KindFit {
+  Record { watch, timeline, .. } = record
   var counts = List.filled(watch.lengths.size, 0.0)
   for entry in timeline.entries {
     if entry.kind == kind { counts[entry.shift] += 1.0 }
@@ -59,8 +61,8 @@ fn rates_of(counts: [F64], watch: Watch) -> List<F64> {
 }
 
 // Fits some kinds again with another fade time. It's quickest if that's near their last one.
-pub fn refit(timeline: Timeline, watch: Watch, fits: [KindFit], fade_time: F64) -> List<KindFit>
-    fails Problem {
+pub fn refit(record: Record, fits: [KindFit], fade_time: F64) -> List<KindFit> fails Problem {
+  Record { watch, timeline, .. } = record
   exposures = exposures_of(timeline, watch, fade_time)
 
   // A kind with no exposure had no time to trigger anything.

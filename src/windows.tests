@@ -1,4 +1,4 @@
-import ./timeline { Event }
+import ./timeline { Event, Mark }
 
 type Name = a | b | c
 type Tick = Int where 0 <= it <= 20
@@ -46,7 +46,11 @@ test "windows agree with a look at every pair" (
 ) {
   jumps = jump_ticks.map(tick => F64(tick))
   events = marks.map(((tick, name)) => Event { time: F64(tick), kind: name.name })
-  timeline = Timeline(events, ["a", "b", "c"])
+  timeline = Timeline(
+    marks.map(((tick, name)) => Mark { time: F64(tick), kind: Int(name) }),
+    List.filled(marks.size, Size(0)),
+    3,
+  )
   rate = F64(2).powi(power)
   clock = timeline.entries.map(entry => rate * entry.time) + [rate * 20.0]
 

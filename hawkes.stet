@@ -6,6 +6,7 @@ pub module
 import ./src/calendar as calendars
 import ./src/cascades
 import ./src/causes
+import ./src/check/verdict
 import ./src/fitting
 import ./src/forest
 import ./src/input
@@ -13,18 +14,17 @@ import ./src/intensity
 import ./src/links as known
 import ./src/model
 import ./src/problem
-import ./src/rescaling
 import ./src/timeline
 
 pub type Calendar = calendars.Calendar
 pub type Cause = causes.Cause
 pub type Change = calendars.Change
-pub type Check = rescaling.Check
+pub type Check = verdict.Check
 pub type Event = timeline.Event
 pub type Period = timeline.Period
 pub type Fading = fitting.Fading
 pub type Forest = forest.Forest
-pub type KindCheck = rescaling.KindCheck
+pub type KindCheck = verdict.KindCheck
 pub type Link = known.Link
 pub type Model = model.Model
 pub type Outage = calendars.Outage
@@ -245,11 +245,11 @@ pub fn check_fit(
   // A model under which an event is impossible passes at no level.
   claim if succeeds {
     every kind in 0..model.kinds.size {
-      if rescaling.rules_out(model, kind, events, earlier, calendar) { not (result.p_value > 0.0) }
+      if verdict.rules_out(model, kind, events, earlier, calendar) { not (result.p_value > 0.0) }
     }
   }
 
-  rescaling.check(model, events, period, earlier, calendar)
+  verdict.check(model, events, period, earlier, calendar)
 }
 
 spec fn is_good_input(

@@ -4,7 +4,7 @@
 // rescaled clock, or at the source's next event if that's sooner. So the time that it's open is the
 // number of events that the model expects in it, whatever else is boosting them.
 
-import ./timeline { Entry, Timeline }
+import ../timeline { Entry, Timeline }
 
 // Nothing says how soon is soon, so the lengths double from 2^-32 to 2^15. The shortest expects
 // less than one event after a billion sources.

@@ -1,3 +1,5 @@
+import math
+
 test "the Kolmogorov tail matches published tables" {
   for (x, tail) in [(0.2, 1.0), (0.5, 0.9639), (1.0, 0.27), (1.3581, 0.05), (1.6276, 0.01)] {
     expect kolmogorov_tail(x).is_near(tail, 1e-4)
@@ -29,30 +31,4 @@ test "the distance is the largest miss on either side" {
   // These are the gaps that 90% and 50% of exponential ones are under, and then 20% and 10%.
   expect distance_from_exponential([F64(10).ln(), F64(2).ln()]).is_near(0.5, 1e-12)
   expect distance_from_exponential([-F64(0.8).ln(), -F64(0.9).ln()]).is_near(0.8, 1e-12)
-}
-
-test "a window's count is judged on either side, times twice the number of windows" {
-  window = each(Window { expected: 30.0, untied: 2 }, Window { expected: 2.0, untied: 30 })
-  alone = count_p_value(window.untied, window.expected)
-  expect timing_p_value([window]) == 2.0 * alone
-  expect timing_p_value([Window {}, window, Window {}]) == 6.0 * alone
-}
-
-test "a tied event never counts toward too many, and counts twice against too few" {
-  expect timing_p_value([Window { expected: 2.0, tied: 30 }]) == 1.0
-  expect timing_p_value([Window { expected: 60.0, tied: 30 }]) == 1.0
-  expect timing_p_value([Window { expected: 60.0, untied: 1, tied: 2 }])
-    == 2.0 * count_p_value(5, 60.0)
-  expect timing_p_value([Window { expected: 2.0, untied: 30, tied: 9 }])
-    == 2.0 * count_p_value(30, 2.0)
-}
-
-test "a miss under two standard deviations couldn't show, even with just one other kind" {
-  for hundredths in 1..=3000 {
-    expected = F64(hundredths) / 100.0
-    for count in 0..=45 {
-      if (F64(count) - expected).abs() > 2.0 * expected.sqrt() { continue }
-      expect 96.0 * count_p_value(count, expected) > 1.0
-    }
-  }
 }

@@ -2,9 +2,9 @@
 // expects.
 
 import math
-import ./model { Model }
-import ./timeline { Timeline }
-import ./watch { Watch }
+import ../model { Model }
+import ../timeline { Timeline }
+import ../watch { Watch }
 
 // A part is any run of this many equal slices of the watched time.
 const slice_count = 64

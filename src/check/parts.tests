@@ -1,6 +1,6 @@
-import ./calendar { Calendar, Outage }
-import ./input
-import ./timeline { Event, Period }
+import ../calendar { Calendar, Outage }
+import ../input
+import ../timeline { Event, Period }
 
 type Name = a | b
 type Tick = Int where 0 <= it <= 80

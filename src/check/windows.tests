@@ -1,4 +1,4 @@
-import ./timeline { Event, Mark }
+import ../timeline { Event, Mark }
 
 type Name = a | b | c
 type Tick = Int where 0 <= it <= 20

@@ -1,16 +1,18 @@
-// Checks a model by rescaling time. On a clock that ticks once for each event that the model
-// expects, the gaps between events are exponential with a mean of 1, if the model is right.
+// Checks a model against some events, and gives a p-value for each kind and for all of them.
 
 import math
 import parallel
-import ./calendar { Calendar }
-import ./input { Record }
-import ./intensity { Intensity }
-import ./model { Model }
+import ../calendar { Calendar }
+import ../input { Record }
+import ../model { Model }
+import ../problem { Problem }
+import ../timeline { Entry, Event, Period }
+import ../watch { Watch }
 import ./parts { Tally }
-import ./problem { Problem }
-import ./timeline { Entry, Event, Period }
-import ./watch { Watch }
+import ./rescaling { rescale }
+import ./statistics {
+  bonferroni, count_p_value, distance_from_exponential, distance_p_value, silence_p_value,
+}
 import ./windows { Window }
 
 // A backstop catches a gross miss that the distance can't show. Its p-value is multiplied by this,
@@ -45,20 +47,6 @@ pub data Check {
 
   // The smallest p-value of any kind, corrected for the number of kinds.
   p_value: F64,
-}
-
-// One kind's rescaled clock.
-data Rescaled {
-  gaps: List<F64>,
-  final_silence: F64,
-
-  // Its readings at each entry, and at each slice's start. Both end with the one at the period's
-  // end.
-  at_entries: List<F64>,
-  at_slices: List<F64>,
-
-  // How far it moved in each shift.
-  by_shift: List<F64>,
 }
 
 // The level is how often a right model may be failed by chance.
@@ -154,49 +142,6 @@ fn check_kind(model: Model, record: Record, slice_starts: [F64], kind: Size) -> 
   KindCheck { kind: model.kinds[kind], gaps, final_silence, distance, p_value }
 }
 
-fn rescale(model: Model, record: Record, slice_starts: [F64], kind: Size) -> Rescaled {
-  Record { period, watch, timeline, earlier } = record
-  var intensity = Intensity(model, kind, period.start, earlier)
-  var gaps = List<F64>(), gap = 0.0
-  var at_entries = List<F64>(), at_slices = List<F64>(), now = 0.0
-  at_entries.reserve(timeline.entries.size + 1)
-  for entry in timeline.entries {
-    read_ahead(edit at_slices, slice_starts, intensity, watch, now, entry.time)
-    step = intensity.watch_until(watch.stretches, entry.time)
-    gap += step
-    now += step
-    at_entries.push(now)
-    if entry.kind == kind { gaps.push(replace(edit gap, 0.0)) }
-    intensity.excite(model.strengths[entry.kind][kind])
-  }
-
-  read_ahead(edit at_slices, slice_starts, intensity, watch, now, period.end)
-  last_step = intensity.watch_until(watch.stretches, period.end)
-  at_entries.push(now + last_step)
-  at_slices.push(now + last_step)
-  by_shift = intensity.expected_by_shift
-  Rescaled { gaps, final_silence: gap + last_step, at_entries, at_slices, by_shift }
-}
-
-// Adds the rescaled time at each of some times that has no reading yet, as far as `until`. It moves
-// a copy of the intensity, since stopping the real one on the way would round the gaps differently.
-inline fn read_ahead(
-  edit readings: List<F64>,
-  times: [F64],
-  intensity: Intensity,
-  watch: Watch,
-  now: F64,
-  until: F64,
-) {
-  if not (times.get(readings.size) is some(first) and first <= until) { return }
-
-  var ahead = copy intensity, reading = now
-  while times.get(readings.size) is some(time) and time <= until {
-    reading += ahead.watch_until(watch.stretches, time)
-    readings.push(reading)
-  }
-}
-
 // Whether an entry came just as an outage ended, or its kind's background rate rose. The rescaled
 // clock may have stood still until then, so it would seem to tie with the events before.
 fn is_at_jump(model: Model, watch: Watch, entry: Entry) -> Bool {
@@ -233,19 +178,6 @@ fn is_first_possible(model: Model, record: Record, kind: Size) -> Bool {
     })
 }
 
-// A bound on the chance that any of the silences around some events is this long. That suits the
-// final one too, since a period tends to end in one of its longer gaps.
-fn silence_p_value(silence: F64, count: Size) -> F64 { F64(count + 1) * (-silence).exp() }
-
-// Chernoff's bound on the chance that a Poisson count is this far above, or this far below, what's
-// expected.
-fn count_p_value(count: Size, expected: F64) -> F64 {
-  if count == 0 { return (-expected).exp() }
-
-  seen = F64(count)
-  (seen - expected + seen * (expected / seen).ln()).exp()
-}
-
 // Coarse timestamps make ties, and leave the first step after an event empty. At least half of the
 // follow-ons that were due in that step become ties. So a tied event never counts toward too many,
 // and counts twice against too few.
@@ -276,44 +208,6 @@ inline fn worst_p_value<T>(items: [T], tally_of: fn(T) -> Tally) -> F64 {
   }
 
   p_value
-}
-
-// Combines p-values, whether or not they're independent.
-fn bonferroni(p_values: [F64]) -> F64 {
-  claim if p_values.has(0.0) { not (result > 0.0) }
-
-  var combined = 1.0
-  for p_value in p_values { combined = min(combined, p_value * F64(p_values.size)) }
-  combined
-}
-
-fn distance_from_exponential(gaps: [F64]) -> F64 {
-  var distance = 0.0
-  for rank, gap in gaps.sorted() {
-    share = -(-gap).expm1()
-    below = share - F64(rank) / F64(gaps.size)
-    above = F64(rank + 1) / F64(gaps.size) - share
-    distance = max(distance, max(below, above))
-  }
-
-  distance
-}
-
-// This uses Stephens' correction (1970) for a small sample.
-fn distance_p_value(distance: F64, count: Size) -> F64 {
-  if count == 0 { return 1.0 }
-
-  root = F64(count).sqrt()
-  kolmogorov_tail((root + 0.12 + 0.11 / root) * distance)
-}
-
-fn kolmogorov_tail(x: F64) -> F64 {
-  // Below this, the tail is within 1e-12 of 1, and the series would need more terms.
-  if x < 0.2 { return 1.0 }
-
-  var tail = 0.0
-  for term in reverse 1..25 { tail = (-2.0 * (F64(term) * x).powi(2)).exp() - tail }
-  2.0 * tail
 }
 
 // Whether an event of this kind came with no background rate, and nothing before it to boost it.

@@ -5,13 +5,10 @@ import math
 import ../model { Model }
 import ../timeline { Timeline }
 import ../watch { Watch }
+import ./tally { Tally }
 
 // A part is any run of this many equal slices of the watched time.
 const slice_count = 64
-
-// Some events can't be placed for sure, so `fewest` is the count that could be too many, and `most`
-// is the one that could be too few.
-pub data Tally { expected: F64 = 0.0, fewest: Size = 0, most: Size = 0 }
 
 // The time at which each slice starts.
 pub fn slice_starts(watch: Watch) -> List<F64> {
@@ -63,8 +60,7 @@ pub fn over_time(
     var run = Tally {}
     for last in first..slices.size {
       run.expected = clock[last + 1] - clock[first]
-      run.fewest += slices[last].fewest
-      run.most += slices[last].most
+      run.add_events(slices[last])
       runs.push(run)
     }
   }

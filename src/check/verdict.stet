@@ -8,20 +8,17 @@ import ../model { Model }
 import ../problem { Problem }
 import ../timeline { Entry, Event, Period }
 import ../watch { Watch }
-import ./parts { Tally }
+import ./parts
 import ./rescaling { rescale }
 import ./statistics {
   bonferroni, count_p_value, distance_from_exponential, distance_p_value, silence_p_value,
 }
-import ./windows { Window }
+import ./tally { scan_p_value, shifts_p_value }
+import ./windows
 
 // A backstop catches a gross miss that the distance can't show. Its p-value is multiplied by this,
 // so that it adds little to how often a right model fails.
 const backstop_factor = 100.0
-
-// A window, or a part of the period, is taken to expect at least this many events, so that one near
-// tie can't fail a model.
-const least_expected = 0.01
 
 pub data KindCheck {
   kind: Text,
@@ -122,18 +119,18 @@ fn check_kind(model: Model, record: Record, slice_starts: [F64], kind: Size) -> 
     kind,
     entry => is_at_jump(model, watch, entry),
   )
-  timing = timing_p_value(soon.others)
+  timing = scan_p_value(soon.others)
 
   // A common kind's bursts are too few of its gaps to move the distance. This is a backstop because
   // rounded times can leave no ties by chance, and then seem to have too few short gaps.
-  backstop = min(backstop, timing_p_value(soon.own))
+  backstop = min(backstop, scan_p_value(soon.own))
 
   // A quiet shift takes almost no time on the rescaled clock.
   shifts = parts.by_shift(model, timeline, watch, kind, clock.by_shift)
-  backstop = min(backstop, worst_p_value(shifts, tally => tally))
+  backstop = min(backstop, shifts_p_value(shifts))
 
   // The gaps are pooled in no order, so a busy part of the period can make up for a quiet one.
-  drift = drift_p_value(parts.over_time(timeline, watch, kind, slice_starts, clock.at_slices))
+  drift = scan_p_value(parts.over_time(timeline, watch, kind, slice_starts, clock.at_slices))
 
   // On the rescaled clock, an event at a rate of 0 looks like any other.
   is_possible = is_first_possible(model, record, kind)
@@ -176,38 +173,6 @@ fn is_first_possible(model: Model, record: Record, kind: Size) -> Bool {
     or record.timeline.entries.any(entry => {
       entry.time < first.time and model.strengths[entry.kind][kind] > 0.0
     })
-}
-
-// Coarse timestamps make ties, and leave the first step after an event empty. At least half of the
-// follow-ons that were due in that step become ties. So a tied event never counts toward too many,
-// and counts twice against too few.
-fn timing_p_value(windows: [Window]) -> F64 {
-  worst_p_value(windows, window => Tally {
-    expected: max(window.expected, least_expected),
-    fewest: window.untied,
-    most: window.untied + 2 * window.tied,
-  })
-}
-
-fn drift_p_value(runs: [Tally]) -> F64 {
-  worst_p_value(runs, run => Tally { ..run, expected: max(run.expected, least_expected) })
-}
-
-// Judges whether any item holds too many events, or too few, corrected for both tests of each.
-inline fn worst_p_value<T>(items: [T], tally_of: fn(T) -> Tally) -> F64 {
-  var p_value = 1.0
-  for item in items {
-    Tally { expected, fewest, most } = tally_of(item)
-    miss = max(F64(fewest) - expected, expected - F64(most))
-
-    // Most misses are under two standard deviations, which can't show after the correction.
-    if miss * miss.abs() <= 4.0 * expected { continue }
-
-    count = if F64(fewest) > expected { fewest } else { most }
-    p_value = min(p_value, F64(2 * items.size) * count_p_value(count, expected))
-  }
-
-  p_value
 }
 
 // Whether an event of this kind came with no background rate, and nothing before it to boost it.

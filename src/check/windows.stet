@@ -5,28 +5,20 @@
 // number of events that the model expects in it, whatever else is boosting them.
 
 import ../timeline { Entry, Timeline }
+import ./tally { Tally }
 
 // Nothing says how soon is soon, so the lengths double from 2^-32 to 2^15. The shortest expects
 // less than one event after a billion sources.
 const shortest_power = -32
 const length_count = 48
 
-// The totals over all of one source's windows of one length.
-pub data Window {
-  expected: F64 = 0.0,
-
-  // The events that came at an instant of their own, and those that shared it with another event or
-  // a jump in the rate.
-  untied: Size = 0,
-  tied: Size = 0,
-}
-
-// A window of each length after the target's own events, and the same for each other kind.
-pub data Windows { own: List<Window> = [], others: List<Window> = [] }
+// The totals over all the windows of each length after the target's own events, and the same for
+// each other kind.
+pub data Windows { own: List<Tally> = [], others: List<Tally> = [] }
 
 // The waits from a source's event to its next, and the target's events, that one length of window
 // is the first to hold.
-data Band { wait_count: Size = 0, wait_total: F64 = 0.0, untied: Size = 0, tied: Size = 0 }
+data Band { wait_count: Size = 0, wait_total: F64 = 0.0, events: Tally = Tally {} }
 
 // `clock` has the target's rescaled time at each entry, and then at the period's end. `is_at_jump`
 // says whether the calendar raises its rate at the instant of one of its entries.
@@ -86,25 +78,31 @@ fn add_events(
 
     is_tied =
       seen_count > at + 1 or (at > 0 and entries[at - 1].time == entry.time) or is_at_jump(entry)
+    counted = tally_of(is_tied)
     for source, last in latest {
       opened = last else continue
-      edit band = bands[source][band_of(clock[at] - opened)]
-      if is_tied { band.tied += 1 } else { band.untied += 1 }
+      bands[source][band_of(clock[at] - opened)].events.add_events(counted)
     }
 
     latest[target] = clock[at]
   }
 }
 
-fn add_windows(edit windows: List<Window>, bands: [Band]) {
-  var held = Window {}
+// Coarse timestamps make ties, and leave the first step after an event empty. At least half of the
+// follow-ons that were due in that step become ties. So a tied event never counts toward too many,
+// and counts twice against too few.
+fn tally_of(is_tied: Bool) -> Tally {
+  if is_tied { Tally { fewest: 0, most: 2 } } else { Tally { fewest: 1, most: 1 } }
+}
+
+fn add_windows(edit windows: List<Tally>, bands: [Band]) {
+  var held = Tally {}
   var longer_count = bands.sum(band => band.wait_count), length = F64(2).powi(shortest_power)
   for band in bands[..length_count] {
     held.expected += band.wait_total
-    held.untied += band.untied
-    held.tied += band.tied
+    held.add_events(band.events)
     longer_count -= band.wait_count
-    windows.push(Window { ..held, expected: held.expected + F64(longer_count) * length })
+    windows.push(Tally { ..held, expected: held.expected + F64(longer_count) * length })
     length *= 2.0
   }
 }

@@ -4,10 +4,16 @@ type Name = a | b | c
 type Tick = Int where 0 <= it <= 20
 type Power = Int where -38 <= it <= 16
 
+// A tied event never counts toward too many, and counts twice against too few.
+fn Tally.count_plainly(edit self, is_tied: Bool) {
+  @fewest += Int(not is_tied)
+  @most += 1 + Int(is_tied)
+}
+
 // Looks at every pair of events, on a clock that's the time multiplied by a rate.
-fn plain_window(events: [Event], jumps: [F64], source: Str, rate: F64, length: F64) -> Window {
+fn plain_window(events: [Event], jumps: [F64], source: Str, rate: F64, length: F64) -> Tally {
   starts = events.filter(event => event.kind == source).map(event => event.time).sorted()
-  var window = Window {}
+  var window = Tally {}
   for at, start in starts {
     next = starts.get(at + 1)
     window.expected += min(rate * ((next else 20.0) - start), length)
@@ -16,7 +22,7 @@ fn plain_window(events: [Event], jumps: [F64], source: Str, rate: F64, length: F
       if rate * (event.time - start) >= length { continue }
 
       is_tied = events.count(other => other.time == event.time) > 1 or jumps.has(event.time)
-      if is_tied { window.tied += 1 } else { window.untied += 1 }
+      window.count_plainly(is_tied)
     }
   }
 
@@ -24,16 +30,16 @@ fn plain_window(events: [Event], jumps: [F64], source: Str, rate: F64, length: F
 }
 
 // The same for the windows at b's own events, each of which can only hold the next.
-fn plain_own_window(events: [Event], jumps: [F64], rate: F64, length: F64) -> Window {
+fn plain_own_window(events: [Event], jumps: [F64], rate: F64, length: F64) -> Tally {
   times = events.filter(event => event.kind == "b").map(event => event.time).sorted()
-  var window = Window {}
+  var window = Tally {}
   for at, start in times {
     window.expected += min(rate * ((times.get(at + 1) else 20.0) - start), length)
     next = times.get(at + 1) else continue
     if rate * (next - start) >= length { continue }
 
     is_tied = events.count(other => other.time == next) > 1 or jumps.has(next)
-    if is_tied { window.tied += 1 } else { window.untied += 1 }
+    window.count_plainly(is_tied)
   }
 
   window

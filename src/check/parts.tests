@@ -1,6 +1,8 @@
 import ../calendar { Calendar, Outage }
 import ../input
+import ../model { Model }
 import ../timeline { Event, Period }
+import ./arrivals { arrivals_of }
 
 type Name = a | b
 type Tick = Int where 0 <= it <= 80
@@ -36,5 +38,5 @@ test "runs of slices agree with a look at every event" (marks: List<(Tick, Name)
     }
   }
 
-  expect over_time(record.timeline, record.watch, 1, starts, clock) == plain
+  expect tallies(arrivals_of(model, record, 1), starts, clock) == plain
 }

@@ -6,10 +6,11 @@ import ../calendar { Calendar }
 import ../input { Record }
 import ../model { Model }
 import ../problem { Problem }
-import ../timeline { Entry, Event, Period }
-import ../watch { Watch }
+import ../timeline { Event, Period }
+import ./arrivals { arrivals_of }
 import ./parts
 import ./rescaling { rescale }
+import ./shifts
 import ./statistics {
   bonferroni, count_p_value, distance_from_exponential, distance_p_value, silence_p_value,
 }
@@ -97,7 +98,6 @@ fn check_kind(model: Model, record: Record, slice_starts: [F64], kind: Size) -> 
   claim if succeeds and not is_first_possible(model, record, kind) { result.p_value == 0.0 }
   claim succeeds or fails :overflow
 
-  Record { watch, timeline, .. } = record
   clock = rescale(model, record, slice_starts, kind)
   (gaps, final_silence) = (clock.gaps, clock.final_silence)
   expected = math.sum(gaps) + final_silence
@@ -113,12 +113,8 @@ fn check_kind(model: Model, record: Record, slice_starts: [F64], kind: Size) -> 
   var backstop = min(silence_p_value(longest_gap, gaps.size), count_p_value(gaps.size, expected))
 
   // A rare kind's gaps hardly depend on what it follows, or how soon.
-  soon = windows.after_each_kind(
-    timeline,
-    clock.at_entries,
-    kind,
-    entry => is_at_jump(model, watch, entry),
-  )
+  arrivals = arrivals_of(model, record, kind)
+  soon = windows.after_each_kind(record.timeline, kind, arrivals, clock.at_entries)
   timing = scan_p_value(soon.others)
 
   // A common kind's bursts are too few of its gaps to move the distance. This is a backstop because
@@ -126,39 +122,17 @@ fn check_kind(model: Model, record: Record, slice_starts: [F64], kind: Size) -> 
   backstop = min(backstop, scan_p_value(soon.own))
 
   // A quiet shift takes almost no time on the rescaled clock.
-  shifts = parts.by_shift(model, timeline, watch, kind, clock.by_shift)
-  backstop = min(backstop, shifts_p_value(shifts))
+  in_shifts = shifts.tallies(model, record, kind, arrivals, clock.by_shift)
+  backstop = min(backstop, shifts_p_value(in_shifts))
 
   // The gaps are pooled in no order, so a busy part of the period can make up for a quiet one.
-  drift = scan_p_value(parts.over_time(timeline, watch, kind, slice_starts, clock.at_slices))
+  drift = scan_p_value(parts.tallies(arrivals, slice_starts, clock.at_slices))
 
   // On the rescaled clock, an event at a rate of 0 looks like any other.
   is_possible = is_first_possible(model, record, kind)
   smallest = min(min(usual, backstop_factor * backstop), min(timing, drift))
   p_value = if is_possible { smallest } else { 0.0 }
   KindCheck { kind: model.kinds[kind], gaps, final_silence, distance, p_value }
-}
-
-// Whether an entry came just as an outage ended, or its kind's background rate rose. The rescaled
-// clock may have stood still until then, so it would seem to tie with the events before.
-fn is_at_jump(model: Model, watch: Watch, entry: Entry) -> Bool {
-  before = watch.leading_up_to(entry.time) else return true
-  model.rate_in(entry.kind, before.shift) < model.rate_in(entry.kind, entry.shift)
-}
-
-// That holds for every outage, whatever it touches and wherever it lies.
-pub proof fn outages_end_in_jumps(
-  model: Model,
-  calendar: Calendar,
-  period: Period,
-  watch: Watch,
-  entry: Entry,
-) {
-  require watch.describes(calendar, period, model.shifts)
-
-  claim every outage in calendar.outages {
-    if outage.start < outage.end and entry.time == outage.end { is_at_jump(model, watch, entry) }
-  }
 }
 
 // Whether a kind's first event with no background rate, if it has one, came at a rate above 0. Then

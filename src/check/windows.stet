@@ -4,7 +4,8 @@
 // rescaled clock, or at the source's next event if that's sooner. So the time that it's open is the
 // number of events that the model expects in it, whatever else is boosting them.
 
-import ../timeline { Entry, Timeline }
+import ../timeline { Timeline }
+import ./arrivals { Arrival }
 import ./tally { Tally }
 
 // Nothing says how soon is soon, so the lengths double from 2^-32 to 2^15. The shortest expects
@@ -20,20 +21,20 @@ pub data Windows { own: List<Tally> = [], others: List<Tally> = [] }
 // is the first to hold.
 data Band { wait_count: Size = 0, wait_total: F64 = 0.0, events: Tally = Tally {} }
 
-// `clock` has the target's rescaled time at each entry, and then at the period's end. `is_at_jump`
-// says whether the calendar raises its rate at the instant of one of its entries.
+// `arrivals` are the target's. `clock` has its rescaled time at each entry, and then at the
+// period's end.
 pub fn after_each_kind(
   timeline: Timeline,
-  clock: [F64],
   target: Size,
-  is_at_jump: fn(Entry) -> Bool,
+  arrivals: [Arrival],
+  clock: [F64],
 ) -> Windows {
   require clock.size == timeline.entries.size + 1
 
   // The last band has what's too long for any window.
   var bands = List.filled(timeline.kind_count, List.filled(length_count + 1, Band {}))
   add_waits(edit bands, timeline, clock)
-  add_events(edit bands, timeline, clock, target, is_at_jump)
+  add_events(edit bands, timeline, target, arrivals, clock)
 
   var windows = Windows {}
   windows.others.reserve(timeline.kind_count * length_count)
@@ -58,41 +59,30 @@ fn add_waits(edit bands: [List<Band>], timeline: Timeline, clock: [F64]) {
 fn add_events(
   edit bands: [List<Band>],
   timeline: Timeline,
-  clock: [F64],
   target: Size,
-  is_at_jump: fn(Entry) -> Bool,
+  arrivals: [Arrival],
+  clock: [F64],
 ) {
   entries = timeline.entries
 
   // `latest` has the rescaled time of each other kind's last event among the first `seen_count`,
   // and of the target's last before the one in hand.
   var latest = List<F64?>.filled(timeline.kind_count, none), seen_count = 0
-  for at, entry in entries {
-    if entry.kind != target { continue }
-
-    while seen_count < entries.size and entries[seen_count].time <= entry.time {
+  for arrival in arrivals {
+    while seen_count < entries.size and entries[seen_count].time <= arrival.time {
       source = entries[seen_count].kind
       if source != target { latest[source] = clock[seen_count] }
       seen_count += 1
     }
 
-    is_tied =
-      seen_count > at + 1 or (at > 0 and entries[at - 1].time == entry.time) or is_at_jump(entry)
-    counted = tally_of(is_tied)
+    (now, counted) = (clock[arrival.at], arrival.in_window())
     for source, last in latest {
       opened = last else continue
-      bands[source][band_of(clock[at] - opened)].events.add_events(counted)
+      bands[source][band_of(now - opened)].events.add_events(counted)
     }
 
-    latest[target] = clock[at]
+    latest[target] = now
   }
-}
-
-// Coarse timestamps make ties, and leave the first step after an event empty. At least half of the
-// follow-ons that were due in that step become ties. So a tied event never counts toward too many,
-// and counts twice against too few.
-fn tally_of(is_tied: Bool) -> Tally {
-  if is_tied { Tally { fewest: 0, most: 2 } } else { Tally { fewest: 1, most: 1 } }
 }
 
 fn add_windows(edit windows: List<Tally>, bands: [Band]) {

@@ -1,4 +1,8 @@
-import ../timeline { Event, Mark }
+import ../calendar { Calendar }
+import ../input
+import ../model { Model }
+import ../timeline { Event, Period }
+import ./arrivals { arrivals_of }
 
 type Name = a | b | c
 type Tick = Int where 0 <= it <= 20
@@ -52,13 +56,15 @@ test "windows agree with a look at every pair" (
 ) {
   jumps = jump_ticks.map(tick => F64(tick))
   events = marks.map(((tick, name)) => Event { time: F64(tick), kind: name.name })
-  timeline = Timeline(
-    marks.map(((tick, name)) => Mark { time: F64(tick), kind: Int(name) }),
-    List.filled(marks.size, Size(0)),
-    3,
-  )
+  model = Model(["a", "b", "c"], [1.0; 3], List.filled(3, List.filled(3, 0.0)), [1.0; 3])
+  record = input.for_model(model, events, Period { start: -1.0, end: 20.0 }, [], Calendar {})
+  var arrivals = arrivals_of(model, record, 1)
+  for edit arrival in arrivals {
+    if jumps.has(arrival.time) { arrival.edge = :resumption }
+  }
+
   rate = F64(2).powi(power)
-  clock = timeline.entries.map(entry => rate * entry.time) + [rate * 20.0]
+  clock = record.timeline.entries.map(entry => rate * entry.time) + [rate * 20.0]
 
   var plain = Windows {}
   for length in -32..=15 {
@@ -71,5 +77,5 @@ test "windows agree with a look at every pair" (
     }
   }
 
-  expect after_each_kind(timeline, clock, 1, entry => jumps.has(entry.time)) == plain
+  expect after_each_kind(record.timeline, 1, arrivals, clock) == plain
 }

@@ -1,25 +1,15 @@
-// Checks a model against some events, and gives a p-value for each kind and for all of them.
+// Checks a model against some events, and gives a p-value for each kind and for all of them. A kind
+// fails for an impossible event, or for one of the reasons in reasons.stet.
 
-import math
 import parallel
 import ../calendar { Calendar }
 import ../input { Record }
 import ../model { Model }
 import ../problem { Problem }
 import ../timeline { Event, Period }
-import ./arrivals { arrivals_of }
 import ./parts
-import ./rescaling { rescale }
-import ./shifts
-import ./statistics {
-  bonferroni, count_p_value, distance_from_exponential, distance_p_value, silence_p_value,
-}
-import ./tally { scan_p_value, shifts_p_value }
-import ./windows
-
-// A backstop catches a gross miss that the distance can't show. Its p-value is multiplied by this,
-// so that it adds little to how often a right model fails.
-const backstop_factor = 100.0
+import ./reasons { Evidence }
+import ./statistics { bonferroni }
 
 pub data KindCheck {
   kind: Text,
@@ -98,41 +88,17 @@ fn check_kind(model: Model, record: Record, slice_starts: [F64], kind: Size) -> 
   claim if succeeds and not is_first_possible(model, record, kind) { result.p_value == 0.0 }
   claim succeeds or fails :overflow
 
-  clock = rescale(model, record, slice_starts, kind)
-  (gaps, final_silence) = (clock.gaps, clock.final_silence)
-  expected = math.sum(gaps) + final_silence
-  if not expected.is_finite() { fail :overflow }
-
-  // The gaps alone would miss a kind that stops early, or never comes at all.
-  distance = distance_from_exponential(gaps)
-  usual = min(distance_p_value(distance, gaps.size), silence_p_value(final_silence, gaps.size))
-
-  // One gap barely moves the distance, however long it is. And a few gaps can't make its p-value
-  // small, however wrong they all are.
-  longest_gap = gaps.max() else 0.0
-  var backstop = min(silence_p_value(longest_gap, gaps.size), count_p_value(gaps.size, expected))
-
-  // A rare kind's gaps hardly depend on what it follows, or how soon.
-  arrivals = arrivals_of(model, record, kind)
-  soon = windows.after_each_kind(record.timeline, kind, arrivals, clock.at_entries)
-  timing = scan_p_value(soon.others)
-
-  // A common kind's bursts are too few of its gaps to move the distance. This is a backstop because
-  // rounded times can leave no ties by chance, and then seem to have too few short gaps.
-  backstop = min(backstop, scan_p_value(soon.own))
-
-  // A quiet shift takes almost no time on the rescaled clock.
-  in_shifts = shifts.tallies(model, record, kind, arrivals, clock.by_shift)
-  backstop = min(backstop, shifts_p_value(in_shifts))
-
-  // The gaps are pooled in no order, so a busy part of the period can make up for a quiet one.
-  drift = scan_p_value(parts.tallies(arrivals, slice_starts, clock.at_slices))
+  evidence = Evidence(model, record, slice_starts, kind)
 
   // On the rescaled clock, an event at a rate of 0 looks like any other.
-  is_possible = is_first_possible(model, record, kind)
-  smallest = min(min(usual, backstop_factor * backstop), min(timing, drift))
-  p_value = if is_possible { smallest } else { 0.0 }
-  KindCheck { kind: model.kinds[kind], gaps, final_silence, distance, p_value }
+  p_value = if is_first_possible(model, record, kind) { evidence.p_value() } else { 0.0 }
+  KindCheck {
+    kind: model.kinds[kind],
+    gaps: take evidence.clock.gaps,
+    final_silence: evidence.clock.final_silence,
+    distance: evidence.distance,
+    p_value,
+  }
 }
 
 // Whether a kind's first event with no background rate, if it has one, came at a rate above 0. Then

@@ -7,7 +7,7 @@ import ./src/calendar as calendars
 import ./src/cascades
 import ./src/causes
 import ./src/check/verdict
-import ./src/fitting
+import ./src/fit/fitting
 import ./src/forest
 import ./src/input
 import ./src/intensity

@@ -11,7 +11,7 @@
 // that more shifts don't make the rows longer.
 
 import math
-import ./problem { Problem }
+import ../problem { Problem }
 import ./quadratic { Background, Quadratic }
 
 // The rows lie end to end. The first source is the background, whose density is always 1.

@@ -2,12 +2,12 @@
 
 import math
 import parallel
-import ./calendar { Calendar }
-import ./input { FitInput, Record }
-import ./model { Model }
+import ../calendar { Calendar }
+import ../input { FitInput, Record }
+import ../model { Model }
+import ../problem { Problem }
+import ../timeline { Event, Period }
 import ./peak
-import ./problem { Problem }
-import ./timeline { Event, Period }
 import ./trial { KindFit }
 
 // How a fit chooses its fade times.

@@ -3,11 +3,11 @@
 
 import math
 import parallel
-import ./input { Record }
+import ../input { Record }
+import ../problem { Problem }
+import ../timeline { Timeline }
+import ../watch { Watch }
 import ./mixture { Densities, Mixture }
-import ./problem { Problem }
-import ./timeline { Timeline }
-import ./watch { Watch }
 
 pub data KindFit {
   kind: Size,

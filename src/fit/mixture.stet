@@ -7,17 +7,18 @@
 //
 // That's concave, so Newton's method finds the one top.
 //
-// Each shift's background is a source of its own. An event's row only has the one for its shift, so
-// that more shifts don't make the rows longer.
+// An event's row only has the background of its own shift, so that more shifts don't make the rows
+// longer.
 
 import math
 import ../problem { Problem }
 import ./quadratic { Background, Quadratic }
+import ./sources { BySource, add_scaled }
 
-// The rows lie end to end. The first source is the background, whose density is always 1.
-pub data Densities { source_count: Size where it > 0, cells: List<F64> }
+// One shift's rows, end to end. A row has the background's density, which is always 1, and then
+// each trigger's.
+pub data Densities { trigger_count: Size, cells: List<F64> = [] }
 
-// The rows of each shift. Its counts have each shift's background, and then the other sources.
 pub data Mixture { by_shift: List<Densities> where it.size > 0 }
 
 // The search ends when a step promises less than this much log likelihood for each event.
@@ -29,40 +30,48 @@ const max_steps = 2500
 // This much extra curvature keeps a step finite when the events can't tell two sources apart.
 const ridge = 1e-9
 
-fn Densities.event_count(self) -> Size { @cells.size / @source_count }
+pub inline fn Densities.add_row(edit self, density_of: fn(Size) -> F64) {
+  @cells.push(1.0)
+  for trigger in 0..@trigger_count { @cells.push(density_of(trigger)) }
+}
 
-fn Densities.row(self, event: Int) -> [F64] { @cells.chunk(event, @source_count) }
+fn Densities.row_size(self) -> Int { 1 + @trigger_count }
+
+fn Densities.event_count(self) -> Size { @cells.size / @row_size() }
+
+fn Densities.row(self, event: Int) -> [F64] { @cells.chunk(event, @row_size()) }
+
+fn triggers_in(row: [F64]) -> [F64] { row[1..] }
+
+// The numbers that go with one shift's rows, laid out as those are.
+fn as_row(numbers: BySource, shift: Size) -> List<F64> {
+  [numbers.backgrounds[shift]] + numbers.triggers
+}
 
 fn Mixture.event_count(self) -> Int { @by_shift.sum(rows => rows.event_count()) }
 
-// How many sources there are besides the backgrounds.
-fn Mixture.trigger_count(self) -> Int { @by_shift[0].source_count - 1 }
+fn Mixture.trigger_count(self) -> Size { @by_shift[0].trigger_count }
 
-// Of a number for each source, those that go with one shift's rows.
-fn Mixture.for_shift(self, shift: Size, numbers: [F64]) -> List<F64> {
-  [numbers[shift]] + numbers[@by_shift.size..]
-}
-
-pub fn Mixture.log_likelihood(self, counts: [F64]) -> F64 {
-  var total = -math.sum(counts)
+pub fn Mixture.log_likelihood(self, counts: BySource) -> F64 {
+  var total = -counts.total()
   for shift, rows in @by_shift {
-    own_counts = @for_shift(shift, counts)
+    own_counts = as_row(counts, shift)
     for event in 0..rows.event_count() { total += math.dot(rows.row(event), own_counts).ln() }
   }
 
   total
 }
 
-// How far the best source is from being worth adding to the background, from 0 to 1. It's above 0
+// How far the best trigger is from being worth adding to the background, from 0 to 1. It's above 0
 // only if the background alone is the likeliest explanation.
 pub fn Mixture.shortfall(self) -> F64 {
   var gains = List.filled(@trigger_count(), 0.0)
   for rows in @by_shift {
     if rows.event_count() == 0 { continue }
 
-    var totals = List.filled(rows.source_count, 0.0)
+    var totals = List.filled(rows.row_size(), 0.0)
     for event in 0..rows.event_count() { add_scaled(edit totals, rows.row(event), 1.0) }
-    for source, total in totals[1..] { gains[source] += total / F64(rows.event_count()) }
+    for trigger, total in triggers_in(totals) { gains[trigger] += total / F64(rows.event_count()) }
   }
 
   var shortfall = 1.0
@@ -71,20 +80,23 @@ pub fn Mixture.shortfall(self) -> F64 {
 }
 
 // Starts from a guess, which only affects how long it takes.
-pub fn Mixture.likeliest_counts(self, guess: [F64]) -> List<F64> fails Problem {
-  require guess.size == @by_shift.size + @trigger_count(), @event_count() > 0
+pub fn Mixture.likeliest_counts(self, guess: BySource) -> BySource fails Problem {
+  require guess.backgrounds.size == @by_shift.size,
+    guess.triggers.size == @trigger_count(),
+    @event_count() > 0
 
   // Some background keeps every event possible at the start.
   var counts = copy guess
   for shift, rows in @by_shift {
-    if rows.event_count() > 0 { counts[shift] = max(counts[shift], 1.0) }
+    if rows.event_count() > 0 {
+      counts.backgrounds[shift] = max(counts.backgrounds[shift], 1.0)
+    }
   }
 
   for _ in 0..max_steps {
     nearby = @expand_around(counts)
-    step = nearby.maximize(counts.map(count => -count)) else fail :no_convergence
-    length = @safe_length(counts, step)
-    for source, change in step { counts[source] += length * change }
+    step = nearby.maximize(counts.negated()) else fail :no_convergence
+    counts.add_scaled(step, @safe_length(counts, step))
     if nearby.promise(step) < tolerance * F64(@event_count()) { return counts }
   }
 
@@ -92,12 +104,12 @@ pub fn Mixture.likeliest_counts(self, guess: [F64]) -> List<F64> fails Problem {
 }
 
 // The second-order expansion of the log likelihood.
-fn Mixture.expand_around(self, counts: [F64]) -> Quadratic fails Problem {
+fn Mixture.expand_around(self, counts: BySource) -> Quadratic fails Problem {
   count = @trigger_count()
   var slope = List.filled(count, -1.0), curvature = List.filled(count, List.filled(count, 0.0))
   var backgrounds = List<Background>()
   for shift, rows in @by_shift {
-    backgrounds.push(rows.add_expansion(@for_shift(shift, counts), edit slope, edit curvature))
+    backgrounds.push(rows.add_expansion(as_row(counts, shift), edit slope, edit curvature))
   }
 
   event_count = F64(@event_count())
@@ -118,7 +130,7 @@ fn with_ridge(curvature: F64, event_count: F64) -> F64 fails Problem {
   curvature + ridge * (curvature + 1.0 / event_count)
 }
 
-// Adds the rows' slope for the other sources, and the lower half of their curvature. Returns the
+// Adds the rows' slope for the triggers, and the lower half of their curvature. Returns the
 // terms for the rows' own background.
 simd fn Densities.add_expansion(
   self,
@@ -126,9 +138,7 @@ simd fn Densities.add_expansion(
   edit slope: [F64],
   edit curvature: [List<F64>],
 ) -> Background {
-  require counts.size == @source_count,
-    slope.size == @source_count - 1,
-    curvature.size == slope.size
+  require counts.size == @row_size(), slope.size == @trigger_count, curvature.size == slope.size
 
   var shares = List.filled(slope.size, 0.0), coupling = List.filled(slope.size, 0.0)
   var own_slope = -1.0, own_curvature = 0.0
@@ -137,7 +147,7 @@ simd fn Densities.add_expansion(
     per_rate = 1.0 / math.dot(row, counts)
     own_slope += per_rate
     own_curvature += per_rate * per_rate
-    for i, density in row[1..] { shares[i] = density * per_rate }
+    for i, density in triggers_in(row) { shares[i] = density * per_rate }
     for i, share in shares {
       if share == 0.0 { continue }
       slope[i] += share
@@ -149,18 +159,12 @@ simd fn Densities.add_expansion(
   Background { slope: own_slope, curvature: own_curvature, coupling }
 }
 
-inline fn add_scaled(edit totals: [F64], items: [F64], scale: F64) {
-  require totals.size == items.size
-
-  for i in 0..totals.size { totals[i] += scale * items[i] }
-}
-
 // The share of a Newton step that leaves every event at least half of its rate. For r >= -1/2,
 // ln(1 + r) >= r - 0.78 r^2, so such a step always gains, and needs no line search.
-fn Mixture.safe_length(self, counts: [F64], step: [F64]) -> F64 {
+fn Mixture.safe_length(self, counts: BySource, step: BySource) -> F64 {
   var length = 1.0
   for shift, rows in @by_shift {
-    (own_counts, own_step) = (@for_shift(shift, counts), @for_shift(shift, step))
+    (own_counts, own_step) = (as_row(counts, shift), as_row(step, shift))
     for event in 0..rows.event_count() {
       room = 0.5 * math.dot(rows.row(event), own_counts)
       drop = -math.dot(rows.row(event), own_step)

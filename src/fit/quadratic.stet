@@ -1,21 +1,18 @@
 // Maximizes a concave quadratic under lower bounds, which is one Newton step of a fit.
 //
 // There may be thousands of backgrounds, but there's no curvature between any two. So each has a
-// best value of its own once the other items are chosen, and the search is over those items alone.
+// best value of its own once the triggers are chosen, and the search is over the triggers alone.
 // What it climbs is made of quadratic pieces, which meet where a background reaches its floor.
 
 import math
+import ./sources { BySource }
 
-// `coupling` has the curvature between the background and each of the other items.
+// `coupling` has the curvature between the background and each trigger.
 pub data Background { slope: F64, curvature: F64, coupling: List<F64> }
 
-// With no backgrounds, its value at x is `slope * x - x * curvature * x / 2`. The whole curvature
-// has to be positive definite. A step, or a floor, has each background and then the other items.
-pub data Quadratic {
-  slope: List<F64>,
-  curvature: List<List<F64>>,
-  backgrounds: List<Background> = [],
-}
+// Its value at x is `slope * x - x * curvature * x / 2`, over all the sources, and that whole
+// curvature has to be positive definite. The first two fields are the terms among the triggers.
+pub data Quadratic { slope: List<F64>, curvature: List<List<F64>>, backgrounds: List<Background> }
 
 // A bound is only left for a gain above this, so that rounding can't leave and rejoin it forever.
 const least_gain = 1e-16
@@ -24,36 +21,35 @@ const least_gain = 1e-16
 const halvings = 53
 
 // What the slope alone would gain from a step.
-pub fn Quadratic.promise(self, step: [F64]) -> F64 {
-  var total = math.dot(@slope, step[@backgrounds.size..])
-  for shift, background in @backgrounds { total += background.slope * step[shift] }
+pub fn Quadratic.promise(self, step: BySource) -> F64 {
+  var total = math.dot(@slope, step.triggers)
+  for shift, background in @backgrounds { total += background.slope * step.backgrounds[shift] }
   total
 }
 
 // Returns the best step that's at least `floors`, or none if rounding defeats the search. It's an
 // active-set method that starts at 0, so no floor may be above 0.
-pub fn Quadratic.maximize(self, floors: [F64]) -> List<F64>? {
-  require floors.size == @backgrounds.size + @slope.size
+pub fn Quadratic.maximize(self, floors: BySource) -> BySource? {
+  require floors.backgrounds.size == @backgrounds.size, floors.triggers.size == @slope.size
 
-  floor = floors[@backgrounds.size..]
-  var x = List.filled(floor.size, 0.0), is_free = floor.map(low => low < 0.0)
+  var x = List.filled(floors.triggers.size, 0.0), is_free = floors.triggers.map(low => low < 0.0)
   var levels = @levels_at(x, floors)
-  for _ in 0..100 * (floors.size + 1) {
+  for _ in 0..100 * (floors.size() + 1) {
     free = List<Size>.filled_by(x.size, i => i).filter(i => is_free[i])
     slopes = free.map(i => @slope_at(x, levels, i))
     direction = try solve(@curvature_among(free, levels, floors), copy slopes)
 
     var reach = 1.0, blocked: Size? = none
     for at, i in free {
-      if x[i] + reach * direction[at] < floor[i] {
-        (reach, blocked) = ((floor[i] - x[i]) / direction[at], i)
+      if x[i] + reach * direction[at] < floors.triggers[i] {
+        (reach, blocked) = ((floors.triggers[i] - x[i]) / direction[at], i)
       }
     }
 
     // The direction only suits one piece. If it leads onto others, it's followed while it gains.
     var (next, next_levels) = @moved(x, free, direction, reach, floors)
     leaves_piece = math.dot(slopes, direction) > least_gain and any shift, level in levels {
-      (level > floors[shift]) != (next_levels[shift] > floors[shift])
+      (level > floors.backgrounds[shift]) != (next_levels[shift] > floors.backgrounds[shift])
     }
 
     if leaves_piece and @best_reach(x, free, direction, reach, floors) is some(shorter) {
@@ -63,10 +59,11 @@ pub fn Quadratic.maximize(self, floors: [F64]) -> List<F64>? {
 
     (x, levels) = (next, next_levels)
     if blocked is some(i) {
-      x[i] = floor[i]
+      x[i] = floors.triggers[i]
       is_free[i] = false
     } else if not leaves_piece {
-      released = @best_to_release(x, levels, is_free) else return levels + x
+      released = @best_to_release(x, levels, is_free)
+        else return BySource { backgrounds: levels, triggers: x }
       is_free[released] = true
     }
   }
@@ -75,8 +72,11 @@ pub fn Quadratic.maximize(self, floors: [F64]) -> List<F64>? {
 }
 
 // The best value of each background, beside the other items.
-fn Quadratic.levels_at(self, x: [F64], floors: [F64]) -> List<F64> {
-  List.filled_by(@backgrounds.size, shift => max(@backgrounds[shift].peak(x), floors[shift]))
+fn Quadratic.levels_at(self, x: [F64], floors: BySource) -> List<F64> {
+  List.filled_by(
+    @backgrounds.size,
+    shift => max(@backgrounds[shift].peak(x), floors.backgrounds[shift]),
+  )
 }
 
 // The same for one that has no floor.
@@ -90,10 +90,15 @@ fn Quadratic.slope_at(self, x: [F64], levels: [F64], i: Size) -> F64 {
 
 // The lower half of the curvature among the free items, as each background that's above its floor
 // follows them.
-fn Quadratic.curvature_among(self, free: [Size], levels: [F64], floors: [F64]) -> List<List<F64>> {
+fn Quadratic.curvature_among(
+  self,
+  free: [Size],
+  levels: [F64],
+  floors: BySource,
+) -> List<List<F64>> {
   var matrix = List.filled_by(free.size, at => free[..at + 1].map(j => @curvature[free[at]][j]))
   for shift, background in @backgrounds {
-    if levels[shift] == floors[shift] { continue }
+    if levels[shift] == floors.backgrounds[shift] { continue }
 
     for at, edit line in matrix {
       share = background.coupling[free[at]] / background.curvature
@@ -111,12 +116,12 @@ fn Quadratic.moved(
   free: [Size],
   direction: [F64],
   reach: F64,
-  floors: [F64],
+  floors: BySource,
 ) -> (List<F64>, List<F64>) {
   // Rounding could otherwise leave an item a hair under its floor.
   var next = copy x
   for at, i in free {
-    next[i] = max(x[i] + reach * direction[at], floors[@backgrounds.size + i])
+    next[i] = max(x[i] + reach * direction[at], floors.triggers[i])
   }
 
   levels = @levels_at(next, floors)
@@ -131,7 +136,7 @@ fn Quadratic.best_reach(
   free: [Size],
   direction: [F64],
   reach: F64,
-  floors: [F64],
+  floors: BySource,
 ) -> F64? {
   var move = List.filled(x.size, 0.0), own_slope = 0.0, own_curvature = 0.0
   for at, i in free { move[i] = direction[at] }
@@ -148,7 +153,7 @@ fn Quadratic.best_reach(
     var slope = own_slope - middle * own_curvature
     for shift, push in pushes {
       peak = peaks[shift] - middle * push / @backgrounds[shift].curvature
-      slope -= push * max(peak, floors[shift])
+      slope -= push * max(peak, floors.backgrounds[shift])
     }
 
     if slope > 0.0 { low = middle } else { high = middle }

@@ -8,6 +8,7 @@ import ../problem { Problem }
 import ../timeline { Timeline }
 import ../watch { Watch }
 import ./mixture { Densities, Mixture }
+import ./sources { BySource }
 
 pub data KindFit {
   kind: Size,
@@ -19,13 +20,13 @@ pub data KindFit {
   // How strongly each kind triggers this one.
   strengths: List<F64>,
 
-  // How many of its events each shift's background explains, and then how many each kind does.
-  counts: List<F64>,
+  // How many of its events each source explains.
+  counts: BySource,
 
   // This leaves out a term that no parameter changes.
   log_likelihood: F64,
 
-  // If every strength is 0, how far the best source is from getting one.
+  // If every strength is 0, how far the best trigger is from getting one.
   shortfall: F64 = 0.0,
 }
 
@@ -46,13 +47,13 @@ pub fn untriggered(record: Record, kind: Size) -> KindFit {
     kind,
     fade_time: watch.span(),
     background_rates: rates_of(counts, watch),
-    counts: counts + strengths,
     strengths,
     log_likelihood: math.sum_of(counts, count => if count > 0.0 {
       count * count.ln() - count
     } else {
       0.0
     }),
+    counts: BySource { backgrounds: counts, triggers: strengths },
   }
 }
 
@@ -77,10 +78,10 @@ pub fn refit(record: Record, fits: [KindFit], fade_time: F64) -> List<KindFit> f
     KindFit {
       kind: last.kind,
       fade_time,
-      background_rates: rates_of(counts, watch),
+      background_rates: rates_of(counts.backgrounds, watch),
       strengths: List.filled_by(
         exposures.size,
-        source => counts[watch.lengths.size + source] * per_exposure[source],
+        trigger => counts.triggers[trigger] * per_exposure[trigger],
       ),
       log_likelihood: densities.log_likelihood(counts),
       shortfall: densities.shortfall(),
@@ -111,8 +112,7 @@ fn densities_of(timeline: Timeline, target: Size, fade_time: F64, scales: [List<
 
   // `boosts` has the faded total of each kind's events among the first `earlier_count`.
   var boosts = List.filled(timeline.kind_count, 0.0), earlier_count = 0, now = entries[0].time
-  var by_shift =
-    List.filled(scales.size, Densities { source_count: timeline.kind_count + 1, cells: [] })
+  var by_shift = List.filled(scales.size, Densities { trigger_count: timeline.kind_count })
   for entry in entries {
     if entry.kind != target { continue }
 
@@ -126,12 +126,11 @@ fn densities_of(timeline: Timeline, target: Size, fade_time: F64, scales: [List<
       earlier_count += 1
     }
 
-    edit cells = by_shift[entry.shift].cells
-    cells.push(1.0)
-    for source, scale in scales[entry.shift] {
-      if boosts[source] < negligible { boosts[source] = 0.0 }
-      cells.push(boosts[source] * scale)
-    }
+    own_scales = scales[entry.shift]
+    by_shift[entry.shift].add_row(trigger => {
+      if boosts[trigger] < negligible { boosts[trigger] = 0.0 }
+      boosts[trigger] * own_scales[trigger]
+    })
   }
 
   Mixture { by_shift }

@@ -14,7 +14,14 @@ pub data Background { slope: F64, curvature: F64, coupling: List<F64> }
 // curvature has to be positive definite. The first two fields are the terms among the triggers.
 pub data Quadratic { slope: List<F64>, curvature: List<List<F64>>, backgrounds: List<Background> }
 
-// A bound is only left for a gain above this, so that rounding can't leave and rejoin it forever.
+// A search for the best step, over the triggers that are free. The rest are held at their floors,
+// and each background is at its best value beside them.
+type Search { hill: read Quadratic, floors: read BySource, step: BySource, is_free: List<Bool> }
+
+// A direction for the free triggers, and what their slopes alone would gain from all of it.
+data Move { free: List<Size>, direction: List<F64>, promise: F64 }
+
+// A floor is only left for a gain above this, so that rounding can't leave and rejoin it forever.
 const least_gain = 1e-16
 
 // This many find a point on a line to the precision of a float.
@@ -32,73 +39,65 @@ pub fn Quadratic.promise(self, step: BySource) -> F64 {
 pub fn Quadratic.maximize(self, floors: BySource) -> BySource? {
   require floors.backgrounds.size == @backgrounds.size, floors.triggers.size == @slope.size
 
-  var x = List.filled(floors.triggers.size, 0.0), is_free = floors.triggers.map(low => low < 0.0)
-  var levels = @levels_at(x, floors)
+  var search = Search {
+    hill: self,
+    floors,
+    step: @with_backgrounds(List.filled(@slope.size, 0.0), floors),
+    is_free: floors.triggers.map(floor => floor < 0.0),
+  }
+
   for _ in 0..100 * (floors.size() + 1) {
-    free = List<Size>.filled_by(x.size, i => i).filter(i => is_free[i])
-    slopes = free.map(i => @slope_at(x, levels, i))
-    direction = try solve(@curvature_among(free, levels, floors), copy slopes)
+    has_arrived = search.follow(try search.newton_move())
+    if not has_arrived { continue }
 
-    var reach = 1.0, blocked: Size? = none
-    for at, i in free {
-      if x[i] + reach * direction[at] < floors.triggers[i] {
-        (reach, blocked) = ((floors.triggers[i] - x[i]) / direction[at], i)
-      }
-    }
-
-    // The direction only suits one piece. If it leads onto others, it's followed while it gains.
-    var (next, next_levels) = @moved(x, free, direction, reach, floors)
-    leaves_piece = math.dot(slopes, direction) > least_gain and any shift, level in levels {
-      (level > floors.backgrounds[shift]) != (next_levels[shift] > floors.backgrounds[shift])
-    }
-
-    if leaves_piece and @best_reach(x, free, direction, reach, floors) is some(shorter) {
-      (next, next_levels) = @moved(x, free, direction, shorter, floors)
-      blocked = none
-    }
-
-    (x, levels) = (next, next_levels)
-    if blocked is some(i) {
-      x[i] = floors.triggers[i]
-      is_free[i] = false
-    } else if not leaves_piece {
-      released = @best_to_release(x, levels, is_free)
-        else return BySource { backgrounds: levels, triggers: x }
-      is_free[released] = true
-    }
+    released = search.best_to_release() else return take search.step
+    search.is_free[released] = true
   }
 
   none
 }
 
-// The best value of each background, beside the other items.
-fn Quadratic.levels_at(self, x: [F64], floors: BySource) -> List<F64> {
-  List.filled_by(
-    @backgrounds.size,
-    shift => max(@backgrounds[shift].peak(x), floors.backgrounds[shift]),
-  )
+// A step of the triggers, with the best value of each background beside it.
+fn Quadratic.with_backgrounds(self, take triggers: List<F64>, floors: BySource) -> BySource {
+  backgrounds = List.filled_by(@backgrounds.size, shift => {
+    max(@backgrounds[shift].peak(triggers), floors.backgrounds[shift])
+  })
+
+  BySource { backgrounds, triggers }
 }
 
-// The same for one that has no floor.
-fn Background.peak(self, x: [F64]) -> F64 { (@slope - math.dot(@coupling, x)) / @curvature }
+// The best value that a background would have with no floor.
+fn Background.peak(self, triggers: [F64]) -> F64 {
+  (@slope - math.dot(@coupling, triggers)) / @curvature
+}
 
-fn Quadratic.slope_at(self, x: [F64], levels: [F64], i: Size) -> F64 {
-  var slope = @slope[i] - math.dot(@curvature[i], x)
-  for shift, level in levels { slope -= @backgrounds[shift].coupling[i] * level }
+// A trigger's slope, leaving out what the backgrounds take from it.
+fn Quadratic.uncoupled_slope(self, triggers: [F64], trigger: Size) -> F64 {
+  @slope[trigger] - math.dot(@curvature[trigger], triggers)
+}
+
+fn Quadratic.slope_at(self, step: BySource, trigger: Size) -> F64 {
+  var slope = @uncoupled_slope(step.triggers, trigger)
+  for shift, level in step.backgrounds { slope -= @backgrounds[shift].coupling[trigger] * level }
   slope
 }
 
-// The lower half of the curvature among the free items, as each background that's above its floor
-// follows them.
-fn Quadratic.curvature_among(
-  self,
-  free: [Size],
-  levels: [F64],
-  floors: BySource,
-) -> List<List<F64>> {
-  var matrix = List.filled_by(free.size, at => free[..at + 1].map(j => @curvature[free[at]][j]))
-  for shift, background in @backgrounds {
-    if levels[shift] == floors.backgrounds[shift] { continue }
+// The move to the top of the piece that the search is on.
+fn Search.newton_move(self) -> Move? {
+  free =
+    List<Size>.filled_by(@is_free.size, trigger => trigger).filter(trigger => @is_free[trigger])
+  slopes = free.map(trigger => @hill.slope_at(@step, trigger))
+  direction = try solve(@curvature_among(free), copy slopes)
+  Move { promise: math.dot(slopes, direction), free, direction }
+}
+
+// The lower half of the curvature among the free triggers, as each background that's above its
+// floor follows them.
+fn Search.curvature_among(self, free: [Size]) -> List<List<F64>> {
+  var matrix =
+    List.filled_by(free.size, at => free[..at + 1].map(other => @hill.curvature[free[at]][other]))
+  for shift, background in @hill.backgrounds {
+    if @step.backgrounds[shift] == @floors.backgrounds[shift] { continue }
 
     for at, edit line in matrix {
       share = background.coupling[free[at]] / background.curvature
@@ -109,51 +108,80 @@ fn Quadratic.curvature_among(
   matrix
 }
 
-// The items and the backgrounds' levels, after a move of the free items.
-fn Quadratic.moved(
-  self,
-  x: [F64],
-  free: [Size],
-  direction: [F64],
-  reach: F64,
-  floors: BySource,
-) -> (List<F64>, List<F64>) {
-  // Rounding could otherwise leave an item a hair under its floor.
-  var next = copy x
-  for at, i in free {
-    next[i] = max(x[i] + reach * direction[at], floors.triggers[i])
+// Makes as much of a move as is allowed and gains. Returns whether that was all of it, on one
+// piece, so that the free triggers are at their best.
+fn Search.follow(edit self, move: Move) -> Bool {
+  (reach, blocked) = @first_floor(move)
+  next = @moved(move, reach)
+
+  // The direction only suits one piece. If it leads onto others, it's followed while it gains.
+  leaves_piece = move.promise > least_gain and @is_on_another_piece(next)
+  if leaves_piece and @best_reach(move, reach) is some(shorter) {
+    @step = @moved(move, shorter)
+    return false
   }
 
-  levels = @levels_at(next, floors)
-  (next, levels)
+  @step = next
+  trigger = blocked else return not leaves_piece
+  @step.triggers[trigger] = @floors.triggers[trigger]
+  @is_free[trigger] = false
+  false
+}
+
+// The share of a move that the triggers' floors allow, and the trigger that stops it, if any does.
+fn Search.first_floor(self, move: Move) -> (F64, Size?) {
+  var reach = 1.0, blocked: Size? = none
+  for at, trigger in move.free {
+    (now, floor) = (@step.triggers[trigger], @floors.triggers[trigger])
+    if now + reach * move.direction[at] < floor {
+      (reach, blocked) = ((floor - now) / move.direction[at], trigger)
+    }
+  }
+
+  (reach, blocked)
+}
+
+// The step after some share of a move.
+fn Search.moved(self, move: Move, reach: F64) -> BySource {
+  // Rounding could otherwise leave a trigger a hair under its floor.
+  var triggers = copy @step.triggers
+  for at, trigger in move.free {
+    triggers[trigger] =
+      max(triggers[trigger] + reach * move.direction[at], @floors.triggers[trigger])
+  }
+
+  @hill.with_backgrounds(triggers, @floors)
+}
+
+// Whether a background has reached or left its floor in another step.
+fn Search.is_on_another_piece(self, other: BySource) -> Bool {
+  any shift, floor in @floors.backgrounds {
+    (@step.backgrounds[shift] > floor) != (other.backgrounds[shift] > floor)
+  }
 }
 
 // How far a move gains, or none if it does so all the way to `reach`. It errs on the far side, so
 // that a top just over an edge is on the next piece.
-fn Quadratic.best_reach(
-  self,
-  x: [F64],
-  free: [Size],
-  direction: [F64],
-  reach: F64,
-  floors: BySource,
-) -> F64? {
-  var move = List.filled(x.size, 0.0), own_slope = 0.0, own_curvature = 0.0
-  for at, i in free { move[i] = direction[at] }
-  for i in free {
-    own_slope += move[i] * @slope_at(x, [], i)
-    own_curvature += move[i] * math.dot(@curvature[i], move)
+fn Search.best_reach(self, move: Move, reach: F64) -> F64? {
+  // What the backgrounds take from the slope changes from piece to piece, so it's left out here and
+  // worked out at each point below.
+  var line = List.filled(@is_free.size, 0.0), own_slope = 0.0, own_curvature = 0.0
+  for at, trigger in move.free { line[trigger] = move.direction[at] }
+  for trigger in move.free {
+    own_slope += line[trigger] * @hill.uncoupled_slope(@step.triggers, trigger)
+    own_curvature += line[trigger] * math.dot(@hill.curvature[trigger], line)
   }
 
-  peaks = @backgrounds.map(background => background.peak(x))
-  pushes = @backgrounds.map(background => math.dot(background.coupling, move))
+  (backgrounds, floors) = (@hill.backgrounds[..], @floors.backgrounds[..])
+  peaks = backgrounds.map(background => background.peak(@step.triggers))
+  pushes = backgrounds.map(background => math.dot(background.coupling, line))
   var low = 0.0, high = reach
   for _ in 0..halvings {
     middle = (low + high) / 2.0
     var slope = own_slope - middle * own_curvature
     for shift, push in pushes {
-      peak = peaks[shift] - middle * push / @backgrounds[shift].curvature
-      slope -= push * max(peak, floors.backgrounds[shift])
+      peak = peaks[shift] - middle * push / backgrounds[shift].curvature
+      slope -= push * max(peak, floors[shift])
     }
 
     if slope > 0.0 { low = middle } else { high = middle }
@@ -162,13 +190,14 @@ fn Quadratic.best_reach(
   if high < reach { high } else { none }
 }
 
-fn Quadratic.best_to_release(self, x: [F64], levels: [F64], is_free: [Bool]) -> Size? {
+// The held trigger that would gain most by leaving its floor.
+fn Search.best_to_release(self) -> Size? {
   var best: Size? = none, best_gain = least_gain
-  for i in 0..x.size {
-    if is_free[i] { continue }
-    slope = @slope_at(x, levels, i)
-    gain = slope * slope / @curvature[i][i]
-    if slope > 0.0 and gain > best_gain { (best, best_gain) = (i, gain) }
+  for trigger, is_free in @is_free {
+    if is_free { continue }
+    slope = @hill.slope_at(@step, trigger)
+    gain = slope * slope / @hill.curvature[trigger][trigger]
+    if slope > 0.0 and gain > best_gain { (best, best_gain) = (trigger, gain) }
   }
 
   best

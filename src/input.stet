@@ -120,7 +120,7 @@ fn marks_within(period: Period, events: [Event], kinds: [Text]) -> List<Mark> fa
   if not (period.length() > 0.0 and period.length().is_finite()) { fail :invalid_period }
 
   marks = marks_of(events, kinds)
-  if events.find_where(event => not (period.start <= event.time <= period.end)) is some(index) {
+  if marks.find_where(mark => not (period.start <= mark.time <= period.end)) is some(index) {
     fail :outside_period(index)
   }
 

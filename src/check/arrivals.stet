@@ -18,15 +18,15 @@ pub type Edge =
   | resumption
 
   // The shift changes, and the kind's background rate rises, stays level or falls.
-  | rise(old_shift: Size)
-  | level(old_shift: Size)
-  | fall(old_shift: Size)
+  | rise
+  | level
+  | fall
 
+// There's one of these for each event, so its size shows in the check's speed.
 pub data Arrival {
   // Its position in the timeline.
   at: Size,
   time: F64,
-  shift: Size,
   edge: Edge,
 
   // Whether any other event shares its instant.
@@ -43,7 +43,7 @@ pub data Arrival {
 // follow-ons that were due in that step become ties, so each counts twice against too few. The
 // rescaled clock may have stood still until a resumption or a rise, which then looks like a tie.
 pub fn Arrival.in_window(self) -> Tally {
-  is_excused = @is_tied or @edge is :resumption | :rise(_)
+  is_excused = @is_tied or @edge is :resumption | :rise
   Tally { fewest: Int(not is_excused), most: if is_excused { 2 } else { 1 } }
 }
 
@@ -56,17 +56,13 @@ pub fn Arrival.in_part(self) -> Tally {
 // An event on a change may have caused it, or been rounded up to it, so it's only one too many if
 // the new shift is quieter. shifts.stet makes an allowance for those.
 pub fn Arrival.in_shift(self) -> Tally {
-  is_excused = @is_stranded or @edge is :rise(_) | :level(_)
+  is_excused = @is_stranded or @edge is :rise | :level
   Tally { fewest: Int(not is_excused), most: 1 }
 }
 
 // An event on a change also counts against too few in the shift that ends there.
-pub fn Arrival.in_old_shift(self) -> (Size, Tally)? {
-  match @edge {
-    :rise(old_shift) | :level(old_shift) | :fall(old_shift) =>
-      (old_shift, Tally { fewest: 0, most: 1 })
-    :nothing | :resumption => none
-  }
+pub fn Arrival.in_old_shift(self) -> Tally? {
+  if @edge is :rise | :level | :fall { Tally { fewest: 0, most: 1 } } else { none }
 }
 
 // The arrivals are in order of time.
@@ -76,7 +72,7 @@ pub fn arrivals_of(model: Model, record: Record, kind: Size) -> List<Arrival> {
   }
 
   entries = record.timeline.entries
-  var arrivals = List<Arrival>()
+  var arrivals = List<Arrival>(), last_time = -F64.infinity()
   for at, entry in entries {
     if entry.kind != kind { continue }
 
@@ -84,10 +80,9 @@ pub fn arrivals_of(model: Model, record: Record, kind: Size) -> List<Arrival> {
     arrivals.push(Arrival {
       at,
       time: entry.time,
-      shift: entry.shift,
       edge,
       is_tied: entries.get(at - 1)?.time == entry.time or entries.get(at + 1)?.time == entry.time,
-      is_repeat: arrivals.last()?.time == entry.time,
+      is_repeat: replace(edit last_time, entry.time) == entry.time,
       is_stranded: edge is not :nothing and not record.watch.goes_on_from(entry.time),
     })
   }
@@ -99,10 +94,9 @@ fn edge_at(model: Model, watch: Watch, entry: Entry) -> Edge {
   old_shift = watch.leading_up_to(entry.time)?.shift else return :resumption
   if old_shift == entry.shift { return :nothing }
 
-  (old_rate, new_rate) =
-    (model.rate_in(entry.kind, old_shift), model.rate_in(entry.kind, entry.shift))
-  if old_rate < new_rate { return :rise(old_shift) }
-  if old_rate > new_rate { :fall(old_shift) } else { :level(old_shift) }
+  old_rate = model.rate_in(entry.kind, old_shift)
+  new_rate = model.rate_in(entry.kind, entry.shift)
+  if old_rate < new_rate { :rise } else if old_rate > new_rate { :fall } else { :level }
 }
 
 // An event at an outage's end is excused in every window, whatever the outage touches and wherever

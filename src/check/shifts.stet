@@ -18,9 +18,13 @@ pub fn tallies(
   var by_shift = expected.map(count => Tally { expected: count })
   var on_falls = List.filled(by_shift.size, 0.0)
   for arrival in arrivals {
-    by_shift[arrival.shift].add_events(arrival.in_shift())
-    if arrival.in_old_shift() is some((shift, counted)) { by_shift[shift].add_events(counted) }
-    if arrival.edge is :fall(_) { on_falls[arrival.shift] += 1.0 }
+    shift = record.timeline.entries[arrival.at].shift
+    by_shift[shift].add_events(arrival.in_shift())
+    if arrival.edge is :fall { on_falls[shift] += 1.0 }
+    if arrival.in_old_shift() is some(counted) {
+      ended = record.watch.leading_up_to(arrival.time) else panic("a change ends a stretch")
+      by_shift[ended.shift].add_events(counted)
+    }
   }
 
   // A quieter shift expects the events at its start, up to as many as rounding could bring.

@@ -20,7 +20,7 @@ pub fn scan_p_value(tallies: [Tally]) -> F64 { worst_p_value(tallies, least_expe
 pub fn shifts_p_value(tallies: [Tally]) -> F64 { worst_p_value(tallies, least_expected: 0.0) }
 
 // Judges whether any tally has too many events, or too few, corrected for both tests of each.
-fn worst_p_value(tallies: [Tally], least_expected: F64) -> F64 {
+inline fn worst_p_value(tallies: [Tally], least_expected: F64) -> F64 {
   var p_value = 1.0
   for tally in tallies {
     expected = max(tally.expected, least_expected)

@@ -18,8 +18,8 @@ const length_count = 48
 pub data Windows { own: List<Tally> = [], others: List<Tally> = [] }
 
 // The waits from a source's event to its next, and the target's events, that one length of window
-// is the first to hold.
-data Band { wait_count: Size = 0, wait_total: F64 = 0.0, events: Tally = Tally {} }
+// is the first to hold. The tally's `expected` is the total of those waits.
+data Band { wait_count: Size = 0, tally: Tally = Tally {} }
 
 // `arrivals` are the target's. `clock` has its rescaled time at each entry, and then at the
 // period's end.
@@ -52,7 +52,7 @@ fn add_waits(edit bands: [List<Band>], timeline: Timeline, clock: [F64]) {
     wait = replace(edit next[entry.kind], clock[at]) - clock[at]
     edit band = bands[entry.kind][band_of(wait)]
     band.wait_count += 1
-    band.wait_total += wait
+    band.tally.expected += wait
   }
 }
 
@@ -78,7 +78,7 @@ fn add_events(
     (now, counted) = (clock[arrival.at], arrival.in_window())
     for source, last in latest {
       opened = last else continue
-      bands[source][band_of(now - opened)].events.add_events(counted)
+      bands[source][band_of(now - opened)].tally.add_events(counted)
     }
 
     latest[target] = now
@@ -89,8 +89,8 @@ fn add_windows(edit windows: List<Tally>, bands: [Band]) {
   var held = Tally {}
   var longer_count = bands.sum(band => band.wait_count), length = F64(2).powi(shortest_power)
   for band in bands[..length_count] {
-    held.expected += band.wait_total
-    held.add_events(band.events)
+    held.expected += band.tally.expected
+    held.add_events(band.tally)
     longer_count -= band.wait_count
     windows.push(Tally { ..held, expected: held.expected + F64(longer_count) * length })
     length *= 2.0

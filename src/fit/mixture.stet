@@ -41,7 +41,7 @@ fn Densities.event_count(self) -> Size { @cells.size / @row_size() }
 
 fn Densities.row(self, event: Int) -> [F64] { @cells.chunk(event, @row_size()) }
 
-fn triggers_in(row: [F64]) -> [F64] { row[1..] }
+inline fn triggers_in(row: [F64]) -> [F64] { row[1..] }
 
 // The numbers that go with one shift's rows, laid out as those are.
 fn as_row(numbers: BySource, shift: Size) -> List<F64> {

@@ -130,8 +130,10 @@ fn marks_within(period: Period, events: [Event], kinds: [Text]) -> List<Mark> fa
 // The marks of some earlier events, which all have to come before a period, in order of time.
 fn marks_before(period: Period, earlier: [Event], kinds: [Text]) -> List<Mark> fails Problem {
   claim succeeds == (period.follows(earlier) and are_valid(earlier, kinds))
+  claim if succeeds { are_among(result, earlier, kinds) }
+  claim if succeeds { is_permutation(result, marks_of(earlier, kinds)) }
   claim if succeeds {
-    result.size == earlier.size and are_among(result, earlier, kinds)
+    every at in 1..result.size { result[at - 1].time <= result[at].time }
   }
 
   var marks = marks_of(earlier, kinds) catch problem {

@@ -68,7 +68,9 @@ pub fn Arrival.in_old_shift(self) -> Tally? {
 // The arrivals are in order of time.
 pub fn arrivals_of(model: Model, record: Record, kind: Size) -> List<Arrival> {
   claim every arrival in result {
-    if record.watch.leading_up_to(arrival.time) is none { arrival.edge is :resumption }
+    record.timeline.entries.get(arrival.at) is some(entry)
+      and entry.kind == kind
+      and if record.watch.leading_up_to(entry.time) is none { arrival.edge is :resumption }
   }
 
   entries = record.timeline.entries
@@ -106,7 +108,7 @@ pub proof fn outage_ends_are_excused(model: Model, calendar: Calendar, record: R
 
   claim every arrival in arrivals_of(model, record, kind) {
     every outage in calendar.outages {
-      if outage.start < outage.end and arrival.time == outage.end {
+      if outage.start < outage.end and record.timeline.entries[arrival.at].time == outage.end {
         arrival.in_window().fewest == 0
       }
     }

@@ -1,5 +1,5 @@
-import ./tests/plain { events_at }
-import ./tests/simulation { simulate_events }
+import ./tests/helpers/inputs { events_at }
+import ./tests/helpers/simulation { simulate_events }
 
 test "an analysis recovers the process that made the events" {
   truth = Model(["alarm", "fault"], [0.02, 0.05], [[0.0, 0.0], [1.5, 0.4]], [0.5, 0.5])

@@ -33,12 +33,12 @@ test "each kind needs one name and one of each parameter" {
   )
 }
 
-fn day_and_night(shifts: [Text], rates: [List<F64>]) -> Model {
+fn a_and_b_in(shifts: [Text], rates: [List<F64>]) -> Model {
   Model.with_shifts(["a", "b"], shifts, rates, [[0.0, 0.5], [0.0, 0.0]], [1.0, 1.0])
 }
 
 test "a rate is read by its kind and its shift" {
-  model = day_and_night(["night", "day"], [[0.1, 2.0], [0.0, 3.0]])
+  model = a_and_b_in(["night", "day"], [[0.1, 2.0], [0.0, 3.0]])
   expect model.background_rate("a", "day") == 2.0 and model.background_rate("b", "night") == 0.0
   expect model.background_rate("a", "holiday") is none and model.background_rate("c", "day") is none
   expect model.background_rates == []
@@ -50,12 +50,12 @@ test "a steady model has its one rate in every shift" {
 }
 
 test "each shift needs one name, and a good rate for each kind" {
-  expect day_and_night(["day", "day"], [[1.0, 1.0], [1.0, 1.0]]) fails :repeated_shift("day")
-  expect day_and_night([], [[], []]) fails :mismatched_shifts
-  expect day_and_night(["day"], [[1.0]]) fails :mismatched_shifts
-  expect day_and_night(["day"], [[1.0], [1.0, 1.0]]) fails :mismatched_shifts
+  expect a_and_b_in(["day", "day"], [[1.0, 1.0], [1.0, 1.0]]) fails :repeated_shift("day")
+  expect a_and_b_in([], [[], []]) fails :mismatched_shifts
+  expect a_and_b_in(["day"], [[1.0]]) fails :mismatched_shifts
+  expect a_and_b_in(["day"], [[1.0], [1.0, 1.0]]) fails :mismatched_shifts
 
   bad = each(-0.1, F64.nan(), F64.infinity())
-  expect day_and_night(["day"], [[1.0], [bad]]) fails :invalid_parameter
+  expect a_and_b_in(["day"], [[1.0], [bad]]) fails :invalid_parameter
   expect Model.with_shifts(["a"], ["day"], [[1.0]], [[bad]], [1.0]) fails :invalid_parameter
 }

@@ -1,12 +1,11 @@
 // Counts the check's verdicts on models that are right or wrong about a kind's own bursts.
 
 import hawkes { Calendar, Event, Model, Period, check_fit, fit }
-import ../tests/counting { failures_of, insist }
-import ../tests/simulation { simulate_events }
+import ../tests/helpers/inputs { untriggered }
+import ../tests/helpers/scripts { failures_of, insist }
+import ../tests/helpers/simulation { simulate_events }
 
 const period = Period { start: 0.0, end: 2000.0 }
-
-fn steady() -> Model { Model(["a"], [1.0], [[0.0]], [1.0]) }
 
 fn two_paces() -> Model {
   Model(["a", "b"], [1.0, 0.5], [[0.02, 0.0], [0.0, 0.7]], [0.000_01, 0.3])
@@ -19,7 +18,7 @@ fn failures(model: Model, truth: Model, record_count: Int) -> Int {
 }
 
 fn true_models() {
-  truth = steady()
+  truth = untriggered([1.0])
   insist(failures(truth, truth, 1000), 0, 80, "records of 1,000 that fail a steady truth")
   insist(failures(two_paces(), two_paces(), 1000), 0, 80, "records of 1,000 that fail a bursty one")
 
@@ -32,7 +31,12 @@ fn true_models() {
 
 fn false_bursts() {
   prompt = Model(["a"], [1.0], [[0.02]], [0.000_01])
-  insist(failures(prompt, steady(), 100), 95, 100, "records of 100 that show a false burst")
+  insist(
+    failures(prompt, untriggered([1.0]), 100),
+    95,
+    100,
+    "records of 100 that show a false burst",
+  )
 }
 
 fn fitted_paces() {

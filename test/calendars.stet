@@ -1,8 +1,9 @@
 // Analyzes many simulated records with shifts or an outage, and one large record with both.
 
 import hawkes { Calendar, Change, Model, Outage, Period, analyze, branching_ratio, check_fit, fit }
-import ../tests/counting { insist }
-import ../tests/simulation { office_hours, simulate_events }
+import ../tests/helpers/inputs { office_hours }
+import ../tests/helpers/scripts { insist }
+import ../tests/helpers/simulation { simulate_events }
 
 const half_year = Period { start: 0.0, end: 4320.0 }
 

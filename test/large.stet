@@ -1,7 +1,7 @@
 // Analyzes a large record of five kinds, and compares the answers with the process that made it.
 
 import hawkes { Analysis, Link, Model, Period }
-import ../tests/simulation { Sample, simulate_events }
+import ../tests/helpers/simulation { Sample, simulate_events }
 
 const kind_count = 5
 

@@ -1,12 +1,11 @@
 // Counts how often the check passes right and wrong models, on many simulated records.
 
-import hawkes { Calendar, Event, Model, Period, check_fit, fit }
-import ../tests/counting { failures_of, insist }
-import ../tests/simulation { simulate_events }
+import hawkes { Calendar, Event, Model, check_fit, fit }
+import ../tests/helpers/inputs { until }
+import ../tests/helpers/scripts { failures_of, insist }
+import ../tests/helpers/simulation { simulate_events }
 
 const kinds: List<Text> = ["alarm", "fault"]
-
-fn until(end: F64) -> Period { Period { start: 0.0, end } }
 
 fn rare_prompt_alarms() {
   truth = Model(kinds, [0.001, 0.2], [[0.0, 0.0], [0.01, 0.8]], [0.01, 3.0])

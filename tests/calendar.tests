@@ -4,13 +4,10 @@ import hawkes {
   Calendar, Change, Model, Outage, Period, cascade_sizes, check_fit, family_trees, likely_causes,
   log_likelihood,
 }
-import ./plain { Case, case_period, events_at }
-import ./plain_calendar { Plan, recorded, time_of, watched_ticks }
-import ./simulation { simulate_events }
-
-fn day_and_night() -> Model {
-  Model.with_shifts(["a"], ["day", "night"], [[2.0, 0.1]], [[0.5]], [1.0])
-}
+import ./helpers/inputs { day_and_night, events_at }
+import ./helpers/plain { Case, case_period }
+import ./helpers/plain_calendar { Plan, recorded, time_of, watched_ticks }
+import ./helpers/simulation { simulate_events }
 
 fn short_day() -> Calendar {
   Calendar {

@@ -3,13 +3,10 @@
 import hawkes {
   Calendar, Change, Event, Fading, Model, Outage, Period, analyze, check_fit, fit, why_withheld,
 }
-import ./plain { Case, case_period, events_at }
-import ./plain_calendar { Plan, recorded, share_in, shift_at, tick, watched_ticks }
-import ./simulation { office_hours, simulate_events }
-
-fn until(end: F64) -> Period { Period { start: 0.0, end } }
-
-fn down(start: F64, end: F64) -> Calendar { Calendar { outages: [Outage { start, end }] } }
+import ./helpers/inputs { down, events_at, office_hours, quickening, shifts_from, until }
+import ./helpers/plain { Case, case_period }
+import ./helpers/plain_calendar { Plan, recorded, share_in, shift_at, tick, watched_ticks }
+import ./helpers/simulation { simulate_events }
 
 // The events that no outage hides, and whose shift has some watched time.
 fn fittable(calendar: Calendar, events: [Event]) -> List<Event> {
@@ -68,26 +65,21 @@ test "unwatched time at a period's ends changes no analysis" (case: Case, fading
   events = case.events()
   if events.is_empty() { return }
 
-  outages = down(-1e9, case_period.start).outages + down(case_period.end, 1e300).outages
+  calendar = down([(-1e9, case_period.start), (case_period.end, 1e300)])
   chosen = if fading { Fading.common } else { :per_kind }
-  expect analyze(events, Period { start: -1e9, end: 1e300 }, chosen, Calendar { outages })
+  expect analyze(events, Period { start: -1e9, end: 1e300 }, chosen, calendar)
     == analyze(events, case_period, chosen)
 }
 
-// Each of these comes a little sooner than the last, and the last is before 41.
-fn quickening() -> List<Event> {
-  events_at(List.filled_by(100, at => 100.0 * (1.0 + F64(at + 1) / 200.0).ln()))
-}
-
 test "a boost isn't seen to fade in an outage" {
-  analysis = analyze(quickening(), until(1000.0), each(:common, :per_kind), down(41.0, 1000.0))
+  analysis = analyze(quickening(), until(1000.0), each(:common, :per_kind), down([(41.0, 1000.0)]))
   expect analysis.model.fade_times == [41.0]
   expect analysis.model.strengths[0][0].is_near(0.474, 0.0005)
   expect analysis.cascade_sizes is none and why_withheld(analysis.model) == :not_seen_to_fade
 }
 
 test "the watched span includes the outages within it, and not an event that's alone after it" {
-  calendar = Calendar { outages: down(41.0, 1000.0).outages + down(0.01, 0.02).outages }
+  calendar = down([(41.0, 1000.0), (0.01, 0.02)])
   expect fit(quickening(), until(1000.0), calendar: calendar).fade_times == [41.0]
 
   events = quickening() + events_at([1000.0])
@@ -96,34 +88,34 @@ test "the watched span includes the outages within it, and not an event that's a
 
 test "a kind that only comes where an outage starts triggers nothing" {
   events = events_at([10.0], "power cut") + events_at([2.0, 6.0, 12.0, 12.1, 12.2, 16.0], "alarm")
-  model = fit(events, until(20.0), each(:fixed(1.0), :common, :per_kind), down(10.0, 12.0))
+  model = fit(events, until(20.0), each(:fixed(1.0), :common, :per_kind), down([(10.0, 12.0)]))
   expect model.kinds == ["alarm", "power cut"] and model.strengths[1] == [0.0, 0.0]
 }
 
 test "a crash just before its outage triggers alarms, most of them unseen" {
   events = events_at([10.0], "crash") + events_at([2.0, 6.0, 12.0, 12.1, 12.2, 16.0], "alarm")
-  model = fit(events, until(20.0), :fixed(1.0), down(10.001, 12.0))
+  model = fit(events, until(20.0), :fixed(1.0), down([(10.001, 12.0)]))
   expect model.kinds == ["alarm", "crash"] and model.strengths[1][0].is_near(22.70, 0.005)
   expect model.strengths[0] == [0.0, 0.0] and model.strengths[1][1] == 0.0
 }
 
 test "a parent may lie before an outage" {
   model = Model(["a"], [0.01], [[0.5]], [1.0])
-  expect hawkes.family_trees(model, events_at([12.0, 9.0]), down(10.0, 12.0)).trees == [[1, 0]]
+  expect hawkes.family_trees(model, events_at([12.0, 9.0]), down([(10.0, 12.0)])).trees == [[1, 0]]
 }
 
 test "across an outage, the likeliest fade time can be shorter than every gap" {
   // A long fade time would expect more of the a's follow-ons after the outage's end. With fade
   // time f, the b's density is exp(-2.01 / f) / f over the share of those that would be seen.
   events = events_at([9.99]) + events_at([12.0], "b")
-  calendar = down(10.0, 12.0)
+  calendar = down([(10.0, 12.0)])
   model = fit(events, until(20.0), :common, calendar)
   expect model.fade_times[0].is_near(0.6547, 0.0001)
 }
 
 test "a shorter fade time than the one gap is found when two events bound an outage" {
   events = events_at([0.0, 0.25])
-  expect fit(events, until(5.0), :common, down(0.0, 0.25)).fade_times[0] < 0.25
+  expect fit(events, until(5.0), :common, down([(0.0, 0.25)])).fade_times[0] < 0.25
 }
 
 test "no fixed fade time does better than the fitted ones" (case: Case, plan: Plan) {
@@ -146,10 +138,9 @@ fn fitted_score(events: [Event], fading: Fading, calendar: Calendar) -> F64 {
 }
 
 fn month_with_a_holiday() -> Calendar {
-  changes = [(20.0, "day"), (0.0, "day"), (10.0, "night"), (40.0, "holiday")]
   Calendar {
-    changes: changes.map(((time, shift)) => Change { time, shift }),
-    outages: down(22.0, 26.0).outages + down(24.0, 28.0).outages,
+    changes: shifts_from([(20.0, "day"), (0.0, "day"), (10.0, "night"), (40.0, "holiday")]).changes,
+    outages: down([(22.0, 26.0), (24.0, 28.0)]).outages,
   }
 }
 
@@ -168,10 +159,10 @@ test "a fit has the shifts that were watched, and can only be checked on those" 
 
 test "an event may fall between two outages that touch, and not in one outage over both" {
   events = by_day() + events_at([24.0])
-  whole = Calendar { ..month_with_a_holiday(), outages: down(22.0, 28.0).outages }
+  whole = Calendar { ..month_with_a_holiday(), outages: down([(22.0, 28.0)]).outages }
   expect analyze(events, until(30.0), :fixed(0.01), whole) fails :inside_outage(7, 0)
 
-  touching = Calendar { ..whole, outages: down(22.0, 24.0).outages + down(24.0, 28.0).outages }
+  touching = Calendar { ..whole, outages: down([(22.0, 24.0), (24.0, 28.0)]).outages }
   model = analyze(events, until(30.0), :fixed(0.01), touching).model
   expect model.background_rate("a", "day") is some(rate) and rate.is_near(0.571_429, 1e-6)
 }
@@ -188,7 +179,7 @@ test "one bad thing in that fit is refused" {
       :simultaneous_changes(2, 4)
     }
     2 => {
-      calendar.outages += down(5.0, 5.0).outages
+      calendar.outages += down([(5.0, 5.0)]).outages
       :invalid_outage(2)
     }
     3 => {
@@ -264,7 +255,7 @@ test "the unit and the origin of time change nothing" {
   truth = Model.with_shifts(["a"], ["closed", "open"], [[0.2, 2.0]], [[0.4]], [0.5])
   calendar = Calendar {
     changes: office_hours(21),
-    outages: down(30.0, 36.0).outages + down(100.0, 200.0).outages,
+    outages: down([(30.0, 36.0), (100.0, 200.0)]).outages,
   }
 
   events = recorded(calendar, simulate_events(truth, until(504.0), 1, calendar.changes).events)

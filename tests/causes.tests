@@ -1,5 +1,6 @@
 import hawkes { Event, Model, likely_causes }
-import ./plain { Case, events_at }
+import ./helpers/inputs { events_at }
+import ./helpers/plain { Case }
 
 fn parents(model: Model, events: [Event]) -> List<Size?> {
   likely_causes(model, events).map(cause => cause.parent)

@@ -1,22 +1,14 @@
 import hawkes { Check, Event, Model, Period, check_fit }
 import random
-import ./plain { Case, case_period, events_at }
-import ./simulation { simulate_events }
+import ./helpers/inputs { events_at, until, untriggered }
+import ./helpers/plain { Case, case_period }
+import ./helpers/simulation { simulate_events }
 
 const period = Period { start: 100.0, end: 1100.0 }
 
 fn bursty() -> Model {
   Model(["a", "b"], [0.3, 0.1], [[0.5, 0.4], [0.0, 0.3]], [0.2, 1.0])
 }
-
-// Nothing triggers anything here, so a rescaled time is just a time multiplied by its kind's rate.
-fn steady(rates: [F64]) -> Model {
-  kinds = List.filled_by(rates.size, kind => "{Char(u8('a' + kind))}")
-  strengths = List.filled(rates.size, List.filled(rates.size, 0.0))
-  Model(kinds, rates, strengths, List.filled(rates.size, 1.0))
-}
-
-fn until(end: F64) -> Period { Period { start: 0.0, end } }
 
 test "a check passes from its level up, which is 0.05 unless another is given" {
   expect Check { by_kind: [], p_value: 0.05 }.passes()
@@ -29,15 +21,15 @@ test "a check passes from its level up, which is 0.05 unless another is given" {
 
 test "with no events, the p-value is the chance of none" {
   // These are exp(-2.9) and exp(-3.1).
-  shorter = check_fit(steady([1.0]), [], until(2.9))
+  shorter = check_fit(untriggered([1.0]), [], until(2.9))
   expect shorter.p_value.is_near(0.055_023_220, 1e-9) and shorter.passes()
 
-  longer = check_fit(steady([1.0]), [], until(3.1))
+  longer = check_fit(untriggered([1.0]), [], until(3.1))
   expect longer.p_value.is_near(0.045_049_202, 1e-9) and not longer.passes()
 }
 
 test "a final silence is judged by the chance that any gap is that long" {
-  found = check_fit(steady([1.0]), events_at([0.25, 1.0, 3.0]), until(8.0)).by_kind[0]
+  found = check_fit(untriggered([1.0]), events_at([0.25, 1.0, 3.0]), until(8.0)).by_kind[0]
   expect found.gaps == [0.25, 0.75, 2.0] and found.final_silence == 5.0
 
   // Each of the four silences has a chance of exp(-5).
@@ -46,7 +38,7 @@ test "a final silence is judged by the chance that any gap is that long" {
 
 test "the longest gap is judged by 100 times the chance that any gap is that long" {
   events = events_at(each([12.0, 12.25, 13.0], [0.25, 12.25, 13.0], [0.25, 1.0, 13.0]))
-  found = check_fit(steady([1.0]), events, until(13.5))
+  found = check_fit(untriggered([1.0]), events, until(13.5))
 
   // Each of the four silences has a chance of exp(-12).
   expect found.p_value.is_near(0.002_457_685, 1e-9)
@@ -56,26 +48,26 @@ test "a count is judged against all that the period should bring, even from its 
   events = events_at([each(0.0, 0.5, 1.0)])
 
   // This is 100 times 1e-4 * exp(1 - 1e-4).
-  expect check_fit(steady([1e-4]), events, until(1.0)).p_value.is_near(0.027_180_100, 1e-9)
-  expect check_fit(steady([1.0]), events, until(1.0)).passes()
+  expect check_fit(untriggered([1e-4]), events, until(1.0)).p_value.is_near(0.027_180_100, 1e-9)
+  expect check_fit(untriggered([1.0]), events, until(1.0)).passes()
 }
 
 test "gaps are judged by their distance" {
   // Tables give 0.563 as the distance that five gaps reach 5% of the time.
   gap = -F64(1.0 - 0.563).ln()
   events = events_at(List.filled_by(5, at => F64(at + 1) * gap))
-  found = check_fit(steady([1.0]), events, until(6.0 * gap)).by_kind[0]
+  found = check_fit(untriggered([1.0]), events, until(6.0 * gap)).by_kind[0]
   expect found.distance.is_near(0.563, 1e-12) and found.p_value.is_near(0.05, 0.003)
 }
 
 test "the overall p-value is the smallest times the number of kinds, and at most 1" {
   count = each(1, 2, 7)
   var rates = List.filled(count, 0.0)
-  expect check_fit(steady(rates), [], until(1.0)).p_value == 1.0
+  expect check_fit(untriggered(rates), [], until(1.0)).p_value == 1.0
 
   rates[each(0..count)] = F64(100).ln()
-  check = check_fit(steady(rates), [], until(1.0))
-  expect check.by_kind.map(found => found.kind) == steady(rates).kinds
+  check = check_fit(untriggered(rates), [], until(1.0))
+  expect check.by_kind.map(found => found.kind) == untriggered(rates).kinds
   expect check.p_value.is_near(0.01 * F64(count), 1e-12)
 }
 
@@ -107,7 +99,7 @@ test "the true model fails by chance about as often as the level says" {
 }
 
 test "a true model of rare kinds fails by chance no more often than the level says" {
-  rare = steady(List.filled(10, each(0.001, 0.02, 0.3)))
+  rare = untriggered(List.filled(10, each(0.001, 0.02, 0.3)))
   var failures = 0
   for seed in 0..400 {
     events = simulate_events(rare, until(1.0), seed).events
@@ -119,7 +111,7 @@ test "a true model of rare kinds fails by chance no more often than the level sa
 
 test "a model with the right average rates and no bursts fails" {
   events = simulate_events(bursty(), period, 1).events
-  expect not check_fit(steady([0.6, 0.486]), events, period).passes(1e-6)
+  expect not check_fit(untriggered([0.6, 0.486]), events, period).passes(1e-6)
 }
 
 test "the check says which kind is wrong" {
@@ -165,7 +157,7 @@ test "a few events of a kind that should almost never come fail the check" {
   var rates = List.filled(kind_count, 0.0)
   rates[0] = each(1e-9, 0.0)
   events = events_at(List.filled_by(event_count, at => F64(at + 1)))
-  expect not check_fit(steady(rates), events, until(10.0)).passes()
+  expect not check_fit(untriggered(rates), events, until(10.0)).passes()
 }
 
 // The chance of just this many events from a steady rate.
@@ -185,12 +177,12 @@ test "a number of events that has almost no chance fails, whatever the number of
 ) {
   var rng = random.new(seed), rates = List.filled(kind_count, 0.0)
   kind = rng.below(kind_count)
-  name = steady(rates).kinds[kind]
+  name = untriggered(rates).kinds[kind]
   events = events_at(List.filled_by(event_count, _ => rng.float()), name)
   for power in -120..=24 {
     rates[kind] = F64(1.5).powi(power)
     if chance_of(event_count, rates[kind]) > 1e-10 { continue }
-    expect not check_fit(steady(rates), events, until(1.0)).passes()
+    expect not check_fit(untriggered(rates), events, until(1.0)).passes()
   }
 }
 

@@ -1,6 +1,7 @@
 import hawkes { Event, Model, Period, fit }
-import ./plain { Case, case_period, events_at }
-import ./simulation { simulate_events }
+import ./helpers/inputs { events_at }
+import ./helpers/plain { Case, case_period }
+import ./helpers/simulation { simulate_events }
 
 const ten = Period { start: 0.0, end: 10.0 }
 

@@ -1,5 +1,6 @@
 import hawkes { Model, family_trees }
-import ./plain { Case, events_at }
+import ./helpers/inputs { events_at }
+import ./helpers/plain { Case }
 
 test "families can interleave, and keep the caller's positions" {
   // Each kind triggers itself, and an a also triggers a c.

@@ -1,7 +1,8 @@
 // Tests checking a model that gives some event a rate of 0.
 
-import hawkes { Event, Model, Period, check_fit, log_likelihood }
-import ./plain { Case, case_period, events_at }
+import hawkes { Model, Period, check_fit, log_likelihood }
+import ./helpers/inputs { events_at }
+import ./helpers/plain { Case, case_period }
 
 const period = Period { start: 0.0, end: 10.0 }
 

@@ -1,8 +1,9 @@
 // Tests checking and scoring a period that had events before it.
 
 import hawkes { Check, Event, Model, Period, check_fit, log_likelihood }
-import ./plain { Case, case_period, events_at }
-import ./simulation { simulate_events }
+import ./helpers/inputs { events_at, halving }
+import ./helpers/plain { Case, case_period }
+import ./helpers/simulation { simulate_events }
 
 // Returns a record's events in a period, and those before it.
 fn split(record: [Event], period: Period) -> (List<Event>, List<Event>) {
@@ -78,8 +79,6 @@ test "true links between kinds fail by chance about as often as the level says, 
 }
 
 const period_of_two = Period { start: 0.0, end: 2.0 }
-
-fn halving() -> Model { Model(["a"], [1.0], [[0.5]], [1.0]) }
 
 test "one earlier event, worked by hand" {
   (earlier, gap, silence, score) = each(

@@ -1,5 +1,6 @@
 import hawkes { Model, Period }
-import ./plain { Case, Tick, case_period, events_at }
+import ./helpers/inputs { events_at }
+import ./helpers/plain { Case, Tick, case_period }
 
 const period = Period { start: 0.0, end: 4.0 }
 

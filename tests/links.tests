@@ -1,11 +1,12 @@
 // Tests the parents that the caller knows.
 
 import hawkes {
-  Analysis, Calendar, Cause, Change, Event, Link, Model, Outage, Period, analyze, family_trees,
+  Analysis, Calendar, Cause, Event, Link, Model, Outage, Period, analyze, family_trees,
   likely_causes,
 }
-import ./plain { Case, case_period, events_at }
-import ./plain_calendar { Plan, recorded }
+import ./helpers/inputs { events_at, shifts_from }
+import ./helpers/plain { Case, case_period }
+import ./helpers/plain_calendar { Plan, recorded }
 
 fn bursty() -> Model { Model(["a"], [0.5], [[0.8]], [1.0]) }
 
@@ -72,9 +73,8 @@ test "a known parent is certain even at a strength of 0" {
 test "a link across shifts and an outage changes an analysis's trees, and nothing else" {
   (events, period) =
     (events_at([1.0, 3.0, 5.0, 7.0, 9.0, 21.0, 29.0]), Period { start: 0.0, end: 30.0 })
-  changes = [(0.0, "day"), (10.0, "night"), (20.0, "day")]
   calendar = Calendar {
-    changes: changes.map(((time, shift)) => Change { time, shift }),
+    changes: shifts_from([(0.0, "day"), (10.0, "night"), (20.0, "day")]).changes,
     outages: [Outage { start: 22.0, end: 28.0 }],
   }
 

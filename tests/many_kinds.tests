@@ -2,7 +2,7 @@
 
 import hawkes { Event, Model, Period }
 import random
-import ./plain
+import ./helpers/plain
 
 const period = Period { start: -5.0, end: 15.0 }
 

@@ -1,13 +1,10 @@
 // Tests how the check judges an event at the very instant when an outage ends.
 
-import hawkes { Calendar, Change, Event, Model, Outage, Period, check_fit }
-import ./plain { events_at }
-import ./simulation { even_times }
-
-fn until(end: F64) -> Period { Period { start: 0.0, end } }
+import hawkes { Calendar, Change, Event, Model, Outage, check_fit }
+import ./helpers/inputs { down, even_times, events_at, until, untriggered }
 
 fn down_from(starts: [F64], length: F64) -> Calendar {
-  Calendar { outages: starts.map(start => Outage { start, end: start + length }) }
+  down(starts.map(start => (start, start + length)))
 }
 
 fn unlinked(alarm_rate: F64, fault_rate: F64) -> Model {
@@ -32,8 +29,8 @@ test "alarms pass at the ends of outages that cover the period's ends" {
 
 test "a kind passes with an event at each end of ten outages in a row" {
   ends = List.filled_by(11, at => 2000.0 + 10.0 * F64(at))
-  (steady, events) = (Model(["a"], [1.0], [[0.0]], [1.0]), events_at(even_times() + ends))
-  expect check_fit(steady, events, until(2100.0), [], down_from(ends[..10], 10.0)).passes()
+  (model, events) = (untriggered([1.0]), events_at(even_times() + ends))
+  expect check_fit(model, events, until(2100.0), [], down_from(ends[..10], 10.0)).passes()
 }
 
 // Time in which the alarms' rescaled clock stands still. It may open with a shift in which they

@@ -2,14 +2,14 @@
 // records.
 
 import hawkes { Model, Period, check_fit }
-import ./plain { events_at }
-import ./simulation { even_times, simulate_events }
+import ./helpers/inputs { even_times, events_at, untriggered }
+import ./helpers/simulation { simulate_events }
 
 const period = Period { start: 0.0, end: 2000.0 }
 
-fn steady() -> Model { Model(["a"], [1.0], [[0.0]], [1.0]) }
-
-fn steady_p_value(times: [F64]) -> F64 { check_fit(steady(), events_at(times), period).p_value }
+fn steady_p_value(times: [F64]) -> F64 {
+  check_fit(untriggered([1.0]), events_at(times), period).p_value
+}
 
 test "a storm of 50 among 2,000 steady events fails" {
   expect steady_p_value(even_times()) > 0.05
@@ -68,7 +68,7 @@ test "one near tie passes, and several fail" {
 
 test "a storm that's rounded to one instant only counts by its distance" {
   events = events_at(even_times() + List.filled(50, each(1000.0, even_times()[999])))
-  expect check_fit(steady(), events, period).p_value > 0.15
+  expect check_fit(untriggered([1.0]), events, period).p_value > 0.15
 }
 
 test "steady events pass however they're rounded, until their ties move the distance" {
@@ -80,6 +80,6 @@ test "three prompt follow-ons are judged by 100 times their chance, for both tes
   events = events_at([1.0, 1.000_001, 1.000_002, 1.000_003, 3.0])
 
   // This is 100 * 96 * exp(3 - 0.01) * (0.01 / 3)^3.
-  check = check_fit(steady(), events, Period { start: 0.0, end: 5.0 })
+  check = check_fit(untriggered([1.0]), events, Period { start: 0.0, end: 5.0 })
   expect check.p_value.is_near(0.007_070_5, 5e-8)
 }

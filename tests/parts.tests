@@ -1,19 +1,14 @@
 // Tests how the check judges a kind's count in a part of the period. test/rates.stet counts its
 // verdicts on many more records.
 
-import hawkes { Calendar, Model, Outage, Period, check_fit }
-import ./plain { events_at }
-import ./simulation { even_times }
-
-fn until(end: F64) -> Period { Period { start: 0.0, end } }
-
-fn steady() -> Model { Model(["a"], [1.0], [[0.0]], [1.0]) }
+import hawkes { Calendar, Model, Outage, check_fit }
+import ./helpers/inputs { down, even_times, events_at, until, untriggered }
 
 test "a steady model fails on halves of 1,303 and 697 events" {
   times = even_times()
     .map(time => if time < 1300.0 { time / 1.3 } else { 1000.0 + (time - 1300.0) / 0.7 })
   expect times.count(time => time < 1000.0) == 1303
-  expect check_fit(steady(), events_at(times), until(2000.0)).p_value < 1e-6
+  expect check_fit(untriggered([1.0]), events_at(times), until(2000.0)).p_value < 1e-6
 }
 
 // A part of the watched time in which a kind's rate isn't what the model says. It's a tenth of that
@@ -39,15 +34,15 @@ test "a part that's far out fails its kind wherever it lies, though the total is
   })
 
   // An outage that takes most of the period mustn't make the part any shorter.
-  (unit, down) = (F64(10).powi(drift.unit_power), if drift.has_outage { 1e6 } else { 0.0 })
+  (unit, lost) = (F64(10).powi(drift.unit_power), if drift.has_outage { 1e6 } else { 0.0 })
   var calendar = Calendar {}
   if drift.has_outage {
-    calendar.outages.push(Outage { start: 700.0 * unit, end: (700.0 + down) * unit })
+    calendar.outages.push(Outage { start: 700.0 * unit, end: (700.0 + lost) * unit })
   }
 
-  times = watched_times.map(time => unit * if time < 700.0 { time } else { time + down })
-  model = Model(["a", "b"], [0.0, 1.0 / unit], [[0.0, 0.0], [0.0, 0.0]], [1.0, 1.0])
-  check = check_fit(model, events_at(times, "b"), until((2000.0 + down) * unit), [], calendar)
+  times = watched_times.map(time => unit * if time < 700.0 { time } else { time + lost })
+  model = untriggered([0.0, 1.0 / unit])
+  check = check_fit(model, events_at(times, "b"), until((2000.0 + lost) * unit), [], calendar)
   expect check.by_kind[1].p_value < 1e-6 and check.by_kind[0].p_value == 1.0
 }
 
@@ -65,13 +60,14 @@ test "a long part is judged even if the model expects almost all of its events i
 test "what a failing logger reports each time that it comes back doesn't make a part too busy" {
   ends = List.filled_by(50, at => 2010.0 + 10.0 * F64(at))
   watched = each(0.0, 0.001)
-  calendar = Calendar { outages: ends.map(end => Outage { start: end - 10.0 + watched, end }) }
-  expect check_fit(steady(), events_at(even_times() + ends), until(2500.0), [], calendar).passes()
+  calendar = down(ends.map(end => (end - 10.0 + watched, end)))
+  expect check_fit(untriggered([1.0]), events_at(even_times() + ends), until(2500.0), [], calendar)
+    .passes()
 }
 
 test "five events in one slice are judged by their chance, for both tests of 2,080 parts" {
   events = events_at([101.0, 103.0, 105.0, 107.0, 109.0, 250.0, 400.0, 560.0])
-  check = check_fit(Model(["a"], [0.01], [[0.0]], [1.0]), events, until(640.0))
+  check = check_fit(untriggered([0.01]), events, until(640.0))
 
   // This is 4,160 * exp(5 - 0.1) * (0.1 / 5)^5.
   expect check.p_value.is_near(0.001_787_7, 5e-8)

@@ -1,33 +1,24 @@
 // Tests what's refused when there's a calendar.
 
 import hawkes {
-  Calendar, Change, Event, Model, Outage, Period, Problem, analyze, check_fit, family_trees, fit,
-  likely_causes, log_likelihood,
+  Calendar, Event, Period, Problem, analyze, check_fit, family_trees, fit, likely_causes,
+  log_likelihood,
 }
-import ./plain { Case, case_period, events_at }
-import ./plain_calendar { Plan, is_down, watched_ticks }
+import ./helpers/inputs { day_and_night, down, events_at, halving, shifts_from, until, untriggered }
+import ./helpers/plain { Case, case_period }
+import ./helpers/plain_calendar { Plan, is_down, watched_ticks }
 
 const month = Period { start: 0.0, end: 30.0 }
-
-fn steady() -> Model { Model(["a"], [1.0], [[0.5]], [1.0]) }
-
-fn down(outages: [(F64, F64)]) -> Calendar {
-  Calendar { outages: outages.map(((start, end)) => Outage { start, end }) }
-}
-
-fn shifts(changes: [(F64, Str)]) -> Calendar {
-  Calendar { changes: changes.map(((time, shift)) => Change { time, shift }) }
-}
 
 // What each call says is wrong. The last two take no period.
 fn refusals(events: [Event], period: Period, calendar: Calendar) -> List<Text> {
   var said = List<Text>()
   _ = analyze(events, period, :fixed(0.01), calendar) catch e { said.push("{e}") }
   _ = fit(events, period, :common, calendar) catch e { said.push("{e}") }
-  _ = check_fit(steady(), events, period, [], calendar) catch e { said.push("{e}") }
-  _ = log_likelihood(steady(), events, period, [], calendar) catch e { said.push("{e}") }
-  _ = likely_causes(steady(), events, calendar) catch e { said.push("{e}") }
-  _ = family_trees(steady(), events, calendar) catch e { said.push("{e}") }
+  _ = check_fit(halving(), events, period, [], calendar) catch e { said.push("{e}") }
+  _ = log_likelihood(halving(), events, period, [], calendar) catch e { said.push("{e}") }
+  _ = likely_causes(halving(), events, calendar) catch e { said.push("{e}") }
+  _ = family_trees(halving(), events, calendar) catch e { said.push("{e}") }
   said
 }
 
@@ -90,12 +81,12 @@ test "a bad change is refused by its position, even beyond the period" {
     (40.0, "day", "changes 0 and 1 are at the same instant"),
   )
 
-  calendar = shifts([(40.0, "holiday"), (time, shift), (10.0, "night"), (0.0, "day")])
+  calendar = shifts_from([(40.0, "holiday"), (time, shift), (10.0, "night"), (0.0, "day")])
   expect refusals(events_at([1.0]), month, calendar) == from_each(message)
 }
 
 test "a period's start or an event before the first change is refused" {
-  calendar = shifts([(10.0, "night"), (2.0, "day")])
+  calendar = shifts_from([(10.0, "night"), (2.0, "day")])
   expect refusals(events_at([2.0]), Period { ..month, start: 2.0 }, calendar) == []
 
   of_period = from_each_with_a_period("the period starts before change 1, which is the first")
@@ -109,10 +100,6 @@ test "a period's start or an event before the first change is refused" {
   expect refusals(events_at([2.0, 1.0]), month, calendar) == of_period + of_event
 }
 
-fn day_and_night() -> Model {
-  Model.with_shifts(["a"], ["day", "night"], [[2.0, 0.1]], [[0.5]], [1.0])
-}
-
 test "a model with shifts is refused without changes, even with no events" {
   (model, events) = (day_and_night(), events_at(each([3.0, 3.5, 4.0, 5.0, 6.25], List<F64>())))
   calendar = each(Calendar {}, down([(22.0, 26.0)]))
@@ -124,7 +111,7 @@ test "a model with shifts is refused without changes, even with no events" {
 
 test "a model only needs the shifts that are in force at an event or for some watched time" {
   model = day_and_night()
-  calendar = shifts([(20.0, "night"), (0.0, "day"), (10.0, "holiday"), (-5.0, "strike")])
+  calendar = shifts_from([(20.0, "night"), (0.0, "day"), (10.0, "holiday"), (-5.0, "strike")])
   expect likely_causes(model, events_at([9.0, 20.0]), calendar).size == 2
   expect likely_causes(model, events_at([9.0, 10.0]), calendar) fails :event_in_unknown_shift(1, 2)
   expect check_fit(model, [], month, [], calendar) fails :unknown_shift(2)
@@ -137,7 +124,7 @@ test "a model only needs the shifts that are in force at an event or for some wa
 
 // What the check, the score and a fit with a bad fade time each refuse.
 fn first_refusals(events: [Event], earlier: [Event], calendar: Calendar) -> List<Problem> {
-  (model, period) = (Model(["a"], [1.0], [[0.0]], [1.0]), Period { start: 0.0, end: 10.0 })
+  (model, period) = (untriggered([1.0]), until(10.0))
   var problems = List<Problem>()
   _ = check_fit(model, events, period, earlier, calendar) catch e { problems.push(e) }
   _ = log_likelihood(model, events, period, earlier, calendar) catch e { problems.push(e) }

@@ -1,24 +1,18 @@
 // Tests how the check judges a kind's count in each shift. test/rates.stet counts its verdicts on
 // many more records.
 
-import hawkes { Calendar, Change, Event, Model, Period, check_fit }
-import ./plain { events_at }
-import ./simulation { even_times }
-
-fn until(end: F64) -> Period { Period { start: 0.0, end } }
+import hawkes { Calendar, Change, Event, Model, check_fit }
+import ./helpers/inputs { even_times, events_at, shifts_from, until, untriggered }
 
 fn shop(closed_rate: F64) -> Model {
   Model.with_shifts(["a"], ["open", "closed"], [[1.0, closed_rate]], [[0.0]], [1.0])
 }
 
 test "50 events while closed fail a rate that expects a millionth of one, and pass the right one" {
-  changes: List<Change> = [
-    Change { time: 0.0, shift: "open" },
-    Change { time: 2000.0, shift: "closed" },
-  ]
+  calendar = shifts_from([(0.0, "open"), (2000.0, "closed")])
   events = events_at(even_times() + List.filled_by(50, at => 2020.0 + 20.0 * F64(at)))
-  expect check_fit(shop(1e-9), events, until(3000.0), [], Calendar { changes }).p_value < 1e-6
-  expect check_fit(shop(0.05), events, until(3000.0), [], Calendar { changes }).passes()
+  expect check_fit(shop(1e-9), events, until(3000.0), [], calendar).p_value < 1e-6
+  expect check_fit(shop(0.05), events, until(3000.0), [], calendar).passes()
 }
 
 // Shifts that take turns, each for 1 at a time. Kind b has a rate of 1 in all but the quiet one.
@@ -89,17 +83,13 @@ test "events as a quiet shift starts count in it, unless times are coarse enough
 }
 
 test "a shift with no watched time isn't judged, and doesn't excuse the others" {
-  changes = [(0.0, "open"), (1.0, "closed"), (1.001, "open"), (2000.0, "late")].map(
-    ((time, shift)) => Change { time, shift }
-  )
+  calendar = shifts_from([(0.0, "open"), (1.0, "closed"), (1.001, "open"), (2000.0, "late")])
   model = Model.with_shifts(["a"], ["open", "late", "closed"], [[1.0, 1e-9, 1e-3]], [[0.0]], [1.0])
-  expect check_fit(model, events_at(even_times() + [2000.0]), until(2000.0), [], Calendar {
-    changes,
-  }).passes()
+  expect check_fit(model, events_at(even_times() + [2000.0]), until(2000.0), [], calendar).passes()
 
   events = events_at(even_times() + [1.0005])
-  check = check_fit(model, events, until(2000.0), [], Calendar { changes })
-  expect check == check_fit(shop(1e-3), events, until(2000.0), [], Calendar { changes })
+  check = check_fit(model, events, until(2000.0), [], calendar)
+  expect check == check_fit(shop(1e-3), events, until(2000.0), [], calendar)
 
   // This is 100 times 1e-6 * exp(1 - 1e-6), for both tests of two shifts.
   expect check.p_value.is_near(0.001_087_312, 1e-9)
@@ -132,7 +122,7 @@ test "an event on a change counts against too few in both shifts, and a later on
 }
 
 test "a steady model has no shifts to judge, whatever the calendar says" {
-  model = Model(["a"], [0.05], [[0.0]], [1.0])
+  model = untriggered([0.05])
   check = check_fit(model, after_nightfall(0.5), until(480.0), [], short_days())
   expect check.p_value.is_near(0.9945, 5e-5)
   expect check == check_fit(model, after_nightfall(0.5), until(480.0))

@@ -1,5 +1,8 @@
 // Compares what the package says of a known model with what happens when that model is run.
 
+import hawkes { Model, Period }
+import ./helpers/simulation { simulate_events }
+
 const period = Period { start: 0.0, end: 20_000.0 }
 
 fn faults_and_alarms() -> Model {

@@ -1,12 +1,11 @@
 // Tests how the check judges the timing between kinds. test/verdicts.stet counts its verdicts on
 // many more records.
 
-import hawkes { Calendar, Change, Event, Model, Outage, Period, check_fit, fit }
+import hawkes { Calendar, Change, Event, Model, Outage, check_fit, fit }
 import random
-import ./plain { Case, case_period, events_at }
-import ./simulation { simulate_events }
-
-fn until(end: F64) -> Period { Period { start: 0.0, end } }
+import ./helpers/inputs { events_at, until }
+import ./helpers/plain { Case, case_period }
+import ./helpers/simulation { simulate_events }
 
 test "a fit that makes prompt alarms 300 times too slow fails, and the alarms are blamed" {
   truth = Model(["alarm", "fault"], [0.001, 0.2], [[0.0, 0.0], [0.01, 0.8]], [0.01, 3.0])

@@ -1,17 +1,13 @@
 // Tests which fits get cascade sizes.
 
 import hawkes {
-  Calendar, Change, Event, Fading, Model, Period, analyze, branching_ratio, cascade_sizes, fit,
+  Calendar, Change, Fading, Model, Period, analyze, branching_ratio, cascade_sizes, fit,
   why_withheld,
 }
-import ./plain { Case, case_period, events_at }
+import ./helpers/inputs { events_at, quickening }
+import ./helpers/plain { Case, case_period }
 
 const quickening_period = Period { start: 0.0, end: 41.0 }
-
-// Each of these comes a little sooner than the last.
-fn quickening() -> List<Event> {
-  events_at(List.filled_by(100, at => 100.0 * (1.0 + F64(at + 1) / 200.0).ln()))
-}
 
 test "a boost that wasn't seen to fade gives no sizes" {
   fading = each(Fading.common, :per_kind)

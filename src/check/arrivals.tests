@@ -1,6 +1,6 @@
+import ../../tests/helpers/inputs { events_at, until }
 import ../calendar { Change, Outage }
 import ../input
-import ../timeline { Event, Period }
 
 // How the last of some a's counts, as (fewest, most) in a window, a part and a shift, and then in
 // any old shift. There's a b at 3. The rate of a rises at 10, stays level at 20, and falls at 30.
@@ -18,8 +18,8 @@ fn counts_of(times: [F64]) -> List<(Size, Size)> {
     outages: [Outage { start: 5.0, end: 6.0 }, Outage { start: 6.0, end: 7.0 }],
   }
 
-  events = times.map(time => Event { time, kind: "a" }) + [Event { time: 3.0, kind: "b" }]
-  record = input.for_model(model, events, Period { start: 0.0, end: 40.0 }, [], calendar)
+  events = events_at(times) + events_at([3.0], "b")
+  record = input.for_model(model, events, until(40.0), [], calendar)
   arrival = arrivals_of(model, record, 0)[times.size - 1]
   var tallies: List<Tally> = [arrival.in_window(), arrival.in_part(), arrival.in_shift()]
   if arrival.in_old_shift() is some(tally) { tallies.push(tally) }

@@ -1,26 +1,24 @@
-import ../calendar { Calendar, Outage }
+import ../../tests/helpers/inputs { down, until, untriggered }
 import ../input
-import ../model { Model }
-import ../timeline { Event, Period }
+import ../timeline { Event }
 import ./arrivals { arrivals_of }
 
 type Name = a | b
 type Tick = Int where 0 <= it <= 80
 
 // Of 80 ticks, 64 are watched, so each watched tick is a slice.
-const down: List<(F64, F64)> = [(0.0, 4.0), (20.0, 24.0), (24.0, 28.0), (76.0, 80.0)]
+const outages: List<(F64, F64)> = [(0.0, 4.0), (20.0, 24.0), (24.0, 28.0), (76.0, 80.0)]
 
 test "runs of slices agree with a look at every event" (marks: List<(Tick, Name)>) {
-  calendar = Calendar { outages: down.map(((start, end)) => Outage { start, end }) }
   starts = List
     .filled_by(80, tick => F64(tick))
-    .filter(time => not down.any(((start, end)) => start <= time < end))
+    .filter(time => not outages.any(((start, end)) => start <= time < end))
 
   events = marks
     .map(((tick, name)) => Event { time: F64(tick), kind: name.name })
-    .filter(event => not down.any(((start, end)) => start < event.time < end))
-  model = Model(["a", "b"], [1.0, 1.0], [[0.0, 0.0], [0.0, 0.0]], [1.0, 1.0])
-  record = input.for_model(model, events, Period { start: 0.0, end: 80.0 }, [], calendar)
+    .filter(event => not outages.any(((start, end)) => start < event.time < end))
+  model = untriggered([1.0, 1.0])
+  record = input.for_model(model, events, until(80.0), [], down(outages))
   expect slice_starts(record.watch) == starts
 
   times = events.filter(event => event.kind == "b").map(event => event.time)

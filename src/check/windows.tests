@@ -1,6 +1,6 @@
+import ../../tests/helpers/inputs { untriggered }
 import ../calendar { Calendar }
 import ../input
-import ../model { Model }
 import ../timeline { Event, Period }
 import ./arrivals { arrivals_of }
 
@@ -56,7 +56,7 @@ test "windows agree with a look at every pair" (
 ) {
   jumps = jump_ticks.map(tick => F64(tick))
   events = marks.map(((tick, name)) => Event { time: F64(tick), kind: name.name })
-  model = Model(["a", "b", "c"], [1.0; 3], List.filled(3, List.filled(3, 0.0)), [1.0; 3])
+  model = untriggered([1.0, 1.0, 1.0])
   record = input.for_model(model, events, Period { start: -1.0, end: 20.0 }, [], Calendar {})
   var arrivals = arrivals_of(model, record, 1)
   for edit arrival in arrivals {

@@ -71,7 +71,3 @@ pub fn Case.model(self) -> Model {
     @fades.map(level => F64(level + 1) / 4.0),
   )
 }
-
-pub fn events_at(times: [F64], kind: Str = "a") -> List<Event> {
-  times.map(time => Event { time, kind })
-}

@@ -53,32 +53,6 @@ fn backgrounds(model: Model, kind: Size, period: Period, changes: [Change]) -> L
   })
 }
 
-// In hours, open from 9 to 17 on the first five days of every seven.
-pub fn office_hours(day_count: Int) -> List<Change> {
-  var changes: List<Change> = [Change { time: 0.0, shift: "closed" }]
-  for day in 0..day_count {
-    if day % 7 >= 5 { continue }
-    changes.push(Change { time: F64(24 * day + 9), shift: "open" })
-    changes.push(Change { time: F64(24 * day + 17), shift: "closed" })
-  }
-
-  changes
-}
-
-pub const golden = 0.618_033_988_749_894_9
-
-// The times of 2,000 events, up to 1998.08, whose gaps are spread just as a steady rate of 1 would
-// have them. Nothing in them is left to chance, so a check can only object to what a test adds.
-pub fn even_times() -> List<F64> {
-  var times = List<F64>(), now = 0.0
-  for nth in 1..=2000 {
-    now -= (F64(nth) * golden % 1.0).ln()
-    times.push(now)
-  }
-
-  times
-}
-
 fn exponential(edit rng: Rng) -> F64 { -(1.0 - rng.float()).ln() }
 
 fn poisson(edit rng: Rng, mean: F64) -> Int {

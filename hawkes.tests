@@ -70,6 +70,13 @@ test "a record with an outage in it fails the check" {
 
 fn is_probability(number: F64) -> Bool { 0.0 <= number <= 1.0 }
 
+fn expect_probabilities(analysis: Analysis) {
+  expect is_probability(analysis.check.p_value)
+  for cause in analysis.forest.causes {
+    expect is_probability(cause.probability) and is_probability(cause.background_probability)
+  }
+}
+
 test "any finite times get a sound answer, or overflow" (marks: List<(F64, Bool)>, fading: Fading) {
   events = marks
     .map(((time, is_a)) => Event { time, kind: if is_a { "a" } else { "b" } })
@@ -86,17 +93,36 @@ test "any finite times get a sound answer, or overflow" (marks: List<(F64, Bool)
     return
   }
 
-  expect is_probability(analysis.check.p_value)
-  for cause in analysis.forest.causes {
-    expect is_probability(cause.probability) and is_probability(cause.background_probability)
-  }
-
+  expect_probabilities(analysis)
   if analysis.cascade_sizes is some(sizes) { expect sizes.all(size => size >= 1.0) }
 }
 
 // Stands for one of the sizes at which floats underflow or overflow.
 type Extreme = Int where 0 <= it < 9
 const extremes = [0.0, 5e-324, 1e-300, 1e-20, 1.0, 800.0, 1e20, 1e300, F64.max_value()]
+
+fn expect_no_nan(
+  model: Model,
+  events: [Event],
+  period: Period,
+  earlier: [Event],
+  calendar: Calendar,
+) {
+  score = log_likelihood(model, events, period, earlier, calendar) catch :overflow { 0.0 }
+  expect score < F64.infinity()
+
+  found = likely_causes(model, events, calendar) catch :overflow { [] }
+  for cause in found {
+    expect 0.0 <= cause.background_probability <= cause.probability <= 1.0
+  }
+
+  check = check_fit(model, events, period, earlier, calendar) catch :overflow { return }
+  expect is_probability(check.p_value)
+  for kind in check.by_kind {
+    expect is_probability(kind.p_value) and is_probability(kind.distance)
+    expect kind.final_silence >= 0.0 and kind.gaps.all(gap => gap >= 0.0)
+  }
+}
 
 test "no answer is NaN, however extreme the model" (
   rates: [Extreme; 2],
@@ -119,21 +145,7 @@ test "no answer is NaN, however extreme the model" (
   })
 
   expect branching_ratio(extreme) >= 0.0
-
-  score = log_likelihood(extreme, events, period, earlier) catch :overflow { 0.0 }
-  expect score < F64.infinity()
-
-  found = likely_causes(extreme, events) catch :overflow { [] }
-  for cause in found {
-    expect 0.0 <= cause.background_probability <= cause.probability <= 1.0
-  }
-
-  check = check_fit(extreme, events, period, earlier) catch :overflow { return }
-  expect is_probability(check.p_value)
-  for kind in check.by_kind {
-    expect is_probability(kind.p_value) and is_probability(kind.distance)
-    expect kind.final_silence >= 0.0 and kind.gaps.all(gap => gap >= 0.0)
-  }
+  expect_no_nan(extreme, events, period, earlier, Calendar {})
 }
 
 // Each of the extremes starts a shift, and the time from any one to the next may be an outage.
@@ -172,18 +184,7 @@ test "no answer is NaN, however extreme the model and its calendar" (
 
   (events, calendar) = (extreme_events(marks), wild.calendar())
   period = Period { start: -1.0, end: events.map(event => event.time).max() else 0.0 }
-  score = log_likelihood(extreme, events, period, [], calendar) catch :overflow { 0.0 }
-  expect score < F64.infinity()
-
-  found = likely_causes(extreme, events, calendar) catch :overflow { [] }
-  expect found.all(cause => 0.0 <= cause.background_probability <= cause.probability <= 1.0)
-
-  check = check_fit(extreme, events, period, [], calendar) catch :overflow { return }
-  expect is_probability(check.p_value)
-  for kind in check.by_kind {
-    expect is_probability(kind.p_value) and is_probability(kind.distance)
-    expect kind.final_silence >= 0.0 and kind.gaps.all(gap => gap >= 0.0)
-  }
+  expect_no_nan(extreme, events, period, [], calendar)
 }
 
 test "a fit with an extreme calendar gets a sound answer, or overflows" (
@@ -207,10 +208,7 @@ test "a fit with an extreme calendar gets a sound answer, or overflows" (
     return
   }
 
-  expect is_probability(analysis.check.p_value)
-  for cause in analysis.forest.causes {
-    expect is_probability(cause.probability) and is_probability(cause.background_probability)
-  }
+  expect_probabilities(analysis)
 }
 
 test "a refusal says what's wrong" {

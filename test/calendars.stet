@@ -2,7 +2,7 @@
 
 import hawkes { Calendar, Change, Model, Outage, Period, analyze, branching_ratio, check_fit, fit }
 import ../tests/helpers/inputs { office_hours }
-import ../tests/helpers/scripts { insist }
+import ../tests/helpers/scripts { insist, insist_on_count }
 import ../tests/helpers/simulation { simulate_events }
 
 const half_year = Period { start: 0.0, end: 4320.0 }
@@ -33,8 +33,8 @@ fn busy_desk() {
     untriggered += Int(branching_ratio(fit(alone, half_year, :fixed(1.0), calendar)) < 0.1)
   }
 
-  insist(right, 18, 20, "desks of 20 whose ratio and rates are found, and that pass")
-  insist(untriggered, 20, 20, "desks of 20 with no triggering whose ratio is under 0.1")
+  insist_on_count(right, 18, 20, "desks of 20 whose ratio and rates are found, and that pass")
+  insist_on_count(untriggered, 20, 20, "desks of 20 with no triggering whose ratio is under 0.1")
 }
 
 fn true_weeks() {
@@ -53,8 +53,8 @@ fn true_weeks() {
     broken_failures += Int(not check_fit(truth, seen, week, calendar: broken).passes())
   }
 
-  insist(failures, 0, 80, "weeks of 1,000 that fail the true model")
-  insist(broken_failures, 0, 80, "weeks of 1,000 with outages that fail the true model")
+  insist_on_count(failures, 0, 80, "weeks of 1,000 that fail the true model")
+  insist_on_count(broken_failures, 0, 80, "weeks of 1,000 with outages that fail the true model")
 }
 
 fn long_outage() {
@@ -67,7 +67,7 @@ fn long_outage() {
     right += Int(0.24 <= branching_ratio(found.model) <= 0.36 and found.check.passes())
   }
 
-  insist(right, 18, 20, "records of 20 with an outage whose ratio is found, and that pass")
+  insist_on_count(right, 18, 20, "records of 20 with an outage whose ratio is found, and that pass")
 }
 
 // Each hour of the day is a shift, and the logger is down for half an hour in every ten.
@@ -83,16 +83,16 @@ fn large_calendar() {
 
   events = simulate_events(truth, period, 1, calendar.changes).events
     .filter(event => event.time % 10.0 >= 0.5)
-  insist(events.size, 100_000, 110_000, "events in the large record")
+  insist_on_count(events.size, 100_000, 110_000, "events in the large record")
 
   found = analyze(events, period, :common, calendar)
   near = List.filled_by(
     24,
     hour => found.model.shift_rates[0][hour].is_near(rates[hour], 0.1 * rates[hour]),
   )
-  insist(near.count(is_near => is_near), 24, 24, "rates of 24 that are found")
-  if not branching_ratio(found.model).is_near(0.3, 0.01) { panic("the ratio should be found") }
-  if not found.check.passes() { panic("the check should pass") }
+  insist_on_count(near.count(is_near => is_near), 24, 24, "rates of 24 that are found")
+  insist(branching_ratio(found.model).is_near(0.3, 0.01), "the ratio is found")
+  insist(found.check.passes(), "the check passes")
 }
 
 fn main() {

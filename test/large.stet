@@ -1,6 +1,7 @@
 // Analyzes a large record of five kinds, and compares the answers with the process that made it.
 
 import hawkes { Analysis, Link, Model, Period }
+import ../tests/helpers/scripts { insist }
 import ../tests/helpers/simulation { Sample, simulate_events }
 
 const kind_count = 5
@@ -13,10 +14,6 @@ fn ring() -> Model {
 
   kinds = List.filled_by(kind_count, kind => "kind {kind}")
   Model(kinds, List.filled(kind_count, 0.1), strengths, List.filled(kind_count, 0.3))
-}
-
-fn insist(holds: Bool, rule: Str) {
-  if not holds { panic("it should be that {rule}") }
 }
 
 // Gives every follow-on its true parent, and compares the trees with those of an unlinked analysis.

@@ -3,11 +3,8 @@
 import hawkes { Analysis, Calendar, Change, Event, Model, Period, analyze, log_likelihood }
 import random
 import ../tests/helpers/inputs { golden }
+import ../tests/helpers/scripts { insist }
 import ../tests/helpers/simulation { simulate_events }
-
-fn insist(holds: Bool, rule: Str) {
-  if not holds { panic("it should be that {rule}") }
-}
 
 fn daily(day_count: Int) -> Calendar {
   Calendar {

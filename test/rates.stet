@@ -1,8 +1,8 @@
 // Counts the check's verdicts on models that are right or wrong about a rate for part of the time.
 
 import hawkes { Calendar, Change, Model, Period }
-import ../tests/helpers/inputs { shifts_from, untriggered }
-import ../tests/helpers/scripts { failures_of, insist }
+import ../tests/helpers/inputs { shifts_from, until, untriggered }
+import ../tests/helpers/scripts { failures_against, failures_of, insist_on_count }
 import ../tests/helpers/simulation { simulate_events }
 
 const period = Period { start: 0.0, end: 2000.0 }
@@ -14,7 +14,7 @@ fn busy_middle() {
     simulate_events(truth, period, seed, changes).events
   })
 
-  insist(failures, 95, 100, "records of 100 with a busy middle that fail a steady model")
+  insist_on_count(failures, 95, 100, "records of 100 with a busy middle that fail a steady model")
 }
 
 // Day and night take turns every 10.
@@ -23,27 +23,26 @@ fn night_failures(night_rate: F64, true_rate: F64, record_count: Int) -> Int {
   changes = List.filled_by(200, at => Change { time: F64(10 * at), shift: shifts[at % 2] })
   model = Model.with_shifts(["a"], shifts, [[2.0, night_rate]], [[0.0]], [1.0])
   truth = Model.with_shifts(["a"], shifts, [[2.0, true_rate]], [[0.0]], [1.0])
-  failures_of(model, period, Calendar { changes }, record_count, seed => {
-    simulate_events(truth, period, seed, changes).events
-  })
+  failures_against(truth, model, period, record_count, Calendar { changes })
 }
 
 fn quiet_nights() {
-  insist(night_failures(0.06, 0.06, 1000), 0, 80, "records of 1,000 that fail the true nights")
-  insist(night_failures(0.0001, 0.06, 100), 95, 100, "records of 100 that show busier nights")
-  insist(night_failures(0.03, 0.0, 100), 95, 100, "records of 100 that show empty nights")
+  right = night_failures(0.06, 0.06, 1000)
+  insist_on_count(right, 0, 80, "records of 1,000 that fail the true nights")
+
+  busier = night_failures(0.0001, 0.06, 100)
+  insist_on_count(busier, 95, 100, "records of 100 that show busier nights")
+
+  empty = night_failures(0.03, 0.0, 100)
+  insist_on_count(empty, 95, 100, "records of 100 that show empty nights")
 }
 
 fn daily_shifts() {
   shifts = List.filled_by(365, day => "day {day}")
   changes = List.filled_by(365, day => Change { time: F64(day), shift: shifts[day] })
   truth = Model.with_shifts(["a"], shifts, [List.filled(365, 3.0)], [[0.0]], [1.0])
-  year = Period { start: 0.0, end: 365.0 }
-  failures = failures_of(truth, year, Calendar { changes }, 1000, seed => {
-    simulate_events(truth, year, seed, changes).events
-  })
-
-  insist(failures, 0, 80, "records of 1,000 that fail a truth with 365 shifts")
+  failures = failures_against(truth, truth, until(365.0), 1000, Calendar { changes })
+  insist_on_count(failures, 0, 80, "records of 1,000 that fail a truth with 365 shifts")
 }
 
 fn main() {

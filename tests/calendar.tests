@@ -5,7 +5,7 @@ import hawkes {
   log_likelihood,
 }
 import ./helpers/inputs { day_and_night, events_at }
-import ./helpers/plain { Case, case_period }
+import ./helpers/plain { Case, Cut, case_period }
 import ./helpers/plain_calendar { Plan, recorded, time_of, watched_ticks }
 import ./helpers/simulation { simulate_events }
 
@@ -50,9 +50,6 @@ test "the same calendar serves a later period" {
   expect log_likelihood(day_and_night(), events, period, earlier + events_at([-1e3]), short_day())
     == score
 }
-
-// Where a period starts, on the ticks of a Case.
-type Cut = Int where 0 <= it < 20
 
 test "the score and the rescaled times agree with a sum over every watched tick" (
   case: Case,

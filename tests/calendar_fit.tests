@@ -4,7 +4,7 @@ import hawkes {
   Calendar, Change, Event, Fading, Model, Outage, Period, analyze, check_fit, fit, why_withheld,
 }
 import ./helpers/inputs { down, events_at, office_hours, quickening, shifts_from, until }
-import ./helpers/plain { Case, case_period }
+import ./helpers/plain { Case, case_period, is_at_top }
 import ./helpers/plain_calendar { Plan, recorded, share_in, shift_at, tick, watched_ticks }
 import ./helpers/simulation { simulate_events }
 
@@ -12,12 +12,6 @@ import ./helpers/simulation { simulate_events }
 fn fittable(calendar: Calendar, events: [Event]) -> List<Event> {
   shifts = watched_ticks(calendar, case_period).map(time => shift_at(calendar, time))
   recorded(calendar, events).filter(event => shifts.has(shift_at(calendar, event.time)))
-}
-
-// The likelihood is concave in the rates and strengths. So it's at its top if each one gains as
-// much as it costs, or is 0 and would gain less.
-fn is_at_top(parameter: F64, gain: F64, cost: F64) -> Bool {
-  gain <= cost * 1.000_001 and (parameter == 0.0 or gain >= cost * 0.999_999)
 }
 
 test "no rate or strength can be changed for the better" (case: Case, plan: Plan, is_fixed: Bool) {

@@ -2,7 +2,7 @@
 
 import hawkes { Check, Event, Model, Period, check_fit, log_likelihood }
 import ./helpers/inputs { events_at, halving }
-import ./helpers/plain { Case, case_period }
+import ./helpers/plain { Case, Cut, case_period }
 import ./helpers/simulation { simulate_events }
 
 // Returns a record's events in a period, and those before it.
@@ -33,9 +33,6 @@ test "the true model passes a short period that starts in the middle of its burs
 
   expect failures <= 80
 }
-
-// Where a period starts, on the ticks of a Case.
-type Cut = Int where 0 <= it < 20
 
 test "a period's score and rescaled times are its share of the whole record's" (
   case: Case,

@@ -7,6 +7,7 @@ import hawkes {
 import ./helpers/inputs { events_at, shifts_from }
 import ./helpers/plain { Case, case_period }
 import ./helpers/plain_calendar { Plan, recorded }
+import ./helpers/refusals { from_each }
 
 fn bursty() -> Model { Model(["a"], [0.5], [[0.8]], [1.0]) }
 
@@ -88,6 +89,8 @@ test "a link across shifts and an outage changes an analysis's trees, and nothin
   expect linked.cascade_sizes == [1.0]
 }
 
+const calls = 3
+
 // What each call says is wrong.
 fn refusals(events: [Event], links: [Link]) -> List<Text> {
   var said = List<Text>()
@@ -97,14 +100,12 @@ fn refusals(events: [Event], links: [Link]) -> List<Text> {
   said
 }
 
-fn from_each(message: Str) -> List<Text> { List.filled(3, "{message}") }
-
 test "a position that isn't in the list is refused" {
   position = each(5, -1, Int.max_value(), Int.min_value())
   expect refusals(two_bursts(), links_of([(1, 0), (position, 0)]))
-    == from_each("the event of link 1 isn't in the list of events")
+    == from_each(calls, "the event of link 1 isn't in the list of events")
   expect refusals(two_bursts(), links_of([(1, 0), (4, position)]))
-    == from_each("the parent of link 1 isn't in the list of events")
+    == from_each(calls, "the parent of link 1 isn't in the list of events")
 }
 
 test "a link is refused when there are no events" {
@@ -113,21 +114,22 @@ test "a link is refused when there are no events" {
 
 test "two links that give one event different parents are refused" {
   expect refusals(two_bursts(), links_of([(2, 0), (2, 1)]))
-    == from_each("links 0 and 1 give one event different parents")
+    == from_each(calls, "links 0 and 1 give one event different parents")
   expect refusals(two_bursts(), links_of([(4, 3), (2, 0), (1, 0), (2, 1), (2, 0), (4, 3)]))
-    == from_each("links 3 and 4 give one event different parents")
+    == from_each(calls, "links 3 and 4 give one event different parents")
 }
 
 test "a parent that's later, at the same instant or the event itself is refused" {
   events = events_at([1.0, -0.0, 0.0, 1.0, 2.0])
   bad = each((1, 0), (3, 0), (0, 3), (2, 1), (3, 3), (0, 4))
   expect refusals(events, links_of([(4, 0), bad]))
-    == from_each("the parent of link 1 isn't strictly earlier than its event")
+    == from_each(calls, "the parent of link 1 isn't strictly earlier than its event")
 }
 
 test "a time that isn't finite is blamed on its event, and not on a link" {
   events = events_at([1.0, each(F64.nan(), -F64.infinity())])
-  expect refusals(events, links_of([(1, 0)])) == from_each("the time of event 1 isn't finite")
+  expect refusals(events, links_of([(1, 0)]))
+    == from_each(calls, "the time of event 1 isn't finite")
 }
 
 // Picks a position in a short list.

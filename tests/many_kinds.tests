@@ -2,7 +2,7 @@
 
 import hawkes { Event, Model, Period }
 import random
-import ./helpers/plain
+import ./helpers/plain { is_at_top }
 
 const period = Period { start: -5.0, end: 15.0 }
 
@@ -62,12 +62,6 @@ test "many kinds' rescaled times agree with a sum over every pair" (crowd: Crowd
     for gap in found.gaps { clock += gap }
     expect clock.is_near(plain.expected_count(model, events, kind, period.start, period.end), 1e-9)
   }
-}
-
-// The likelihood is concave in the rates and strengths. So it's at its top if each one gains as
-// much as it costs, or is 0 and would gain less.
-fn is_at_top(parameter: F64, gain: F64, cost: F64) -> Bool {
-  gain <= cost * 1.000_001 and (parameter == 0.0 or gain >= cost * 0.999_999)
 }
 
 test "no rate or strength of many kinds can be changed for the better" (crowd: Crowd) {

@@ -7,8 +7,12 @@ import hawkes {
 import ./helpers/inputs { day_and_night, down, events_at, halving, shifts_from, until, untriggered }
 import ./helpers/plain { Case, case_period }
 import ./helpers/plain_calendar { Plan, is_down, watched_ticks }
+import ./helpers/refusals { from_each }
 
 const month = Period { start: 0.0, end: 30.0 }
+
+const calls = 6
+const calls_with_a_period = 4
 
 // What each call says is wrong. The last two take no period.
 fn refusals(events: [Event], period: Period, calendar: Calendar) -> List<Text> {
@@ -22,10 +26,6 @@ fn refusals(events: [Event], period: Period, calendar: Calendar) -> List<Text> {
   said
 }
 
-fn from_each(message: Str) -> List<Text> { List.filled(6, "{message}") }
-
-fn from_each_with_a_period(message: Str) -> List<Text> { List.filled(4, "{message}") }
-
 test "a bad outage is refused by its position, even beyond the period" {
   (start, end, message) = each(
     (F64.nan(), 5.0, "the start or the end of outage 1 isn't finite"),
@@ -37,13 +37,13 @@ test "a bad outage is refused by its position, even beyond the period" {
   )
 
   calendar = down([(22.0, 26.0), (start, end), (2.0, 3.0)])
-  expect refusals(events_at([1.0]), month, calendar) == from_each(message)
+  expect refusals(events_at([1.0]), month, calendar) == from_each(calls, message)
 }
 
 test "an event on the end of one outage is refused if it's inside another" {
   calendar = down([(24.0, 28.0), (23.0, 24.0), (22.0, 26.0)])
   expect refusals(events_at([29.0, 24.0]), month, calendar)
-    == from_each("event 1 is inside outage 2")
+    == from_each(calls, "event 1 is inside outage 2")
   expect refusals(events_at([22.0, 28.0]), month, calendar) == []
 }
 
@@ -54,7 +54,7 @@ test "an event between two outages that touch is accepted" {
 test "a period with no watched time is refused" {
   (time, calendar) = each((0.0, down([(0.0, 30.0)])), (10.0, down([(10.0, 99.0), (-1.0, 10.0)])))
   expect refusals(events_at([time]), month, calendar)
-    == from_each_with_a_period("the outages leave no watched time in the period")
+    == from_each(calls_with_a_period, "the outages leave no watched time in the period")
 }
 
 test "the first event that's inside an outage is refused, and no other" (case: Case, plan: Plan) {
@@ -82,21 +82,23 @@ test "a bad change is refused by its position, even beyond the period" {
   )
 
   calendar = shifts_from([(40.0, "holiday"), (time, shift), (10.0, "night"), (0.0, "day")])
-  expect refusals(events_at([1.0]), month, calendar) == from_each(message)
+  expect refusals(events_at([1.0]), month, calendar) == from_each(calls, message)
 }
 
 test "a period's start or an event before the first change is refused" {
   calendar = shifts_from([(10.0, "night"), (2.0, "day")])
   expect refusals(events_at([2.0]), Period { ..month, start: 2.0 }, calendar) == []
 
-  of_period = from_each_with_a_period("the period starts before change 1, which is the first")
+  of_period =
+    from_each(calls_with_a_period, "the period starts before change 1, which is the first")
   expect refusals(events_at([2.0]), month, calendar) == of_period
   expect refusals(events_at([2.0]), month, Calendar {
     ..calendar,
     outages: down([(0.0, 2.0)]).outages,
   }) == of_period
 
-  of_event = List<Text>.filled(2, "event 1 is before change 1, which is the first")
+  of_event =
+    from_each(calls - calls_with_a_period, "event 1 is before change 1, which is the first")
   expect refusals(events_at([2.0, 1.0]), month, calendar) == of_period + of_event
 }
 

@@ -44,11 +44,20 @@ pub fn log_likelihood(model: Model, events: [Event], period: Period) -> F64 {
   total
 }
 
+// The likelihood is concave in the rates and strengths. So it's at its top if each one gains as
+// much as it costs, or is 0 and would gain less.
+pub fn is_at_top(parameter: F64, gain: F64, cost: F64) -> Bool {
+  gain <= cost * 1.000_001 and (parameter == 0.0 or gain >= cost * 0.999_999)
+}
+
 // A generated case has few times and kinds, so that ties and events at the period's ends are
 // common.
 pub type Name = a | b | c
 pub type Tick = Int where 0 <= it <= 20
 pub type Level = Int where 0 <= it <= 8
+
+// Where a period starts, on the ticks of a Case.
+pub type Cut = Int where 0 <= it < 20
 
 pub data Case {
   marks: List<(Tick, Name)>,

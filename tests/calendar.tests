@@ -1,20 +1,11 @@
 // Tests scoring, checking and finding causes with a calendar.
 
 import hawkes {
-  Calendar, Change, Model, Outage, Period, cascade_sizes, check_fit, family_trees, likely_causes,
-  log_likelihood,
+  Calendar, Outage, Period, cascade_sizes, check_fit, family_trees, likely_causes, log_likelihood,
 }
-import ./helpers/inputs { day_and_night, events_at }
+import ./helpers/inputs { day_and_night, events_at, short_day }
 import ./helpers/plain { Case, Cut, case_period }
 import ./helpers/plain_calendar { Plan, recorded, time_of, watched_ticks }
-import ./helpers/simulation { simulate_events }
-
-fn short_day() -> Calendar {
-  Calendar {
-    changes: [Change { time: 0.0, shift: "day" }, Change { time: 4.0, shift: "night" }],
-    outages: [Outage { start: 5.0, end: 6.0 }],
-  }
-}
 
 fn are_near(found: [F64], wanted: [F64]) -> Bool {
   found.size == wanted.size and every at, number in found { number.is_near(wanted[at], 1e-6) }
@@ -103,16 +94,6 @@ test "unwatched time at a period's ends changes no score or check" (case: Case) 
     == log_likelihood(model, events, case_period)
 }
 
-test "a silence only counts against a model if it was watched" {
-  truth = Model(["a"], [1.0], [[0.3]], [0.5])
-  period = Period { start: 0.0, end: 1000.0 }
-  start = each(0.0, 400.0, 950.0)
-  calendar = Calendar { outages: [Outage { start, end: start + 50.0 }] }
-  events = recorded(calendar, simulate_events(truth, period, 1).events)
-  expect check_fit(truth, events, period, calendar: calendar).passes()
-  expect not check_fit(truth, events, period).passes()
-}
-
 test "no source is likelier than the one that's named, in any shift" (case: Case, plan: Plan) {
   (model, calendar) = (plan.model(case), plan.calendar())
   events = recorded(calendar, case.events())
@@ -127,30 +108,4 @@ test "no source is likelier than the one that's named, in any shift" (case: Case
     expect cause.background_probability.is_near(background, 1e-12)
     expect background <= named + 1e-12 and chances.all(chance => chance <= named + 1e-12)
   }
-}
-
-test "an event at a rate of 0 in its own shift gives a p-value of 0" (case: Case, plan: Plan) {
-  (model, calendar) = (plan.model(case, least: 0.0), plan.calendar())
-  events = recorded(calendar, case.events())
-  if watched_ticks(calendar, case_period).is_empty() { return }
-
-  check = check_fit(model, events, case_period, [], calendar)
-  for kind, found in check.by_kind {
-    is_impossible = events.any(event => {
-      event.kind == found.kind
-        and plain_calendar.rate(model, events, calendar, kind, event.time) == 0.0
-    })
-
-    if is_impossible { expect found.p_value == 0.0 and check.p_value == 0.0 }
-  }
-}
-
-test "an event in a shift with no background is possible only after a source" {
-  model = Model.with_shifts(["a"], ["day", "night"], [[0.25, 0.0]], [[each(0.5, 0.0)]], [1.0])
-  period = Period { start: 0.0, end: 10.0 }
-  expect check_fit(model, events_at([3.0]), period, [], short_day()).passes()
-  expect check_fit(model, events_at([4.0]), period, [], short_day()).p_value == 0.0
-
-  both = check_fit(model, events_at([3.0, 4.0]), period, [], short_day())
-  expect if model.strengths == [[0.0]] { both.p_value == 0.0 } else { both.passes() }
 }

@@ -63,3 +63,14 @@ pub fn halving() -> Model { Model(["a"], [1.0], [[0.5]], [1.0]) }
 pub fn day_and_night() -> Model {
   Model.with_shifts(["a"], ["day", "night"], [[2.0, 0.1]], [[0.5]], [1.0])
 }
+
+pub fn bursty_pair() -> Model {
+  Model(["a", "b"], [0.3, 0.1], [[0.5, 0.4], [0.0, 0.3]], [0.2, 1.0])
+}
+
+pub fn short_day() -> Calendar {
+  Calendar {
+    changes: [Change { time: 0.0, shift: "day" }, Change { time: 4.0, shift: "night" }],
+    outages: [Outage { start: 5.0, end: 6.0 }],
+  }
+}

@@ -1,8 +1,8 @@
-// Tests how the check judges a kind's count in each shift. test/rates.stet counts its verdicts on
-// many more records.
+// Tests how the check judges a kind's count in each shift.
+// test/check_parts_and_shifts.stet counts its verdicts on many more records.
 
 import hawkes { Calendar, Change, Event, Model, check_fit }
-import ./helpers/inputs { even_times, events_at, shifts_from, until, untriggered }
+import ../helpers/inputs { even_times, events_at, shifts_from, until, untriggered }
 
 fn shop(closed_rate: F64) -> Model {
   Model.with_shifts(["a"], ["open", "closed"], [[1.0, closed_rate]], [[0.0]], [1.0])

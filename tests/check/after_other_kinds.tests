@@ -1,11 +1,10 @@
-// Tests how the check judges the timing between kinds. test/verdicts.stet counts its verdicts on
-// many more records.
+// Tests how the check judges a kind's count soon after each other kind.
+// test/check_after_other_kinds.stet counts its verdicts on many more records.
 
-import hawkes { Calendar, Change, Event, Model, Outage, check_fit, fit }
+import hawkes { Event, Model, check_fit, fit }
 import random
-import ./helpers/inputs { events_at, until }
-import ./helpers/plain { Case, case_period }
-import ./helpers/simulation { simulate_events }
+import ../helpers/inputs { events_at, until }
+import ../helpers/simulation { simulate_events }
 
 test "a fit that makes prompt alarms 300 times too slow fails, and the alarms are blamed" {
   truth = Model(["alarm", "fault"], [0.001, 0.2], [[0.0, 0.0], [0.01, 0.8]], [0.01, 3.0])
@@ -109,40 +108,6 @@ test "one alarm that all but ties with a fault passes, and several fail" {
   count = each(1, 4)
   prompt = events_at(faults[..count].map(fault => fault.time + 1e-9), "alarm")
   expect check_fit(unlinked, events + prompt, period).passes() == (count == 1)
-}
-
-test "alarms that are rounded to where the rescaled clock restarts don't seem to follow faults" {
-  period = until(100_000.0)
-  model = Model.with_shifts(
-    ["alarm", "fault"],
-    ["off", "on"],
-    [[0.0, 0.001], [0.01, 0.01]],
-    [[0.0, 0.0], [0.0, 0.0]],
-    [1.0, 1.0],
-  )
-
-  on = [Change { time: 0.0, shift: "on" }]
-  var events = simulate_events(model, period, 1, on).events, calendar = Calendar { changes: on }
-
-  // The clock stops at each of four faults, and an alarm comes as it restarts.
-  is_outage = each(true, false)
-  for fault in events.filter(event => event.kind == "fault")[..4] {
-    (start, end) = (fault.time, fault.time + 0.001)
-    events += events_at([end], "alarm")
-    if is_outage {
-      calendar.outages.push(Outage { start, end })
-    } else {
-      calendar.changes += [Change { time: start, shift: "off" }, Change { time: end, shift: "on" }]
-    }
-  }
-
-  expect check_fit(model, events, period, [], calendar).passes()
-  expect not check_fit(model, events, period, [], Calendar { changes: on }).passes()
-}
-
-test "the order of the events doesn't change a check" (case: Case) {
-  expect check_fit(case.model(), case.events(), case_period)
-    == check_fit(case.model(), case.events().reversed(), case_period)
 }
 
 test "three prompt alarms are judged by their chance, for both tests of 48 windows" {

@@ -1,9 +1,9 @@
-// Tests how the check judges a kind's own timing. test/bursts.stet counts its verdicts on many more
-// records.
+// Tests how the check judges a kind's count soon after its own events.
+// test/check_after_own_events.stet counts its verdicts on many more records.
 
 import hawkes { Model, Period, check_fit }
-import ./helpers/inputs { even_times, events_at, untriggered }
-import ./helpers/simulation { simulate_events }
+import ../helpers/inputs { even_times, events_at, untriggered }
+import ../helpers/simulation { simulate_events }
 
 const period = Period { start: 0.0, end: 2000.0 }
 

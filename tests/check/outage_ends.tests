@@ -1,7 +1,8 @@
-// Tests how the check judges an event at the very instant when an outage ends.
+// Tests how the check judges an event at the very instant when an outage ends, or a rate rises.
 
 import hawkes { Calendar, Change, Event, Model, Outage, check_fit }
-import ./helpers/inputs { down, even_times, events_at, until, untriggered }
+import ../helpers/inputs { down, even_times, events_at, until, untriggered }
+import ../helpers/simulation { simulate_events }
 
 fn down_from(starts: [F64], length: F64) -> Calendar {
   down(starts.map(start => (start, start + length)))
@@ -85,4 +86,41 @@ test "no alarm comes too soon as an outage ends or its rate rises, wherever that
   )
 
   expect check_fit(model, record.events, until(end), [], record.calendar).by_kind[0].p_value > 0.5
+}
+
+test "alarms that are rounded to where the rescaled clock restarts don't seem to follow faults" {
+  period = until(100_000.0)
+  model = Model.with_shifts(
+    ["alarm", "fault"],
+    ["off", "on"],
+    [[0.0, 0.001], [0.01, 0.01]],
+    [[0.0, 0.0], [0.0, 0.0]],
+    [1.0, 1.0],
+  )
+
+  on = [Change { time: 0.0, shift: "on" }]
+  var events = simulate_events(model, period, 1, on).events, calendar = Calendar { changes: on }
+
+  // The clock stops at each of four faults, and an alarm comes as it restarts.
+  is_outage = each(true, false)
+  for fault in events.filter(event => event.kind == "fault")[..4] {
+    (start, end) = (fault.time, fault.time + 0.001)
+    events += events_at([end], "alarm")
+    if is_outage {
+      calendar.outages.push(Outage { start, end })
+    } else {
+      calendar.changes += [Change { time: start, shift: "off" }, Change { time: end, shift: "on" }]
+    }
+  }
+
+  expect check_fit(model, events, period, [], calendar).passes()
+  expect not check_fit(model, events, period, [], Calendar { changes: on }).passes()
+}
+
+test "what a failing logger reports each time that it comes back doesn't make a part too busy" {
+  ends = List.filled_by(50, at => 2010.0 + 10.0 * F64(at))
+  watched = each(0.0, 0.001)
+  calendar = down(ends.map(end => (end - 10.0 + watched, end)))
+  expect check_fit(untriggered([1.0]), events_at(even_times() + ends), until(2500.0), [], calendar)
+    .passes()
 }

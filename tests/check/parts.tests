@@ -1,8 +1,8 @@
-// Tests how the check judges a kind's count in a part of the period. test/rates.stet counts its
-// verdicts on many more records.
+// Tests how the check judges a kind's count in a part of the period.
+// test/check_parts_and_shifts.stet counts its verdicts on many more records.
 
 import hawkes { Calendar, Model, Outage, check_fit }
-import ./helpers/inputs { down, even_times, events_at, until, untriggered }
+import ../helpers/inputs { even_times, events_at, until, untriggered }
 
 test "a steady model fails on halves of 1,303 and 697 events" {
   times = even_times()
@@ -55,14 +55,6 @@ test "a long part is judged even if the model expects almost all of its events i
 
   late = List.filled_by(20, at => 500.0 + 25.0 * F64(at))
   expect check_fit(model, events + events_at(late, "shock"), until(1000.0)).p_value < 1e-6
-}
-
-test "what a failing logger reports each time that it comes back doesn't make a part too busy" {
-  ends = List.filled_by(50, at => 2010.0 + 10.0 * F64(at))
-  watched = each(0.0, 0.001)
-  calendar = down(ends.map(end => (end - 10.0 + watched, end)))
-  expect check_fit(untriggered([1.0]), events_at(even_times() + ends), until(2500.0), [], calendar)
-    .passes()
 }
 
 test "five events in one slice are judged by their chance, for both tests of 2,080 parts" {

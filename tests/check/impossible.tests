@@ -1,8 +1,9 @@
 // Tests checking a model that gives some event a rate of 0.
 
 import hawkes { Model, Period, check_fit, log_likelihood }
-import ./helpers/inputs { events_at }
-import ./helpers/plain { Case, case_period }
+import ../helpers/inputs { events_at, short_day }
+import ../helpers/plain { Case, case_period }
+import ../helpers/plain_calendar { Plan, recorded, watched_ticks }
 
 const period = Period { start: 0.0, end: 10.0 }
 
@@ -61,4 +62,29 @@ test "an event is possible however long after its only source, but not at the sa
   expect check_fit(model, later, period).passes()
   expect check_fit(model, later + events_at([5.0], "b"), period).p_value == 0.0
   expect check_fit(model, later + events_at([1.0], "b"), period, events_at([-1e300])).passes()
+}
+
+test "an event at a rate of 0 in its own shift gives a p-value of 0" (case: Case, plan: Plan) {
+  (model, calendar) = (plan.model(case, least: 0.0), plan.calendar())
+  events = recorded(calendar, case.events())
+  if watched_ticks(calendar, case_period).is_empty() { return }
+
+  check = check_fit(model, events, case_period, [], calendar)
+  for kind, found in check.by_kind {
+    is_impossible = events.any(event => {
+      event.kind == found.kind
+        and plain_calendar.rate(model, events, calendar, kind, event.time) == 0.0
+    })
+
+    if is_impossible { expect found.p_value == 0.0 and check.p_value == 0.0 }
+  }
+}
+
+test "an event in a shift with no background is possible only after a source" {
+  model = Model.with_shifts(["a"], ["day", "night"], [[0.25, 0.0]], [[each(0.5, 0.0)]], [1.0])
+  expect check_fit(model, events_at([3.0]), period, [], short_day()).passes()
+  expect check_fit(model, events_at([4.0]), period, [], short_day()).p_value == 0.0
+
+  both = check_fit(model, events_at([3.0, 4.0]), period, [], short_day())
+  expect if model.strengths == [[0.0]] { both.p_value == 0.0 } else { both.passes() }
 }

@@ -1,11 +1,12 @@
-// Tests scoring, checking and finding causes with a calendar.
+// Tests what a calendar means to every call, and that calendars that say the same thing agree.
 
 import hawkes {
-  Calendar, Outage, Period, cascade_sizes, check_fit, family_trees, likely_causes, log_likelihood,
+  Calendar, Change, Fading, Outage, Period, analyze, cascade_sizes, check_fit, family_trees, fit,
+  likely_causes, log_likelihood,
 }
-import ./helpers/inputs { day_and_night, events_at, short_day }
+import ./helpers/inputs { day_and_night, down, events_at, short_day }
 import ./helpers/plain { Case, Cut, case_period }
-import ./helpers/plain_calendar { Plan, recorded, time_of, watched_ticks }
+import ./helpers/plain_calendar { Plan, fittable, recorded, shift_at, time_of, watched_ticks }
 
 fn are_near(found: [F64], wanted: [F64]) -> Bool {
   found.size == wanted.size and every at, number in found { number.is_near(wanted[at], 1e-6) }
@@ -94,18 +95,62 @@ test "unwatched time at a period's ends changes no score or check" (case: Case) 
     == log_likelihood(model, events, case_period)
 }
 
-test "no source is likelier than the one that's named, in any shift" (case: Case, plan: Plan) {
-  (model, calendar) = (plan.model(case), plan.calendar())
-  events = recorded(calendar, case.events())
-  for index, cause in likely_causes(model, events, calendar) {
-    (time, kind) = (events[index].time, plain.kind_of(model, events[index]))
-    rate = plain_calendar.rate(model, events, calendar, kind, time)
-    background = plain_calendar.background(model, calendar, kind, time) / rate
-    chances = events.map(source => plain.boost(model, source, kind, time) / rate)
+test "unwatched time at a period's ends changes no analysis" (case: Case, fading: Bool) {
+  events = case.events()
+  if events.is_empty() { return }
 
-    named = if cause.parent is some(parent) { chances[parent] } else { background }
-    expect cause.probability.is_near(named, 1e-12)
-    expect cause.background_probability.is_near(background, 1e-12)
-    expect background <= named + 1e-12 and chances.all(chance => chance <= named + 1e-12)
+  calendar = down([(-1e9, case_period.start), (case_period.end, 1e300)])
+  chosen = if fading { Fading.common } else { :per_kind }
+  expect analyze(events, Period { start: -1e9, end: 1e300 }, chosen, calendar)
+    == analyze(events, case_period, chosen)
+}
+
+test "one shift throughout gives the answers of no calendar" (case: Case) {
+  events = case.events()
+  if events.is_empty() { return }
+
+  calendar = Calendar { changes: [1.0, -2.0, 3.0, 0.1].map(time => Change { time, shift: "all" }) }
+  for fading in [Fading.common, :per_kind, :fixed(0.5)] {
+    (found, steady) =
+      (analyze(events, case_period, fading, calendar), analyze(events, case_period, fading))
+    expect found.model.shift_rates.join([]) == steady.model.background_rates
+    expect found.model.strengths == steady.model.strengths
+    expect found.model.fade_times == steady.model.fade_times
+    expect found == hawkes.Analysis { ..steady, model: found.model }
   }
+}
+
+// Says the same in the opposite order, with each outage in overlapping pieces, a change that
+// changes nothing in each tick, and a visit to another shift inside each outage.
+fn cut_up(calendar: Calendar) -> Calendar {
+  var changes = copy calendar.changes
+  for at in 0..20 {
+    start = plain_calendar.time_of(at)
+    if plain_calendar.is_down(calendar, start + 0.1) {
+      changes.push(Change { time: start + 0.1, shift: "unseen" })
+    }
+
+    changes.push(Change { time: start + 0.2, shift: shift_at(calendar, start) })
+  }
+
+  outages = calendar.outages.flat_map(outage => {
+    [
+      Outage { ..outage, end: outage.start + 0.05 },
+      Outage { ..outage, start: outage.start + 0.05 },
+      Outage { start: outage.start + 0.1, end: outage.end - 0.1 },
+    ]
+  })
+
+  Calendar { changes: changes.reversed(), outages: outages.reversed() }
+}
+
+test "calendars that say the same thing give the same analysis" (case: Case, plan: Plan) {
+  calendar = plan.calendar()
+  events = fittable(calendar, case.events())
+  if events.is_empty() { return }
+
+  expect analyze(events, case_period, :common, cut_up(calendar))
+    == analyze(events, case_period, :common, calendar)
+  expect fit(events.reversed(), case_period, :per_kind, cut_up(calendar))
+    == fit(events, case_period, :per_kind, calendar)
 }

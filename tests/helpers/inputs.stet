@@ -74,3 +74,7 @@ pub fn short_day() -> Calendar {
     outages: [Outage { start: 5.0, end: 6.0 }],
   }
 }
+
+pub fn faults_and_alarms() -> Model {
+  Model(["alarm", "fault"], [0.05, 0.1], [[0.2, 0.05], [0.9, 0.4]], [0.3, 1.0])
+}

@@ -122,3 +122,9 @@ pub fn log_likelihood(model: Model, record: [Event], period: Period, calendar: C
 
   total
 }
+
+// The events that no outage hides, and whose shift has some watched time.
+pub fn fittable(calendar: Calendar, events: [Event]) -> List<Event> {
+  shifts = watched_ticks(calendar, case_period).map(time => shift_at(calendar, time))
+  recorded(calendar, events).filter(event => shifts.has(shift_at(calendar, event.time)))
+}

@@ -4,10 +4,10 @@ import hawkes {
   Analysis, Calendar, Cause, Event, Link, Model, Outage, Period, analyze, family_trees,
   likely_causes,
 }
-import ./helpers/inputs { events_at, shifts_from }
-import ./helpers/plain { Case, case_period }
-import ./helpers/plain_calendar { Plan, recorded }
-import ./helpers/refusals { from_each }
+import ../helpers/inputs { events_at, shifts_from }
+import ../helpers/plain { Case, case_period }
+import ../helpers/plain_calendar { Plan, recorded }
+import ../helpers/refusals { from_each }
 
 fn bursty() -> Model { Model(["a"], [0.5], [[0.8]], [1.0]) }
 

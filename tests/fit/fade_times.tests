@@ -1,8 +1,10 @@
+// Tests that a fit finds the likeliest fade times, in any unit and any order of events.
+
 import hawkes { Event, Model, Period, fit, log_likelihood }
 import random
-import ./helpers/inputs { events_at }
-import ./helpers/plain { Case, case_period }
-import ./helpers/simulation { simulate_events }
+import ../helpers/inputs { events_at }
+import ../helpers/plain { Case, case_period }
+import ../helpers/simulation { simulate_events }
 
 fn is_within(found: F64, truth: F64, share: F64) -> Bool { found.is_near(truth, share * truth) }
 

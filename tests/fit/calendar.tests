@@ -1,18 +1,12 @@
-// Tests fitting with a calendar. test/calendars.stet fits many long records.
+// Tests fitting with a calendar. test/analyze_calendars.stet fits many long records.
 
-import hawkes {
-  Calendar, Change, Event, Fading, Model, Outage, Period, analyze, check_fit, fit, why_withheld,
+import hawkes { Calendar, Change, Event, Fading, Model, Outage, Period, analyze, check_fit, fit }
+import ../helpers/inputs { down, events_at, office_hours, quickening, shifts_from, until }
+import ../helpers/plain { Case, case_period, is_at_top }
+import ../helpers/plain_calendar {
+  Plan, fittable, recorded, share_in, shift_at, tick, watched_ticks,
 }
-import ./helpers/inputs { down, events_at, office_hours, quickening, shifts_from, until }
-import ./helpers/plain { Case, case_period, is_at_top }
-import ./helpers/plain_calendar { Plan, recorded, share_in, shift_at, tick, watched_ticks }
-import ./helpers/simulation { simulate_events }
-
-// The events that no outage hides, and whose shift has some watched time.
-fn fittable(calendar: Calendar, events: [Event]) -> List<Event> {
-  shifts = watched_ticks(calendar, case_period).map(time => shift_at(calendar, time))
-  recorded(calendar, events).filter(event => shifts.has(shift_at(calendar, event.time)))
-}
+import ../helpers/simulation { simulate_events }
 
 test "no rate or strength can be changed for the better" (case: Case, plan: Plan, is_fixed: Bool) {
   calendar = plan.calendar()
@@ -55,23 +49,6 @@ test "no rate or strength can be changed for the better" (case: Case, plan: Plan
   }
 }
 
-test "unwatched time at a period's ends changes no analysis" (case: Case, fading: Bool) {
-  events = case.events()
-  if events.is_empty() { return }
-
-  calendar = down([(-1e9, case_period.start), (case_period.end, 1e300)])
-  chosen = if fading { Fading.common } else { :per_kind }
-  expect analyze(events, Period { start: -1e9, end: 1e300 }, chosen, calendar)
-    == analyze(events, case_period, chosen)
-}
-
-test "a boost isn't seen to fade in an outage" {
-  analysis = analyze(quickening(), until(1000.0), each(:common, :per_kind), down([(41.0, 1000.0)]))
-  expect analysis.model.fade_times == [41.0]
-  expect analysis.model.strengths[0][0].is_near(0.474, 0.0005)
-  expect analysis.cascade_sizes is none and why_withheld(analysis.model) == :not_seen_to_fade
-}
-
 test "the watched span includes the outages within it, and not an event that's alone after it" {
   calendar = down([(41.0, 1000.0), (0.01, 0.02)])
   expect fit(quickening(), until(1000.0), calendar: calendar).fade_times == [41.0]
@@ -91,11 +68,6 @@ test "a crash just before its outage triggers alarms, most of them unseen" {
   model = fit(events, until(20.0), :fixed(1.0), down([(10.001, 12.0)]))
   expect model.kinds == ["alarm", "crash"] and model.strengths[1][0].is_near(22.70, 0.005)
   expect model.strengths[0] == [0.0, 0.0] and model.strengths[1][1] == 0.0
-}
-
-test "a parent may lie before an outage" {
-  model = Model(["a"], [0.01], [[0.5]], [1.0])
-  expect hawkes.family_trees(model, events_at([12.0, 9.0]), down([(10.0, 12.0)])).trees == [[1, 0]]
 }
 
 test "across an outage, the likeliest fade time can be shorter than every gap" {
@@ -193,56 +165,6 @@ test "one bad thing in that fit is refused" {
   }
 
   panic("the fit should have been refused")
-}
-
-test "one shift throughout gives the answers of no calendar" (case: Case) {
-  events = case.events()
-  if events.is_empty() { return }
-
-  calendar = Calendar { changes: [1.0, -2.0, 3.0, 0.1].map(time => Change { time, shift: "all" }) }
-  for fading in [Fading.common, :per_kind, :fixed(0.5)] {
-    (found, steady) =
-      (analyze(events, case_period, fading, calendar), analyze(events, case_period, fading))
-    expect found.model.shift_rates.join([]) == steady.model.background_rates
-    expect found.model.strengths == steady.model.strengths
-    expect found.model.fade_times == steady.model.fade_times
-    expect found == hawkes.Analysis { ..steady, model: found.model }
-  }
-}
-
-// Says the same in the opposite order, with each outage in overlapping pieces, a change that
-// changes nothing in each tick, and a visit to another shift inside each outage.
-fn cut_up(calendar: Calendar) -> Calendar {
-  var changes = copy calendar.changes
-  for at in 0..20 {
-    start = plain_calendar.time_of(at)
-    if plain_calendar.is_down(calendar, start + 0.1) {
-      changes.push(Change { time: start + 0.1, shift: "unseen" })
-    }
-
-    changes.push(Change { time: start + 0.2, shift: shift_at(calendar, start) })
-  }
-
-  outages = calendar.outages.flat_map(outage => {
-    [
-      Outage { ..outage, end: outage.start + 0.05 },
-      Outage { ..outage, start: outage.start + 0.05 },
-      Outage { start: outage.start + 0.1, end: outage.end - 0.1 },
-    ]
-  })
-
-  Calendar { changes: changes.reversed(), outages: outages.reversed() }
-}
-
-test "calendars that say the same thing give the same analysis" (case: Case, plan: Plan) {
-  calendar = plan.calendar()
-  events = fittable(calendar, case.events())
-  if events.is_empty() { return }
-
-  expect analyze(events, case_period, :common, cut_up(calendar))
-    == analyze(events, case_period, :common, calendar)
-  expect fit(events.reversed(), case_period, :per_kind, cut_up(calendar))
-    == fit(events, case_period, :per_kind, calendar)
 }
 
 test "the unit and the origin of time change nothing" {

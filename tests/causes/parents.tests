@@ -1,6 +1,11 @@
+// Tests each event's likeliest source, and its probabilities.
+
 import hawkes { Event, Model, likely_causes }
-import ./helpers/inputs { events_at }
-import ./helpers/plain { Case }
+import ../helpers/crowd { Crowd }
+import ../helpers/inputs { down, events_at, faults_and_alarms, until }
+import ../helpers/plain { Case }
+import ../helpers/plain_calendar { Plan, recorded }
+import ../helpers/simulation { simulate_events }
 
 fn parents(model: Model, events: [Event]) -> List<Size?> {
   likely_causes(model, events).map(cause => cause.parent)
@@ -82,5 +87,50 @@ test "no source is likelier than the one that's named" (case: Case) {
     expect cause.probability.is_near(named, 1e-12)
     expect cause.background_probability.is_near(background, 1e-12)
     expect background <= named + 1e-12 and chances.all(chance => chance <= named + 1e-12)
+  }
+}
+
+test "no source is likelier than the one that's named, in any shift" (case: Case, plan: Plan) {
+  (model, calendar) = (plan.model(case), plan.calendar())
+  events = recorded(calendar, case.events())
+  for index, cause in likely_causes(model, events, calendar) {
+    (time, kind) = (events[index].time, plain.kind_of(model, events[index]))
+    rate = plain_calendar.rate(model, events, calendar, kind, time)
+    background = plain_calendar.background(model, calendar, kind, time) / rate
+    chances = events.map(source => plain.boost(model, source, kind, time) / rate)
+
+    named = if cause.parent is some(parent) { chances[parent] } else { background }
+    expect cause.probability.is_near(named, 1e-12)
+    expect cause.background_probability.is_near(background, 1e-12)
+    expect background <= named + 1e-12 and chances.all(chance => chance <= named + 1e-12)
+  }
+}
+
+test "a parent may lie before an outage" {
+  model = Model(["a"], [0.01], [[0.5]], [1.0])
+  expect hawkes.family_trees(model, events_at([12.0, 9.0]), down([(10.0, 12.0)])).trees == [[1, 0]]
+}
+
+test "proposed parents are right as often as their probabilities say" {
+  sample = simulate_events(faults_and_alarms(), until(20_000.0), 2)
+  var right = 0.0, promised = 0.0
+  for event, cause in hawkes.likely_causes(faults_and_alarms(), sample.events) {
+    if cause.parent == sample.parents[event] { right += 1.0 }
+    promised += cause.probability
+  }
+
+  expect right.is_near(promised, 0.02 * promised) and right > 0.6 * F64(sample.events.size)
+}
+
+test "many kinds' causes agree with a sum over every pair" (crowd: Crowd) {
+  (model, events) = (crowd.model(), crowd.events())
+  for index, cause in hawkes.likely_causes(model, events) {
+    (time, kind) = (events[index].time, plain.kind_of(model, events[index]))
+    var largest = model.background_rates[kind]
+    for source in events {
+      largest = max(largest, plain.boost(model, source, kind, time))
+    }
+
+    expect cause.probability.is_near(largest / plain.rate(model, events, kind, time), 1e-12)
   }
 }

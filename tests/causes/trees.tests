@@ -1,6 +1,8 @@
+// Tests the family trees.
+
 import hawkes { Model, family_trees }
-import ./helpers/inputs { events_at }
-import ./helpers/plain { Case }
+import ../helpers/inputs { events_at }
+import ../helpers/plain { Case }
 
 test "families can interleave, and keep the caller's positions" {
   // Each kind triggers itself, and an a also triggers a c.

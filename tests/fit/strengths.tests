@@ -1,7 +1,10 @@
+// Tests that a fit finds the likeliest background rates and strengths.
+
 import hawkes { Event, Model, Period, fit }
-import ./helpers/inputs { events_at }
-import ./helpers/plain { Case, case_period }
-import ./helpers/simulation { simulate_events }
+import ../helpers/crowd { Crowd, crowd_period }
+import ../helpers/inputs { events_at }
+import ../helpers/plain { Case, case_period, is_at_top }
+import ../helpers/simulation { simulate_events }
 
 const ten = Period { start: 0.0, end: 10.0 }
 
@@ -95,4 +98,32 @@ test "a fit refuses bad input" {
 
 test "a rate too large for a float is refused" {
   expect fit(events_at([0.0]), Period { start: 0.0, end: 1e-320 }, :fixed(1e-320)) fails :overflow
+}
+
+test "no rate or strength of many kinds can be changed for the better" (crowd: Crowd) {
+  events = crowd.events()
+  model = hawkes.fit(events, crowd_period, each(:common, :per_kind, :fixed(0.3)))
+  expect model.kinds == Set.of(events.map(event => event.kind)).keys().sorted()
+
+  for target, name in model.kinds {
+    fade_time = model.fade_times[target]
+    var background_gain = 0.0, gains = List.filled(model.kinds.size, 0.0), costs = copy gains
+    for event in events {
+      costs[plain.kind_of(model, event)] += 1.0
+        - ((event.time - crowd_period.end) / fade_time).exp()
+      if event.kind != name { continue }
+
+      rate = plain.rate(model, events, target, event.time)
+      background_gain += 1.0 / rate
+      for source in events.filter(other => other.time < event.time) {
+        faded = ((source.time - event.time) / fade_time).exp()
+        gains[plain.kind_of(model, source)] += faded / fade_time / rate
+      }
+    }
+
+    expect is_at_top(model.background_rates[target], background_gain, crowd_period.length())
+    for source, gain in gains {
+      expect is_at_top(model.strengths[source][target], gain, costs[source])
+    }
+  }
 }

@@ -4,8 +4,8 @@ import hawkes {
   Calendar, Change, Fading, Model, Period, analyze, branching_ratio, cascade_sizes, fit,
   why_withheld,
 }
-import ./helpers/inputs { events_at, quickening }
-import ./helpers/plain { Case, case_period }
+import ../helpers/inputs { down, events_at, quickening, until }
+import ../helpers/plain { Case, case_period }
 
 const quickening_period = Period { start: 0.0, end: 41.0 }
 
@@ -79,4 +79,11 @@ test "growth without limit is the reason if both apply" {
 test "each reason says what it is" {
   expect "{hawkes.Withheld.grows_without_limit}" == "the process grows without limit"
   expect "{hawkes.Withheld.not_seen_to_fade}" == "a boost wasn't seen to fade within the period"
+}
+
+test "a boost isn't seen to fade in an outage" {
+  analysis = analyze(quickening(), until(1000.0), each(:common, :per_kind), down([(41.0, 1000.0)]))
+  expect analysis.model.fade_times == [41.0]
+  expect analysis.model.strengths[0][0].is_near(0.474, 0.0005)
+  expect analysis.cascade_sizes is none and why_withheld(analysis.model) == :not_seen_to_fade
 }

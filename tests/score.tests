@@ -1,4 +1,7 @@
+// Tests the score that `log_likelihood` gives, and the boosts that it rests on.
+
 import hawkes { Model, Period }
+import ./helpers/crowd { Crowd, crowd_period }
 import ./helpers/inputs { events_at }
 import ./helpers/plain { Case, Tick, case_period }
 
@@ -54,4 +57,10 @@ test "a rate or a count that overflows is refused" {
     events,
     period,
   ) fails :overflow
+}
+
+test "many kinds' likelihood agrees with a sum over every pair" (crowd: Crowd) {
+  (model, events) = (crowd.model(), crowd.events())
+  score = hawkes.log_likelihood(model, events, crowd_period)
+  expect score.is_near(plain.log_likelihood(model, events, crowd_period), 1e-9)
 }

@@ -1,6 +1,10 @@
+// Tests a model's branching ratio and its cascade sizes.
+
 import hawkes { Model, branching_ratio, cascade_sizes }
 import math
 import random
+import ../helpers/inputs { faults_and_alarms, until }
+import ../helpers/simulation { simulate_events }
 
 fn model_of(strengths: [List<F64>]) -> Model {
   ones = List.filled(strengths.size, 1.0)
@@ -175,4 +179,25 @@ test "a huge cascade adds nothing to a kind that almost never leads to it" {
 test "a size beyond the range of floats is infinity" {
   sizes = cascade_sizes(model_of([[0.0, 1e200, 0.0], [0.0, 0.0, 1e200], [0.0, 0.0, 0.0]]))
   expect sizes == [F64.infinity(), 1e200, 1.0]
+}
+
+test "cascades are as large as expected" {
+  sample = simulate_events(faults_and_alarms(), until(200_000.0), 1)
+  var roots = [0.0, 0.0], members = [0.0, 0.0], root_kinds = List<Size>()
+  for event, parent in sample.parents {
+    kind = if parent is some(earlier) {
+      root_kinds[earlier]
+    } else {
+      Int(sample.events[event].kind == "fault")
+    }
+
+    root_kinds.push(kind)
+    members[kind] += 1.0
+    if parent is none { roots[kind] += 1.0 }
+  }
+
+  sizes = hawkes.cascade_sizes(faults_and_alarms()) else panic("this process settles")
+  for kind, size in sizes {
+    expect (members[kind] / roots[kind]).is_near(size, 0.04 * size)
+  }
 }

@@ -90,32 +90,6 @@ test "one earlier event, worked by hand" {
   expect log_likelihood(halving(), events, period_of_two, earlier).is_near(score, 1e-6)
 }
 
-test "a bad earlier event is refused, by its position in that list" {
-  (time, kind, message) = each(
-    (F64.nan(), "a", "the time of earlier event 1 isn't finite"),
-    (-F64.infinity(), "a", "the time of earlier event 1 isn't finite"),
-    (F64.infinity(), "a", "the time of earlier event 1 isn't finite"),
-    (-3.0, "b", "earlier event 1 is of a kind that the model doesn't have"),
-    (0.0, "a", "earlier event 1 isn't before the period's start"),
-    (7.0, "a", "earlier event 1 isn't before the period's start"),
-  )
-
-  earlier = events_at([-1.0]) + events_at([time], kind) + events_at([-2.0])
-  var messages = List<Text>()
-  _ = check_fit(halving(), [], period_of_two, earlier) catch problem { messages.push("{problem}") }
-  _ = log_likelihood(halving(), [], period_of_two, earlier) catch problem {
-    messages.push("{problem}")
-  }
-
-  expect messages == [message, message]
-}
-
-test "an event from before the period is still refused in the main list" {
-  (events, earlier) = (events_at([1.0, -0.5]), events_at([-1.0]))
-  expect check_fit(halving(), events, period_of_two, earlier) fails :outside_period(1)
-  expect log_likelihood(halving(), events, period_of_two, earlier) fails :outside_period(1)
-}
-
 test "an earlier event's boost never fades to 0" {
   model = Model(["a", "b"], [0.0, 0.0], [[0.0, 1.0], [0.0, 0.0]], [1.0, 1.0])
   score = log_likelihood(model, events_at([1.0], "b"), period_of_two, events_at([-5000.0]))

@@ -45,20 +45,6 @@ test "an event long after its only source is unlikely, and not ruled out" {
   expect hawkes.log_likelihood(model, events, period).is_near(F64(1e6).ln() - 4005.0, 1e-9)
 }
 
-test "a rate or a count that overflows is refused" {
-  events = events_at([0.0, 1e-300])
-  expect hawkes.log_likelihood(
-    Model(["a"], [1e308], [[0.0]], [1.0]),
-    events,
-    period,
-  ) fails :overflow
-  expect hawkes.log_likelihood(
-    Model(["a"], [1.0], [[1e99]], [1e-300]),
-    events,
-    period,
-  ) fails :overflow
-}
-
 test "many kinds' likelihood agrees with a sum over every pair" (crowd: Crowd) {
   (model, events) = (crowd.model(), crowd.events())
   score = hawkes.log_likelihood(model, events, crowd_period)

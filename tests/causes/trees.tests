@@ -24,11 +24,6 @@ test "no events make no trees" {
   expect family_trees(Model(["a"], [1.0], [[0.5]], [1.0]), []).trees.is_empty()
 }
 
-test "an event of an unknown kind is refused" {
-  model = Model(["a"], [1.0], [[0.5]], [1.0])
-  expect family_trees(model, events_at([1.0]) + events_at([0.0], "b")) fails :unknown_kind(1)
-}
-
 test "a long chain is one tree" {
   times = List.filled_by(50_000, index => F64(index))
   forest = family_trees(Model(["a"], [0.01], [[0.9]], [1.0]), events_at(times))

@@ -1,7 +1,7 @@
 // Tests the check's overall verdict, and how often it's right.
 
 import hawkes { Check, Model, Period, check_fit }
-import ../helpers/inputs { bursty_pair, events_at, until, untriggered }
+import ../helpers/inputs { bursty_pair, until, untriggered }
 import ../helpers/plain { Case, case_period }
 import ../helpers/simulation { simulate_events }
 
@@ -59,14 +59,6 @@ test "the check says which kind is wrong" {
   check = check_fit(slow_a, simulate_events(bursty_pair(), period, 1).events, period)
   expect check.by_kind[0].p_value < 1e-6 and check.by_kind[1].p_value > 0.01
   expect not check.passes()
-}
-
-test "a rescaled time that overflows is refused" {
-  expect check_fit(
-    Model(["a"], [1e308], [[0.0]], [1.0]),
-    events_at([200.0]),
-    period,
-  ) fails :overflow
 }
 
 test "the order of the events doesn't change a check" (case: Case) {

@@ -1,7 +1,9 @@
 // Tests fitting with a calendar. test/analyze_calendars.stet fits many long records.
 
-import hawkes { Calendar, Change, Event, Fading, Model, Outage, Period, analyze, check_fit, fit }
-import ../helpers/inputs { down, events_at, office_hours, quickening, shifts_from, until }
+import hawkes { Calendar, Change, Event, Fading, Model, Outage, Period, check_fit, fit }
+import ../helpers/inputs {
+  by_day, down, events_at, month_with_a_holiday, office_hours, quickening, until,
+}
 import ../helpers/plain { Case, case_period, is_at_top }
 import ../helpers/plain_calendar {
   Plan, fittable, recorded, share_in, shift_at, tick, watched_ticks,
@@ -103,15 +105,6 @@ fn fitted_score(events: [Event], fading: Fading, calendar: Calendar) -> F64 {
   plain_calendar.log_likelihood(model, events, case_period, calendar)
 }
 
-fn month_with_a_holiday() -> Calendar {
-  Calendar {
-    changes: shifts_from([(20.0, "day"), (0.0, "day"), (10.0, "night"), (40.0, "holiday")]).changes,
-    outages: down([(22.0, 26.0), (24.0, 28.0)]).outages,
-  }
-}
-
-fn by_day() -> List<Event> { events_at([1.0, 3.0, 5.0, 7.0, 9.0, 21.0, 29.0]) }
-
 test "a fit has the shifts that were watched, and can only be checked on those" {
   calendar = month_with_a_holiday()
   model = fit(by_day(), until(30.0), :fixed(0.01), calendar)
@@ -121,50 +114,6 @@ test "a fit has the shifts that were watched, and can only be checked on those" 
   expect check_fit(model, events_at([5.0, 15.0]), until(30.0), [], calendar).p_value == 0.0
   expect check_fit(model, by_day(), until(40.0), [], calendar).p_value > 0.0
   expect check_fit(model, by_day(), until(41.0), [], calendar) fails :unknown_shift(3)
-}
-
-test "an event may fall between two outages that touch, and not in one outage over both" {
-  events = by_day() + events_at([24.0])
-  whole = Calendar { ..month_with_a_holiday(), outages: down([(22.0, 28.0)]).outages }
-  expect analyze(events, until(30.0), :fixed(0.01), whole) fails :inside_outage(7, 0)
-
-  touching = Calendar { ..whole, outages: down([(22.0, 24.0), (24.0, 28.0)]).outages }
-  model = analyze(events, until(30.0), :fixed(0.01), touching).model
-  expect model.background_rate("a", "day") is some(rate) and rate.is_near(0.571_429, 1e-6)
-}
-
-test "one bad thing in that fit is refused" {
-  var events = by_day(), period = until(30.0), calendar = month_with_a_holiday()
-  wanted: hawkes.Problem = match each(0..5) {
-    0 => {
-      events += events_at([24.0])
-      :inside_outage(7, 0)
-    }
-    1 => {
-      calendar.changes.push(Change { time: 10.0, shift: "night" })
-      :simultaneous_changes(2, 4)
-    }
-    2 => {
-      calendar.outages += down([(5.0, 5.0)]).outages
-      :invalid_outage(2)
-    }
-    3 => {
-      period.start = -1.0
-      :period_before_first_change(1)
-    }
-    else => {
-      events += events_at([40.0])
-      period.end = 40.0
-      :event_in_unwatched_shift(7, 3)
-    }
-  }
-
-  _ = fit(events, period, :fixed(0.01), calendar) catch problem {
-    expect problem == wanted
-    return
-  }
-
-  panic("the fit should have been refused")
 }
 
 test "the unit and the origin of time change nothing" {

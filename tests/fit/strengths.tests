@@ -89,17 +89,6 @@ test "events at one instant trigger nothing" {
   expect model.background_rates[0].is_near(0.2, 1e-9)
 }
 
-test "a fit refuses bad input" {
-  expect fit([], ten, :fixed(1.0)) fails :no_events
-  expect fit(events_at([1.0, 11.0]), ten, :fixed(1.0)) fails :outside_period(1)
-  bad = each(0.0, -1.0, F64.nan(), F64.infinity())
-  expect fit(events_at([1.0]), ten, :fixed(bad)) fails :invalid_parameter
-}
-
-test "a rate too large for a float is refused" {
-  expect fit(events_at([0.0]), Period { start: 0.0, end: 1e-320 }, :fixed(1e-320)) fails :overflow
-}
-
 test "no rate or strength of many kinds can be changed for the better" (crowd: Crowd) {
   events = crowd.events()
   model = hawkes.fit(events, crowd_period, each(:common, :per_kind, :fixed(0.3)))

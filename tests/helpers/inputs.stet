@@ -78,3 +78,12 @@ pub fn short_day() -> Calendar {
 pub fn faults_and_alarms() -> Model {
   Model(["alarm", "fault"], [0.05, 0.1], [[0.2, 0.05], [0.9, 0.4]], [0.3, 1.0])
 }
+
+pub fn month_with_a_holiday() -> Calendar {
+  Calendar {
+    changes: shifts_from([(20.0, "day"), (0.0, "day"), (10.0, "night"), (40.0, "holiday")]).changes,
+    outages: down([(22.0, 26.0), (24.0, 28.0)]).outages,
+  }
+}
+
+pub fn by_day() -> List<Event> { events_at([1.0, 3.0, 5.0, 7.0, 9.0, 21.0, 29.0]) }

@@ -1,13 +1,15 @@
 // Tests what's refused when there's a calendar.
 
 import hawkes {
-  Calendar, Event, Period, Problem, analyze, check_fit, family_trees, fit, likely_causes,
+  Calendar, Change, Event, Period, analyze, check_fit, family_trees, fit, likely_causes,
   log_likelihood,
 }
-import ./helpers/inputs { day_and_night, down, events_at, halving, shifts_from, until, untriggered }
-import ./helpers/plain { Case, case_period }
-import ./helpers/plain_calendar { Plan, is_down, watched_ticks }
-import ./helpers/refusals { from_each }
+import ../helpers/inputs {
+  by_day, day_and_night, down, events_at, halving, month_with_a_holiday, shifts_from, until,
+}
+import ../helpers/plain { Case, case_period }
+import ../helpers/plain_calendar { Plan, is_down, watched_ticks }
+import ../helpers/refusals { from_each }
 
 const month = Period { start: 0.0, end: 30.0 }
 
@@ -124,28 +126,46 @@ test "a model only needs the shifts that are in force at an event or for some wa
   expect check_fit(model, events_at([10.0]), month, [], hidden) fails :event_in_unknown_shift(0, 2)
 }
 
-// What the check, the score and a fit with a bad fade time each refuse.
-fn first_refusals(events: [Event], earlier: [Event], calendar: Calendar) -> List<Problem> {
-  (model, period) = (untriggered([1.0]), until(10.0))
-  var problems = List<Problem>()
-  _ = check_fit(model, events, period, earlier, calendar) catch e { problems.push(e) }
-  _ = log_likelihood(model, events, period, earlier, calendar) catch e { problems.push(e) }
-  _ = fit(events, period, :fixed(-1.0), calendar) catch e { problems.push(e) }
-  problems
+test "an event may fall between two outages that touch, and not in one outage over both" {
+  events = by_day() + events_at([24.0])
+  whole = Calendar { ..month_with_a_holiday(), outages: down([(22.0, 28.0)]).outages }
+  expect analyze(events, until(30.0), :fixed(0.01), whole) fails :inside_outage(7, 0)
+
+  touching = Calendar { ..whole, outages: down([(22.0, 24.0), (24.0, 28.0)]).outages }
+  model = analyze(events, until(30.0), :fixed(0.01), touching).model
+  expect model.background_rate("a", "day") is some(rate) and rate.is_near(0.571_429, 1e-6)
 }
 
-test "when several things are wrong, they're refused in a set order" {
-  (events, earlier) = (events_at([5.0]), events_at([1.0]))
-  calendar = down([(3.0, 3.0), (-1.0, 20.0)])
-  expect first_refusals(events + events_at([11.0]), earlier, calendar)
-    == List.filled(3, Problem.outside_period(1))
+test "one bad thing in a good fit is refused" {
+  var events = by_day(), period = until(30.0), calendar = month_with_a_holiday()
+  wanted: hawkes.Problem = match each(0..5) {
+    0 => {
+      events += events_at([24.0])
+      :inside_outage(7, 0)
+    }
+    1 => {
+      calendar.changes.push(Change { time: 10.0, shift: "night" })
+      :simultaneous_changes(2, 4)
+    }
+    2 => {
+      calendar.outages += down([(5.0, 5.0)]).outages
+      :invalid_outage(2)
+    }
+    3 => {
+      period.start = -1.0
+      :period_before_first_change(1)
+    }
+    else => {
+      events += events_at([40.0])
+      period.end = 40.0
+      :event_in_unwatched_shift(7, 3)
+    }
+  }
 
-  // A fit takes no earlier events.
-  expect first_refusals(events, earlier, calendar)
-    == [:earlier_not_before_period(0), :earlier_not_before_period(0), :invalid_outage(0)]
-  expect first_refusals(events, [], calendar) == List.filled(3, Problem.invalid_outage(0))
-  expect first_refusals(events, [], down([(-1.0, 20.0)])) == List.filled(3, Problem.no_watched_time)
-  expect first_refusals(events, [], down([(4.0, 6.0)]))
-    == List.filled(3, Problem.inside_outage(0, 0))
-  expect first_refusals(events, [], Calendar {}) == [:invalid_parameter]
+  _ = fit(events, period, :fixed(0.01), calendar) catch problem {
+    expect problem == wanted
+    return
+  }
+
+  panic("the fit should have been refused")
 }

@@ -24,8 +24,8 @@ pub fn slice_starts(watch: Watch) -> List<F64> {
   starts
 }
 
-// Returns a tally for each part. `clock` has the kind's rescaled time at each of `starts`,
-// and then at the period's end.
+// Returns a tally for each part. `clock` has the kind's rescaled time at each of `starts`, and then
+// at the period's end.
 pub fn tallies(arrivals: [Arrival], starts: [F64], clock: [F64]) -> List<Tally> {
   require not starts.is_empty(), clock.size == starts.size + 1
 

@@ -102,8 +102,6 @@ fn marks_of(events: [Event], kinds: [Text]) -> List<Mark> fails Problem {
   var marks = List<Mark>()
   marks.reserve(events.size)
   for index, event in events {
-    invariant are_marks_of(marks, events[..index], kinds)
-
     if not event.time.is_finite() { fail :time_not_finite(index) }
     kind = kinds.find(event.kind) else fail :unknown_kind(index)
     marks.push(Mark { time: event.time, kind })

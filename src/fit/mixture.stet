@@ -106,7 +106,7 @@ pub fn Mixture.likeliest_counts(self, guess: BySource) -> BySource fails Problem
 // The second-order expansion of the log likelihood.
 fn Mixture.expand_around(self, counts: BySource) -> Quadratic fails Problem {
   count = @trigger_count()
-  var slope = List.filled(count, -1.0), curvature = List.filled(count, List.filled(count, 0.0))
+  var slope = scratch(count, -1.0), curvature = List.filled_by(count, _ => scratch(count, 0.0))
   var backgrounds = List<Background>()
   for shift, rows in @by_shift {
     backgrounds.push(rows.add_expansion(as_row(counts, shift), edit slope, edit curvature))
@@ -125,6 +125,14 @@ fn Mixture.expand_around(self, counts: BySource) -> Quadratic fails Problem {
   Quadratic { slope, curvature, backgrounds }
 }
 
+// A list that's written for each event. Kinds are fitted on several cores, which slow each other if
+// their lists share a cache line, so this leaves one spare after it.
+inline fn scratch(size: Size, first_value: F64) -> List<F64> {
+  var list = List.filled(size + 8, first_value)
+  list.truncate(size)
+  list
+}
+
 fn with_ridge(curvature: F64, event_count: F64) -> F64 fails Problem {
   if not curvature.is_finite() { fail :overflow }
   curvature + ridge * (curvature + 1.0 / event_count)
@@ -140,7 +148,7 @@ simd fn Densities.add_expansion(
 ) -> Background {
   require counts.size == @row_size(), slope.size == @trigger_count, curvature.size == slope.size
 
-  var shares = List.filled(slope.size, 0.0), coupling = List.filled(slope.size, 0.0)
+  var shares = scratch(slope.size, 0.0), coupling = scratch(slope.size, 0.0)
   var own_slope = -1.0, own_curvature = 0.0
   for event in 0..@event_count() {
     row = @row(event)
